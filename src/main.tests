@@ -4,9 +4,16 @@ import server/scenarios { power_loss, start, write_bytes }
 
 with scenarios
 
+// Starts the server, and signs in on the connection "buyer".
 fn with_server(scenario: fn()) {
-  scenarios.run(main, settings: ["--listen", "127.0.0.1:8090"], scenario)
+  settings = ["--listen", "127.0.0.1:8090", "BUYERS=saraa:token-of-the-buyer"]
+  scenarios.run(main, settings: settings, () => {
+    sign_in_buyer("buyer")
+    scenario()
+  })
 }
+
+fn sign_in_buyer(connection: Str) { expect send(connection, "BUYER token-of-the-buyer") == "OK" }
 
 // Sends a request on the named connection, which stays open. Returns the reply, which is empty if
 // there wasn't one.
@@ -33,15 +40,17 @@ test "each lot's sacks are drawn in an order of its own" {
 
 test "a lot can't be drawn again, even after a power failure" {
   with_server(() => {
-    expect send("before", "OPEN bat 1") == "OK draw=1"
+    expect send("buyer", "OPEN bat 1") == "OK draw=1"
     power_loss()
     start([])
+    sign_in_buyer("after")
     expect send("after", "OPEN bat 1") == "ERR exists"
   })
 }
 
 test "when two buyers open the same lot at once, only one succeeds" {
   with_server(() => {
+    for buyer in ["a", "b"] { sign_in_buyer(buyer) }
     replies = simulate(only: [], () => tasks.map(["a", "b"], buyer => send(buyer, "OPEN bat 1")))
     expect replies.sorted() == ["ERR exists", "OK draw=1"]
   })
@@ -57,8 +66,19 @@ test "a bad argument is refused, and the connection stays open" {
 
 test "a line that isn't a command closes the connection, and the lines after it aren't run" {
   with_server(() => {
+    sign_in_buyer("stranger")
     reply = write_bytes("stranger", "HELLO\nOPEN bat 1\n", 1s)
     expect reply.bytes() == "ERR unknown\n"
+    expect reply.is_closed()
+    expect send("buyer", "OPEN bat 1") == "OK draw=1"
+  })
+}
+
+test "nothing is run without a valid token" {
+  with_server(() => {
+    first_line = each("OPEN bat 1", "BUYER", "BUYER guess", "BUYER saraa", "")
+    reply = write_bytes("stranger", "{first_line}\nOPEN bat 1\n", 1s)
+    expect reply.bytes() == "ERR token\n"
     expect reply.is_closed()
     expect send("buyer", "OPEN bat 1") == "OK draw=1"
   })

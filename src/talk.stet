@@ -2,6 +2,8 @@
 // only what's on disk.
 import error
 import net
+import server/auth_throttle
+import server/config
 import server/listener
 import server/rules
 import ./protocol
@@ -17,11 +19,20 @@ pub const options: listener.Options = listener.Options {
   files_per_connection: 0,
 }
 
-pub fn handle_connection(edit connection: listener.Connection) {
+// Who may sign in, in each role.
+pub data Tokens { buyers: config.Tokens }
+
+// Who a connection has signed in as. Tokens can't change while the server runs.
+type Caller = buyer
+
+pub fn handle_connection(edit connection: listener.Connection, tokens: Tokens) {
+  first_line = read_request(edit connection)
+  caller = sign_in(connection.socket, first_line, tokens) else return connection.send("ERR token\n")
+  connection.send("{greeting(caller)}\n")
+
   loop {
-    connection.mark_idle()  // A shutdown doesn't wait for a connection that is between requests.
-    line = connection.read_line(max_line_size).utf8_lossy()
-    reply = answer_buyer(line) catch e {
+    line = read_request(edit connection)
+    reply = answer(caller, line) catch e {
       match e {
         // The client may be speaking another protocol, so its later lines mustn't run as commands.
         Refusal(:unknown) => return connection.send("ERR unknown\n")
@@ -42,6 +53,37 @@ pub fn send_goodbye(socket: net.Conn, reason: listener.EndReason) {
     :full => _ = Net.write(socket, "ERR busy\n")
     :too_long => _ = Net.write(socket, "ERR long\n")
     :draining | :idle | :stopped(_) | :closed | :aborted => {}
+  }
+}
+
+fn read_request(edit connection: listener.Connection) -> Text {
+  connection.mark_idle()  // A shutdown doesn't wait for a connection that is between requests.
+  connection.read_line(max_line_size).utf8_lossy()
+}
+
+fn sign_in(socket: net.Conn, line: Str, tokens: Tokens) -> Caller? {
+  match line.words().list()[..] {
+    ["BUYER", token] => owner_of(socket, token, tokens.buyers).map(_ => Caller.buyer)
+    else => none
+  }
+}
+
+fn owner_of(socket: net.Conn, token: Str, tokens: config.Tokens) -> Text? {
+  match auth_throttle.verify_token_text(socket, token, tokens) {
+    :valid(name) => name
+    :invalid | :try_later => none
+  }
+}
+
+fn greeting(caller: Caller) -> Text {
+  match caller {
+    :buyer => "OK"
+  }
+}
+
+fn answer(caller: Caller, line: Str) -> Text {
+  match caller {
+    :buyer => answer_buyer(line)
   }
 }
 
