@@ -1,0 +1,83 @@
+// Sorts fibers into down, coarse hair and rejects, and keeps the totals that grading needs.
+import server/store
+
+pub type Microns = Decimal(2)
+
+// Anything thinner or thicker than these is dust, straw or two fibers lying together.
+const thinnest_fiber: Microns = 5
+const thickest_fiber: Microns = 200
+
+const thickest_down: Microns = 30
+
+pub type Kind = down | coarse | rejected
+
+// A fiber has no width if the instrument saw it but couldn't measure it.
+pub fn kind_of(width: Microns?) -> Kind {
+  match width {
+    some(microns) if thinnest_fiber <= microns <= thickest_down => :down
+    some(microns) if thickest_down < microns <= thickest_fiber => :coarse
+    else => :rejected
+  }
+}
+
+// The sums are exact, so they don't depend on the order that the fibers came in.
+pub type Tally {
+  pub readonly down: Size = 0,
+  pub readonly coarse: Size = 0,
+  pub readonly rejected: Size = 0,
+  width_sum: Int = 0,   // of the down, in hundredths of a micron
+  square_sum: Int = 0,  // of those widths' squares
+}
+
+pub Tally is store.Row
+
+pub fn Tally.new() -> Tally { Tally {} }
+
+pub fn tally(widths: [Microns?]) -> Tally {
+  var counted = Tally {}
+  for width in widths {
+    match kind_of(width) {
+      :down => {
+        hundredths = (width else panic("down has a width")).units
+        counted.down += 1
+        counted.width_sum += hundredths
+        counted.square_sum += hundredths * hundredths
+      }
+      :coarse => counted.coarse += 1
+      :rejected => counted.rejected += 1
+    }
+  }
+
+  counted
+}
+
+pub fn Tally.total(self) -> Int { @down + @coarse + @rejected }
+
+pub fn Tally.plus(self, other: Tally) -> Tally {
+  Tally {
+    down: @down + other.down,
+    coarse: @coarse + other.coarse,
+    rejected: @rejected + other.rejected,
+    width_sum: @width_sum + other.width_sum,
+    square_sum: @square_sum + other.square_sum,
+  }
+}
+
+// The same fibers, when their widths can't be used.
+pub fn Tally.all_rejected(self) -> Tally { Tally { rejected: @total() } }
+
+// The down's mean width, in microns.
+pub fn Tally.mean(self) -> F64 {
+  require @down > 0
+
+  F64(@width_sum) / F64(@down) / 100.0
+}
+
+// The standard deviation of the down's widths, in microns.
+pub fn Tally.deviation(self) -> F64 {
+  require @down > 1
+
+  // This is exact, so rounding can't make it negative.
+  spread = i128(@down) * @square_sum - i128(@width_sum) * @width_sum
+  (F64(spread) / F64(@down) / F64(@down - 1)).sqrt() / 100.0
+}
