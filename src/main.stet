@@ -1,7 +1,7 @@
 // cashmere --listen HOST:PORT [--data DIR]
 //
 // Collects fiber widths from instruments, and grades lots of cashmere. README.md has the protocol.
-// BUYERS lists who may sign in, as comma-separated `name:token` pairs.
+// BUYERS and INSTRUMENTS list who may sign in, as comma-separated `name:token` pairs.
 import cli
 import net
 import system
@@ -34,7 +34,11 @@ fn run_listener(address: net.Address, tokens: talk.Tokens) {
 fn main() {
   system.private_file_modes()  // so that this machine's other users can't read what it saves
   options = cli.read<Options>("cashmere")
-  tokens = talk.Tokens { buyers: config.tokens_from_env("BUYERS") }
+  tokens = talk.Tokens {
+    buyers: config.tokens_from_env("BUYERS"),
+    instruments: config.tokens_from_env("INSTRUMENTS"),
+  }
+
   data: Path = options.data?.path() else "data"
   with saved_state.Store = database.open_in(data, saved_state.Options {}) {
     database.upkeep().run(() => run_listener(options.listen, tokens))

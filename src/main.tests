@@ -1,12 +1,17 @@
 // These tests run the real main on a simulated network, disk and clock.
 import tasks
-import server/scenarios { power_loss, start, write_bytes }
+import server/scenarios { power_loss, set_disk_fault, start, wait, write_bytes }
 
 with scenarios
 
 // Starts the server, and signs in on the connection "buyer".
 fn with_server(scenario: fn()) {
-  settings = ["--listen", "127.0.0.1:8090", "BUYERS=saraa:token-of-the-buyer"]
+  settings = [
+    "--listen",
+    "127.0.0.1:8090",
+    "BUYERS=saraa:token-of-the-buyer",
+    "INSTRUMENTS=east:token-of-instrument-east,west:token-of-instrument-west",
+  ]
   scenarios.run(main, settings: settings, () => {
     sign_in_buyer("buyer")
     scenario()
@@ -14,6 +19,10 @@ fn with_server(scenario: fn()) {
 }
 
 fn sign_in_buyer(connection: Str) { expect send(connection, "BUYER token-of-the-buyer") == "OK" }
+
+fn sign_in_instrument(connection: Str, name: Str) -> Text {
+  send(connection, "INSTRUMENT token-of-instrument-{name}")
+}
 
 // Sends a request on the named connection, which stays open. Returns the reply, which is empty if
 // there wasn't one.
@@ -76,10 +85,114 @@ test "a line that isn't a command closes the connection, and the lines after it 
 
 test "nothing is run without a valid token" {
   with_server(() => {
-    first_line = each("OPEN bat 1", "BUYER", "BUYER guess", "BUYER saraa", "")
+    first_line = each(
+      "OPEN bat 1",
+      "BUYER",
+      "BUYER guess",
+      "BUYER saraa",
+      "BUYER token-of-instrument-east",
+      "INSTRUMENT token-of-the-buyer",
+      "",
+    )
     reply = write_bytes("stranger", "{first_line}\nOPEN bat 1\n", 1s)
     expect reply.bytes() == "ERR token\n"
     expect reply.is_closed()
     expect send("buyer", "OPEN bat 1") == "OK draw=1"
+  })
+}
+
+test "a buyer can't send fibers, and an instrument can't open a lot" {
+  with_server(() => {
+    expect sign_in_instrument("east", "east") == "OK next=1"
+    expect send("east", "OPEN bat 1") == "ERR unknown"
+    expect send("buyer", "OPEN bat 1") == "OK draw=1"
+    expect send("buyer", "FIBERS 1 bat 1 1 15") == "ERR unknown"
+  })
+}
+
+// ## Counting fibers
+
+// Opens the lot "bat", of one sack, and signs in both instruments on connections of their names.
+fn with_instruments(scenario: fn()) {
+  with_server(() => {
+    expect send("buyer", "OPEN bat 1") == "OK draw=1"
+    for name in ["east", "west"] { expect sign_in_instrument(name, name) == "OK next=1" }
+    scenario()
+  })
+}
+
+test "a lot's count has the fibers of every instrument, and of no other lot" {
+  with_instruments(() => {
+    expect send("buyer", "OPEN bat-2 1") == "OK draw=1"
+    expect send("east", "FIBERS 1 bat 1 1 15.2 16 71.5 ? 0.4") == "OK down=2 coarse=1 rejected=2"
+    expect send("west", "FIBERS 1 bat 1 1 14.75") == "OK down=1 coarse=0 rejected=0"
+    expect send("west", "FIBERS 2 bat-2 1 1 15") == "OK down=1 coarse=0 rejected=0"
+    expect send("buyer", "COUNT bat") == "OK down=3 coarse=1 rejected=2"
+    expect send("buyer", "COUNT dorj") == "ERR missing"
+  })
+}
+
+test "a refused message counts none of its fibers, and doesn't use up its number" {
+  with_instruments(() => {
+    for (message, refusal) in [
+      ("FIBERS 1 bat 1 1", "bad"),
+      ("FIBERS 1 bat 1 1 15 1b", "bad"),
+      ("FIBERS 1 bat 1 1 15 15.123", "bad"),
+      ("FIBERS 1 bat 1 101 15", "bad"),
+      ("FIBERS 0 bat 1 1 15", "bad"),
+      ("FIBERS 2 bat 1 1 15", "gap"),
+      ("FIBERS 1 bat 2 1 15", "missing"),
+      ("FIBERS 1 dorj 1 1 15", "missing"),
+    ] {
+      expect send("east", message) == "ERR {refusal}"
+    }
+
+    expect send("east", "FIBERS 1 bat 1 1 15") == "OK down=1 coarse=0 rejected=0"
+    expect send("buyer", "COUNT bat") == "OK down=1 coarse=0 rejected=0"
+  })
+}
+
+test "a message that arrives on three connections at once is counted once" {
+  with_instruments(() => {
+    connections = ["a", "b", "c"]
+    for connection in connections { _ = sign_in_instrument(connection, "east") }
+    answers =
+      simulate(only: [], () => tasks.map(connections, it => send(it, "FIBERS 1 bat 1 1 15")))
+    expect answers.sorted() == ["ERR repeat", "ERR repeat", "OK down=1 coarse=0 rejected=0"]
+    expect send("buyer", "COUNT bat") == "OK down=1 coarse=0 rejected=0"
+  })
+}
+
+// An instrument takes "ERR repeat" to mean that it can forget the message.
+test "a message isn't called a repeat until it's on disk" {
+  with_instruments(() => {
+    _ = sign_in_instrument("again", "east")
+    set_disk_fault(:slow(2s))
+    for connection in ["east", "again"] {
+      expect write_bytes(connection, "FIBERS 1 bat 1 1 15\n", 500ms).bytes() == ""
+    }
+
+    wait(5s)
+    expect write_bytes("again", "", 1s).bytes() == "ERR repeat\n"
+  })
+}
+
+// This runs many times, each with a different fault: a crash, a power loss, a full disk or a failed
+// sync, at each write and sync in turn.
+test "whatever fails, a message that's sent again is counted once" {
+  with_instruments(() => {
+    message = "FIBERS 1 bat 1 1 15 70 ?"
+    accepted = "OK down=1 coarse=1 rejected=1"
+    first = simulate(() => send("east", message))
+
+    _ = sign_in_instrument("again", "east")
+    second = send("again", message)
+    expect second == "ERR repeat" or (second == accepted and first != accepted)
+
+    power_loss()
+    start([])
+    sign_in_buyer("after")
+    expect send("after", "COUNT bat") == accepted
+    expect sign_in_instrument("restarted", "east") == "OK next=2"
   })
 }

@@ -1,13 +1,29 @@
 // Parses a line into a request. README.md lists the commands.
-import ./labels { LotName, SackNumber }
+import ./fibers { Microns }
+import ./labels { Label, LotName, SackNumber, TuftNumber }
 import ./refusal { Refusal }
 
-pub type BuyerRequest = open(lot: LotName, sacks: SackNumber)
+pub type BuyerRequest = open(lot: LotName, sacks: SackNumber) | count(lot: LotName)
+
+pub type InstrumentMessage = fibers(number: Int, label: Label, widths: List<Microns?>)
 
 pub fn parse_buyer_request(line: Str) -> BuyerRequest {
   match line.words().list()[..] {
     ["OPEN", lot, sacks] => :open(parse_lot(lot), parse_sack(sacks))
-    ["OPEN", ..] => fail Refusal.bad
+    ["COUNT", lot] => :count(parse_lot(lot))
+    ["OPEN" | "COUNT", ..] => fail Refusal.bad
+    else => fail Refusal.unknown
+  }
+}
+
+pub fn parse_instrument_message(line: Str) -> InstrumentMessage {
+  words = line.words().list()
+  match words[..] {
+    ["FIBERS", number, lot, sack, tuft, _, ..] => {
+      label = Label { lot: parse_lot(lot), sack: parse_sack(sack), tuft: parse_tuft(tuft) }
+      :fibers(parse_message_number(number), label, words[5..].map(word => parse_width(word)))
+    }
+    ["FIBERS", ..] => fail Refusal.bad
     else => fail Refusal.unknown
   }
 }
@@ -17,3 +33,17 @@ fn parse_number(word: Str) -> Int { word.parse_digits(10) else fail Refusal.bad 
 fn parse_lot(word: Str) -> LotName { LotName.of(word) else fail Refusal.bad }
 
 fn parse_sack(word: Str) -> SackNumber { SackNumber.of(parse_number(word)) else fail Refusal.bad }
+
+fn parse_tuft(word: Str) -> TuftNumber { TuftNumber.of(parse_number(word)) else fail Refusal.bad }
+
+fn parse_message_number(word: Str) -> Int {
+  number = parse_number(word)
+  if number < 1 { fail Refusal.bad }
+  number
+}
+
+// An instrument sends "?" for something that it couldn't measure.
+fn parse_width(word: Str) -> Microns? {
+  if word == "?" { return none }
+  Microns.read(word) else fail Refusal.bad
+}

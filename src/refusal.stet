@@ -3,3 +3,6 @@ pub type Refusal =
   | unknown  // There's no such command.
   | bad      // An argument is missing, left over, malformed or out of range.
   | exists   // A lot already has that name.
+  | missing  // There's no such lot, or it has no such sack.
+  | repeat   // The instrument has used this number, and that message was counted.
+  | gap      // The instrument has skipped a number.

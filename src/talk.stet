@@ -8,30 +8,33 @@ import server/listener
 import server/rules
 import ./protocol
 import ./refusal { Refusal }
+import ./replies
 import ./state { database, State }
 
-const max_line_size = 256
+const max_sign_in_size = 1_024
+const max_line_size = 65_536  // enough for some 10,000 widths
 
 pub const options: listener.Options = listener.Options {
   idle_timeout: 30m,
   request_read_timeout: 60s,
   shutdown_timeout: 4s,
   files_per_connection: 0,
+  memory_per_connection: 16 * max_line_size,
 }
 
 // Who may sign in, in each role.
-pub data Tokens { buyers: config.Tokens }
+pub data Tokens { buyers: config.Tokens, instruments: config.Tokens }
 
 // Who a connection has signed in as. Tokens can't change while the server runs.
-type Caller = buyer
+type Caller = buyer | instrument(name: Text)
 
 pub fn handle_connection(edit connection: listener.Connection, tokens: Tokens) {
-  first_line = read_request(edit connection)
+  first_line = read_request(edit connection, max_sign_in_size)
   caller = sign_in(connection.socket, first_line, tokens) else return connection.send("ERR token\n")
   connection.send("{greeting(caller)}\n")
 
   loop {
-    line = read_request(edit connection)
+    line = read_request(edit connection, max_line_size)
     reply = answer(caller, line) catch e {
       match e {
         // The client may be speaking another protocol, so its later lines mustn't run as commands.
@@ -56,14 +59,15 @@ pub fn send_goodbye(socket: net.Conn, reason: listener.EndReason) {
   }
 }
 
-fn read_request(edit connection: listener.Connection) -> Text {
+fn read_request(edit connection: listener.Connection, max_size: Int) -> Text {
   connection.mark_idle()  // A shutdown doesn't wait for a connection that is between requests.
-  connection.read_line(max_line_size).utf8_lossy()
+  connection.read_line(max_size).utf8_lossy()
 }
 
 fn sign_in(socket: net.Conn, line: Str, tokens: Tokens) -> Caller? {
   match line.words().list()[..] {
     ["BUYER", token] => owner_of(socket, token, tokens.buyers).map(_ => Caller.buyer)
+    ["INSTRUMENT", token] => :instrument(try owner_of(socket, token, tokens.instruments))
     else => none
   }
 }
@@ -78,12 +82,14 @@ fn owner_of(socket: net.Conn, token: Str, tokens: config.Tokens) -> Text? {
 fn greeting(caller: Caller) -> Text {
   match caller {
     :buyer => "OK"
+    :instrument(name) => "OK next={database.state().instrument(name).next_message}"
   }
 }
 
 fn answer(caller: Caller, line: Str) -> Text {
   match caller {
     :buyer => answer_buyer(line)
+    :instrument(name) => answer_instrument(name, line)
   }
 }
 
@@ -91,9 +97,16 @@ fn answer_buyer(line: Str) -> Text {
   match protocol.parse_buyer_request(line) {
     :open(name, sacks) => {
       seed = Random.bytes(8).load_le64(0)
-      lot = change(state => state.open_lot(name, sacks, seed))
-      "OK draw={lot.draw.map(sack => "{sack}").join(",")}"
+      replies.opened(change(state => state.open_lot(name, sacks, seed)))
     }
+    :count(name) => replies.counted(database.state().count(name))
+  }
+}
+
+fn answer_instrument(name: Str, line: Str) -> Text {
+  match protocol.parse_instrument_message(line) {
+    :fibers(number, label, widths) =>
+      replies.counted(change(state => state.add_fibers(name, number, label, widths)))
   }
 }
 
