@@ -1,10 +1,18 @@
 // What the server remembers about one instrument.
 import server/store
+import ./fibers { Microns }
 import ./refusal { Refusal }
+
+// How far from the reference sample's certified width an instrument may read.
+pub const tolerance: Microns = 0.10
+
+// The reference sample's certified mean width. It has to be down, since that's what is graded.
+pub type Reference = Microns where 5 <= it <= 30
 
 pub type Instrument {
   // An instrument numbers its messages from 1, and never starts again.
   pub readonly next_message: Int = 1,
+  pub readonly passed_last_check: Bool = false,
 }
 
 pub Instrument is store.Row
@@ -16,4 +24,10 @@ pub fn Instrument.take_message(edit self, number: Int) {
   if number < @next_message { fail Refusal.repeat }
   if number > @next_message { fail Refusal.gap }
   @next_message += 1
+}
+
+// `measured` is the mean width that it read on the reference sample, or none if it couldn't.
+pub fn Instrument.record_check(edit self, measured: Microns?, reference: Reference) {
+  @passed_last_check =
+    measured is some(width) and reference - tolerance <= width <= reference + tolerance
 }

@@ -1,4 +1,4 @@
-// cashmere --listen HOST:PORT [--data DIR]
+// cashmere --listen HOST:PORT --reference MICRONS [--data DIR]
 //
 // Collects fiber widths from instruments, and grades lots of cashmere. README.md has the protocol.
 // BUYERS and INSTRUMENTS list who may sign in, as comma-separated `name:token` pairs.
@@ -9,21 +9,23 @@ import tasks
 import server/config
 import server/listener
 import server/saved_state
+import ./instruments { Reference }
 import ./state { database }
 import ./talk
 
 data Options is cli.Cli {
-  listen: net.Address,  // where instruments and buyers connect
-  data: cli.File?,      // the folder that holds the lots (data by default)
+  listen: net.Address,   // where instruments and buyers connect
+  reference: Reference,  // the reference sample's certified mean width, in microns
+  data: cli.File?,       // the folder that holds the lots (data by default)
 }
 
-fn run_listener(address: net.Address, tokens: talk.Tokens) {
+fn run_listener(address: net.Address, tokens: talk.Tokens, reference: Reference) {
   has_listened = listener.serve(
     address.host,
     address.port,
     talk.options,
     port => Console.line("listening on {address.line_with_port(port)}"),
-    connection => talk.handle_connection(edit connection, tokens),
+    connection => talk.handle_connection(edit connection, tokens, reference),
     talk.send_goodbye,
   )
   if not has_listened { tasks.quit(1) }
@@ -41,6 +43,6 @@ fn main() {
 
   data: Path = options.data?.path() else "data"
   with saved_state.Store = database.open_in(data, saved_state.Options {}) {
-    database.upkeep().run(() => run_listener(options.listen, tokens))
+    database.upkeep().run(() => run_listener(options.listen, tokens, options.reference))
   }
 }

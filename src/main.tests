@@ -9,6 +9,8 @@ fn with_server(scenario: fn()) {
   settings = [
     "--listen",
     "127.0.0.1:8090",
+    "--reference",
+    "16.00",
     "BUYERS=saraa:token-of-the-buyer",
     "INSTRUMENTS=east:token-of-instrument-east,west:token-of-instrument-west",
   ]
@@ -113,10 +115,15 @@ test "a buyer can't send fibers, and an instrument can't open a lot" {
 // ## Counting fibers
 
 // Opens the lot "bat", of one sack, and signs in both instruments on connections of their names.
+// Each passes a check, so its next message is number 2.
 fn with_instruments(scenario: fn()) {
   with_server(() => {
     expect send("buyer", "OPEN bat 1") == "OK draw=1"
-    for name in ["east", "west"] { expect sign_in_instrument(name, name) == "OK next=1" }
+    for name in ["east", "west"] {
+      expect sign_in_instrument(name, name) == "OK next=1"
+      expect send(name, "CHECK 1 16.00") == "OK passed confirmed=0"
+    }
+
     scenario()
   })
 }
@@ -124,10 +131,10 @@ fn with_instruments(scenario: fn()) {
 test "a lot's count has the fibers of every instrument, and of no other lot" {
   with_instruments(() => {
     expect send("buyer", "OPEN bat-2 1") == "OK draw=1"
-    expect send("east", "FIBERS 1 bat 1 1 15.2 16 71.5 ? 0.4") == "OK down=2 coarse=1 rejected=2"
-    expect send("west", "FIBERS 1 bat 1 1 14.75") == "OK down=1 coarse=0 rejected=0"
-    expect send("west", "FIBERS 2 bat-2 1 1 15") == "OK down=1 coarse=0 rejected=0"
-    expect send("buyer", "COUNT bat") == "OK down=3 coarse=1 rejected=2"
+    expect send("east", "FIBERS 2 bat 1 1 15.2 16 71.5 ? 0.4") == "OK down=2 coarse=1 rejected=2"
+    expect send("west", "FIBERS 2 bat 1 1 14.75") == "OK down=1 coarse=0 rejected=0"
+    expect send("west", "FIBERS 3 bat-2 1 1 15") == "OK down=1 coarse=0 rejected=0"
+    expect send("buyer", "COUNT bat") == "OK down=3 coarse=1 rejected=2 unchecked=6"
     expect send("buyer", "COUNT dorj") == "ERR missing"
   })
 }
@@ -135,20 +142,22 @@ test "a lot's count has the fibers of every instrument, and of no other lot" {
 test "a refused message counts none of its fibers, and doesn't use up its number" {
   with_instruments(() => {
     for (message, refusal) in [
-      ("FIBERS 1 bat 1 1", "bad"),
-      ("FIBERS 1 bat 1 1 15 1b", "bad"),
-      ("FIBERS 1 bat 1 1 15 15.123", "bad"),
-      ("FIBERS 1 bat 1 101 15", "bad"),
+      ("FIBERS 2 bat 1 1", "bad"),
+      ("FIBERS 2 bat 1 1 15 1b", "bad"),
+      ("FIBERS 2 bat 1 1 15 15.123", "bad"),
+      ("FIBERS 2 bat 1 101 15", "bad"),
       ("FIBERS 0 bat 1 1 15", "bad"),
-      ("FIBERS 2 bat 1 1 15", "gap"),
-      ("FIBERS 1 bat 2 1 15", "missing"),
-      ("FIBERS 1 dorj 1 1 15", "missing"),
+      ("FIBERS 3 bat 1 1 15", "gap"),
+      ("CHECK 2", "bad"),
+      ("CHECK 1 16", "repeat"),
+      ("FIBERS 2 bat 2 1 15", "missing"),
+      ("FIBERS 2 dorj 1 1 15", "missing"),
     ] {
       expect send("east", message) == "ERR {refusal}"
     }
 
-    expect send("east", "FIBERS 1 bat 1 1 15") == "OK down=1 coarse=0 rejected=0"
-    expect send("buyer", "COUNT bat") == "OK down=1 coarse=0 rejected=0"
+    expect send("east", "FIBERS 2 bat 1 1 15") == "OK down=1 coarse=0 rejected=0"
+    expect send("buyer", "COUNT bat") == "OK down=1 coarse=0 rejected=0 unchecked=1"
   })
 }
 
@@ -157,9 +166,9 @@ test "a message that arrives on three connections at once is counted once" {
     connections = ["a", "b", "c"]
     for connection in connections { _ = sign_in_instrument(connection, "east") }
     answers =
-      simulate(only: [], () => tasks.map(connections, it => send(it, "FIBERS 1 bat 1 1 15")))
+      simulate(only: [], () => tasks.map(connections, it => send(it, "FIBERS 2 bat 1 1 15")))
     expect answers.sorted() == ["ERR repeat", "ERR repeat", "OK down=1 coarse=0 rejected=0"]
-    expect send("buyer", "COUNT bat") == "OK down=1 coarse=0 rejected=0"
+    expect send("buyer", "COUNT bat") == "OK down=1 coarse=0 rejected=0 unchecked=1"
   })
 }
 
@@ -169,7 +178,7 @@ test "a message isn't called a repeat until it's on disk" {
     _ = sign_in_instrument("again", "east")
     set_disk_fault(:slow(2s))
     for connection in ["east", "again"] {
-      expect write_bytes(connection, "FIBERS 1 bat 1 1 15\n", 500ms).bytes() == ""
+      expect write_bytes(connection, "FIBERS 2 bat 1 1 15\n", 500ms).bytes() == ""
     }
 
     wait(5s)
@@ -181,7 +190,7 @@ test "a message isn't called a repeat until it's on disk" {
 // sync, at each write and sync in turn.
 test "whatever fails, a message that's sent again is counted once" {
   with_instruments(() => {
-    message = "FIBERS 1 bat 1 1 15 70 ?"
+    message = "FIBERS 2 bat 1 1 15 70 ?"
     accepted = "OK down=1 coarse=1 rejected=1"
     first = simulate(() => send("east", message))
 
@@ -192,7 +201,35 @@ test "whatever fails, a message that's sent again is counted once" {
     power_loss()
     start([])
     sign_in_buyer("after")
-    expect send("after", "COUNT bat") == accepted
-    expect sign_in_instrument("restarted", "east") == "OK next=2"
+    expect send("after", "COUNT bat") == "{accepted} unchecked=3"
+    expect sign_in_instrument("restarted", "east") == "OK next=3"
+  })
+}
+
+// ## Reference checks
+
+test "a failed check rejects what that instrument has measured since it last passed, and no more" {
+  with_instruments(() => {
+    _ = send("east", "FIBERS 2 bat 1 1 15 70")
+    expect send("east", "CHECK 3 16.10") == "OK passed confirmed=2"
+    _ = send("east", "FIBERS 4 bat 1 1 15 15 70")
+    _ = send("west", "FIBERS 2 bat 1 1 15")
+    expect send("buyer", "COUNT bat") == "OK down=4 coarse=2 rejected=0 unchecked=4"
+
+    expect send("east", "CHECK 5 {each("16.11", "15.89", "?")}") == "OK failed rejected=3"
+    expect send("buyer", "COUNT bat") == "OK down=2 coarse=1 rejected=3 unchecked=1"
+  })
+}
+
+test "fibers are rejected for good unless the check before them passed" {
+  with_server(() => {
+    expect send("buyer", "OPEN bat 1") == "OK draw=1"
+    _ = sign_in_instrument("east", "east")
+    expect send("east", "FIBERS 1 bat 1 1 15 70") == "OK down=0 coarse=0 rejected=2"
+    expect send("east", "CHECK 2 17") == "OK failed rejected=0"
+    expect send("east", "FIBERS 3 bat 1 1 15") == "OK down=0 coarse=0 rejected=1"
+    expect send("east", "CHECK 4 15.90") == "OK passed confirmed=0"
+    expect send("east", "FIBERS 5 bat 1 1 15") == "OK down=1 coarse=0 rejected=0"
+    expect send("buyer", "COUNT bat") == "OK down=1 coarse=0 rejected=3 unchecked=1"
   })
 }

@@ -5,7 +5,9 @@ import ./refusal { Refusal }
 
 pub type BuyerRequest = open(lot: LotName, sacks: SackNumber) | count(lot: LotName)
 
-pub type InstrumentMessage = fibers(number: Int, label: Label, widths: List<Microns?>)
+pub type InstrumentMessage =
+  | fibers(number: Int, label: Label, widths: List<Microns?>)
+  | check(number: Int, measured: Microns?)
 
 pub fn parse_buyer_request(line: Str) -> BuyerRequest {
   match line.words().list()[..] {
@@ -23,7 +25,8 @@ pub fn parse_instrument_message(line: Str) -> InstrumentMessage {
       label = Label { lot: parse_lot(lot), sack: parse_sack(sack), tuft: parse_tuft(tuft) }
       :fibers(parse_message_number(number), label, words[5..].map(word => parse_width(word)))
     }
-    ["FIBERS", ..] => fail Refusal.bad
+    ["CHECK", number, width] => :check(parse_message_number(number), parse_width(width))
+    ["FIBERS" | "CHECK", ..] => fail Refusal.bad
     else => fail Refusal.unknown
   }
 }

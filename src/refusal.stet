@@ -6,3 +6,4 @@ pub type Refusal =
   | missing  // There's no such lot, or it has no such sack.
   | repeat   // The instrument has used this number, and that message was counted.
   | gap      // The instrument has skipped a number.
+  | check    // The instrument has to send a check before it starts on another tuft.

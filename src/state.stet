@@ -3,9 +3,14 @@ import random
 import server/saved_state
 import server/store
 import ./fibers { Microns, Tally }
-import ./instruments { Instrument }
+import ./instruments { Instrument, Reference }
 import ./labels { Label, LotName, SackNumber, TuftNumber }
+import ./readings { Reading }
 import ./refusal { Refusal }
+
+// A check settles all of an instrument's unchecked tufts in one change, which other writers wait
+// for.
+const max_unchecked_tufts = 10_000
 
 pub data Lot {
   // All of the lot's sacks, in the order that they're to be sampled.
@@ -15,10 +20,21 @@ pub data Lot {
 // The last part is the name of the instrument that measured the tuft.
 type ReadingKey = (LotName, SackNumber, TuftNumber, Text)
 
+data ReadingIndexes { unchecked_by: store.Index<Text> }
+
+ReadingIndexes is store.Indexes<ReadingKey, Reading> {
+  fn add_keys(edit self, key: ReadingKey, reading: Reading) {
+    if reading.unchecked.total() > 0 { @unchecked_by.add(key.3) }
+  }
+}
+
+// How an instrument's check went, and how many fibers that confirmed or rejected.
+pub data CheckOutcome { has_passed: Bool, fibers: Int }
+
 pub type State {
   lots: store.Table<LotName, Lot> = store.Table(),
   instruments: store.Table<Text, Instrument> = store.Table(),
-  readings: store.Table<ReadingKey, Tally> = store.Table(),
+  readings: store.Table<ReadingKey, Reading, store.InMemory, ReadingIndexes> = store.Table(),
 
   // This is counted apart from the readings, so that `rules` can compare the two.
   fibers_received: Int = 0,
@@ -57,13 +73,9 @@ pub fn State.open_lot(edit self, name: LotName, sacks: SackNumber, seed: u64) ->
   lot
 }
 
-// Adds up all of the fibers that were sent for a lot.
-pub fn State.count(self, name: LotName) -> Tally {
+pub fn State.readings_of(self, name: LotName) -> List<Reading> {
   if not @lots.has(name) { fail Refusal.missing }
-
-  var total = Tally()
-  for row in @readings.all().under(name) { total = total.plus(row.value()) }
-  total
+  @readings.all().under(name).values()
 }
 
 // ## Instruments
@@ -82,11 +94,38 @@ pub fn State.add_fibers(
   instrument.take_message(number)
   if label.sack > @lot(label.lot).draw.size { fail Refusal.missing }
 
-  counted = fibers.tally(widths)
   key: ReadingKey = (label.lot, label.sack, label.tuft, sender)
-  earlier = @readings.get(key) else Tally()
-  @readings.put(key, earlier.plus(counted))
+  var reading = @readings.get(key) else Reading()
+  is_at_limit = @readings.count_by(it => it.unchecked_by, sender) >= max_unchecked_tufts
+  if is_at_limit and reading.unchecked.total() == 0 { fail Refusal.check }
+
+  counted = reading.add(fibers.tally(widths), instrument.passed_last_check)
+  @readings.put(key, reading)
   @instruments.put(sender, instrument)
   @fibers_received += widths.size
   counted
+}
+
+pub fn State.add_check(
+  edit self,
+  sender: Str,
+  number: Int,
+  measured: Microns?,
+  reference: Reference,
+) -> CheckOutcome {
+  var instrument = @instrument(sender)
+  instrument.take_message(number)
+  instrument.record_check(measured, reference)
+  has_passed = instrument.passed_last_check
+  @instruments.put(sender, instrument)
+
+  var settled = 0
+  for key in @readings.all_with_key(it => it.unchecked_by, sender).keys() {
+    var reading = @readings.get(key) else panic("an index only has the keys of rows")
+    settled += reading.unchecked.total()
+    reading.settle(has_passed)
+    @readings.put(key, reading)
+  }
+
+  CheckOutcome { has_passed, fibers: settled }
 }

@@ -6,6 +6,7 @@ import server/auth_throttle
 import server/config
 import server/listener
 import server/rules
+import ./instruments { Reference }
 import ./protocol
 import ./refusal { Refusal }
 import ./replies
@@ -28,14 +29,18 @@ pub data Tokens { buyers: config.Tokens, instruments: config.Tokens }
 // Who a connection has signed in as. Tokens can't change while the server runs.
 type Caller = buyer | instrument(name: Text)
 
-pub fn handle_connection(edit connection: listener.Connection, tokens: Tokens) {
+pub fn handle_connection(
+  edit connection: listener.Connection,
+  tokens: Tokens,
+  reference: Reference,
+) {
   first_line = read_request(edit connection, max_sign_in_size)
   caller = sign_in(connection.socket, first_line, tokens) else return connection.send("ERR token\n")
   connection.send("{greeting(caller)}\n")
 
   loop {
     line = read_request(edit connection, max_line_size)
-    reply = answer(caller, line) catch e {
+    reply = answer(caller, line, reference) catch e {
       match e {
         // The client may be speaking another protocol, so its later lines mustn't run as commands.
         Refusal(:unknown) => return connection.send("ERR unknown\n")
@@ -86,10 +91,10 @@ fn greeting(caller: Caller) -> Text {
   }
 }
 
-fn answer(caller: Caller, line: Str) -> Text {
+fn answer(caller: Caller, line: Str, reference: Reference) -> Text {
   match caller {
     :buyer => answer_buyer(line)
-    :instrument(name) => answer_instrument(name, line)
+    :instrument(name) => answer_instrument(name, line, reference)
   }
 }
 
@@ -99,14 +104,16 @@ fn answer_buyer(line: Str) -> Text {
       seed = Random.bytes(8).load_le64(0)
       replies.opened(change(state => state.open_lot(name, sacks, seed)))
     }
-    :count(name) => replies.counted(database.state().count(name))
+    :count(name) => replies.lot_count(database.state().readings_of(name))
   }
 }
 
-fn answer_instrument(name: Str, line: Str) -> Text {
+fn answer_instrument(name: Str, line: Str, reference: Reference) -> Text {
   match protocol.parse_instrument_message(line) {
     :fibers(number, label, widths) =>
       replies.counted(change(state => state.add_fibers(name, number, label, widths)))
+    :check(number, measured) =>
+      replies.checked(change(state => state.add_check(name, number, measured, reference)))
   }
 }
 

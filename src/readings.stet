@@ -1,0 +1,41 @@
+// What one instrument has measured of one tuft. A passed check only shows that the instrument was
+// right at that moment, so fibers stay unchecked until the next one.
+import server/store
+import ./fibers { Tally }
+
+pub type Reading {
+  pub readonly settled: Tally = Tally(),    // No later check can change these.
+  pub readonly unchecked: Tally = Tally(),  // These came after the instrument's latest check.
+}
+
+pub Reading is store.Row
+
+pub fn Reading.new() -> Reading { Reading {} }
+
+pub fn Reading.tally(self) -> Tally { @settled.plus(@unchecked) }
+
+pub fn Reading.total(self) -> Int { @settled.total() + @unchecked.total() }
+
+// Returns how the fibers were counted.
+pub fn Reading.add(edit self, measured: Tally, is_usable: Bool) -> Tally {
+  if is_usable {
+    @unchecked = @unchecked.plus(measured)
+    return measured
+  }
+
+  @settled = @settled.plus(measured.all_rejected())
+  measured.all_rejected()
+}
+
+// Nobody knows when an instrument that fails began to drift, so that rejects all that it has
+// measured since it last passed.
+pub fn Reading.settle(edit self, has_passed: Bool) {
+  @settled = @settled.plus(if has_passed { @unchecked } else { @unchecked.all_rejected() })
+  @unchecked = Tally()
+}
+
+pub fn combined(readings: [Reading]) -> Tally {
+  var tally = Tally()
+  for reading in readings { tally = tally.plus(reading.tally()) }
+  tally
+}
