@@ -233,3 +233,25 @@ test "fibers are rejected for good unless the check before them passed" {
     expect send("buyer", "COUNT bat") == "OK down=1 coarse=0 rejected=3 unchecked=1"
   })
 }
+
+// ## Sacks
+
+// The widths of a tuft, as an instrument sends them.
+fn widths(width: Str, count: Size = 100) -> Text { " {width}".repeat(count).trim() }
+
+test "the sacks are listed as they were drawn, and a tuft on two instruments is one tuft" {
+  with_instruments(() => {
+    [first, second] = open_lot("buyer", "dorj", 2)[..] else panic("the lot has two sacks")
+    _ = send("east", "FIBERS 2 dorj {first} 1 {widths("15", 50)} 70")
+    _ = send("west", "FIBERS 2 dorj {first} 1 {widths("17", 50)} ?")
+    _ = send("east", "FIBERS 3 dorj {first} 2 {widths("17")}")
+    _ = send("east", "FIBERS 4 dorj {second} 1 {widths("15")}")
+    _ = send("west", "FIBERS 3 dorj {second} 1 {widths("15")}")
+    expect send("buyer", "SACKS dorj").lines() == [
+      "OK 2",
+      "sack={first} tufts=2 down=200 coarse=1 rejected=1 mean=16.50 tuft_sd=0.71 fiber_sd=0.87",
+      "sack={second} tufts=1 down=200 coarse=0 rejected=0",
+    ]
+    expect send("buyer", "SACKS nobody") == "ERR missing"
+  })
+}

@@ -3,7 +3,10 @@ import ./fibers { Microns }
 import ./labels { Label, LotName, SackNumber, TuftNumber }
 import ./refusal { Refusal }
 
-pub type BuyerRequest = open(lot: LotName, sacks: SackNumber) | count(lot: LotName)
+pub type BuyerRequest =
+  | open(lot: LotName, sacks: SackNumber)
+  | count(lot: LotName)
+  | sacks(lot: LotName)
 
 pub type InstrumentMessage =
   | fibers(number: Int, label: Label, widths: List<Microns?>)
@@ -13,7 +16,8 @@ pub fn parse_buyer_request(line: Str) -> BuyerRequest {
   match line.words().list()[..] {
     ["OPEN", lot, sacks] => :open(parse_lot(lot), parse_sack(sacks))
     ["COUNT", lot] => :count(parse_lot(lot))
-    ["OPEN" | "COUNT", ..] => fail Refusal.bad
+    ["SACKS", lot] => :sacks(parse_lot(lot))
+    ["OPEN" | "COUNT" | "SACKS", ..] => fail Refusal.bad
     else => fail Refusal.unknown
   }
 }

@@ -1,6 +1,7 @@
 // Words the replies. README.md explains each field.
 import ./fibers { Tally }
 import ./readings { Reading }
+import ./sacks { Sack }
 import ./state { CheckOutcome, Lot }
 
 pub fn opened(lot: Lot) -> Text { "OK draw={lot.draw.map(sack => "{sack}").join(",")}" }
@@ -17,6 +18,20 @@ pub fn checked(outcome: CheckOutcome) -> Text {
 
 pub fn lot_count(all: [Reading]) -> Text {
   "OK {counts(readings.combined(all))} unchecked={all.sum(reading => reading.unchecked.total())}"
+}
+
+pub fn sack_list(all: [Sack]) -> Text {
+  "OK {all.size}\n{all.map(sack => sack_line(sack)).join("\n")}"
+}
+
+fn sack_line(sack: Sack) -> Text {
+  var line = "sack={sack.number} tufts={sack.tufts()} {counts(sack.tally)}"
+  if sack.is_sampled() {
+    line.add(" mean={sack.mean().to_fixed(2)} tuft_sd={sack.variance().sqrt().to_fixed(2)}")
+    line.add(" fiber_sd={sack.tally.deviation().to_fixed(2)}")
+  }
+
+  line
 }
 
 fn counts(tally: Tally) -> Text {

@@ -7,6 +7,7 @@ import ./instruments { Instrument, Reference }
 import ./labels { Label, LotName, SackNumber, TuftNumber }
 import ./readings { Reading }
 import ./refusal { Refusal }
+import ./sacks { Sack }
 
 // A check settles all of an instrument's unchecked tufts in one change, which other writers wait
 // for.
@@ -76,6 +77,22 @@ pub fn State.open_lot(edit self, name: LotName, sacks: SackNumber, seed: u64) ->
 pub fn State.readings_of(self, name: LotName) -> List<Reading> {
   if not @lots.has(name) { fail Refusal.missing }
   @readings.all().under(name).values()
+}
+
+// Returns all of a lot's sacks, in the order that they were drawn.
+pub fn State.sacks_of(self, name: LotName) -> List<Sack> {
+  @lot(name).draw.map(sack => Sack(sack, @tufts_of(name, sack)))
+}
+
+// A tuft that several instruments have measured is still one tuft.
+fn State.tufts_of(self, name: LotName, sack: SackNumber) -> List<Tally> {
+  var tufts = Map<TuftNumber, Tally>()
+  for row in @readings.all().under((name, sack)) {
+    edit tuft = tufts.get_or_insert(row.key().2, Tally())
+    tuft = tuft.plus(row.value().tally())
+  }
+
+  tufts.values()
 }
 
 // ## Instruments

@@ -105,6 +105,7 @@ fn answer_buyer(line: Str) -> Text {
       replies.opened(change(state => state.open_lot(name, sacks, seed)))
     }
     :count(name) => replies.lot_count(database.state().readings_of(name))
+    :sacks(name) => replies.sack_list(database.state().sacks_of(name))
   }
 }
 

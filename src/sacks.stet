@@ -1,0 +1,37 @@
+// What has been measured of one sack. Fibers that grew side by side are alike, so a tuft is one
+// observation of its sack, however many fibers it has.
+import ./fibers { Tally }
+import ./labels { SackNumber }
+import ./statistics
+
+const min_down_per_tuft = 100
+
+// It takes two tufts to see how much a sack varies.
+const min_tufts_per_sack = 2
+
+pub type Sack {
+  pub readonly number: SackNumber,
+  pub readonly tally: Tally,  // of all its fibers
+
+  // The mean width of each tuft that has enough down to count, in microns.
+  pub readonly tuft_means: List<F64>,
+}
+
+pub fn Sack.new(number: SackNumber, tufts: [Tally]) -> Sack {
+  var tally = Tally(), tuft_means = List<F64>()
+  for tuft in tufts {
+    tally = tally.plus(tuft)
+    if tuft.down >= min_down_per_tuft { tuft_means.push(tuft.mean()) }
+  }
+
+  Sack { number, tally, tuft_means }
+}
+
+pub fn Sack.tufts(self) -> Size { @tuft_means.size }
+
+pub fn Sack.is_sampled(self) -> Bool { @tufts() >= min_tufts_per_sack }
+
+pub fn Sack.mean(self) -> F64 { statistics.mean(@tuft_means) }
+
+// How much its tufts differ from each other.
+pub fn Sack.variance(self) -> F64 { statistics.variance(@tuft_means) }
