@@ -4,10 +4,10 @@ import server/store
 pub type Microns = Decimal(2)
 
 // Anything thinner or thicker than these is dust, straw or two fibers lying together.
-const thinnest_fiber: Microns = 5
+pub const thinnest_fiber: Microns = 5
 const thickest_fiber: Microns = 200
 
-const thickest_down: Microns = 30
+pub const thickest_down: Microns = 30
 
 pub type Kind = down | coarse | rejected
 

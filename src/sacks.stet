@@ -35,3 +35,6 @@ pub fn Sack.mean(self) -> F64 { statistics.mean(@tuft_means) }
 
 // How much its tufts differ from each other.
 pub fn Sack.variance(self) -> F64 { statistics.variance(@tuft_means) }
+
+// Raw cashmere is mostly down, by count. This is true once plenty of fibers have shown the reverse.
+pub fn Sack.is_mostly_hair(self) -> Bool { @tally.coarse >= 1_000 and @tally.coarse > @tally.down }

@@ -1,0 +1,79 @@
+// Estimates a lot's fineness from a two-stage sample: some of its sacks, and some tufts of each.
+// All widths here are in microns.
+import ./instruments
+import ./sacks { Sack }
+import ./statistics
+
+// A few tufts or sacks can agree by luck, so neither is taken to vary by less than 0.25 µm.
+const min_variance = 0.25 * 0.25
+
+pub data Estimate {
+  mean: F64,
+
+  // How much the sacks differ from each other, which one sack can't show.
+  between_variance: F64?,
+
+  // How much the tufts of one sack differ from each other, pooled over the sacks.
+  within_variance: F64,
+
+  // The uncertainty that comes from the sacks that weren't opened, and from the tufts that weren't
+  // taken out of those that were.
+  sack_margin: F64,
+  tuft_margin: F64,
+}
+
+// `sampled` has to be a random choice from a lot of `lot_size` sacks.
+pub fn estimate(sampled: [Sack], lot_size: Size) -> Estimate {
+  require sampled.all(sack => sack.is_sampled())
+  require min(2, lot_size) <= sampled.size <= lot_size and lot_size >= 1
+
+  means = sampled.map(sack => sack.mean())
+  count = F64(sampled.size)
+  opened_share = count / F64(lot_size)
+
+  within_variance =
+    sampled.sum(sack => sack.variance() * freedom(sack)) / sampled.sum(sack => freedom(sack))
+
+  // How far each sack's mean may be off, and Satterthwaite's degrees of freedom for their sum.
+  noise = sampled.sum(sack => noise_in_mean(sack, within_variance))
+  noise_freedom = noise.powi(2)
+    / sampled.sum(sack => noise_in_mean(sack, within_variance).powi(2) / freedom(sack))
+  tuft_margin = statistics.margin(opened_share * noise / count.powi(2), noise_freedom)
+
+  // The sacks' means can't be expected to agree better than they're known.
+  between_variance: F64? = if means.size >= 2 { statistics.variance(means) } else { none }
+  sack_margin = match between_variance {
+    some(observed) => {
+      assumed = max(max(observed, noise / count), min_variance)
+      statistics.margin((1.0 - opened_share) * assumed / count, count - 1.0)
+    }
+    none => 0.0  // The lot has no other sack.
+  }
+
+  Estimate {
+    mean: statistics.mean(means),
+    between_variance,
+    within_variance,
+    sack_margin,
+    tuft_margin,
+  }
+}
+
+// How far the lot's fineness may be from `mean`. An instrument can be off by its tolerance on every
+// fiber, so that part is added whole, and no amount of sampling shrinks it.
+pub fn Estimate.margin(self) -> F64 {
+  (@sack_margin.powi(2) + @tuft_margin.powi(2)).sqrt() + F64(instruments.tolerance)
+}
+
+// How much one more tuft from this sack would tell us, for comparing it with the others.
+pub fn Estimate.gain_from_tuft(self, sack: Sack) -> F64 {
+  noise_in_mean(sack, @within_variance) / F64(sack.tufts() + 1)
+}
+
+fn freedom(sack: Sack) -> F64 { F64(sack.tufts() - 1) }
+
+// The error variance of a sack's mean. An uneven sack is judged by its own tufts, but an even one
+// gets no credit for what may be luck.
+fn noise_in_mean(sack: Sack, within_variance: F64) -> F64 {
+  max(max(sack.variance(), within_variance), min_variance) / F64(sack.tufts())
+}

@@ -1,0 +1,43 @@
+import ./fibers
+import ./samples { sack }
+
+fn is_near(value: F64, expected: F64) -> Bool { (value - expected).abs() < 0.000_01 }
+
+// The expected values were worked out apart from this code. The sacks have 3 degrees of freedom,
+// and the tufts have 4.84.
+test "a worked example" {
+  sampled = [
+    sack(1, [15.8, 16.2]),
+    sack(2, [16.0, 17.2, 16.3]),
+    sack(3, [15.1, 15.5]),
+    sack(4, [16.4, 16.6]),
+  ]
+  found = estimate(sampled, 10)
+  expect is_near(found.mean, 16.075)
+  expect found.between_variance is some(between) and is_near(between, 0.3225)
+  expect is_near(found.within_variance, 0.192)
+  expect is_near(found.sack_margin, 1.284_688)
+  expect is_near(found.tuft_margin, 0.470_747)
+  expect is_near(found.margin(), 1.468_220)
+}
+
+test "once every sack is open, only the tufts are in doubt" {
+  found = estimate([sack(1, [14, 14.5]), sack(2, [18, 18.5])], 2)
+  expect found.sack_margin == 0.0
+  expect found.tuft_margin > 0.0
+}
+
+test "samples that agree exactly aren't taken for certainty" {
+  found = estimate([sack(1, [16, 16]), sack(2, [16, 16]), sack(3, [16, 16])], 10)
+  expect is_near(found.sack_margin, 9.925 * 0.25 * (0.7 / 3.0).sqrt())
+  expect found.tuft_margin > 0.0
+}
+
+test "many tufts of an even sack don't hide an uneven one" {
+  even = sack(1, List<fibers.Microns>.filled(100, 16))
+  expect estimate([even, sack(2, [14, 18])], 2).margin() > 2.0
+}
+
+test "a lot of one sack has no variation between sacks" {
+  expect estimate([sack(1, [15, 16, 17])], 1).between_variance is none
+}

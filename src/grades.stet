@@ -1,0 +1,31 @@
+// The grades, which go by the mean width of a lot's down.
+import ./fibers { Microns }
+
+pub type Grade = superfine | first | second | third | ungraded
+
+// A width on a boundary gets the finer grade.
+pub fn grade_of(width: Microns) -> Grade {
+  if width <= 15.50 { return :superfine }
+  if width <= 16.50 { return :first }
+  if width <= 17.50 { return :second }
+  if width <= 19.00 { return :third }
+  :ungraded
+}
+
+// The widths that a lot's fineness could be. Both ends are included.
+pub data Range { low: Microns, high: Microns } where low <= high
+
+// Returns none unless the whole range fits one grade.
+pub fn Range.grade(self) -> Grade? {
+  if grade_of(@low) == grade_of(@high) { grade_of(@low) } else { none }
+}
+
+// From the finest to the coarsest.
+pub fn Range.possible_grades(self) -> List<Grade> {
+  Grade.all.filter(grade => Int(grade_of(@low)) <= Int(grade) <= Int(grade_of(@high)))
+}
+
+// The narrowest range that covers both.
+pub fn Range.joined(self, other: Range) -> Range {
+  Range { low: min(@low, other.low), high: max(@high, other.high) }
+}

@@ -1,0 +1,17 @@
+test grade_of {
+  15.50 => :superfine
+  15.51 => :first
+  16.50 => :first
+  16.51 => :second
+  17.50 => :second
+  17.51 => :third
+  19.00 => :third
+  19.01 => :ungraded
+}
+
+test "a range has a grade only if all of it fits" {
+  expect Range { low: 15.51, high: 16.50 }.grade() == :first
+  expect Range { low: 15.50, high: 16.50 }.grade() is none
+  expect Range { low: 15.51, high: 16.51 }.grade() is none
+  expect Range { low: 15.50, high: 16.51 }.possible_grades() == [:superfine, :first, :second]
+}

@@ -1,0 +1,101 @@
+// Decides whether a lot has been sampled enough to grade, and if not, which sack comes next.
+import ./estimates { Estimate }
+import ./fibers { Microns }
+import ./grades { Grade, Range }
+import ./labels { SackNumber }
+import ./sacks { Sack }
+
+// A lot with fewer sacks than this needs all of them sampled, and just as many tufts.
+const min_sacks = 3
+const min_tufts = 6
+
+// Half of a range this narrow is the instruments' tolerance, so more sampling would do little.
+const narrowest_useful_range: Microns = 0.40
+
+// What the sample says about a lot. The deviations are between sacks, and between a sack's tufts.
+pub data Finding {
+  mean: Microns,
+  range: Range,
+  between_deviation: Microns?,
+  within_deviation: Microns,
+  sacks: Size,
+  tufts: Size,
+}
+
+pub data FinalGrade { grade: Grade, finding: Finding }
+
+// What the next sack needs.
+pub type Need =
+  | start  // It doesn't have its first two tufts yet.
+  | tuft   // One more tuft.
+  | down   // It seems to be full of hair, so it may never give a tuft with enough down.
+
+pub type Verdict =
+  | final(FinalGrade)
+  | sample(sack: SackNumber, need: Need, so_far: Finding?)
+  | check(Finding)      // There's no more to sample, but some fibers are unchecked.
+  | undecided(Finding)  // The range crosses a boundary, and more sampling won't help much.
+
+// `lot` has all of the lot's sacks, in the order that they were drawn.
+pub fn judge(lot: [Sack], has_unchecked: Bool) -> Verdict {
+  require not lot.is_empty()
+
+  // Only the sacks that were sampled in their turn are a random choice from the lot.
+  drawn = lot[..lot.find_where(sack => not sack.is_sampled()) else lot.size]
+  if drawn.size < min(min_sacks, lot.size) { return start_on(lot[drawn.size], none) }
+
+  estimate = estimates.estimate(drawn, lot.size)
+  tufts = drawn.sum(sack => sack.tufts())
+  if tufts < min_tufts {
+    sack = best_for_tuft(drawn, estimate) else panic("with so few tufts, no sack is exhausted")
+    return :sample(sack, :tuft, none)
+  }
+
+  // A sack that was picked by hand can widen the range, but it can't narrow it or move the mean.
+  sampled = lot.filter(sack => sack.is_sampled())
+  finding = Finding {
+    mean: to_microns(estimate.mean, :half_even),
+    range: range_of(estimate).joined(range_of(estimates.estimate(sampled, lot.size))),
+    between_deviation: estimate.between_variance.map(variance => deviation(variance)),
+    within_deviation: deviation(estimate.within_variance),
+    sacks: drawn.size,
+    tufts,
+  }
+
+  grade = finding.range.grade()
+  if grade is none and finding.range.high - finding.range.low > narrowest_useful_range {
+    for_tuft = best_for_tuft(drawn, estimate)
+    has_skipped = sampled.size > drawn.size
+    prefers_new = has_skipped or estimate.sack_margin >= estimate.tuft_margin or for_tuft is none
+    if prefers_new and lot.get(drawn.size) is some(next) { return start_on(next, finding) }
+    if for_tuft is some(sack) { return :sample(sack, :tuft, finding) }
+  }
+
+  if has_unchecked { return :check(finding) }
+  :final(FinalGrade { grade: grade else return :undecided(finding), finding })
+}
+
+fn start_on(sack: Sack, so_far: Finding?) -> Verdict {
+  :sample(sack.number, if sack.is_mostly_hair() { :down } else { :start }, so_far)
+}
+
+// Returns none if no sack can give another tuft.
+fn best_for_tuft(drawn: [Sack], estimate: Estimate) -> SackNumber? {
+  with_room = drawn.filter(sack => sack.tufts() < labels.max_tufts)
+  with_room.min_by(sack => -estimate.gain_from_tuft(sack))?.number
+}
+
+// This is rounded outward, so that rounding never makes a range fit a grade. It stops at the limits
+// of down, which down's mean can't be outside.
+fn range_of(estimate: Estimate) -> Range {
+  Range {
+    low: max(to_microns(estimate.mean - estimate.margin(), :floor), fibers.thinnest_fiber),
+    high: min(to_microns(estimate.mean + estimate.margin(), :ceiling), fibers.thickest_down),
+  }
+}
+
+fn deviation(variance: F64) -> Microns { to_microns(variance.sqrt(), :half_even) }
+
+fn to_microns(width: F64, rounding: Round) -> Microns {
+  Microns.from_float(width, rounding) else panic("an estimate of down is small and finite")
+}
