@@ -255,3 +255,109 @@ test "the sacks are listed as they were drawn, and a tuft on two instruments is 
     expect send("buyer", "SACKS nobody") == "ERR missing"
   })
 }
+
+// ## Grades
+
+const first_grade =
+  "OK FINAL grade=first mean=16.00 low=15.54 high=16.46 sacks=1 tufts=7 tuft_sd=0.00"
+
+// Has east measure seven tufts of "bat", which is enough for `first_grade`. Its next message is 9.
+fn sample_bat() {
+  for tuft in 1..=7 {
+    reply = send("east", "FIBERS {tuft + 1} bat 1 {tuft} {widths("16")}")
+    expect reply == "OK down=100 coarse=0 rejected=0"
+  }
+}
+
+test "a buyer who follows the advice gets a grade from some of the sacks" {
+  with_instruments(() => {
+    draw = open_lot("buyer", "dorj", 8)
+    var number = 2
+    for sack in draw[..3] {
+      expect send("buyer", "GRADE dorj") == "OK SAMPLE sack={sack} need=start"
+      for tuft, width in ["13.9", "14.1"] {
+        _ = send("east", "FIBERS {number} dorj {sack} {tuft + 1} {widths(width)} 75 ?")
+        number += 1
+      }
+    }
+
+    found = "mean=14.00 low=12.71 high=15.29 sacks=3 tufts=6 tuft_sd=0.14 sack_sd=0.00"
+    expect send("buyer", "GRADE dorj") == "OK CHECK instruments=east {found}"
+    expect send("east", "CHECK {number} 16.02") == "OK passed confirmed=612"
+    expect send("buyer", "GRADE dorj") == "OK FINAL grade=superfine {found}"
+    expect send("buyer", "GRADE nobody") == "ERR missing"
+  })
+}
+
+test "a lot on a boundary is told both grades, and can still be sampled" {
+  with_instruments(() => {
+    for tuft in 1..=50 {
+      _ = send("east", "FIBERS {tuft + 1} bat 1 {tuft} {widths("16.5")}")
+    }
+
+    _ = send("east", "CHECK 52 16")
+    expect send("buyer", "GRADE bat")
+      == "OK UNDECIDED grades=first,second mean=16.50 low=16.30 high=16.70 sacks=1 tufts=50 tuft_sd=0.00"
+    expect send("east", "FIBERS 53 bat 1 51 16") == "OK down=1 coarse=0 rejected=0"
+  })
+}
+
+test "after a failed check, the sack has to be sampled again" {
+  with_instruments(() => {
+    sample_bat()
+    expect send("east", "CHECK 9 16.40") == "OK failed rejected=700"
+    expect send("buyer", "GRADE bat") == "OK SAMPLE sack=1 need=start"
+  })
+}
+
+test "a grade waits for every instrument that has measured the lot, and for no other" {
+  with_instruments(() => {
+    sample_bat()
+    _ = send("west", "FIBERS 2 bat 1 1 16")
+    expect send("buyer", "GRADE bat").starts_with("OK CHECK instruments=east,west mean=")
+    _ = send("east", "CHECK 9 16")
+    expect send("buyer", "GRADE bat").starts_with("OK CHECK instruments=west mean=")
+    _ = send("west", "CHECK 3 16")
+    expect send("buyer", "OPEN bat-2 1") == "OK draw=1"
+    _ = send("west", "FIBERS 4 bat-2 1 1 16")
+    expect send("buyer", "GRADE bat") == first_grade
+  })
+}
+
+test "fibers that arrive as a grade is read either hold it up or are rejected" {
+  with_instruments(() => {
+    sample_bat()
+    _ = send("east", "CHECK 9 16")
+    (graded, counted) = simulate(only: [], () => {
+      tasks.all(() => send("buyer", "GRADE bat"), () => send("west", "FIBERS 2 bat 1 8 25"))
+    })
+
+    if graded == first_grade {
+      expect counted == "OK down=0 coarse=0 rejected=1"
+    } else {
+      expect graded.starts_with("OK CHECK instruments=west ")
+      expect counted == "OK down=1 coarse=0 rejected=0"
+    }
+  })
+}
+
+test "whatever fails, a grade that was called final stays final" {
+  with_instruments(() => {
+    sample_bat()
+    _ = send("east", "CHECK 9 16")
+    told = simulate(() => send("buyer", "GRADE bat"))
+    expect told == first_grade or told is "" | "ERR down"
+
+    power_loss()
+    start([])
+    _ = sign_in_instrument("late", "east")
+    late = send("late", "FIBERS 10 bat 1 8 {widths("25")}")
+    if told == first_grade {
+      expect late == "OK down=0 coarse=0 rejected=100"
+      _ = send("late", "CHECK 11 ?")
+      sign_in_buyer("after")
+      expect send("after", "GRADE bat") == first_grade
+      expect send("after", "COUNT bat") == "OK down=700 coarse=0 rejected=100 unchecked=0"
+    }
+  })
+}

@@ -7,6 +7,7 @@ pub type BuyerRequest =
   | open(lot: LotName, sacks: SackNumber)
   | count(lot: LotName)
   | sacks(lot: LotName)
+  | grade(lot: LotName)
 
 pub type InstrumentMessage =
   | fibers(number: Int, label: Label, widths: List<Microns?>)
@@ -17,7 +18,8 @@ pub fn parse_buyer_request(line: Str) -> BuyerRequest {
     ["OPEN", lot, sacks] => :open(parse_lot(lot), parse_sack(sacks))
     ["COUNT", lot] => :count(parse_lot(lot))
     ["SACKS", lot] => :sacks(parse_lot(lot))
-    ["OPEN" | "COUNT" | "SACKS", ..] => fail Refusal.bad
+    ["GRADE", lot] => :grade(parse_lot(lot))
+    ["OPEN" | "COUNT" | "SACKS" | "GRADE", ..] => fail Refusal.bad
     else => fail Refusal.unknown
   }
 }

@@ -3,6 +3,7 @@ import ./fibers { Tally }
 import ./readings { Reading }
 import ./sacks { Sack }
 import ./state { CheckOutcome, Lot }
+import ./verdicts { FinalGrade, Finding, Verdict }
 
 pub fn opened(lot: Lot) -> Text { "OK draw={lot.draw.map(sack => "{sack}").join(",")}" }
 
@@ -32,6 +33,26 @@ fn sack_line(sack: Sack) -> Text {
   }
 
   line
+}
+
+pub fn verdict(reached: Verdict) -> Text {
+  match reached {
+    :final(FinalGrade { grade, finding }) => "OK FINAL grade={grade.name} {fields(finding)}"
+    :sample(sack, need, none) => "OK SAMPLE sack={sack} need={need.name}"
+    :sample(sack, need, some(so_far)) => "OK SAMPLE sack={sack} need={need.name} {fields(so_far)}"
+    :check(instruments, so_far) => "OK CHECK instruments={instruments.join(",")} {fields(so_far)}"
+    :undecided(finding) => {
+      grades = finding.range.possible_grades().map(grade => grade.name)
+      "OK UNDECIDED grades={grades.join(",")} {fields(finding)}"
+    }
+  }
+}
+
+fn fields(finding: Finding) -> Text {
+  var text = "mean={finding.mean} low={finding.range.low} high={finding.range.high}"
+  text.add(" sacks={finding.sacks} tufts={finding.tufts} tuft_sd={finding.within_deviation}")
+  if finding.between_deviation is some(between) { text.add(" sack_sd={between}") }
+  text
 }
 
 fn counts(tally: Tally) -> Text {

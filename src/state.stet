@@ -8,6 +8,7 @@ import ./labels { Label, LotName, SackNumber, TuftNumber }
 import ./readings { Reading }
 import ./refusal { Refusal }
 import ./sacks { Sack }
+import ./verdicts { FinalGrade, Verdict }
 
 // A check settles all of an instrument's unchecked tufts in one change, which other writers wait
 // for.
@@ -34,6 +35,7 @@ pub data CheckOutcome { has_passed: Bool, fibers: Int }
 
 pub type State {
   lots: store.Table<LotName, Lot> = store.Table(),
+  finals: store.Table<LotName, FinalGrade> = store.Table(),
   instruments: store.Table<Text, Instrument> = store.Table(),
   readings: store.Table<ReadingKey, Reading, store.InMemory, ReadingIndexes> = store.Table(),
 
@@ -54,6 +56,9 @@ pub State is saved_state.Stored {
     newly_counted = after.readings.total_change(before.readings, reading => reading.total())
     newly_received = i128(after.fibers_received) - before.fibers_received
     tx.guard_rule("every fiber is counted once", newly_counted == newly_received)
+
+    finals_are_fixed = after.finals.all_old_rows(before.finals, _ => false)
+    tx.guard_rule("a final grade never changes", finals_are_fixed)
   }
 }
 
@@ -95,6 +100,32 @@ fn State.tufts_of(self, name: LotName, sack: SackNumber) -> List<Tally> {
   tufts.values()
 }
 
+// ## Grades
+
+// A grade that this calls final may not have been saved yet, so tell nobody until `grade` has.
+pub fn State.judge(self, name: LotName) -> Verdict {
+  if @finals.get(name) is some(saved) { return :final(saved) }
+  verdicts.judge(@sacks_of(name), @unchecked_by(name))
+}
+
+pub fn State.is_final(self, name: LotName) -> Bool { @finals.has(name) }
+
+// Judges a lot, and saves its grade if that's final.
+pub fn State.grade(edit self, name: LotName) -> Verdict {
+  verdict = @judge(name)
+  if verdict is :final(grade) and not @is_final(name) { @finals.insert(name, grade) }
+  verdict
+}
+
+fn State.unchecked_by(self, name: LotName) -> List<Text> {
+  var names = Set<Text>()
+  for row in @readings.all().under(name) {
+    if row.value().unchecked.total() > 0 { names.add(row.key().3) }
+  }
+
+  names.keys().sorted()
+}
+
 // ## Instruments
 
 pub fn State.instrument(self, name: Str) -> Instrument { @instruments.get(name) else Instrument() }
@@ -116,7 +147,8 @@ pub fn State.add_fibers(
   is_at_limit = @readings.count_by(it => it.unchecked_by, sender) >= max_unchecked_tufts
   if is_at_limit and reading.unchecked.total() == 0 { fail Refusal.check }
 
-  counted = reading.add(fibers.tally(widths), instrument.passed_last_check)
+  is_usable = instrument.passed_last_check and not @is_final(label.lot)
+  counted = reading.add(fibers.tally(widths), is_usable)
   @readings.put(key, reading)
   @instruments.put(sender, instrument)
   @fibers_received += widths.size

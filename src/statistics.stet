@@ -24,5 +24,7 @@ const t_table: List<F64> = [
 // Half the width of a 99% confidence interval. Degrees of freedom are rounded down to a row of the
 // table, which errs on the wide side.
 pub fn margin(error_variance: F64, degrees_of_freedom: F64) -> F64 {
-  t_table[degrees_of_freedom.to_int_clamped(1, t_table.size) - 1] * error_variance.sqrt()
+  // A whole number that a division left just short shouldn't lose a row.
+  row = (degrees_of_freedom + 1e-9).to_int_clamped(1, t_table.size)
+  t_table[row - 1] * error_variance.sqrt()
 }

@@ -7,10 +7,12 @@ import server/config
 import server/listener
 import server/rules
 import ./instruments { Reference }
+import ./labels { LotName }
 import ./protocol
 import ./refusal { Refusal }
 import ./replies
 import ./state { database, State }
+import ./verdicts { Verdict }
 
 const max_sign_in_size = 1_024
 const max_line_size = 65_536  // enough for some 10,000 widths
@@ -106,7 +108,17 @@ fn answer_buyer(line: Str) -> Text {
     }
     :count(name) => replies.lot_count(database.state().readings_of(name))
     :sacks(name) => replies.sack_list(database.state().sacks_of(name))
+    :grade(name) => replies.verdict(grade(name))
   }
+}
+
+// Only the first final answer has to be saved. Fibers may arrive before its change gets a turn, so
+// the lot is judged again there.
+fn grade(name: LotName) -> Verdict {
+  saved = database.state()
+  verdict = saved.judge(name)
+  if verdict is not :final(_) or saved.is_final(name) { return verdict }
+  change(state => state.grade(name))
 }
 
 fn answer_instrument(name: Str, line: Str, reference: Reference) -> Text {

@@ -33,11 +33,13 @@ pub type Need =
 pub type Verdict =
   | final(FinalGrade)
   | sample(sack: SackNumber, need: Need, so_far: Finding?)
-  | check(Finding)      // There's no more to sample, but some fibers are unchecked.
+  // There's no more to sample, but some fibers are unchecked.
+  | check(instruments: List<Text>, so_far: Finding)
   | undecided(Finding)  // The range crosses a boundary, and more sampling won't help much.
 
-// `lot` has all of the lot's sacks, in the order that they were drawn.
-pub fn judge(lot: [Sack], has_unchecked: Bool) -> Verdict {
+// `lot` has all of the lot's sacks, in the order that they were drawn. `unchecked_by` names the
+// instruments that have measured some of it since their latest check.
+pub fn judge(lot: [Sack], unchecked_by: [Text]) -> Verdict {
   require not lot.is_empty()
 
   // Only the sacks that were sampled in their turn are a random choice from the lot.
@@ -71,7 +73,7 @@ pub fn judge(lot: [Sack], has_unchecked: Bool) -> Verdict {
     if for_tuft is some(sack) { return :sample(sack, :tuft, finding) }
   }
 
-  if has_unchecked { return :check(finding) }
+  if not unchecked_by.is_empty() { return :check(copy unchecked_by, finding) }
   :final(FinalGrade { grade: grade else return :undecided(finding), finding })
 }
 

@@ -13,58 +13,58 @@ fn even_sacks(count: Size, width: Microns) -> List<Sack> {
 }
 
 test "thousands of fibers from one tuft, or many tufts from one sack, grade nothing" {
-  expect judge(lot_of(5, [Sack(1, [tuft(13, 10_000)])]), false) == :sample(1, :start, none)
+  expect judge(lot_of(5, [Sack(1, [tuft(13, 10_000)])]), []) == :sample(1, :start, none)
   many_tufts = sack(1, List<Microns>.filled(100, 13))
-  expect judge(lot_of(5, [many_tufts]), false) == :sample(2, :start, none)
-  expect judge(lot_of(5, even_sacks(2, 13)), false) == :sample(3, :start, none)
-  expect judge(lot_of(5, even_sacks(3, 13)), false) is :final(FinalGrade { grade: :superfine, .. })
+  expect judge(lot_of(5, [many_tufts]), []) == :sample(2, :start, none)
+  expect judge(lot_of(5, even_sacks(2, 13)), []) == :sample(3, :start, none)
+  expect judge(lot_of(5, even_sacks(3, 13)), []) is :final(FinalGrade { grade: :superfine, .. })
 }
 
 test "a lot of one or two sacks needs all of them, and six tufts" {
-  expect judge([sack(1, [13, 13, 13, 13, 13])], false) == :sample(1, :tuft, none)
-  expect judge([sack(1, [13, 13, 13, 13, 13, 13])], false) is :final(_)
-  expect judge(lot_of(2, [sack(1, [13, 13, 13, 13, 13, 13])]), false) == :sample(2, :start, none)
-  expect judge([sack(1, [13, 13, 13]), sack(2, [13, 13])], false) == :sample(2, :tuft, none)
+  expect judge([sack(1, [13, 13, 13, 13, 13])], []) == :sample(1, :tuft, none)
+  expect judge([sack(1, [13, 13, 13, 13, 13, 13])], []) is :final(_)
+  expect judge(lot_of(2, [sack(1, [13, 13, 13, 13, 13, 13])]), []) == :sample(2, :start, none)
+  expect judge([sack(1, [13, 13, 13]), sack(2, [13, 13])], []) == :sample(2, :tuft, none)
 }
 
 test "a grade waits for the instruments' checks, but advice doesn't" {
-  expect judge(even_sacks(3, 13), true) is :check(_)
-  expect judge(lot_of(10, even_sacks(3, 16)), true) is :sample(4, :start, some(_))
+  expect judge(even_sacks(3, 13), ["east"]) is :check(["east"], _)
+  expect judge(lot_of(10, even_sacks(3, 16)), ["east"]) is :sample(4, :start, some(_))
 }
 
 test "when the sacks disagree it opens another, and when tufts do it returns to their sack" {
   uneven_lot = [sack(1, [15, 15]), sack(2, [16, 16]), sack(3, [17, 17])]
-  expect judge(lot_of(4, uneven_lot), false) is :sample(4, :start, _)
+  expect judge(lot_of(4, uneven_lot), []) is :sample(4, :start, _)
   uneven_sack = [sack(1, [16, 16]), sack(2, [15, 17]), sack(3, [16, 16])]
-  expect judge(uneven_sack, false) is :sample(2, :tuft, _)
+  expect judge(uneven_sack, []) is :sample(2, :tuft, _)
 }
 
 test "sacks that were picked by hand can't make a grade" {
-  expect judge([Sack(9, [])] + even_sacks(8, 13), false) == :sample(9, :start, none)
+  expect judge([Sack(9, [])] + even_sacks(8, 13), []) == :sample(9, :start, none)
 }
 
 test "a sack that was picked by hand holds up a grade that it casts doubt on" {
   drawn = lot_of(9, even_sacks(3, 14))
-  expect judge(drawn + [sack(10, [14, 14])], false) is :final(_)
-  expect judge(drawn + [sack(10, [20, 20])], false) is :sample(4, :start, some(so_far))
+  expect judge(drawn + [sack(10, [14, 14])], []) is :final(_)
+  expect judge(drawn + [sack(10, [20, 20])], []) is :sample(4, :start, some(so_far))
     and so_far.mean == 14
     and so_far.sacks == 3
 }
 
 test "a lot on a boundary is undecided once its range is narrow" {
-  expect judge(even_sacks(10, 16.50), false) is :sample(_, :tuft, _)
-  expect judge(even_sacks(30, 16.50), true) is :check(_)
-  expect judge(even_sacks(30, 16.50), false) is :undecided(finding)
+  expect judge(even_sacks(10, 16.50), []) is :sample(_, :tuft, _)
+  expect judge(even_sacks(30, 16.50), ["east"]) is :check(["east"], _)
+  expect judge(even_sacks(30, 16.50), []) is :undecided(finding)
     and finding.range == Range { low: 16.31, high: 16.69 }
 }
 
 test "a wild lot is undecided once its sacks have given all of their tufts" {
   widths = List<Microns>.filled_by(100, i => if i % 2 == 0 { 5 } else { 28 })
-  expect judge([sack(1, widths[..99])], false) is :sample(1, :tuft, _)
-  expect judge([sack(1, widths)], false) is :undecided(_)
+  expect judge([sack(1, widths[..99])], []) is :sample(1, :tuft, _)
+  expect judge([sack(1, widths)], []) is :undecided(_)
 }
 
 test "a sack of hair is pointed out" {
   hair = Sack(1, [tuft(80, 500), tuft(80, 500).plus(tuft(16, 20))])
-  expect judge(lot_of(3, [hair]), false) == :sample(1, :down, none)
+  expect judge(lot_of(3, [hair]), []) == :sample(1, :down, none)
 }
