@@ -1,0 +1,69 @@
+// Checks the statistics as a whole. These tests make up lots whose true fineness is known, and
+// sample each as the server advises, asking again after every step. Asking that often gives a
+// misleading sample many chances, which the confidence level alone doesn't allow for.
+import random
+import ./fibers { Microns, Tally }
+import ./grades { Grade }
+import ./sacks { Sack }
+import ./samples
+import ./verdicts { Verdict }
+
+// How lots vary, in microns. `drift` is how far off the instrument reads, within its tolerance.
+data Herd { sacks: Size, between: F64, within: F64, drift: F64 = 0.0 }
+
+// Returns each sack's true fineness. Their mean is exactly `fineness`.
+fn make_lot(herd: Herd, fineness: F64, edit rng: random.Rng) -> List<F64> {
+  offsets = List.filled_by(herd.sacks, _ => herd.between * rng.normal())
+  center = offsets.sum() / F64(herd.sacks)
+  offsets.map(offset => fineness + offset - center)
+}
+
+fn follow_advice(herd: Herd, truth: [F64], edit rng: random.Rng) -> Verdict {
+  var tufts = List.filled(truth.size, List<Tally>())
+  var lot = List.filled_by(truth.size, i => Sack(i + 1, []))
+  loop {
+    verdict = verdicts.judge(lot, [])
+    :sample(number, _, _) = verdict else return verdict
+    width = truth[number - 1] + herd.within * rng.normal() + herd.drift
+    tufts[number - 1].push(samples.tuft(Microns.from_float(width, :half_even) else panic("huge")))
+    lot[number - 1] = Sack(number, tufts[number - 1])
+  }
+}
+
+data Outcomes { right: Int = 0, wrong: Int = 0, undecided: Int = 0, tufts: Int = 0 }
+
+fn grade_lots(count: Int, herd: Herd, fineness: F64, deserved: Grade) -> Outcomes {
+  var outcomes = Outcomes {}, rng = random.new(1)
+  for _ in 0..count {
+    match follow_advice(herd, make_lot(herd, fineness, edit rng), edit rng) {
+      :final(given) => {
+        if given.grade == deserved { outcomes.right += 1 } else { outcomes.wrong += 1 }
+        outcomes.tufts += given.finding.tufts
+      }
+      :undecided(_) => outcomes.undecided += 1
+      :sample(_, _, _) | :check(_, _) => panic("the advice was followed, and all was checked")
+    }
+  }
+
+  outcomes
+}
+
+const usual_herd = Herd { sacks: 10, between: 0.8, within: 0.5 }
+
+test "lots in the middle of a grade all get it, from 40 tufts or fewer on average" {
+  set_time_limit(120s)
+  outcomes = grade_lots(200, usual_herd, 16.0, :first)
+  expect outcomes.right == 200
+  expect outcomes.tufts <= 200 * 40
+}
+
+test "of lots a hundredth of a micron from a boundary, under 1% get a wrong final grade" {
+  set_time_limit(120s)
+  herd = Herd { ..usual_herd, sacks: each(1, 10) }
+  expect grade_lots(200, herd, 16.49, :first).wrong < 2
+}
+
+test "if the instrument also reads as coarse as its checks allow, under 4% do" {
+  set_time_limit(120s)
+  expect grade_lots(200, Herd { ..usual_herd, drift: 0.10 }, 16.49, :first).wrong < 8
+}
