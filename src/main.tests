@@ -1,6 +1,6 @@
 // These tests run the real main on a simulated network, disk and clock.
 import tasks
-import server/scenarios { power_loss, set_disk_fault, start, wait, write_bytes }
+import server/scenarios { close, power_loss, set_disk_fault, start, wait, write_bytes }
 
 with scenarios
 
@@ -358,6 +358,90 @@ test "whatever fails, a grade that was called final stays final" {
       sign_in_buyer("after")
       expect send("after", "GRADE bat") == first_grade
       expect send("after", "COUNT bat") == "OK down=700 coarse=0 rejected=100 unchecked=0"
+    }
+  })
+}
+
+// ## The server against a plain list of fibers
+
+type Sender = east | west
+
+table Sent | word: Str {
+  down     | "16"
+  coarse   | "70"
+  rejected | "?"
+}
+
+type Step = fiber(Sender, Sent) | check(Sender, passes: Bool) | resend(Sender) | grade | power_loss
+type Steps = List<Step> where it.size <= 16
+
+data ModelFiber { sender: Sender, counts_as: Sent, is_unchecked: Bool }
+
+// This begins as `sample_bat` leaves things.
+data Model {
+  fibers: List<ModelFiber> =
+    List.filled(700, ModelFiber { sender: :east, counts_as: :down, is_unchecked: true }),
+  has_passed: [Bool; 2] = [true, true],
+  last_number: [Int; 2] = [8, 1],
+  is_final: Bool = false,
+}
+
+fn Model.next_number(edit self, sender: Sender) -> Int {
+  @last_number[Int(sender)] += 1
+  @last_number[Int(sender)]
+}
+
+fn Model.count(self) -> Text {
+  counts = Sent.all.map(kind => "{kind.name}={@fibers.count(fiber => fiber.counts_as == kind)}")
+  "OK {counts.join(" ")} unchecked={@fibers.count(fiber => fiber.is_unchecked)}"
+}
+
+fn take_step(edit model: Model, step: Step) {
+  match step {
+    :fiber(sender, sent) => {
+      _ = send(sender.name, "FIBERS {model.next_number(sender)} bat 1 1 {sent.word}")
+      is_used = model.has_passed[Int(sender)] and not model.is_final
+      counts_as: Sent = if is_used { sent } else { :rejected }
+      model.fibers.push(ModelFiber { sender, counts_as, is_unchecked: is_used })
+    }
+    :check(sender, passes) => {
+      _ = send(sender.name, "CHECK {model.next_number(sender)} {if passes { 16 } else { 17 }}")
+      model.has_passed[Int(sender)] = passes
+      for edit fiber in model.fibers {
+        if fiber.sender != sender or not fiber.is_unchecked { continue }
+        fiber.is_unchecked = false
+        if not passes { fiber.counts_as = :rejected }
+      }
+    }
+    :resend(sender) => {
+      number = model.last_number[Int(sender)]
+      expect send(sender.name, "FIBERS {number} bat 1 1 16") == "ERR repeat"
+    }
+    :grade => {
+      has_sample = model.fibers[0].counts_as == :down
+      model.is_final = has_sample and not model.fibers.any(fiber => fiber.is_unchecked)
+      expect (send("buyer", "GRADE bat") == first_grade) == model.is_final
+    }
+    :power_loss => {
+      power_loss()
+      start([])
+      for connection in ["buyer", "east", "west"] { close(connection) }
+      sign_in_buyer("buyer")
+      for sender in Sender.all {
+        expect sign_in_instrument(sender.name, sender.name)
+          == "OK next={model.last_number[Int(sender)] + 1}"
+      }
+    }
+  }
+}
+
+test "the server agrees with a plain list of fibers" (steps: Steps) {
+  with_instruments(() => {
+    sample_bat()
+    var model = Model {}
+    for step in steps {
+      take_step(edit model, step)
+      expect send("buyer", "COUNT bat") == model.count()
     }
   })
 }

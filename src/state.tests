@@ -15,3 +15,39 @@ test "an instrument can leave only so many tufts unchecked" {
   expect state.add_check("east", 10_003, 16, 16).fibers == 10_001
   expect state.add_fibers("east", 10_004, fresh, [15]).down == 1
 }
+
+// ## Breaking each of `State.rules` on purpose, which the commands never do
+
+const first_tuft: ReadingKey = ("bat", 1, 1, "east")
+
+// Returns whether the rules allow this edit, starting from a State in which "bat" is final.
+fn is_allowed(make_edit: fn(edit State) fails Refusal) -> Bool {
+  var before = State {}
+  _ = before.open_lot("bat", 1, 0)
+  _ = before.add_check("east", 1, 16, 16)
+  for tuft in 1..=6 {
+    _ = before.add_fibers("east", 1 + tuft, Label { lot: "bat", sack: 1, tuft }, [14; 100])
+  }
+
+  _ = before.add_check("east", 8, 16, 16)
+  expect before.grade("bat") is :final(_)
+
+  var after = copy before, tx = saved_state.fake_tx("", Moment.epoch())
+  make_edit(edit after)
+  saved_state.run_rules(before, after, edit tx)
+  tx.broken_rule is none
+}
+
+test "fibers can't be lost or made up" {
+  expect is_allowed(state => {
+    _ = state.add_fibers("east", 9, Label { lot: "bat", sack: 1, tuft: 1 }, [15])
+  })
+
+  expect not is_allowed(state => state.readings.remove(first_tuft))
+  expect not is_allowed(state => { state.fibers_received += 1 })
+}
+
+test "a lot can't be drawn again, and a final grade can't be withdrawn" {
+  expect not is_allowed(state => state.lots.put("bat", Lot { draw: [2, 1] }))
+  expect not is_allowed(state => state.finals.remove("bat"))
+}

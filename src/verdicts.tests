@@ -68,3 +68,24 @@ test "a sack of hair is pointed out" {
   hair = Sack(1, [tuft(80, 500), tuft(80, 500).plus(tuft(16, 20))])
   expect judge(lot_of(3, [hair]), []) == :sample(1, :down, none)
 }
+
+// Few tufts, of any width that down can have, in few sacks.
+type DownWidth = Microns where 5 <= it <= 30
+type SackWidths = List<DownWidth> where it.size <= 4
+type LotWidths = List<SackWidths> where 1 <= it.size <= 6
+
+test "any sample gets a verdict, whose advice can be followed and whose range holds its mean" (
+  widths: LotWidths,
+) {
+  lot = List.filled_by(widths.size, i => Sack(i + 1, widths[i].map(width => tuft(width))))
+  finding = match judge(lot, []) {
+    :sample(number, need, so_far) => {
+      expect lot[number - 1].is_sampled() == (need is :tuft)
+      so_far else return
+    }
+    :final(given) => given.finding
+    :undecided(found) | :check(_, found) => found
+  }
+
+  expect finding.range.low <= finding.mean <= finding.range.high
+}
