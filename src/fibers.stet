@@ -33,7 +33,22 @@ pub Tally is store.Row
 
 pub fn Tally.new() -> Tally { Tally {} }
 
+spec fn is_down(width: Microns?) -> Bool { width is some(it) and 500 <= it.units <= 3_000 }
+spec fn is_coarse(width: Microns?) -> Bool { width is some(it) and 3_000 < it.units <= 20_000 }
+
+spec fn down_width(width: Microns?) -> Int {
+  if is_down(width) { width?.units else 0 } else { 0 }
+}
+
 pub fn tally(widths: [Microns?]) -> Tally {
+  // **Counting.** Every fiber is counted once, as its own kind.
+  claim result.down + result.coarse + result.rejected == widths.size
+  claim result.down == widths.count(width => is_down(width))
+  claim result.coarse == widths.count(width => is_coarse(width))
+
+  // Coarse hair and rejected fibers add nothing to the width that's averaged.
+  claim result.width_sum == widths.sum(width => down_width(width))
+
   var counted = Tally {}
   for width in widths {
     match kind_of(width) {
@@ -64,7 +79,12 @@ pub fn Tally.plus(self, other: Tally) -> Tally {
 }
 
 // The same fibers, when their widths can't be used.
-pub fn Tally.all_rejected(self) -> Tally { Tally { rejected: @total() } }
+pub fn Tally.all_rejected(self) -> Tally {
+  claim result.total() == @total()
+  claim result.down == 0 and result.coarse == 0 and result.width_sum == 0
+
+  Tally { rejected: @total() }
+}
 
 // The down's mean width, in microns.
 pub fn Tally.mean(self) -> F64 {

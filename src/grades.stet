@@ -3,8 +3,21 @@ import ./fibers { Microns }
 
 pub type Grade = superfine | first | second | third | ungraded
 
+// The buyer's table, in hundredths of a micron.
+pub spec fn covers(grade: Grade, width: Microns) -> Bool {
+  match grade {
+    :superfine => width.units <= 1_550
+    :first => 1_551 <= width.units <= 1_650
+    :second => 1_651 <= width.units <= 1_750
+    :third => 1_751 <= width.units <= 1_900
+    :ungraded => 1_901 <= width.units
+  }
+}
+
 // A width on a boundary gets the finer grade.
 pub fn grade_of(width: Microns) -> Grade {
+  claim covers(result, width)
+
   if width <= 15.50 { return :superfine }
   if width <= 16.50 { return :first }
   if width <= 17.50 { return :second }
@@ -17,6 +30,10 @@ pub data Range { low: Microns, high: Microns } where low <= high
 
 // Returns none unless the whole range fits one grade.
 pub fn Range.grade(self) -> Grade? {
+  claim every grade: Grade {
+    (result == grade) == (covers(grade, @low) and covers(grade, @high))
+  }
+
   if grade_of(@low) == grade_of(@high) { grade_of(@low) } else { none }
 }
 

@@ -21,6 +21,10 @@ pub fn Instrument.new() -> Instrument { Instrument {} }
 
 // Uses up a message's number, so that the message can't be counted again if it's resent.
 pub fn Instrument.take_message(edit self, number: Int) {
+  // **Repeats.** Just the next number is taken, and it's never the next one again.
+  claim succeeds == (number == old @next_message)
+  claim @next_message == if succeeds { number + 1 } else { old @next_message }
+
   if number < @next_message { fail Refusal.repeat }
   if number > @next_message { fail Refusal.gap }
   @next_message += 1
@@ -28,6 +32,10 @@ pub fn Instrument.take_message(edit self, number: Int) {
 
 // `measured` is the mean width that it read on the reference sample, or none if it couldn't.
 pub fn Instrument.record_check(edit self, measured: Microns?, reference: Reference) {
+  claim @passed_last_check
+    == (measured is some(width) and -10 <= width.units - reference.units <= 10)
+  claim @next_message == old @next_message
+
   @passed_last_check =
     measured is some(width) and reference - tolerance <= width <= reference + tolerance
 }

@@ -18,6 +18,12 @@ pub fn Reading.total(self) -> Int { @settled.total() + @unchecked.total() }
 
 // Returns how the fibers were counted.
 pub fn Reading.add(edit self, measured: Tally, is_usable: Bool) -> Tally {
+  claim @total() == old @total() + measured.total()
+
+  // Fibers can't skip their check, and those that aren't usable are all rejected.
+  claim @settled.down == old @settled.down and @settled.coarse == old @settled.coarse
+  claim @unchecked == if is_usable { (old @unchecked).plus(measured) } else { old @unchecked }
+
   if is_usable {
     @unchecked = @unchecked.plus(measured)
     return measured
@@ -30,6 +36,9 @@ pub fn Reading.add(edit self, measured: Tally, is_usable: Bool) -> Tally {
 // Nobody knows when an instrument that fails began to drift, so that rejects all that it has
 // measured since it last passed.
 pub fn Reading.settle(edit self, has_passed: Bool) {
+  claim @total() == old @total() and @unchecked.total() == 0
+  claim @settled.down == old @settled.down + if has_passed { old @unchecked.down } else { 0 }
+
   @settled = @settled.plus(if has_passed { @unchecked } else { @unchecked.all_rejected() })
   @unchecked = Tally()
 }

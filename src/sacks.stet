@@ -18,6 +18,9 @@ pub type Sack {
 }
 
 pub fn Sack.new(number: SackNumber, tufts: [Tally]) -> Sack {
+  // However many fibers a tuft has, it counts as one at most.
+  claim result.tuft_means.size == tufts.count(tuft => tuft.down >= 100)
+
   var tally = Tally(), tuft_means = List<F64>()
   for tuft in tufts {
     tally = tally.plus(tuft)

@@ -51,14 +51,40 @@ pub State is saved_state.Stored {
   // This runs after every change, and nothing is saved if a rule is broken.
   fn rules(before: State, after: State, edit tx: saved_state.Tx) {
     draws_are_fixed = after.lots.all_old_rows(before.lots, _ => false)
-    tx.guard_rule("a lot's sacks are drawn only once", draws_are_fixed)
+    kept_draws_are_fixed = tx.keeps_rule("a lot's sacks are drawn only once", draws_are_fixed)
+    proved require kept_draws_are_fixed
 
     newly_counted = after.readings.total_change(before.readings, reading => reading.total())
     newly_received = i128(after.fibers_received) - before.fibers_received
-    tx.guard_rule("every fiber is counted once", newly_counted == newly_received)
+    kept_counted_once =
+      tx.keeps_rule("every fiber is counted once", newly_counted == newly_received)
+    proved require kept_counted_once
+
+    checks_are_heeded = after.readings.all_changes(
+      before.readings,
+      (key, was, now) => heeds_checks(
+        was else Reading(),
+        now else Reading(),
+        after.instrument(key.3),
+      ),
+    )
+    kept_checks_are_heeded =
+      tx.keeps_rule("down only counts between two passed checks", checks_are_heeded)
+    proved require kept_checks_are_heeded
 
     finals_are_fixed = after.finals.all_old_rows(before.finals, _ => false)
-    tx.guard_rule("a final grade never changes", finals_are_fixed)
+    kept_finals_are_fixed = tx.keeps_rule("a final grade never changes", finals_are_fixed)
+    proved require kept_finals_are_fixed
+  }
+}
+
+// An instrument's down is added, and later confirmed, only while its latest check is a pass.
+fn heeds_checks(was: Reading, now: Reading, instrument: Instrument) -> Bool {
+  confirmed = now.settled.down - was.settled.down
+  if instrument.passed_last_check {
+    confirmed <= was.unchecked.down
+  } else {
+    confirmed == 0 and now.unchecked.down <= was.unchecked.down
   }
 }
 
@@ -138,6 +164,12 @@ pub fn State.add_fibers(
   label: Label,
   widths: [Microns?],
 ) -> Tally {
+  claim if succeeds {
+    number == (old self).instrument(sender).next_message
+      and @instrument(sender).next_message == number + 1
+      and @fibers_received == old @fibers_received + widths.size
+  }
+
   var instrument = @instrument(sender)
   instrument.take_message(number)
   if label.sack > @lot(label.lot).draw.size { fail Refusal.missing }
@@ -170,6 +202,15 @@ pub fn State.add_check(
 
   var settled = 0
   for key in @readings.all_with_key(it => it.unchecked_by, sender).keys() {
+    invariant every other: ReadingKey {
+      is_same_or_settled(
+        (old @readings).row(other),
+        @readings.row(other),
+        other.3 == sender,
+        has_passed,
+      )
+    }
+
     var reading = @readings.get(key) else panic("an index only has the keys of rows")
     settled += reading.unchecked.total()
     reading.settle(has_passed)
@@ -177,4 +218,11 @@ pub fn State.add_check(
   }
 
   CheckOutcome { has_passed, fibers: settled }
+}
+
+spec fn is_same_or_settled(was: Reading?, now: Reading?, is_own: Bool, has_passed: Bool) -> Bool {
+  if now == was { return true }
+  (some(earlier), some(later)) = (was, now) else return false
+  confirmed = if has_passed { earlier.unchecked.down } else { 0 }
+  is_own and later.unchecked.down == 0 and later.settled.down == earlier.settled.down + confirmed
 }

@@ -51,3 +51,17 @@ test "a lot can't be drawn again, and a final grade can't be withdrawn" {
   expect not is_allowed(state => state.lots.put("bat", Lot { draw: [2, 1] }))
   expect not is_allowed(state => state.finals.remove("bat"))
 }
+
+test "down can't be added by an instrument that hasn't passed, or skip the check that follows" {
+  expect is_allowed(state => add_down(edit state, "east", is_confirmed: false))
+  expect not is_allowed(state => add_down(edit state, "east", is_confirmed: true))
+  expect not is_allowed(state => add_down(edit state, "west", is_confirmed: false))
+}
+
+fn add_down(edit state: State, sender: Str, is_confirmed: Bool) {
+  var reading = Reading()
+  _ = reading.add(fibers.tally([15]), true)
+  if is_confirmed { reading.settle(true) }
+  state.readings.put(("bat", 1, 99, sender), reading)
+  state.fibers_received += 1
+}

@@ -42,6 +42,29 @@ pub type Verdict =
 pub fn judge(lot: [Sack], unchecked_by: [Text]) -> Verdict {
   require not lot.is_empty()
 
+  // **Final grades.** Whatever the lot's fineness is within its range, it has the grade it's given.
+  claim if result is :final(given) {
+    every width: Microns {
+      if given.finding.range.low <= width <= given.finding.range.high {
+        grades.covers(given.grade, width)
+      }
+    }
+  }
+
+  // **Several sacks.** It rests on the first three sacks drawn or more, or all of a smaller lot,
+  // with two tufts from each and six in all.
+  claim if result is :final(given) {
+    min(3, lot.size) <= given.finding.sacks <= lot.size
+      and lot[..given.finding.sacks].all(sack => sack.tuft_means.size >= 2)
+      and lot[..given.finding.sacks].sum(sack => sack.tuft_means.size) >= 6
+  }
+
+  // Nothing is concluded while an instrument still owes a check.
+  claim if result is :final(_) | :undecided(_) { unchecked_by.is_empty() }
+
+  // A herder is never kept sampling, or told it's undecided, once the range fits a grade.
+  claim if result is :sample(_, _, some(found)) | :undecided(found) { found.range.grade() is none }
+
   // Only the sacks that were sampled in their turn are a random choice from the lot.
   drawn = lot[..lot.find_where(sack => not sack.is_sampled()) else lot.size]
   if drawn.size < min(min_sacks, lot.size) { return start_on(lot[drawn.size], none) }
