@@ -1,3 +1,116 @@
 # Cashmere
 
-A TCP server that collects fiber widths from instruments, and grades lots of cashmere.
+A TCP server that grades lots of cashmere by the fiber. Instruments stream fiber widths, labeled by
+lot, sack and tuft. The server separates down from coarse hair, measures the variation within and
+between sacks, and tells the buyer either a grade with its uncertainty, or which sack to sample next.
+
+## Running it
+Build it with `stet build`, and start it with the certified width of your reference sample:
+
+    export BUYERS=saraa:a-long-random-token INSTRUMENTS=east:another-random-token
+    tmp/main --listen 127.0.0.1:7000 --reference 16.00 --data data
+
+Each variable is a comma-separated list of `name:token`. The connection isn't encrypted, so keep it
+on a network that you trust. In another bash, this grades a lot of three sacks:
+
+    exec 3<> /dev/tcp/127.0.0.1/7000 4<> /dev/tcp/127.0.0.1/7000
+    buyer() { echo "$*" >&3; head -n 1 <&3; }
+    scope() { echo "$*" >&4; head -n 1 <&4; }
+    buyer BUYER a-long-random-token
+    buyer OPEN bat-1 3
+    scope INSTRUMENT another-random-token
+    scope CHECK 1 16.03
+    n=2
+    for sack in 1 2 3; do for tuft in 1 2; do
+      scope FIBERS $((n++)) bat-1 $sack $tuft $(seq 12 0.05 17.$sack) 68.4 '?'
+    done; done
+    scope CHECK $n 15.98
+    buyer GRADE bat-1
+
+The last reply is:
+
+    OK FINAL grade=superfine mean=14.60 low=13.90 high=15.30 sacks=3 tufts=6 tuft_sd=0.00 sack_sd=0.05
+
+## How a lot is graded
+- **Fibers** from 5 to 30 µm are down, and those above that, up to 200 µm, are coarse. The rest are
+  rejected. Only down counts toward fineness.
+- **An instrument** passes a check if it reads the reference within 0.10 µm. Its fibers are rejected
+  unless its checks both before and after them pass.
+- **A tuft** counts once it has 100 fibers of down, and then as one observation, however many more it
+  has. **A sack** counts once two of its tufts do. The lot's fineness is the mean of its sacks' means.
+- **The server draws the order** of the sacks at random. A sack that's sampled ahead of its turn can
+  widen the range, but doesn't otherwise count until all the sacks before it do.
+- **The range** is a 99% Student's t interval for a two-stage sample, plus the instruments' 0.10 µm.
+  Sacks and tufts are never assumed to vary by less than 0.25 µm.
+- **A grade is final** when the whole range fits it, at least three sacks (or all of a smaller lot)
+  and six tufts count, and no fiber is waiting for a check. It's saved the first time that it's read,
+  and fibers that come for the lot after that are rejected.
+
+| Grade | superfine | first | second | third | ungraded |
+|-|-|-|-|-|-|
+| Mean width of the down, in µm | to 15.50 | to 16.50 | to 17.50 | to 19.00 | above 19.00 |
+
+## The protocol
+A request is a line of words, of up to 64 KiB. Requests may be sent without waiting, and are answered
+in order. A write is on disk before it's answered. The first line signs in, as a buyer or an
+instrument.
+
+| A buyer sends | The reply is `OK` and |
+|-|-|
+| `BUYER token` | |
+| `OPEN lot sacks` | `draw=2,3,1`, the order in which to sample the sacks. Number them from 1 first. A name is up to 64 of `a-z`, `0-9` and `-`, and a lot has up to 1,000 sacks. |
+| `COUNT lot` | `down= coarse= rejected= unchecked=`. The first three add up to every fiber sent. The last is how many of them are waiting for a check. |
+| `SACKS lot` | The number of sacks, and then a line for each, as drawn: `sack= tufts= down= coarse= rejected=`, and once it has two tufts, `mean= tuft_sd= fiber_sd=`. |
+| `GRADE lot` | One of the verdicts below. |
+
+| Verdict | Meaning |
+|-|-|
+| `FINAL grade=` | This is the grade, for good. |
+| `SAMPLE sack= need=` | Sample this sack next. It needs its first two tufts (`start`) or one more (`tuft`). With `down`, it has shown mostly hair, and may have to be left out of a new lot. |
+| `CHECK instruments=` | There's no more to sample, but these instruments have to send a check. |
+| `UNDECIDED grades=` | The range crosses a boundary, though it's within 0.40 µm or every sack has given 100 tufts. The lot stays open. |
+
+Once enough sacks and tufts count, each verdict ends with `mean= low= high= sacks= tufts=`, the
+standard deviation of tufts within a sack (`tuft_sd=`), and that of the sacks' means (`sack_sd=`) if
+the lot has more than one.
+
+| An instrument sends | The reply is `OK` and |
+|-|-|
+| `INSTRUMENT token` | `next=`, the number for its next message. |
+| `FIBERS number lot sack tuft width…` | `down= coarse= rejected=` for this message. Tufts are numbered from 1 to 100 in each sack, and may take many messages. |
+| `CHECK number width` | `passed confirmed=` or `failed rejected=`, with the number of fibers that were waiting. The width is the mean that it read on the reference. |
+
+A width is in µm, with up to two decimals, or is `?` if it couldn't be measured. An instrument
+numbers its messages 1, 2, 3 and so on for life. If a reply is lost, it sends the same message with
+the same number, and `ERR repeat` means that it was counted the first time.
+
+A refused request gets `ERR` and a word from src/refusal.stet, changes nothing, and doesn't use up
+its number. The connection is closed after `ERR unknown`, `ERR token` (a bad sign-in), `ERR long`,
+`ERR busy` and `ERR down`. After that last one, a write may or may not have been saved.
+
+## What's proved
+- Each fiber in a message is counted as exactly one of down, coarse and rejected, and only the down's
+  widths are added up. No change loses a stored fiber or makes one up.
+- A message of fibers is accepted only with the instrument's next number, which it uses up.
+- A check passes exactly when it's within 0.10 µm. An instrument's down is only added, and later
+  confirmed, while its latest check is a pass.
+- A tuft counts as one, however many fibers it has. A lot is judged final only from the first three or
+  more sacks drawn (or all of a smaller lot), with two tufts from each and six in all.
+- A lot is judged final only if every width in its range has that grade, and none of its instruments
+  was found to owe a check. Once the range fits a grade, no more sampling is asked for.
+- A lot's draw and its saved final grade never change.
+
+## What's only tested
+- Parsing, sign-in, the replies, gathering a lot's sacks and unchecked fibers from the store, and that
+  a failed check reaches all of the instrument's fibers.
+- That fibers are counted once and a final grade is kept, through crashes, disk faults and races.
+- The choice of the next sack, and that sacks picked by hand can't decide a grade.
+- All of the statistics, so it isn't proved that the range holds the true fineness. Asking after every
+  tuft gives a misleading sample more chances than "99%" suggests. In simulated lots 0.01 µm from a
+  boundary, under 1% got a wrong final grade, and under 4% with an instrument at the edge of its
+  tolerance. Those lots vary normally. No sample can see one odd sack that it didn't open.
+
+## The source
+In src/, **talk**, **protocol** and **replies** handle a connection, and **state** has the stored
+tables and their rules. The rest never waits: **fibers**, **instruments** and **readings** do the
+counting, and **sacks**, **estimates**, **grades** and **verdicts** do the grading.
