@@ -90,21 +90,22 @@ its number. The connection is closed after `ERR unknown`, `ERR token` (a bad sig
 
 ## What's proved
 - Each fiber in a message is counted as exactly one of down, coarse and rejected, and only the down's
-  widths are added up. No change loses a stored fiber or makes one up.
+  widths are added up. The stored counts, over all lots, add up to the number of fibers accepted.
 - A message of fibers is accepted only with the instrument's next number, which it uses up.
 - A check passes exactly when it's within 0.10 µm. An instrument's down is only added, and later
   confirmed, while its latest check is a pass.
 - A tuft counts as one, however many fibers it has. A lot is judged final only from the first three or
   more sacks drawn (or all of a smaller lot), with two tufts from each and six in all.
 - A lot is judged final only if every width in its range has that grade, and none of its instruments
-  was found to owe a check. Once the range fits a grade, no more sampling is asked for.
+  was found to owe a check.
 - A lot's draw and its saved final grade never change.
 
 ## What's only tested
 - Parsing, sign-in, the replies, gathering a lot's sacks and unchecked fibers from the store, and that
   a failed check reaches all of the instrument's fibers.
 - That fibers are counted once and a final grade is kept, through crashes, disk faults and races.
-- The choice of the next sack, and that sacks picked by hand can't decide a grade.
+- The choice of the next sack, that following it ends in a verdict, and that sacks picked by hand
+  can't decide a grade.
 - All of the statistics, so it isn't proved that the range holds the true fineness. Asking after every
   tuft gives a misleading sample more chances than "99%" suggests. In simulated lots 0.01 µm from a
   boundary, under 1% got a wrong final grade, and under 4% with an instrument at the edge of its

@@ -220,6 +220,7 @@ pub fn State.add_check(
   CheckOutcome { has_passed, fibers: settled }
 }
 
+// What a check may do to one reading. `is_own` is true if the checked instrument made it.
 spec fn is_same_or_settled(was: Reading?, now: Reading?, is_own: Bool, has_passed: Bool) -> Bool {
   if now == was { return true }
   (some(earlier), some(later)) = (was, now) else return false

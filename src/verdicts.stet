@@ -62,7 +62,7 @@ pub fn judge(lot: [Sack], unchecked_by: [Text]) -> Verdict {
   // Nothing is concluded while an instrument still owes a check.
   claim if result is :final(_) | :undecided(_) { unchecked_by.is_empty() }
 
-  // A herder is never kept sampling, or told it's undecided, once the range fits a grade.
+  // A verdict never shows a range that fits a grade, and yet withholds that grade for sampling.
   claim if result is :sample(_, _, some(found)) | :undecided(found) { found.range.grade() is none }
 
   // Only the sacks that were sampled in their turn are a random choice from the lot.
