@@ -21,6 +21,12 @@ pub fn Sack.new(number: SackNumber, tufts: [Tally]) -> Sack {
   // However many fibers a tuft has, it counts as one at most.
   claim result.tuft_means.size == tufts.count(tuft => tuft.down >= 100)
 
+  // Its totals have the fibers of every tuft, even one that's too small to count.
+  claim result.number == number
+  claim result.tally.down == tufts.sum(tuft => tuft.down)
+  claim result.tally.coarse == tufts.sum(tuft => tuft.coarse)
+  claim result.tally.rejected == tufts.sum(tuft => tuft.rejected)
+
   var tally = Tally(), tuft_means = List<F64>()
   for tuft in tufts {
     tally = tally.plus(tuft)
@@ -40,4 +46,11 @@ pub fn Sack.mean(self) -> F64 { statistics.mean(@tuft_means) }
 pub fn Sack.variance(self) -> F64 { statistics.variance(@tuft_means) }
 
 // Raw cashmere is mostly down, by count. This is true once plenty of fibers have shown the reverse.
-pub fn Sack.is_mostly_hair(self) -> Bool { @tally.coarse >= 1_000 and @tally.coarse > @tally.down }
+pub fn Sack.is_mostly_hair(self) -> Bool {
+  // A herder's sack is never called hair if half of it is down, or for the sake of a few fibers.
+  claim if result {
+    2 * @tally.down < @tally.down + @tally.coarse and @tally.coarse >= 1_000
+  }
+
+  @tally.coarse >= 1_000 and @tally.coarse > @tally.down
+}

@@ -17,3 +17,15 @@ test "a tuft that's too small is still counted, but not averaged" {
   measured = Sack(1, [tuft(15), tuft(15), tuft(25, 99)])
   expect (measured.tally.down, measured.tufts(), measured.mean()) == (299, 2, 15.0)
 }
+
+fn is_called_hair(down: Size, coarse: Size) -> Bool {
+  Sack(1, [tuft(15, down), tuft(80, coarse), tuft(1, 5_000)]).is_mostly_hair()
+}
+
+test "a sack is mostly hair once it has shown 1,000 coarse fibers, and more of them than down" {
+  expect not is_called_hair(down: 0, coarse: 999)
+  expect is_called_hair(down: 0, coarse: 1_000)
+  expect is_called_hair(down: 999, coarse: 1_000)
+  expect not is_called_hair(down: 1_000, coarse: 1_000)
+  expect not is_called_hair(down: 20_000, coarse: 3_000)
+}

@@ -65,6 +65,11 @@ pub fn judge(lot: [Sack], unchecked_by: [Text]) -> Verdict {
   // A verdict never shows a range that fits a grade, and yet withholds that grade for sampling.
   claim if result is :sample(_, _, some(found)) | :undecided(found) { found.range.grade() is none }
 
+  // **Advice.** It names a sack of this lot that needs what's asked for, and can give it.
+  claim if result is :sample(number, need, _) {
+    any sack in lot { sack.number == number and has_need(sack, need) }
+  }
+
   // Only the sacks that were sampled in their turn are a random choice from the lot.
   drawn = lot[..lot.find_where(sack => not sack.is_sampled()) else lot.size]
   if drawn.size < min(min_sacks, lot.size) { return start_on(lot[drawn.size], none) }
@@ -98,6 +103,14 @@ pub fn judge(lot: [Sack], unchecked_by: [Text]) -> Verdict {
 
   if not unchecked_by.is_empty() { return :check(copy unchecked_by, finding) }
   :final(FinalGrade { grade: grade else return :undecided(finding), finding })
+}
+
+spec fn has_need(sack: Sack, need: Need) -> Bool {
+  match need {
+    :start => sack.tuft_means.size < 2
+    :tuft => 2 <= sack.tuft_means.size < 100
+    :down => sack.tuft_means.size < 2 and sack.tally.coarse > sack.tally.down
+  }
 }
 
 fn start_on(sack: Sack, so_far: Finding?) -> Verdict {

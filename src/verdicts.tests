@@ -69,6 +69,11 @@ test "a sack of hair is pointed out" {
   expect judge(lot_of(3, [hair]), []) == :sample(1, :down, none)
 }
 
+test "a large tuft of good down isn't called hair for the coarse fibers in it" {
+  good = Sack(1, [tuft(15, 9_000).plus(tuft(80, 1_500))])
+  expect judge(lot_of(3, [good]), []) == :sample(1, :start, none)
+}
+
 // Few tufts, of any width that down can have, in few sacks.
 type DownWidth = Microns where 5 <= it <= 30
 type SackWidths = List<DownWidth> where it.size <= 4
