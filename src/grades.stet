@@ -28,6 +28,8 @@ pub fn grade_of(width: Microns) -> Grade {
 // The widths that a lot's fineness could be. Both ends are included.
 pub data Range { low: Microns, high: Microns } where low <= high
 
+pub spec fn Range.holds(self, inner: Range) -> Bool { @low <= inner.low and inner.high <= @high }
+
 // Returns none unless the whole range fits one grade.
 pub fn Range.grade(self) -> Grade? {
   claim every grade: Grade {
@@ -39,10 +41,22 @@ pub fn Range.grade(self) -> Grade? {
 
 // From the finest to the coarsest.
 pub fn Range.possible_grades(self) -> List<Grade> {
+  // No grade that the lot could deserve is left out.
+  claim every width: Microns {
+    every grade: Grade {
+      if @low <= width <= @high and covers(grade, width) { result.has(grade) }
+    }
+  }
+
   Grade.all.filter(grade => Int(grade_of(@low)) <= Int(grade) <= Int(grade_of(@high)))
 }
 
 // The narrowest range that covers both.
 pub fn Range.joined(self, other: Range) -> Range {
+  claim result.holds(self) and result.holds(other)
+  claim every wider: Range {
+    if wider.holds(self) and wider.holds(other) { wider.holds(result) }
+  }
+
   Range { low: min(@low, other.low), high: max(@high, other.high) }
 }
