@@ -1,6 +1,9 @@
 // Estimates a lot's fineness from a two-stage sample: some of its sacks, and some tufts of each.
 // All widths here are in microns.
+import ./fibers { Microns }
+import ./grades { Range }
 import ./instruments
+import ./rounding
 import ./sacks { Sack }
 import ./statistics
 
@@ -62,7 +65,40 @@ pub fn estimate(sampled: [Sack], lot_size: Size) -> Estimate {
 // How far the lot's fineness may be from `mean`. An instrument can be off by its tolerance on every
 // fiber, so that part is added whole, and no amount of sampling shrinks it.
 pub fn Estimate.margin(self) -> F64 {
-  (@sack_margin.powi(2) + @tuft_margin.powi(2)).sqrt() + F64(instruments.tolerance)
+  // Even the wildest sample of down has margins of under 1,000 µm.
+  require 0.0 <= @sack_margin <= 10_000.0, 0.0 <= @tuft_margin <= 10_000.0
+  claim 0.099_999 <= result <= 20_000.0
+
+  (@sack_margin * @sack_margin + @tuft_margin * @tuft_margin).sqrt() + F64(instruments.tolerance)
+}
+
+// The range holds the mean and 0.10 µm to each side of it, as far as down can go.
+pub spec fn allows_for_drift(range: Range, mean: Microns) -> Bool {
+  500 <= range.low.units <= mean.units <= range.high.units <= 3_000
+    and range.low.units <= max(mean.units - 10, 500)
+    and range.high.units >= min(mean.units + 10, 3_000)
+}
+
+// This is rounded outward, so that rounding never makes a range fit a grade. It stops at the limits
+// of down, which down's mean can't be outside.
+pub fn Estimate.range(self) -> Range {
+  require 4.999 <= @mean <= 30.001
+  claim allows_for_drift(result, rounding.nearest(@mean))
+
+  // It has the whole margin on each side, to within a float's error.
+  claim result.low == 5 or F64(result.low.units) <= (@mean - @margin()) * 100.0 + 0.000_01
+  claim result.high == 30 or F64(result.high.units) >= (@mean + @margin()) * 100.0 - 0.000_01
+
+  low = rounding.down(@mean - @margin())
+  high = rounding.up(@mean + @margin())
+  spec center = rounding.nearest(@mean)
+  prove 499.3 <= F64(center.units) <= 3_000.7
+  prove 500 <= center.units <= 3_000
+  prove F64(low.units) + 9.4 <= F64(center.units)
+  prove F64(high.units) - 9.4 >= F64(center.units)
+  prove low.units <= center.units - 10
+  prove high.units >= center.units + 10
+  Range { low: max(low, fibers.thinnest_fiber), high: min(high, fibers.thickest_down) }
 }
 
 // How much one more tuft from this sack would tell us, for comparing it with the others.

@@ -41,3 +41,23 @@ test "many tufts of an even sack don't hide an uneven one" {
 test "a lot of one sack has no variation between sacks" {
   expect estimate([sack(1, [15, 16, 17])], 1).between_variance is none
 }
+
+test "a range is the margin to each side of the mean, rounded outward" {
+  found = Estimate {
+    mean: 16.006,
+    between_variance: none,
+    within_variance: 0.0,
+    sack_margin: 0.3,
+    tuft_margin: 0.4,
+  }
+
+  expect found.range() == Range { low: 15.40, high: 16.61 }
+  expect Estimate { ..found, mean: 16.004 }.range() == Range { low: 15.40, high: 16.61 }
+}
+
+test "a range stops at the limits of down, even for the wildest sample" {
+  expect estimate([sack(1, [5, 5, 5])], 1).range() == Range { low: 5, high: 6.54 }
+  expect estimate([sack(1, [30, 30, 30])], 1).range() == Range { low: 28.46, high: 30 }
+  expect estimate([sack(1, [5, 30])], 1).range() == Range { low: 5, high: 30 }
+  expect estimate([sack(1, [5, 5]), sack(2, [30, 30])], 1_000).range() == Range { low: 5, high: 30 }
+}

@@ -3,6 +3,7 @@ import ./estimates { Estimate }
 import ./fibers { Microns }
 import ./grades { Grade, Range }
 import ./labels { SackNumber }
+import ./rounding
 import ./sacks { Sack }
 
 // A lot with fewer sacks than this needs all of them sampled, and just as many tufts.
@@ -37,6 +38,15 @@ pub type Verdict =
   | check(instruments: List<Text>, so_far: Finding)
   | undecided(Finding)  // The range crosses a boundary, and more sampling won't help much.
 
+// What the verdict shows of the lot, if it has been sampled enough to show anything.
+spec fn Verdict.finding(self) -> Finding? {
+  match self {
+    :final(given) => given.finding
+    :sample(_, _, so_far) => so_far
+    :check(_, found) | :undecided(found) => found
+  }
+}
+
 // `lot` has all of the lot's sacks, in the order that they were drawn. `unchecked_by` names the
 // instruments that have measured some of it since their latest check.
 pub fn judge(lot: [Sack], unchecked_by: [Text]) -> Verdict {
@@ -50,6 +60,9 @@ pub fn judge(lot: [Sack], unchecked_by: [Text]) -> Verdict {
       }
     }
   }
+
+  // **Ranges.** No range promises more than the instruments can tell.
+  claim if result.finding() is some(found) { estimates.allows_for_drift(found.range, found.mean) }
 
   // **Several sacks.** It rests on the first three sacks drawn or more, or all of a smaller lot,
   // with two tufts from each and six in all.
@@ -84,8 +97,8 @@ pub fn judge(lot: [Sack], unchecked_by: [Text]) -> Verdict {
   // A sack that was picked by hand can widen the range, but it can't narrow it or move the mean.
   sampled = lot.filter(sack => sack.is_sampled())
   finding = Finding {
-    mean: to_microns(estimate.mean, :half_even),
-    range: range_of(estimate).joined(range_of(estimates.estimate(sampled, lot.size))),
+    mean: rounding.nearest(estimate.mean),
+    range: estimate.range().joined(estimates.estimate(sampled, lot.size).range()),
     between_deviation: estimate.between_variance.map(variance => deviation(variance)),
     within_deviation: deviation(estimate.within_variance),
     sacks: drawn.size,
@@ -123,17 +136,4 @@ fn best_for_tuft(drawn: [Sack], estimate: Estimate) -> SackNumber? {
   with_room.min_by(sack => -estimate.gain_from_tuft(sack))?.number
 }
 
-// This is rounded outward, so that rounding never makes a range fit a grade. It stops at the limits
-// of down, which down's mean can't be outside.
-fn range_of(estimate: Estimate) -> Range {
-  Range {
-    low: max(to_microns(estimate.mean - estimate.margin(), :floor), fibers.thinnest_fiber),
-    high: min(to_microns(estimate.mean + estimate.margin(), :ceiling), fibers.thickest_down),
-  }
-}
-
-fn deviation(variance: F64) -> Microns { to_microns(variance.sqrt(), :half_even) }
-
-fn to_microns(width: F64, rounding: Round) -> Microns {
-  Microns.from_float(width, rounding) else panic("an estimate of down is small and finite")
-}
+fn deviation(variance: F64) -> Microns { rounding.nearest(variance.sqrt()) }
