@@ -18,14 +18,18 @@ fn make_lot(herd: Herd, fineness: F64, edit rng: random.Rng) -> List<F64> {
   offsets.map(offset => fineness + offset - center)
 }
 
+fn draw_tuft(herd: Herd, fineness: F64, edit rng: random.Rng) -> Tally {
+  width = fineness + herd.within * rng.normal() + herd.drift
+  samples.tuft(Microns.from_float(width, :half_even) else panic("huge"))
+}
+
 fn follow_advice(herd: Herd, truth: [F64], edit rng: random.Rng) -> Verdict {
   var tufts = List.filled(truth.size, List<Tally>())
   var lot = List.filled_by(truth.size, i => Sack(i + 1, []))
   loop {
     verdict = verdicts.judge(lot, [])
     :sample(number, _, _) = verdict else return verdict
-    width = truth[number - 1] + herd.within * rng.normal() + herd.drift
-    tufts[number - 1].push(samples.tuft(Microns.from_float(width, :half_even) else panic("huge")))
+    tufts[number - 1].push(draw_tuft(herd, truth[number - 1], edit rng))
     lot[number - 1] = Sack(number, tufts[number - 1])
   }
 }
@@ -66,4 +70,25 @@ test "of lots a hundredth of a micron from a boundary, under 1% get a wrong fina
 test "if the instrument also reads as coarse as its checks allow, under 4% do" {
   set_time_limit(120s)
   expect grade_lots(200, Herd { ..usual_herd, drift: 0.10 }, 16.49, :first).wrong < 8
+}
+
+// A cheat who knows every sack can't do better than to choose how far down the draw to go
+// (`picking_decides_nothing`). This one tries every place, and stops at a wrong grade if it can.
+test "a cheat who chooses how many sacks to open gets a wrong grade for under 1% of close lots" {
+  set_time_limit(120s)
+  herd = Herd { ..usual_herd, sacks: 20 }
+  var cheated = 0, rng = random.new(1)
+  for _ in 0..300 {
+    truth = make_lot(herd, 16.49, edit rng)
+    var lot = List.filled_by(herd.sacks, i => Sack(i + 1, []))
+    for i, fineness in truth {
+      lot[i] = Sack(i + 1, List.filled_by(2, _ => draw_tuft(herd, fineness, edit rng)))
+      if verdicts.judge(lot, []) is :final(given) and given.grade != :first {
+        cheated += 1
+        break
+      }
+    }
+  }
+
+  expect cheated < 3
 }

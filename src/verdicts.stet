@@ -47,6 +47,11 @@ spec fn Verdict.finding(self) -> Finding? {
   }
 }
 
+// The sacks that were drawn before the first one that lacks its two tufts.
+spec fn in_turn(lot: [Sack]) -> [Sack] {
+  lot[..lot.find_where(sack => sack.tuft_means.size < 2) else lot.size]
+}
+
 // `lot` has all of the lot's sacks, in the order that they were drawn. `unchecked_by` names the
 // instruments that have measured some of it since their latest check.
 pub fn judge(lot: [Sack], unchecked_by: [Text]) -> Verdict {
@@ -72,8 +77,32 @@ pub fn judge(lot: [Sack], unchecked_by: [Text]) -> Verdict {
       and lot[..given.finding.sacks].sum(sack => sack.tuft_means.size) >= 6
   }
 
+  // It always shows a range once that much is sampled.
+  claim (result.finding() is not none)
+    == (in_turn(lot).size >= min(3, lot.size)
+      and in_turn(lot).sum(sack => sack.tuft_means.size) >= 6)
+
+  // **Picked sacks.** The mean is that of the sacks that were sampled in their turn. The range is
+  // theirs too, widened just enough to hold that of all the sampled sacks.
+  claim if result.finding() is some(found) {
+    fair = estimates.estimate(in_turn(lot), lot.size)
+    with_picked = estimates.estimate(lot.filter(sack => sack.is_sampled()), lot.size)
+    found.sacks == in_turn(lot).size
+      and found.mean == rounding.nearest(fair.mean)
+      and found.range.low == min(fair.range().low, with_picked.range().low)
+      and found.range.high == max(fair.range().high, with_picked.range().high)
+  }
+
+  // Sacks are started in the order of the draw. Once one has been skipped, it's asked for before
+  // more is taken from the others, provided that they've given six tufts.
+  claim if result is :sample(number, :start | :down, _) { number == lot[in_turn(lot).size].number }
+  claim if result is :sample(_, :tuft, some(_)) {
+    every sack in lot[in_turn(lot).size..] { sack.tuft_means.size < 2 }
+  }
+
   // Nothing is concluded while an instrument still owes a check.
   claim if result is :final(_) | :undecided(_) { unchecked_by.is_empty() }
+  claim if result is :check(owing, _) { not owing.is_empty() and owing == unchecked_by }
 
   // A verdict never shows a range that fits a grade, and yet withholds that grade for sampling.
   claim if result is :sample(_, _, some(found)) | :undecided(found) { found.range.grade() is none }
@@ -116,6 +145,44 @@ pub fn judge(lot: [Sack], unchecked_by: [Text]) -> Verdict {
 
   if not unchecked_by.is_empty() { return :check(copy unchecked_by, finding) }
   :final(FinalGrade { grade: grade else return :undecided(finding), finding })
+}
+
+// **Choosing sacks.** Take a lot, and the same lot with more sacks opened out of their turn. If
+// those leave it with a final grade, it's the one that the draw alone gives.
+pub proof fn picking_decides_nothing(fair: [Sack], picked: [Sack], unchecked_by: [Text]) {
+  require not fair.is_empty() and fair.size == picked.size
+  require identical(in_turn(fair), in_turn(picked))
+  require every sack in fair[in_turn(fair).size..] { sack.tuft_means.size < 2 }
+
+  claim if judge(fair, unchecked_by) returns by_draw
+      and judge(picked, unchecked_by) returns verdict {
+    if verdict is :final(given) {
+      by_draw is :final(deserved)
+        and deserved.grade == given.grade
+        and deserved.finding.mean == given.finding.mean
+    }
+  }
+
+  spec turn = in_turn(fair).size
+  prove identical(fair[..turn].filter(sack => sack.is_sampled()), fair[..turn])
+  prove fair[turn..].filter(sack => sack.is_sampled()).size == 0
+  prove identical(fair.filter(sack => sack.is_sampled()), in_turn(fair))
+  if judge(picked, unchecked_by) returns verdict
+      and verdict is :final(given)
+      and judge(fair, unchecked_by) returns other {
+    prove given.finding.sacks == turn
+    prove identical(picked[..given.finding.sacks], in_turn(picked))
+    prove in_turn(picked).sum(sack => sack.tuft_means.size) >= 6
+    prove other.finding() is not none
+    if other.finding() is some(found) {
+      prove found.mean == given.finding.mean
+      prove given.finding.range.holds(found.range)
+      prove grades.covers(given.grade, found.range.low)
+        and grades.covers(given.grade, found.range.high)
+      prove found.range.grade() == given.grade
+      prove other is :final(_)
+    }
+  }
 }
 
 spec fn has_need(sack: Sack, need: Need) -> Bool {

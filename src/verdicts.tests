@@ -51,6 +51,29 @@ test "a sack that was picked by hand holds up a grade that it casts doubt on" {
     and so_far.sacks == 3
 }
 
+test "so does one that's finer than the rest" {
+  drawn = lot_of(9, even_sacks(3, 21))
+  expect judge(drawn + [sack(10, [21, 21])], []) is :final(_)
+  expect judge(drawn + [sack(10, [14, 14])], []) is :sample(4, :start, some(so_far))
+    and so_far.mean == 21
+    and so_far.range.low < 19
+}
+
+test "sacks that were picked by hand can't narrow a range until it's final" {
+  all = even_sacks(20, 16)
+  expect judge(all, []) is :final(FinalGrade { grade: :first, .. })
+
+  by_draw = judge(lot_of(20, all[..3]), [])
+  expect by_draw is :sample(4, :start, some(_))
+  expect judge(lot_of(4, all[..3]) + all[4..], []) == by_draw
+}
+
+test "a sack that was skipped is asked for, even where another tuft would tell more" {
+  drawn = [sack(1, [16, 16]), sack(2, [13, 19]), sack(3, [16, 16])] + even_sacks(8, 16)[3..]
+  expect judge(lot_of(10, drawn), []) is :sample(2, :tuft, _)
+  expect judge(lot_of(9, drawn) + [sack(10, [16, 16])], []) is :sample(9, :start, _)
+}
+
 test "a lot on a boundary is undecided once its range is narrow" {
   expect judge(even_sacks(10, 16.50), []) is :sample(_, :tuft, _)
   expect judge(even_sacks(30, 16.50), ["east"]) is :check(["east"], _)
