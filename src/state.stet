@@ -54,6 +54,11 @@ pub State is saved_state.Stored {
     kept_draws_are_fixed = tx.keeps_rule("a lot's sacks are drawn only once", draws_are_fixed)
     proved require kept_draws_are_fixed
 
+    draws_are_whole =
+      after.lots.all_changes(before.lots, (_, _, now) => now?.has_each_sack() != false)
+    kept_draws_are_whole = tx.keeps_rule("a draw has each sack exactly once", draws_are_whole)
+    proved require kept_draws_are_whole
+
     newly_counted = after.readings.total_change(before.readings, reading => reading.total())
     newly_received = i128(after.fibers_received) - before.fibers_received
     kept_counted_once =
@@ -78,6 +83,11 @@ pub State is saved_state.Stored {
   }
 }
 
+// The draw has a place for each sack and no more, so one that has them all has none twice.
+fn Lot.has_each_sack(self) -> Bool {
+  not @draw.is_empty() and every sack in 1..@draw.size + 1 { @draw.any(drawn => drawn == sack) }
+}
+
 // An instrument's down is added, and later confirmed, only while its latest check is a pass.
 fn heeds_checks(was: Reading, now: Reading, instrument: Instrument) -> Bool {
   confirmed = now.settled.down - was.settled.down
@@ -94,15 +104,44 @@ pub fn State.lot(self, name: LotName) -> Lot { @lots.get(name) else fail Refusal
 
 // The seed has to be one that neither the buyer nor the herder can predict.
 pub fn State.open_lot(edit self, name: LotName, sacks: SackNumber, seed: u64) -> Lot {
+  claim succeeds == ((old @lots).row(name) is none)
+
+  // **The draw** has each of the lot's sacks exactly once, and the buyer is told the one that's
+  // saved.
+  claim if succeeds {
+    result.draw.size == sacks and every sack in 1..sacks + 1 { result.draw.count_of(sack) == 1 }
+  }
+
+  claim if succeeds { @lots.row(name) == result }
+
   if @lots.has(name) { fail Refusal.exists }
 
-  var draw = List<SackNumber>(), rng = random.new(seed)
-  for sack in 1..=sacks { draw.push(sack) }
-  rng.shuffle(edit draw)
-
-  lot = Lot { draw }
+  lot = Lot { draw: draw_sacks(sacks, seed) }
   @lots.insert(name, lot)
   lot
+}
+
+fn draw_sacks(sacks: SackNumber, seed: u64) -> List<SackNumber> {
+  claim result.size == sacks
+  claim every sack in 1..sacks + 1 { result.has(sack) and result.count_of(sack) == 1 }
+
+  var draw = List<SackNumber>(), rng = random.new(seed)
+  for i in 0..sacks {
+    invariant draw.size == i
+    invariant every sack: SackNumber {
+      draw.count_of(sack) == if sack <= i { 1 } else { 0 }
+    }
+
+    draw.push(i + 1)
+  }
+
+  spec in_order = draw
+  rng.shuffle(edit draw)
+  prove every sack in 1..sacks + 1 { draw.count_of(sack) == 1 } by {
+    permutation_count_of(draw, in_order, sack)
+  }
+
+  draw
 }
 
 pub fn State.readings_of(self, name: LotName) -> List<Reading> {

@@ -16,6 +16,14 @@ test "an instrument can leave only so many tufts unchecked" {
   expect state.add_fibers("east", 10_004, fresh, [15]).down == 1
 }
 
+// Each order is due 1,000 times, give or take 31.
+test "every order of a lot's sacks is drawn about as often" {
+  var times = Map<List<SackNumber>, Int>(), seeds = random.new(1)
+  for _ in 0..24_000 { times.increment(draw_sacks(4, seeds.next())) }
+  expect times.size == 24
+  expect times.all((_, count) => 850 <= count <= 1_150)
+}
+
 // ## Breaking each of `State.rules` on purpose, which the commands never do
 
 const first_tuft: ReadingKey = ("bat", 1, 1, "east")
@@ -50,6 +58,14 @@ test "fibers can't be lost or made up" {
 test "a lot can't be drawn again, and a final grade can't be withdrawn" {
   expect not is_allowed(state => state.lots.put("bat", Lot { draw: [2, 1] }))
   expect not is_allowed(state => state.finals.remove("bat"))
+}
+
+test "a draw can't leave a sack out, or have one twice" {
+  expect is_allowed(state => state.lots.put("dorj", Lot { draw: [2, 3, 1] }))
+  bad_draws: List<List<SackNumber>> = [[], [2], [1, 1], [1, 3], [2, 2, 1], [3, 2, 3]]
+  for draw in bad_draws {
+    expect not is_allowed(state => state.lots.put("dorj", Lot { draw }))
+  }
 }
 
 test "down can't be added by an instrument that hasn't passed, or skip the check that follows" {
