@@ -48,6 +48,7 @@ pub fn tally(widths: [Microns?]) -> Tally {
 
   // Coarse hair and rejected fibers add nothing to the width that's averaged.
   claim result.width_sum == widths.sum(width => down_width(width))
+  claim result.square_sum == widths.sum(width => down_width(width) * down_width(width))
 
   var counted = Tally {}
   for width in widths {
@@ -68,7 +69,24 @@ pub fn tally(widths: [Microns?]) -> Tally {
 
 pub fn Tally.total(self) -> Int { @down + @coarse + @rejected }
 
+// This is `was` with these fibers added, each as the kind that it was measured as.
+pub spec fn Tally.has_added(self, was: Tally, added: Tally) -> Bool {
+  @down == was.down + added.down
+    and @coarse == was.coarse + added.coarse
+    and @rejected == was.rejected + added.rejected
+    and @width_sum == was.width_sum + added.width_sum
+    and @square_sum == was.square_sum + added.square_sum
+}
+
+// This is `was` with these fibers added as rejects, and nothing of their widths.
+pub spec fn Tally.has_rejected(self, was: Tally, added: Tally) -> Bool {
+  (@down, @coarse, @width_sum, @square_sum) == (was.down, was.coarse, was.width_sum, was.square_sum)
+    and @rejected == was.rejected + added.down + added.coarse + added.rejected
+}
+
 pub fn Tally.plus(self, other: Tally) -> Tally {
+  claim result.has_added(self, other)
+
   Tally {
     down: @down + other.down,
     coarse: @coarse + other.coarse,

@@ -16,6 +16,25 @@ pub fn Reading.tally(self) -> Tally { @settled.plus(@unchecked) }
 
 pub fn Reading.total(self) -> Int { @settled.total() + @unchecked.total() }
 
+// Usable fibers wait for the next check, and any others are rejected at once.
+pub spec fn Reading.is_after_fibers(self, was: Reading, measured: Tally, is_usable: Bool) -> Bool {
+  if is_usable {
+    @settled == was.settled and @unchecked.has_added(was.unchecked, measured)
+  } else {
+    @unchecked == was.unchecked and @settled.has_rejected(was.settled, measured)
+  }
+}
+
+// A check confirms or rejects every fiber that was waiting for it.
+pub spec fn Reading.is_after_check(self, was: Reading, has_passed: Bool) -> Bool {
+  @unchecked == Tally()
+    and if has_passed {
+      @settled.has_added(was.settled, was.unchecked)
+    } else {
+      @settled.has_rejected(was.settled, was.unchecked)
+    }
+}
+
 // Returns how the fibers were counted.
 pub fn Reading.add(edit self, measured: Tally, is_usable: Bool) -> Tally {
   claim @total() == old @total() + measured.total()
@@ -23,6 +42,8 @@ pub fn Reading.add(edit self, measured: Tally, is_usable: Bool) -> Tally {
   // Fibers can't skip their check, and those that aren't usable are all rejected.
   claim @settled.down == old @settled.down and @settled.coarse == old @settled.coarse
   claim @unchecked == if is_usable { (old @unchecked).plus(measured) } else { old @unchecked }
+  claim @is_after_fibers(old self, measured, is_usable)
+  claim if is_usable { result == measured } else { result.has_rejected(Tally(), measured) }
 
   if is_usable {
     @unchecked = @unchecked.plus(measured)
@@ -38,12 +59,15 @@ pub fn Reading.add(edit self, measured: Tally, is_usable: Bool) -> Tally {
 pub fn Reading.settle(edit self, has_passed: Bool) {
   claim @total() == old @total() and @unchecked.total() == 0
   claim @settled.down == old @settled.down + if has_passed { old @unchecked.down } else { 0 }
+  claim @is_after_check(old self, has_passed)
 
   @settled = @settled.plus(if has_passed { @unchecked } else { @unchecked.all_rejected() })
   @unchecked = Tally()
 }
 
 pub fn combined(readings: [Reading]) -> Tally {
+  claim result.total() == readings.sum(reading => reading.total())
+
   var tally = Tally()
   for reading in readings { tally = tally.plus(reading.tally()) }
   tally

@@ -22,6 +22,10 @@ pub data Lot {
 // The last part is the name of the instrument that measured the tuft.
 type ReadingKey = (LotName, SackNumber, TuftNumber, Text)
 
+spec fn key_of(label: Label, sender: Str) -> ReadingKey {
+  (label.lot, label.sack, label.tuft, sender)
+}
+
 data ReadingIndexes { unchecked_by: store.Index<Text> }
 
 ReadingIndexes is store.Indexes<ReadingKey, Reading> {
@@ -209,6 +213,37 @@ pub fn State.add_fibers(
       and @fibers_received == old @fibers_received + widths.size
   }
 
+  // It accepts the next message for any sack that exists, unless the instrument is at its limit.
+  claim if number == (old self).instrument(sender).next_message
+      and old @lots.row(label.lot) is some(lot)
+      and label.sack <= lot.draw.size
+      and (old @readings).rows_with(it => it.unchecked_by, sender).size() < 10_000 {
+    succeeds
+  }
+
+  // The fibers go to the tuft on their label, in a sack that the lot has, and to no other.
+  spec labeled = key_of(label, sender)
+  claim if succeeds {
+    @lots.row(label.lot) is some(lot) and label.sack <= lot.draw.size
+  }
+
+  claim if succeeds { @readings.differs_only_at(old @readings, labeled) }
+
+  // **The check before.** They're usable only after a pass, and until the lot's grade is saved.
+  claim if succeeds {
+    @readings.row(labeled) is some(now)
+      and now.is_after_fibers(
+        (old @readings).row(labeled) else Reading(),
+        fibers.tally(widths),
+        (old self).instrument(sender).passed_last_check and @finals.row(label.lot) is none,
+      )
+  }
+
+  // Sending fibers is no way to pass a check.
+  claim every name: Text {
+    @instrument(name).passed_last_check == (old self).instrument(name).passed_last_check
+  }
+
   var instrument = @instrument(sender)
   instrument.take_message(number)
   if label.sack > @lot(label.lot).draw.size { fail Refusal.missing }
@@ -233,6 +268,22 @@ pub fn State.add_check(
   measured: Microns?,
   reference: Reference,
 ) -> CheckOutcome {
+  claim succeeds == (number == (old self).instrument(sender).next_message)
+  claim if succeeds {
+    result.has_passed == (measured is some(width) and -10 <= width.units - reference.units <= 10)
+      and @instrument(sender).passed_last_check == result.has_passed
+      and @instrument(sender).next_message == number + 1
+      and @instruments.differs_only_at(old @instruments, sender)
+  }
+
+  // **The check after.** It settles all of this instrument's unchecked fibers, in every lot, and
+  // leaves all other fibers alone.
+  claim if succeeds {
+    every key: ReadingKey {
+      is_checked((old @readings).row(key), @readings.row(key), key.3 == sender, result.has_passed)
+    }
+  }
+
   var instrument = @instrument(sender)
   instrument.take_message(number)
   instrument.record_check(measured, reference)
@@ -240,14 +291,15 @@ pub fn State.add_check(
   @instruments.put(sender, instrument)
 
   var settled = 0
-  for key in @readings.all_with_key(it => it.unchecked_by, sender).keys() {
+  waiting = @readings.all_with_key(it => it.unchecked_by, sender).keys()
+  for done, key in waiting {
     invariant every other: ReadingKey {
-      is_same_or_settled(
-        (old @readings).row(other),
-        @readings.row(other),
-        other.3 == sender,
-        has_passed,
-      )
+      if waiting[..done].has(other) {
+        other.3 == sender
+          and is_checked((old @readings).row(other), @readings.row(other), true, has_passed)
+      } else {
+        @readings.row(other) == (old @readings).row(other)
+      }
     }
 
     var reading = @readings.get(key) else panic("an index only has the keys of rows")
@@ -259,10 +311,11 @@ pub fn State.add_check(
   CheckOutcome { has_passed, fibers: settled }
 }
 
-// What a check may do to one reading. `is_own` is true if the checked instrument made it.
-spec fn is_same_or_settled(was: Reading?, now: Reading?, is_own: Bool, has_passed: Bool) -> Bool {
-  if now == was { return true }
-  (some(earlier), some(later)) = (was, now) else return false
-  confirmed = if has_passed { earlier.unchecked.down } else { 0 }
-  is_own and later.unchecked.down == 0 and later.settled.down == earlier.settled.down + confirmed
+// What a check does to one reading. `is_own` is true if the checked instrument made it.
+spec fn is_checked(was: Reading?, now: Reading?, is_own: Bool, has_passed: Bool) -> Bool {
+  if is_own and was is some(earlier) and earlier.unchecked.total() > 0 {
+    now is some(later) and later.is_after_check(earlier, has_passed)
+  } else {
+    now == was
+  }
 }
