@@ -341,6 +341,24 @@ test "fibers that arrive as a grade is read either hold it up or are rejected" {
   })
 }
 
+// The second buyer's change finds the grade already there, and so has nothing of its own to save.
+test "no buyer is told that a grade is final until it's on disk" {
+  with_instruments(() => {
+    sample_bat()
+    _ = send("east", "CHECK 9 16")
+    sign_in_buyer("second")
+    set_disk_fault(:slow(2s))
+    for buyer in ["buyer", "second"] {
+      expect write_bytes(buyer, "GRADE bat\n", 500ms).bytes() == ""
+    }
+
+    wait(5s)
+    for buyer in ["buyer", "second"] {
+      expect write_bytes(buyer, "", 1s).bytes() == "{first_grade}\n"
+    }
+  })
+}
+
 test "whatever fails, a grade that was called final stays final" {
   with_instruments(() => {
     sample_bat()

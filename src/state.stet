@@ -34,6 +34,8 @@ ReadingIndexes is store.Indexes<ReadingKey, Reading> {
   }
 }
 
+type Readings = store.Table<ReadingKey, Reading, store.InMemory, ReadingIndexes>
+
 // How an instrument's check went, and how many fibers that confirmed or rejected.
 pub data CheckOutcome { has_passed: Bool, fibers: Int }
 
@@ -81,6 +83,14 @@ pub State is saved_state.Stored {
       tx.keeps_rule("down only counts between two passed checks", checks_are_heeded)
     proved require kept_checks_are_heeded
 
+    finals_are_judged = after.finals.all_changes(
+      before.finals,
+      (name, _, now) => now is none or (now is some(grade) and after.supports(name, grade)),
+    )
+    kept_finals_are_judged =
+      tx.keeps_rule("a grade is saved only as its lot's checked fibers give it", finals_are_judged)
+    proved require kept_finals_are_judged
+
     finals_are_fixed = after.finals.all_old_rows(before.finals, _ => false)
     kept_finals_are_fixed = tx.keeps_rule("a final grade never changes", finals_are_fixed)
     proved require kept_finals_are_fixed
@@ -90,6 +100,13 @@ pub State is saved_state.Stored {
 // The draw has a place for each sack and no more, so one that has them all has none twice.
 fn Lot.has_each_sack(self) -> Bool {
   not @draw.is_empty() and every sack in 1..@draw.size + 1 { @draw.any(drawn => drawn == sack) }
+}
+
+// Whether the lot's stored fibers are all checked, and come to exactly this grade.
+fn State.supports(self, name: LotName, grade: FinalGrade) -> Bool {
+  lot = @lots.get(name) else return false
+  @readings.all().under(name).values().all(reading => reading.unchecked.total() == 0)
+    and verdict_on(@readings, name, lot) == :final(grade)
 }
 
 // An instrument's down is added, and later confirmed, only while its latest check is a pass.
@@ -154,14 +171,16 @@ pub fn State.readings_of(self, name: LotName) -> List<Reading> {
 }
 
 // Returns all of a lot's sacks, in the order that they were drawn.
-pub fn State.sacks_of(self, name: LotName) -> List<Sack> {
-  @lot(name).draw.map(sack => Sack(sack, @tufts_of(name, sack)))
+pub fn State.sacks_of(self, name: LotName) -> List<Sack> { sacks_in(@readings, name, @lot(name)) }
+
+fn sacks_in(readings: Readings, name: LotName, lot: Lot) -> List<Sack> {
+  lot.draw.map(sack => Sack(sack, tufts_of(readings, name, sack)))
 }
 
 // A tuft that several instruments have measured is still one tuft.
-fn State.tufts_of(self, name: LotName, sack: SackNumber) -> List<Tally> {
+fn tufts_of(readings: Readings, name: LotName, sack: SackNumber) -> List<Tally> {
   var tufts = Map<TuftNumber, Tally>()
-  for row in @readings.all().under((name, sack)) {
+  for row in readings.all().under((name, sack)) {
     edit tuft = tufts.get_or_insert(row.key().2, Tally())
     tuft = tuft.plus(row.value().tally())
   }
@@ -171,24 +190,71 @@ fn State.tufts_of(self, name: LotName, sack: SackNumber) -> List<Tally> {
 
 // ## Grades
 
-// A grade that this calls final may not have been saved yet, so tell nobody until `grade` has.
-pub fn State.judge(self, name: LotName) -> Verdict {
+// This is private, since a grade that it calls final may not have been saved yet.
+fn State.judge(self, name: LotName) -> Verdict {
   if @finals.get(name) is some(saved) { return :final(saved) }
-  verdicts.judge(@sacks_of(name), @unchecked_by(name))
+  verdict_on(@readings, name, @lot(name))
 }
 
-pub fn State.is_final(self, name: LotName) -> Bool { @finals.has(name) }
+fn State.is_final(self, name: LotName) -> Bool { @finals.has(name) }
+
+// Returns none if the lot has earned a final grade, which `grade` has to save first.
+pub fn State.verdict_to_tell(self, name: LotName) -> Verdict? {
+  // **Final for good.** Just the saved grade is ever called final, and it always is.
+  claim if succeeds and result is some(:final(told)) { @finals.row(name) == told }
+  claim if @finals.row(name) is some(saved) { succeeds and result == Verdict.final(saved) }
+
+  verdict = @judge(name)
+  if verdict is :final(_) and not @is_final(name) { none } else { verdict }
+}
 
 // Judges a lot, and saves its grade if that's final.
 pub fn State.grade(edit self, name: LotName) -> Verdict {
+  // A lot that exists is always judged, and it has a saved grade just when it's called final.
+  claim if (old @lots).row(name) is not none { succeeds }
+  claim if succeeds {
+    if result is :final(given) { @finals.row(name) == given } else { @finals.row(name) is none }
+  }
+
+  claim if (old @finals).row(name) is some(saved) { succeeds and result == :final(saved) }
+
+  // Until then, the verdict is worked out from the lot's stored fibers.
+  claim if succeeds and (old @finals).row(name) is none {
+    @lots.row(name) is some(lot) and result == verdict_on(@readings, name, lot)
+  }
+
+  claim identical(@finals, old @finals) or @finals.differs_only_at(old @finals, name)
+
   verdict = @judge(name)
   if verdict is :final(grade) and not @is_final(name) { @finals.insert(name, grade) }
   verdict
 }
 
-fn State.unchecked_by(self, name: LotName) -> List<Text> {
+// No fiber of the lot is waiting for a check.
+spec fn is_all_checked(readings: Readings, name: LotName) -> Bool {
+  every key: ReadingKey {
+    if key.0 == name and readings.row(key) is some(reading) { reading.unchecked.total() == 0 }
+  }
+}
+
+fn verdict_on(readings: Readings, name: LotName, lot: Lot) -> Verdict {
+  claim if result is :final(_) | :undecided(_) { is_all_checked(readings, name) }
+
+  verdicts.judge(sacks_in(readings, name, lot), unchecked_by(readings, name))
+}
+
+fn unchecked_by(readings: Readings, name: LotName) -> List<Text> {
+  claim result.is_empty() == is_all_checked(readings, name)
+
   var names = Set<Text>()
-  for row in @readings.all().under(name) {
+  for row in readings.all().under(name) {
+    invariant names.is_empty() or not is_all_checked(readings, name)
+    invariant every key: ReadingKey {
+      if key.0 == name and readings.row(key) is some(reading) and reading.unchecked.total() > 0 {
+        _rest.rows_left().has(key) or not names.is_empty()
+      }
+    }
+
     if row.value().unchecked.total() > 0 { names.add(row.key().3) }
   }
 

@@ -28,18 +28,27 @@ test "every order of a lot's sacks is drawn about as often" {
 
 const first_tuft: ReadingKey = ("bat", 1, 1, "east")
 
-// Returns whether the rules allow this edit, starting from a State in which "bat" is final.
-fn is_allowed(make_edit: fn(edit State) fails Refusal) -> Bool {
-  var before = State {}
-  _ = before.open_lot("bat", 1, 0)
-  _ = before.add_check("east", 1, 16, 16)
+// "bat" has been sampled enough and checked, but not yet graded. East's next message is 9.
+fn sampled_state() -> State {
+  var state = State {}
+  _ = state.open_lot("bat", 1, 0)
+  _ = state.add_check("east", 1, 16, 16)
   for tuft in 1..=6 {
-    _ = before.add_fibers("east", 1 + tuft, Label { lot: "bat", sack: 1, tuft }, [14; 100])
+    _ = state.add_fibers("east", 1 + tuft, Label { lot: "bat", sack: 1, tuft }, [14; 100])
   }
 
-  _ = before.add_check("east", 8, 16, 16)
-  expect before.grade("bat") is :final(_)
+  _ = state.add_check("east", 8, 16, 16)
+  state
+}
 
+// Returns whether the rules allow this edit, starting from a State in which "bat" is final.
+fn is_allowed(make_edit: fn(edit State) fails Refusal) -> Bool {
+  var before = sampled_state()
+  expect before.grade("bat") is :final(_)
+  is_allowed_from(before, make_edit)
+}
+
+fn is_allowed_from(before: State, make_edit: fn(edit State) fails Refusal) -> Bool {
   var after = copy before, tx = saved_state.fake_tx("", Moment.epoch())
   make_edit(edit after)
   saved_state.run_rules(before, after, edit tx)
@@ -58,6 +67,31 @@ test "fibers can't be lost or made up" {
 test "a lot can't be drawn again, and a final grade can't be withdrawn" {
   expect not is_allowed(state => state.lots.put("bat", Lot { draw: [2, 1] }))
   expect not is_allowed(state => state.finals.remove("bat"))
+}
+
+test "a grade can't be saved unless it's just what the lot's own fibers come to" {
+  before = sampled_state()
+  :final(earned) = before.judge("bat") else panic("the lot was sampled enough")
+  expect is_allowed_from(before, state => state.finals.put("bat", earned))
+
+  coarser = FinalGrade { ..earned, grade: :third }
+  expect not is_allowed_from(before, state => state.finals.put("bat", coarser))
+  overstated = FinalGrade { ..earned, finding: verdicts.Finding { ..earned.finding, tufts: 60 } }
+  expect not is_allowed_from(before, state => state.finals.put("bat", overstated))
+
+  expect not is_allowed_from(before, state => state.finals.put("nobody", earned))
+  expect not is_allowed_from(before, state => {
+    _ = state.open_lot("dorj", 1, 0)
+    state.finals.put("dorj", earned)
+  })
+}
+
+test "a grade can't be saved while any fiber is waiting for a check" {
+  var before = sampled_state()
+  :final(earned) = before.judge("bat") else panic("the lot was sampled enough")
+  width: Microns? = each(some(Microns.units(1_400)), some(Microns.units(7_000)), none)
+  _ = before.add_fibers("east", 9, Label { lot: "bat", sack: 1, tuft: 7 }, [width])
+  expect not is_allowed_from(before, state => state.finals.put("bat", earned))
 }
 
 test "a draw can't leave a sack out, or have one twice" {

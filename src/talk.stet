@@ -115,10 +115,7 @@ fn answer_buyer(line: Str) -> Text {
 // Only the first final answer has to be saved. Fibers may arrive before its change gets a turn, so
 // the lot is judged again there.
 fn grade(name: LotName) -> Verdict {
-  saved = database.state()
-  verdict = saved.judge(name)
-  if verdict is not :final(_) or saved.is_final(name) { return verdict }
-  change(state => state.grade(name))
+  database.state().verdict_to_tell(name) else change(state => state.grade(name))
 }
 
 fn answer_instrument(name: Str, line: Str, reference: Reference) -> Text {
