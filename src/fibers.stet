@@ -69,6 +69,8 @@ pub fn tally(widths: [Microns?]) -> Tally {
 
 pub fn Tally.total(self) -> Int { @down + @coarse + @rejected }
 
+pub spec fn Tally.total_width(self) -> Int { @width_sum }
+
 // This is `was` with these fibers added, each as the kind that it was measured as.
 pub spec fn Tally.has_added(self, was: Tally, added: Tally) -> Bool {
   @down == was.down + added.down

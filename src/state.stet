@@ -174,18 +174,64 @@ pub fn State.readings_of(self, name: LotName) -> List<Reading> {
 pub fn State.sacks_of(self, name: LotName) -> List<Sack> { sacks_in(@readings, name, @lot(name)) }
 
 fn sacks_in(readings: Readings, name: LotName, lot: Lot) -> List<Sack> {
-  lot.draw.map(sack => Sack(sack, tufts_of(readings, name, sack)))
+  // They're in the order of the draw, and each is made of its own tufts.
+  claim result.size == lot.draw.size
+  claim every i, sack in result {
+    sack.number == lot.draw[i]
+      and identical(sack, Sack(sack.number, tufts_of(readings, name, sack.number).values()))
+  }
+
+  lot.draw.map(sack => Sack(sack, tufts_of(readings, name, sack).values()))
 }
 
 // A tuft that several instruments have measured is still one tuft.
-fn tufts_of(readings: Readings, name: LotName, sack: SackNumber) -> List<Tally> {
+fn tufts_of(readings: Readings, name: LotName, sack: SackNumber) -> Map<TuftNumber, Tally> {
+  claim adds_up(result, rows_of(readings, name, sack))
+
   var tufts = Map<TuftNumber, Tally>()
-  for row in readings.all().under((name, sack)) {
-    edit tuft = tufts.get_or_insert(row.key().2, Tally())
-    tuft = tuft.plus(row.value().tally())
+  rows = rows_of(readings, name, sack)
+  for done, (key, reading) in rows {
+    invariant adds_up(tufts, rows[..done])
+
+    edit tuft = tufts.get_or_insert(key.2, Tally())
+    tuft = tuft.plus(reading.tally())
   }
 
-  tufts.values()
+  tufts
+}
+
+// Each tuft has the fibers of the readings with its number, and of no others.
+spec fn adds_up(tufts: Map<TuftNumber, Tally>, rows: [(ReadingKey, Reading)]) -> Bool {
+  every number: TuftNumber {
+    tuft = tufts.get(number) else Tally()
+    tuft.down == sum_for(number, rows, tally => tally.down)
+      and tuft.coarse == sum_for(number, rows, tally => tally.coarse)
+      and tuft.rejected == sum_for(number, rows, tally => tally.rejected)
+      and tuft.total_width() == sum_for(number, rows, tally => tally.total_width())
+  }
+}
+
+spec fn sum_for(tuft: TuftNumber, rows: [(ReadingKey, Reading)], amount: fn(Tally) -> Int) -> Int {
+  rows.sum(row => if row.0.2 == tuft { amount(row.1.settled) + amount(row.1.unchecked) } else { 0 })
+}
+
+fn rows_of(readings: Readings, name: LotName, sack: SackNumber) -> List<(ReadingKey, Reading)> {
+  // These are all of the sack's stored readings, each just once.
+  claim every (key, reading) in result {
+    key.0 == name and key.1 == sack and readings.row(key) == reading
+  }
+
+  claim every key: ReadingKey {
+    if key.0 == name and key.1 == sack and readings.row(key) is not none {
+      result.map(row => row.0).has(key)
+    }
+  }
+
+  claim every i in 0..result.size {
+    every j in 0..i { result[i].0 != result[j].0 }
+  }
+
+  readings.all().under((name, sack)).to_list()
 }
 
 // ## Grades
@@ -239,6 +285,13 @@ spec fn is_all_checked(readings: Readings, name: LotName) -> Bool {
 
 fn verdict_on(readings: Readings, name: LotName, lot: Lot) -> Verdict {
   claim if result is :final(_) | :undecided(_) { is_all_checked(readings, name) }
+
+  // **Several sacks.** Each of the first three in the draw has two tufts with 100 fibers of down.
+  claim if result is :final(_) {
+    every i in 0..min(3, lot.draw.size) {
+      tufts_of(readings, name, lot.draw[i]).values().count(tuft => tuft.down >= 100) >= 2
+    }
+  }
 
   verdicts.judge(sacks_in(readings, name, lot), unchecked_by(readings, name))
 }
