@@ -10,8 +10,14 @@ import server/config
 import server/listener
 import server/saved_state
 import ./instruments { Reference }
+import ./readings
 import ./state { database }
 import ./talk
+
+// Nothing but a check can pass an instrument or confirm its fibers, and only a message adds any.
+claim never uses instruments.Instrument.record_check except [state.State.add_check]
+claim never uses readings.Reading.settle except [state.State.add_check]
+claim never uses readings.Reading.add except [state.State.add_fibers]
 
 data Options is cli.Cli {
   listen: net.Address,   // where instruments and buyers connect

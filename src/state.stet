@@ -71,6 +71,20 @@ pub State is saved_state.Stored {
       tx.keeps_rule("every fiber is counted once", newly_counted == newly_received)
     proved require kept_counted_once
 
+    numbers_only_rise = after.instruments.all_changes(
+      before.instruments,
+      (name, _, _) => after.has_new_message(before, name),
+    )
+    fibers_are_numbered = after.readings.all_changes(
+      before.readings,
+      (key, _, _) => after.has_new_message(before, key.3),
+    )
+    kept_numbers_are_used_up = tx.keeps_rule(
+      "each message uses up a number for good",
+      numbers_only_rise and fibers_are_numbered,
+    )
+    proved require kept_numbers_are_used_up
+
     checks_are_heeded = after.readings.all_changes(
       before.readings,
       (key, was, now) => heeds_checks(
@@ -102,11 +116,16 @@ fn Lot.has_each_sack(self) -> Bool {
   not @draw.is_empty() and every sack in 1..@draw.size + 1 { @draw.any(drawn => drawn == sack) }
 }
 
-// Whether the lot's stored fibers are all checked, and come to exactly this grade.
+fn State.has_new_message(self, before: State, sender: Str) -> Bool {
+  @instrument(sender).next_message > before.instrument(sender).next_message
+}
+
+// Whether the lot's stored fibers come to exactly this grade, which they don't until all are
+// checked.
 fn State.supports(self, name: LotName, grade: FinalGrade) -> Bool {
-  lot = @lots.get(name) else return false
-  @readings.all().under(name).values().all(reading => reading.unchecked.total() == 0)
-    and verdict_on(@readings, name, lot) == :final(grade)
+  claim if result { is_all_checked(@readings, name) }
+
+  @lots.get(name) is some(lot) and verdict_on(@readings, name, lot) == :final(grade)
 }
 
 // An instrument's down is added, and later confirmed, only while its latest check is a pass.

@@ -60,7 +60,11 @@ test "fibers can't be lost or made up" {
     _ = state.add_fibers("east", 9, Label { lot: "bat", sack: 1, tuft: 1 }, [15])
   })
 
-  expect not is_allowed(state => state.readings.remove(first_tuft))
+  expect not is_allowed(state => {
+    state.readings.remove(first_tuft)
+    use_number(edit state, "east")
+  })
+
   expect not is_allowed(state => { state.fibers_received += 1 })
 }
 
@@ -114,4 +118,25 @@ fn add_down(edit state: State, sender: Str, is_confirmed: Bool) {
   if is_confirmed { reading.settle(true) }
   state.readings.put(("bat", 1, 99, sender), reading)
   state.fibers_received += 1
+  use_number(edit state, sender)
+}
+
+fn use_number(edit state: State, sender: Str) {
+  var instrument = state.instrument(sender)
+  instrument.take_message(instrument.next_message)
+  state.instruments.put(sender, instrument)
+}
+
+test "an instrument's numbers can't start again" {
+  expect is_allowed(state => use_number(edit state, "east"))
+  expect not is_allowed(state => state.instruments.remove("east"))
+  expect not is_allowed(state => state.instruments.put("east", Instrument()))
+}
+
+test "fibers can't be counted without using up a number" {
+  expect not is_allowed(state => {
+    unchanged = state.instrument("east")
+    _ = state.add_fibers("east", 9, Label { lot: "bat", sack: 1, tuft: 1 }, [15])
+    state.instruments.put("east", unchanged)
+  })
 }
