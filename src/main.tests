@@ -112,6 +112,25 @@ test "a buyer can't send fibers, and an instrument can't open a lot" {
   })
 }
 
+test "a connection is closed after 30 minutes of silence, and no sooner" {
+  with_server(() => {
+    wait(29m)
+    expect send("buyer", "COUNT bat") == "ERR missing"
+    expect not write_bytes("buyer", "", 29m).is_closed()
+    expect write_bytes("buyer", "", 2m).is_closed()
+  })
+}
+
+test "a line may take a minute to arrive, and one that's cut short isn't run" {
+  with_server(() => {
+    expect not write_bytes("buyer", "OPEN bat", 55s).is_closed()
+    expect send("buyer", " 1") == "OK draw=1"
+    expect write_bytes("buyer", "OPEN dorj 1", 65s).is_closed()
+    sign_in_buyer("after")
+    expect send("after", "COUNT dorj") == "ERR missing"
+  })
+}
+
 // ## Counting fibers
 
 // Opens the lot "bat", of one sack, and signs in both instruments on connections of their names.
@@ -146,6 +165,10 @@ test "a refused message counts none of its fibers, and doesn't use up its number
       ("FIBERS 2 bat 1 1 15 1b", "bad"),
       ("FIBERS 2 bat 1 1 15 15.123", "bad"),
       ("FIBERS 2 bat 1 101 15", "bad"),
+      ("FIBERS 2 bat 1 0 15", "bad"),
+      ("FIBERS 2 bat one 1 15", "bad"),
+      ("FIBERS 2 bat 1 1 15 NaN", "bad"),
+      ("FIBERS 99999999999999999999 bat 1 1 15", "bad"),
       ("FIBERS 0 bat 1 1 15", "bad"),
       ("FIBERS 3 bat 1 1 15", "gap"),
       ("CHECK 2", "bad"),
@@ -169,6 +192,15 @@ test "a message that arrives on three connections at once is counted once" {
       simulate(only: [], () => tasks.map(connections, it => send(it, "FIBERS 2 bat 1 1 15")))
     expect answers.sorted() == ["ERR repeat", "ERR repeat", "OK down=1 coarse=0 rejected=0"]
     expect send("buyer", "COUNT bat") == "OK down=1 coarse=0 rejected=0 unchecked=1"
+  })
+}
+
+test "no part of a line that's too long is counted" {
+  with_instruments(() => {
+    reply = write_bytes("east", "FIBERS 2 bat 1 1{" 15".repeat(22_000)}\n", 1s)
+    expect reply.bytes() == "ERR long\n"
+    expect reply.is_closed()
+    expect send("buyer", "COUNT bat") == "OK down=0 coarse=0 rejected=0 unchecked=0"
   })
 }
 
@@ -234,6 +266,30 @@ test "fibers are rejected for good unless the check before them passed" {
   })
 }
 
+test "whatever fails, a failed check rejects its fibers in every lot or in none" {
+  with_instruments(() => {
+    expect send("buyer", "OPEN dorj 1") == "OK draw=1"
+    _ = send("east", "FIBERS 2 bat 1 1 15")
+    _ = send("east", "FIBERS 3 dorj 1 1 15")
+    told = simulate(() => send("east", "CHECK 4 17"))
+    expect told is "OK failed rejected=2" | "" | "ERR down"
+
+    power_loss()
+    start([])
+    sign_in_buyer("after")
+    is_saved = sign_in_instrument("again", "east") == "OK next=5"
+    expect is_saved or told != "OK failed rejected=2"
+    for lot in ["bat", "dorj"] {
+      expect send("after", "COUNT {lot}")
+        == if is_saved {
+          "OK down=0 coarse=0 rejected=1 unchecked=0"
+        } else {
+          "OK down=1 coarse=0 rejected=0 unchecked=1"
+        }
+    }
+  })
+}
+
 // ## Sacks
 
 // The widths of a tuft, as an instrument sends them.
@@ -286,6 +342,42 @@ test "a buyer who follows the advice gets a grade from some of the sacks" {
     expect send("east", "CHECK {number} 16.02") == "OK passed confirmed=612"
     expect send("buyer", "GRADE dorj") == "OK FINAL grade=superfine {found}"
     expect send("buyer", "GRADE nobody") == "ERR missing"
+  })
+}
+
+test "sacks that are opened out of turn count only once the one that was skipped does" {
+  with_instruments(() => {
+    draw = open_lot("buyer", "dorj", 12)
+    var number = 2
+    for sack in draw[..3] + draw[4..] { measure_sack(edit number, "dorj", sack) }
+    found = "mean=16.00 low=14.62 high=17.38 sacks=3 tufts=6 tuft_sd=0.00 sack_sd=0.00"
+    expect send("buyer", "GRADE dorj") == "OK SAMPLE sack={draw[3]} need=start {found}"
+
+    measure_sack(edit number, "dorj", draw[3])
+    expect send("buyer", "GRADE dorj")
+      == "OK FINAL grade=first mean=16.00 low=15.74 high=16.26 sacks=12 tufts=24 tuft_sd=0.00 sack_sd=0.00"
+  })
+}
+
+// Has east measure two tufts of 16 µm, and then pass a check.
+fn measure_sack(edit number: Int, lot: Str, sack: Int) {
+  for tuft in 1..=2 {
+    _ = send("east", "FIBERS {number} {lot} {sack} {tuft} {widths("16")}")
+    number += 1
+  }
+
+  expect send("east", "CHECK {number} 16") == "OK passed confirmed=200"
+  number += 1
+}
+
+test "the advice says when a sack is mostly hair, and when it needs another tuft" {
+  with_instruments(() => {
+    _ = send("east", "FIBERS 2 bat 1 1 {widths("70", 1_000)}")
+    expect send("buyer", "GRADE bat") == "OK SAMPLE sack=1 need=down"
+    expect send("east", "CHECK 3 16") == "OK passed confirmed=1000"
+    var number = 4
+    measure_sack(edit number, "bat", 1)
+    expect send("buyer", "GRADE bat") == "OK SAMPLE sack=1 need=tuft"
   })
 }
 
