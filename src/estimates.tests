@@ -61,3 +61,15 @@ test "a range stops at the limits of down, even for the wildest sample" {
   expect estimate([sack(1, [5, 30])], 1).range() == Range { low: 5, high: 30 }
   expect estimate([sack(1, [5, 5]), sack(2, [30, 30])], 1_000).range() == Range { low: 5, high: 30 }
 }
+
+// Each sack's mean has an error variance of 1, and 7 in 10 of the sacks weren't opened.
+test "sacks aren't taken to agree better than their own tufts do" {
+  found = estimate([sack(1, [15, 17]), sack(2, [15, 17]), sack(3, [15, 17])], 10)
+  expect is_near(found.sack_margin, 9.925 * (0.7 / 3.0).sqrt())
+}
+
+// A variance of 0.0625 is split among two tufts, and then among three.
+test "another tuft's gain is what it takes off the error variance of its sack's mean" {
+  even = sack(1, [16, 16])
+  expect is_near(estimate([even], 1).gain_from_tuft(even), 0.0625 / 2.0 - 0.0625 / 3.0)
+}

@@ -27,3 +27,7 @@ test "it doesn't matter how fibers are split into messages" (
 test "rejecting fibers keeps their number, and forgets their widths" {
   expect tally([14, 80, none]).all_rejected() == tally([none, none, none])
 }
+
+test "a mean keeps its fractions of a hundredth" {
+  expect (tally([15.50, 15.50, 15.50, 15.51]).mean() - 15.5025).abs() < 1e-12
+}

@@ -5,12 +5,12 @@ import server/scenarios { close, power_loss, set_disk_fault, start, wait, write_
 with scenarios
 
 // Starts the server, and signs in on the connection "buyer".
-fn with_server(scenario: fn()) {
+fn with_server(scenario: fn(), reference: Str = "16.00") {
   settings = [
     "--listen",
     "127.0.0.1:8090",
     "--reference",
-    "16.00",
+    reference,
     "BUYERS=saraa:token-of-the-buyer",
     "INSTRUMENTS=east:token-of-instrument-east,west:token-of-instrument-west",
   ]
@@ -47,6 +47,12 @@ test "each lot's sacks are drawn in an order of its own" {
     expect second.sorted() == first.sorted()
     expect first != second
   })
+}
+
+test "a draw can't be foreseen by opening the same lot on another server" {
+  var draws = List<List<Int>>()
+  for _ in 0..2 { with_server(() => draws.push(open_lot("buyer", "bat", 30))) }
+  expect draws[0] != draws[1]
 }
 
 test "a lot can't be drawn again, even after a power failure" {
@@ -253,6 +259,14 @@ test "a failed check rejects what that instrument has measured since it last pas
   })
 }
 
+test "a check is held to the reference that the server was started with" {
+  with_server(reference: "21.50", scenario: () => {
+    _ = sign_in_instrument("east", "east")
+    expect send("east", "CHECK 1 16") == "OK failed rejected=0"
+    expect send("east", "CHECK 2 21.60") == "OK passed confirmed=0"
+  })
+}
+
 test "fibers are rejected for good unless the check before them passed" {
   with_server(() => {
     expect send("buyer", "OPEN bat 1") == "OK draw=1"
@@ -370,6 +384,21 @@ fn measure_sack(edit number: Int, lot: Str, sack: Int) {
   number += 1
 }
 
+// The mean of 14, 15 and 17 is 15.33, and their standard deviation is 1.53.
+test "a verdict shows how much the sacks differ" {
+  with_instruments(() => {
+    _ = open_lot("buyer", "dorj", 3)
+    for i, width in ["14", "15", "17"] {
+      _ = send("west", "FIBERS {i + 2} dorj {i + 1} 1 {widths(width)}")
+      _ = send("east", "FIBERS {i + 2} dorj {i + 1} 2 {widths(width)}")
+    }
+
+    expect send("buyer", "GRADE dorj").ends_with(
+      " need=tuft mean=15.33 low=14.63 high=16.03 sacks=3 tufts=6 tuft_sd=0.00 sack_sd=1.53"
+    )
+  })
+}
+
 test "the advice says when a sack is mostly hair, and when it needs another tuft" {
   with_instruments(() => {
     _ = send("east", "FIBERS 2 bat 1 1 {widths("70", 1_000)}")
@@ -413,6 +442,17 @@ test "a grade waits for every instrument that has measured the lot, and for no o
     expect send("buyer", "OPEN bat-2 1") == "OK draw=1"
     _ = send("west", "FIBERS 4 bat-2 1 1 16")
     expect send("buyer", "GRADE bat") == first_grade
+  })
+}
+
+test "the instruments that owe a check are listed by name" {
+  with_instruments(() => {
+    for tuft in 1..=7 {
+      _ = send("west", "FIBERS {tuft + 1} bat 1 {tuft} {widths("16")}")
+    }
+
+    _ = send("east", "FIBERS 2 bat 1 8 ?")
+    expect send("buyer", "GRADE bat").starts_with("OK CHECK instruments=east,west mean=")
   })
 }
 

@@ -303,6 +303,8 @@ spec fn is_all_checked(readings: Readings, name: LotName) -> Bool {
 }
 
 fn verdict_on(readings: Readings, name: LotName, lot: Lot) -> Verdict {
+  // What's proved of `judge` holds of the whole stored lot.
+  claim result == verdicts.judge(sacks_in(readings, name, lot), unchecked_by(readings, name))
   claim if result is :final(_) | :undecided(_) { is_all_checked(readings, name) }
 
   // **Several sacks.** Each of the first three in the draw has two tufts with 100 fibers of down.

@@ -107,6 +107,17 @@ pub fn judge(lot: [Sack], unchecked_by: [Text]) -> Verdict {
   // A verdict never shows a range that fits a grade, and yet withholds that grade for sampling.
   claim if result is :sample(_, _, some(found)) | :undecided(found) { found.range.grade() is none }
 
+  // It gives up on a lot only once the range is within 0.40 µm or every sack is exhausted, and it
+  // doesn't ask for more once the range is that narrow.
+  claim if result is :undecided(found) {
+    found.range.high.units - found.range.low.units <= 40
+      or every sack in lot { sack.tuft_means.size >= 100 }
+  }
+
+  claim if result is :sample(_, _, some(found)) {
+    found.range.high.units - found.range.low.units > 40
+  }
+
   // **Advice.** It names a sack of this lot that needs what's asked for, and can give it.
   claim if result is :sample(number, need, _) {
     any sack in lot { sack.number == number and has_need(sack, need) }

@@ -87,6 +87,12 @@ test "a wild lot is undecided once its sacks have given all of their tufts" {
   expect judge([sack(1, widths)], []) is :undecided(_)
 }
 
+test "a lot isn't given up on while it has a sack to open" {
+  widths = List<Microns>.filled_by(100, i => if i % 2 == 0 { 5 } else { 28 })
+  exhausted = List.filled_by(19, i => sack(i + 1, widths))
+  expect judge(lot_of(20, exhausted), []) is :sample(20, :start, some(_))
+}
+
 test "a sack of hair is pointed out" {
   hair = Sack(1, [tuft(80, 500), tuft(80, 500).plus(tuft(16, 20))])
   expect judge(lot_of(3, [hair]), []) == :sample(1, :down, none)
