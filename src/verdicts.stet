@@ -107,15 +107,21 @@ pub fn judge(lot: [Sack], unchecked_by: [Text]) -> Verdict {
   // A verdict never shows a range that fits a grade, and yet withholds that grade for sampling.
   claim if result is :sample(_, _, some(found)) | :undecided(found) { found.range.grade() is none }
 
-  // It gives up on a lot only once the range is within 0.40 µm or every sack is exhausted, and it
-  // doesn't ask for more once the range is that narrow.
+  // It gives up on a lot only once the range is within 0.40 µm or every sack is exhausted, and
+  // never on one that the draw alone would grade. Short of that, it asks for no more of a narrow
+  // range.
   claim if result is :undecided(found) {
     found.range.high.units - found.range.low.units <= 40
       or every sack in lot { sack.tuft_means.size >= 100 }
   }
 
+  claim if result is :undecided(_) {
+    estimates.estimate(in_turn(lot), lot.size).range().grade() is none
+  }
+
   claim if result is :sample(_, _, some(found)) {
     found.range.high.units - found.range.low.units > 40
+      or estimates.estimate(in_turn(lot), lot.size).range().grade() is not none
   }
 
   // **Advice.** It names a sack of this lot that needs what's asked for, and can give it.
@@ -146,7 +152,10 @@ pub fn judge(lot: [Sack], unchecked_by: [Text]) -> Verdict {
   }
 
   grade = finding.range.grade()
-  if grade is none and finding.range.high - finding.range.low > narrowest_useful_range {
+  is_wide = finding.range.high - finding.range.low > narrowest_useful_range
+
+  // If only a picked sack stands in the way of a grade, giving up would let it decide the outcome.
+  if grade is none and (is_wide or estimate.range().grade() is not none) {
     for_tuft = best_for_tuft(drawn, estimate)
     has_skipped = sampled.size > drawn.size
     prefers_new = has_skipped or estimate.sack_margin >= estimate.tuft_margin or for_tuft is none
@@ -174,6 +183,12 @@ pub proof fn picking_decides_nothing(fair: [Sack], picked: [Sack], unchecked_by:
     }
   }
 
+  // Nor can they get a lot given up on, unless the draw alone would have it so.
+  claim if judge(fair, unchecked_by) returns by_draw
+      and judge(picked, unchecked_by) returns verdict {
+    if verdict is :undecided(_) { by_draw is :undecided(_) }
+  }
+
   spec turn = in_turn(fair).size
   prove identical(fair[..turn].filter(sack => sack.is_sampled()), fair[..turn])
   prove fair[turn..].filter(sack => sack.is_sampled()).size == 0
@@ -192,6 +207,20 @@ pub proof fn picking_decides_nothing(fair: [Sack], picked: [Sack], unchecked_by:
         and grades.covers(given.grade, found.range.high)
       prove found.range.grade() == given.grade
       prove other is :final(_)
+    }
+  }
+
+  if judge(picked, unchecked_by) returns verdict
+      and verdict is :undecided(shown)
+      and judge(fair, unchecked_by) returns other {
+    prove other.finding() is not none
+    if other.finding() is some(found) {
+      prove shown.range.holds(found.range)
+      prove found.range.grade() is none
+      prove other is not :final(_)
+      prove if shown.range.high.units - shown.range.low.units > 40 { identical(fair, picked) } by {
+        prove identical(picked, in_turn(picked))
+      }
     }
   }
 }

@@ -68,6 +68,17 @@ test "sacks that were picked by hand can't narrow a range until it's final" {
   expect judge(lot_of(4, all[..3]) + all[4..], []) == by_draw
 }
 
+test "a sack that was picked by hand can't turn a final grade into an undecided one" {
+  drawn = lot_of(99, even_sacks(60, 16.32))
+  expect judge(drawn + [Sack(100, [])], []) is :final(FinalGrade { grade: :first, .. })
+  expect judge(drawn + [sack(100, [17.2, 17.2])], []) is :sample(61, :start, some(so_far))
+    and so_far.range == Range { low: 16.14, high: 16.51 }
+}
+
+test "a lot that its draw leaves undecided isn't sampled further for a picked sack's sake" {
+  expect judge(lot_of(99, even_sacks(60, 16.5)) + [sack(100, [17.2, 17.2])], []) is :undecided(_)
+}
+
 test "a sack that was skipped is asked for, even where another tuft would tell more" {
   drawn = [sack(1, [16, 16]), sack(2, [13, 19]), sack(3, [16, 16])] + even_sacks(8, 16)[3..]
   expect judge(lot_of(10, drawn), []) is :sample(2, :tuft, _)
