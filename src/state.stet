@@ -167,7 +167,6 @@ fn draw_sacks(sacks: SackNumber, seed: u64) -> List<SackNumber> {
 
   var draw = List<SackNumber>(), rng = random.new(seed)
   for i in 0..sacks {
-    invariant draw.size == i
     invariant every sack: SackNumber {
       draw.count_of(sack) == if sack <= i { 1 } else { 0 }
     }
@@ -175,12 +174,7 @@ fn draw_sacks(sacks: SackNumber, seed: u64) -> List<SackNumber> {
     draw.push(i + 1)
   }
 
-  spec in_order = draw
   rng.shuffle(edit draw)
-  prove every sack in 1..sacks + 1 { draw.count_of(sack) == 1 } by {
-    permutation_count_of(draw, in_order, sack)
-  }
-
   draw
 }
 

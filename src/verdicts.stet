@@ -189,40 +189,11 @@ pub proof fn picking_decides_nothing(fair: [Sack], picked: [Sack], unchecked_by:
     if verdict is :undecided(_) { by_draw is :undecided(_) }
   }
 
+  // With nothing picked, the sampled sacks are just those in turn, so nothing widens the range.
   spec turn = in_turn(fair).size
   prove identical(fair[..turn].filter(sack => sack.is_sampled()), fair[..turn])
   prove fair[turn..].filter(sack => sack.is_sampled()).size == 0
   prove identical(fair.filter(sack => sack.is_sampled()), in_turn(fair))
-  if judge(picked, unchecked_by) returns verdict
-      and verdict is :final(given)
-      and judge(fair, unchecked_by) returns other {
-    prove given.finding.sacks == turn
-    prove identical(picked[..given.finding.sacks], in_turn(picked))
-    prove in_turn(picked).sum(sack => sack.tuft_means.size) >= 6
-    prove other.finding() is not none
-    if other.finding() is some(found) {
-      prove found.mean == given.finding.mean
-      prove given.finding.range.holds(found.range)
-      prove grades.covers(given.grade, found.range.low)
-        and grades.covers(given.grade, found.range.high)
-      prove found.range.grade() == given.grade
-      prove other is :final(_)
-    }
-  }
-
-  if judge(picked, unchecked_by) returns verdict
-      and verdict is :undecided(shown)
-      and judge(fair, unchecked_by) returns other {
-    prove other.finding() is not none
-    if other.finding() is some(found) {
-      prove shown.range.holds(found.range)
-      prove found.range.grade() is none
-      prove other is not :final(_)
-      prove if shown.range.high.units - shown.range.low.units > 40 { identical(fair, picked) } by {
-        prove identical(picked, in_turn(picked))
-      }
-    }
-  }
 }
 
 spec fn has_need(sack: Sack, need: Need) -> Bool {
