@@ -15,6 +15,7 @@ before anyone is paid by them.
   that's unlike all the rest.
 - **Who watches the operator?** We take labels and checks as they're sent. Someone could send one
   tuft under two labels, fail a check to discard fibers, or open the same sacks as a new lot.
+  They also choose where in a sack each tuft is taken.
 
 ## Rules that must always hold
 1. Every fiber is counted once, as down, coarse or rejected, even if it's sent twice or the power
@@ -24,7 +25,8 @@ before anyone is paid by them.
 4. A grade is final only when its whole uncertainty range fits that grade.
 5. My grade never rests on an instrument that didn't pass its reference check, both before and after
    it measured my fibers.
-6. Nobody can decide my lot's grade by choosing which of its sacks to open.
+6. Nobody can decide my lot's grade, or have it called undecided, by choosing which of its sacks to
+   open.
 7. Once I'm told that a grade is final, it never changes.
 
 ## Other rules

@@ -39,7 +39,8 @@ The last reply is:
 - **A tuft** counts once it has 100 fibers of down, and then as one observation, however many more it
   has. **A sack** counts once two of its tufts do. The lot's fineness is the mean of its sacks' means.
 - **The server draws the order** of the sacks at random. A sack that's sampled ahead of its turn can
-  widen the range, but doesn't otherwise count until all the sacks before it do.
+  widen the range, but doesn't otherwise count until all the sacks before it do. If that's all that
+  keeps a lot from a grade, the server asks for the sack that was skipped.
 - **The range** is a 99% Student's t interval for a two-stage sample, plus the instruments' 0.10 µm.
   Sacks and tufts are never assumed to vary by less than 0.25 µm.
 - **A grade is final** when the whole range fits it, at least three sacks (or all of a smaller lot)
@@ -89,29 +90,68 @@ its number. The connection is closed after `ERR unknown`, `ERR token` (a bad sig
 `ERR busy` and `ERR down`. After that last one, a write may or may not have been saved.
 
 ## What's proved
+The numbers are those of the rules in NOTES.md. The proofs begin with a parsed request and end with
+the answer before it's worded. They cover the calls that return, and take the store's word for what
+it saves and finds.
+
+**Counting (1, 2)**
 - Each fiber in a message is counted as exactly one of down, coarse and rejected, and only the down's
-  widths are added up. The stored counts, over all lots, add up to the number of fibers accepted.
-- A message of fibers is accepted only with the instrument's next number, which it uses up.
-- A check passes exactly when it's within 0.10 µm. An instrument's down is only added, and later
-  confirmed, while its latest check is a pass.
+  widths are added up. It goes to the tuft on its label and to no other. The stored counts, over all
+  lots, add up to the number of fibers accepted.
+- A message is accepted only with the instrument's next number, which it uses up for good. With that
+  number a check is always accepted, and so are fibers for a sack that exists, unless the instrument
+  has 10,000 unchecked tufts.
+
+**Checks (5)**
+- A check passes exactly when it's within 0.10 µm. Fibers are rejected as they arrive unless their
+  instrument's latest check passed and their lot has no saved grade. Otherwise they wait.
+- A check confirms or rejects all of its instrument's waiting fibers, in every lot, and no others.
+  Nothing else confirms a fiber.
+- A grade is saved only if it's just what the lot's stored fibers come to, and none of them is waiting.
+
+**Sampling (3, 6)**
+- A draw has each of the lot's sacks exactly once, and never changes. A lot is judged on all of its
+  sacks in that order, and each tuft's counts and total width are those stored under its label.
 - A tuft counts as one, however many fibers it has. A lot is judged final only from the first three or
   more sacks drawn (or all of a smaller lot), with two tufts from each and six in all.
-- A lot is judged final only if every width in its range has that grade, and none of its instruments
-  was found to owe a check.
-- A lot's draw and its saved final grade never change.
+- Sacks that are opened out of turn never move the mean or narrow the range. If a lot with such sacks
+  is final, it would have the same grade without them, and if it's undecided, it would be so without
+  them. They can still delay a grade.
+- The advice names a sack of the lot that needs what's asked for. New sacks are asked for in the order
+  of the draw. A sack is called hair only if it has shown more coarse fibers than down.
+
+**Grades (4, 7)**
+- A lot is judged final only if every width in its range has that grade. Once enough sacks and tufts
+  count and no fiber is waiting, a range that fits a grade always gets it.
+- A range holds its mean and 0.10 µm to each side, as far as 5 and 30 µm. Rounding takes nothing off
+  the margin that the statistics gave, beyond a float's error. How large that margin should be is only
+  tested.
+- A lot is undecided only if its range is within 0.40 µm, or every sack has given 100 tufts.
+- A saved grade never changes. It's the only grade that's given out as final, and it's the answer to
+  every later request for one.
+
+## What's checked as it runs
+- The rules in `State.rules` are proved for every command, and also checked before each change is
+  saved. They don't look again at rows that were saved earlier.
+- That an estimate's mean is within the limits of down, and its margins are finite. If one weren't,
+  that request would end with no verdict.
 
 ## What's only tested
-- Parsing, sign-in, the replies, gathering a lot's sacks and unchecked fibers from the store, and that
-  a failed check reaches all of the instrument's fibers.
-- That fibers are counted once and a final grade is kept, through crashes, disk faults and races.
-- The choice of the next sack, that following it ends in a verdict, and that sacks picked by hand
-  can't decide a grade.
-- All of the statistics, so it isn't proved that the range holds the true fineness. Asking after every
-  tuft gives a misleading sample more chances than "99%" suggests. In simulated lots 0.01 µm from a
-  boundary, under 1% got a wrong final grade, and under 4% with an instrument at the edge of its
-  tolerance. Those lots vary normally. No sample can see one odd sack that it didn't open.
+- Parsing, sign-in, the time limits and the wording of replies, and that a connection passes on the
+  right instrument, reference and lot.
+- That nothing is answered until it's on disk, and that fibers are counted once, a check is all or
+  nothing, and a final grade is kept, through crashes, disk faults and races.
+- That each order of sacks is as likely as any other, and that a lot's name doesn't give it away.
+- Whether a new sack or another tuft is asked for, which sack gives that tuft, and that following the
+  advice ends in a verdict.
+- The means, deviations and margins, so it isn't proved that the range holds the true fineness. The t
+  table is checked against the distribution itself. Asking after every tuft gives a misleading sample
+  more chances than "99%" suggests. In simulated lots 0.01 µm from a boundary, under 1% got a wrong
+  final grade, even from a cheat who chose how many sacks to open, and under 4% with an instrument at
+  the edge of its tolerance. Those lots vary normally. No sample can see one odd sack that it didn't
+  open.
 
 ## The source
 In src/, **talk**, **protocol** and **replies** handle a connection, and **state** has the stored
 tables and their rules. The rest never waits: **fibers**, **instruments** and **readings** do the
-counting, and **sacks**, **estimates**, **grades** and **verdicts** do the grading.
+counting, and **sacks**, **estimates**, **rounding**, **grades** and **verdicts** do the grading.
