@@ -224,6 +224,22 @@ test "a message isn't called a repeat until it's on disk" {
   })
 }
 
+test "an instrument that restarts while its messages are being saved is told the right number" {
+  with_instruments(() => {
+    set_disk_fault(:slow(2s))
+    _ = write_bytes("east", "FIBERS 2 bat 1 1 15\nFIBERS 3 bat 1 1 15\n", 500ms)
+    close("east")
+
+    next = next_number(sign_in_instrument("restarted", "east"))
+    expect send("restarted", "FIBERS {next} bat 1 2 70") == "OK down=0 coarse=1 rejected=0"
+    expect send("restarted", "CHECK {next + 1} 17") == "OK failed rejected={next - 1}"
+  })
+}
+
+fn next_number(greeting: Str) -> Int {
+  greeting.strip_prefix("OK next=")?.to_int() else panic("the instrument didn't sign in")
+}
+
 // This runs many times, each with a different fault: a crash, a power loss, a full disk or a failed
 // sync, at each write and sync in turn.
 test "whatever fails, a message that's sent again is counted once" {
