@@ -611,3 +611,53 @@ test "the server agrees with a plain list of fibers" (steps: Steps) {
     }
   })
 }
+
+// ## An instrument that keeps losing its connection
+
+// It restarts with this many messages unanswered, or one more message gets through on a connection
+// that it has left, or it sends a new one and waits for the reply.
+type Unanswered = Int where 0 <= it <= 3
+type Mishap = restart(Unanswered) | straggler(connection: u8) | new_fiber | new_check
+type Mishaps = List<Mishap> where it.size <= 8
+
+// Only the new fibers are coarse, so that they can be told from the rest.
+test "whatever its old connections do, an instrument's new messages are all counted" (
+  mishaps: Mishaps,
+) {
+  with_server(() => {
+    expect send("buyer", "OPEN bat 1") == "OK draw=1"
+    expect sign_in_instrument("0", "east") == "OK next=1"
+    expect send("0", "CHECK 1 16") == "OK passed confirmed=0"
+    set_disk_fault(:slow(500ms))
+
+    var next_on: List<Int> = [2]  // by connection
+    for mishap in mishaps {
+      latest = next_on.size - 1
+      match mishap {
+        :restart(unanswered) => {
+          for _ in 0..unanswered { send_and_forget(edit next_on, latest) }
+          next_on.push(next_number(sign_in_instrument("{latest + 1}", "east")))
+        }
+        :straggler(connection) if latest > 0 =>
+          send_and_forget(edit next_on, Int(connection) % latest)
+        :straggler(_) => {}
+        :new_fiber => {
+          reply = send("{latest}", "FIBERS {next_on[latest]} bat 1 1 70")
+          expect reply == "OK down=0 coarse=1 rejected=0"
+          next_on[latest] += 1
+        }
+        :new_check => {
+          expect send("{latest}", "CHECK {next_on[latest]} 16").starts_with("OK passed ")
+          next_on[latest] += 1
+        }
+      }
+    }
+
+    expect send("buyer", "COUNT bat").contains(" coarse={mishaps.count(it => it is :new_fiber)} ")
+  })
+}
+
+fn send_and_forget(edit next_on: List<Int>, connection: Int) {
+  _ = write_bytes("{connection}", "FIBERS {next_on[connection]} bat 1 1 15\n", 10ms)
+  next_on[connection] += 1
+}
