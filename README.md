@@ -83,11 +83,13 @@ the lot has more than one.
 
 A width is in µm, with up to two decimals, or is `?` if it couldn't be measured. An instrument
 numbers its messages 1, 2, 3 and so on for life. If a reply is lost, it sends the same message with
-the same number, and `ERR repeat` means that it was counted the first time.
+the same number, and `ERR repeat` means that it was counted the first time. An instrument has one
+connection at a time. Once it signs in again, a message on an earlier one gets `ERR replaced`.
 
 A refused request gets `ERR` and a word from src/refusal.stet, changes nothing, and doesn't use up
 its number. The connection is closed after `ERR unknown`, `ERR token` (a bad sign-in), `ERR long`,
-`ERR busy` and `ERR down`. After that last one, a write may or may not have been saved.
+`ERR replaced`, `ERR busy` and `ERR down`. After that last one, a write may or may not have been
+saved.
 
 ## What's proved
 The numbers are those of the rules in NOTES.md. The proofs begin with a parsed request and end with
@@ -98,9 +100,9 @@ it saves and finds.
 - Each fiber in a message is counted as exactly one of down, coarse and rejected, and only the down's
   widths are added up. It goes to the tuft on its label and to no other. The stored counts, over all
   lots, add up to the number of fibers accepted.
-- A message is accepted only with the instrument's next number, which it uses up for good. With that
-  number a check is always accepted, and so are fibers for a sack that exists, unless the instrument
-  has 10,000 unchecked tufts.
+- A message is accepted only from the instrument's latest sign-in and with its next number, which it
+  uses up for good. Then a check is always accepted, and so are fibers for a sack that exists, unless
+  the instrument has 10,000 unchecked tufts.
 
 **Checks (5)**
 - A check passes exactly when it's within 0.10 µm. Fibers are rejected as they arrive unless their

@@ -196,8 +196,36 @@ test "a message that arrives on three connections at once is counted once" {
     for connection in connections { _ = sign_in_instrument(connection, "east") }
     answers =
       simulate(only: [], () => tasks.map(connections, it => send(it, "FIBERS 2 bat 1 1 15")))
-    expect answers.sorted() == ["ERR repeat", "ERR repeat", "OK down=1 coarse=0 rejected=0"]
+    expect answers == ["ERR replaced", "ERR replaced", "OK down=1 coarse=0 rejected=0"]
     expect send("buyer", "COUNT bat") == "OK down=1 coarse=0 rejected=0 unchecked=1"
+  })
+}
+
+test "so is one that three connections each sign in to send" {
+  with_instruments(() => {
+    lines = "INSTRUMENT token-of-instrument-east\nFIBERS 2 bat 1 1 15"
+    _ = simulate(only: [], () => tasks.map(["a", "b", "c"], it => send(it, lines)))
+    expect send("buyer", "COUNT bat") == "OK down=1 coarse=0 rejected=0 unchecked=1"
+  })
+}
+
+test "signing in ends that instrument's earlier connection, and no other's" {
+  with_instruments(() => {
+    expect sign_in_instrument("again", "east") == "OK next=2"
+    reply = write_bytes("east", "{each("FIBERS 2 bat 1 1 15", "CHECK 2 17", "CHECK 1 16")}\n", 1s)
+    expect reply.bytes() == "ERR replaced\n"
+    expect reply.is_closed()
+    for connection in ["again", "west"] {
+      expect send(connection, "FIBERS 2 bat 1 1 15") == "OK down=1 coarse=0 rejected=0"
+    }
+  })
+}
+
+test "whatever fails, a sign-in is either refused or ends the earlier connection" {
+  with_instruments(() => {
+    told = simulate(() => sign_in_instrument("again", "east"))
+    expect told is "OK next=2" | "" | "ERR down"
+    if told == "OK next=2" { expect send("east", "CHECK 2 16") is "ERR replaced" | "" }
   })
 }
 
@@ -213,14 +241,14 @@ test "no part of a line that's too long is counted" {
 // An instrument takes "ERR repeat" to mean that it can forget the message.
 test "a message isn't called a repeat until it's on disk" {
   with_instruments(() => {
-    _ = sign_in_instrument("again", "east")
     set_disk_fault(:slow(2s))
-    for connection in ["east", "again"] {
-      expect write_bytes(connection, "FIBERS 2 bat 1 1 15\n", 500ms).bytes() == ""
-    }
+    message = "FIBERS 2 bat 1 1 15\n"
+    expect write_bytes("east", message, 500ms).bytes() == ""
+    expect write_bytes("again", "INSTRUMENT token-of-instrument-east\n{message}", 500ms).bytes()
+      == ""
 
-    wait(5s)
-    expect write_bytes("again", "", 1s).bytes() == "ERR repeat\n"
+    wait(10s)
+    expect write_bytes("again", "", 1s).bytes() == "OK next=3\nERR repeat\n"
   })
 }
 

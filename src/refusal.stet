@@ -1,9 +1,10 @@
 // Why a request was refused. The client gets "ERR" and the case's name, and nothing has changed.
 pub type Refusal =
-  | unknown  // There's no such command.
-  | bad      // An argument is missing, left over, malformed or out of range.
-  | exists   // A lot already has that name.
-  | missing  // There's no such lot, or it has no such sack.
-  | repeat   // The instrument has used this number, and that message was counted.
-  | gap      // The instrument has skipped a number.
-  | check    // The instrument has to send a check before it starts on another tuft.
+  | unknown   // There's no such command.
+  | bad       // An argument is missing, left over, malformed or out of range.
+  | exists    // A lot already has that name.
+  | missing   // There's no such lot, or it has no such sack.
+  | repeat    // The instrument has used this number, and that message was counted.
+  | gap       // The instrument has skipped a number.
+  | replaced  // The instrument has since signed in on another connection.
+  | check     // The instrument has to send a check before it starts on another tuft.

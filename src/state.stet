@@ -39,10 +39,14 @@ type Readings = store.Table<ReadingKey, Reading, store.InMemory, ReadingIndexes>
 // How an instrument's check went, and how many fibers that confirmed or rejected.
 pub data CheckOutcome { has_passed: Bool, fibers: Int }
 
+// One sign-in by an instrument. They're numbered from 1.
+pub type Session { pub readonly instrument: Text, number: Int }
+
 pub type State {
   lots: store.Table<LotName, Lot> = store.Table(),
   finals: store.Table<LotName, FinalGrade> = store.Table(),
   instruments: store.Table<Text, Instrument> = store.Table(),
+  sign_ins: store.Table<Text, Int> = store.Table(),  // how many each instrument has made
   readings: store.Table<ReadingKey, Reading, store.InMemory, ReadingIndexes> = store.Table(),
 
   // This is counted apart from the readings, so that `rules` can compare the two.
@@ -333,30 +337,49 @@ fn unchecked_by(readings: Readings, name: LotName) -> List<Text> {
 
 pub fn State.instrument(self, name: Str) -> Instrument { @instruments.get(name) else Instrument() }
 
+// Only the latest of an instrument's sessions may send messages. An earlier one may still have some
+// on their way, which would take the numbers that the instrument is about to use.
+fn State.is_latest(self, session: Session) -> Bool {
+  @sign_ins.get(session.instrument) == session.number
+}
+
+pub fn State.sign_in(edit self, name: Str) -> Session {
+  // The new session replaces all of this instrument's earlier ones, and no other instrument's.
+  claim result.instrument == name and @is_latest(result)
+  claim result.number > ((old @sign_ins).row(name) else 0)
+  claim @sign_ins.differs_only_at(old @sign_ins, name)
+
+  number = (@sign_ins.get(name) else 0) + 1
+  @sign_ins.put(name, number)
+  Session { instrument: name, number }
+}
+
 // Returns how the fibers were counted.
 pub fn State.add_fibers(
   edit self,
-  sender: Str,
+  session: Session,
   number: Int,
   label: Label,
   widths: [Microns?],
 ) -> Tally {
   claim if succeeds {
-    number == (old self).instrument(sender).next_message
-      and @instrument(sender).next_message == number + 1
+    (old self).is_latest(session)
+      and number == (old self).instrument(session.instrument).next_message
+      and @instrument(session.instrument).next_message == number + 1
       and @fibers_received == old @fibers_received + widths.size
   }
 
   // It accepts the next message for any sack that exists, unless the instrument is at its limit.
-  claim if number == (old self).instrument(sender).next_message
+  claim if (old self).is_latest(session)
+      and number == (old self).instrument(session.instrument).next_message
       and old @lots.row(label.lot) is some(lot)
       and label.sack <= lot.draw.size
-      and (old @readings).rows_with(it => it.unchecked_by, sender).size() < 10_000 {
+      and (old @readings).rows_with(it => it.unchecked_by, session.instrument).size() < 10_000 {
     succeeds
   }
 
   // The fibers go to the tuft on their label, in a sack that the lot has, and to no other.
-  spec labeled = key_of(label, sender)
+  spec labeled = key_of(label, session.instrument)
   claim if succeeds {
     @lots.row(label.lot) is some(lot) and label.sack <= lot.draw.size
   }
@@ -369,7 +392,8 @@ pub fn State.add_fibers(
       and now.is_after_fibers(
         (old @readings).row(labeled) else Reading(),
         fibers.tally(widths),
-        (old self).instrument(sender).passed_last_check and @finals.row(label.lot) is none,
+        (old self).instrument(session.instrument).passed_last_check
+          and @finals.row(label.lot) is none,
       )
   }
 
@@ -378,6 +402,9 @@ pub fn State.add_fibers(
     @instrument(name).passed_last_check == (old self).instrument(name).passed_last_check
   }
 
+  if not @is_latest(session) { fail Refusal.replaced }
+
+  sender = session.instrument
   var instrument = @instrument(sender)
   instrument.take_message(number)
   if label.sack > @lot(label.lot).draw.size { fail Refusal.missing }
@@ -397,27 +424,37 @@ pub fn State.add_fibers(
 
 pub fn State.add_check(
   edit self,
-  sender: Str,
+  session: Session,
   number: Int,
   measured: Microns?,
   reference: Reference,
 ) -> CheckOutcome {
-  claim succeeds == (number == (old self).instrument(sender).next_message)
+  claim succeeds
+    == ((old self).is_latest(session)
+      and number == (old self).instrument(session.instrument).next_message)
   claim if succeeds {
     result.has_passed == (measured is some(width) and -10 <= width.units - reference.units <= 10)
-      and @instrument(sender).passed_last_check == result.has_passed
-      and @instrument(sender).next_message == number + 1
-      and @instruments.differs_only_at(old @instruments, sender)
+      and @instrument(session.instrument).passed_last_check == result.has_passed
+      and @instrument(session.instrument).next_message == number + 1
+      and @instruments.differs_only_at(old @instruments, session.instrument)
   }
 
   // **The check after.** It settles all of this instrument's unchecked fibers, in every lot, and
   // leaves all other fibers alone.
   claim if succeeds {
     every key: ReadingKey {
-      is_checked((old @readings).row(key), @readings.row(key), key.3 == sender, result.has_passed)
+      is_checked(
+        (old @readings).row(key),
+        @readings.row(key),
+        key.3 == session.instrument,
+        result.has_passed,
+      )
     }
   }
 
+  if not @is_latest(session) { fail Refusal.replaced }
+
+  sender = session.instrument
   var instrument = @instrument(sender)
   instrument.take_message(number)
   instrument.record_check(measured, reference)

@@ -1,19 +1,22 @@
+const east = Session { instrument: "east", number: 1 }
+
 test "an instrument can leave only so many tufts unchecked" {
   set_time_limit(120s)
   var state = State {}
   _ = state.open_lot("bat", 1_000, 0)
-  _ = state.add_check("east", 1, 16, 16)
+  expect state.sign_in("east") == east
+  _ = state.add_check(east, 1, 16, 16)
   for i in 0..10_000 {
     label = Label { lot: "bat", sack: 1 + i / 100, tuft: 1 + i % 100 }
-    _ = state.add_fibers("east", 2 + i, label, [15])
+    _ = state.add_fibers(east, 2 + i, label, [15])
   }
 
   (begun, fresh) =
     (Label { lot: "bat", sack: 1, tuft: 1 }, Label { lot: "bat", sack: 101, tuft: 1 })
-  expect state.add_fibers("east", 10_002, fresh, [15]) fails :check
-  expect state.add_fibers("east", 10_002, begun, [15]).down == 1
-  expect state.add_check("east", 10_003, 16, 16).fibers == 10_001
-  expect state.add_fibers("east", 10_004, fresh, [15]).down == 1
+  expect state.add_fibers(east, 10_002, fresh, [15]) fails :check
+  expect state.add_fibers(east, 10_002, begun, [15]).down == 1
+  expect state.add_check(east, 10_003, 16, 16).fibers == 10_001
+  expect state.add_fibers(east, 10_004, fresh, [15]).down == 1
 }
 
 // Each order is due 1,000 times, give or take 31.
@@ -32,12 +35,13 @@ const first_tuft: ReadingKey = ("bat", 1, 1, "east")
 fn sampled_state() -> State {
   var state = State {}
   _ = state.open_lot("bat", 1, 0)
-  _ = state.add_check("east", 1, 16, 16)
+  expect state.sign_in("east") == east
+  _ = state.add_check(east, 1, 16, 16)
   for tuft in 1..=6 {
-    _ = state.add_fibers("east", 1 + tuft, Label { lot: "bat", sack: 1, tuft }, [14; 100])
+    _ = state.add_fibers(east, 1 + tuft, Label { lot: "bat", sack: 1, tuft }, [14; 100])
   }
 
-  _ = state.add_check("east", 8, 16, 16)
+  _ = state.add_check(east, 8, 16, 16)
   state
 }
 
@@ -57,7 +61,7 @@ fn is_allowed_from(before: State, make_edit: fn(edit State) fails Refusal) -> Bo
 
 test "fibers can't be lost or made up" {
   expect is_allowed(state => {
-    _ = state.add_fibers("east", 9, Label { lot: "bat", sack: 1, tuft: 1 }, [15])
+    _ = state.add_fibers(east, 9, Label { lot: "bat", sack: 1, tuft: 1 }, [15])
   })
 
   expect not is_allowed(state => {
@@ -94,7 +98,7 @@ test "a grade can't be saved while any fiber is waiting for a check" {
   var before = sampled_state()
   :final(earned) = before.judge("bat") else panic("the lot was sampled enough")
   width: Microns? = each(some(Microns.units(1_400)), some(Microns.units(7_000)), none)
-  _ = before.add_fibers("east", 9, Label { lot: "bat", sack: 1, tuft: 7 }, [width])
+  _ = before.add_fibers(east, 9, Label { lot: "bat", sack: 1, tuft: 7 }, [width])
   expect not is_allowed_from(before, state => state.finals.put("bat", earned))
 }
 
@@ -136,7 +140,7 @@ test "an instrument's numbers can't start again" {
 test "fibers can't be counted without using up a number" {
   expect not is_allowed(state => {
     unchanged = state.instrument("east")
-    _ = state.add_fibers("east", 9, Label { lot: "bat", sack: 1, tuft: 1 }, [15])
+    _ = state.add_fibers(east, 9, Label { lot: "bat", sack: 1, tuft: 1 }, [15])
     state.instruments.put("east", unchanged)
   })
 }

@@ -11,7 +11,7 @@ import ./labels { LotName }
 import ./protocol
 import ./refusal { Refusal }
 import ./replies
-import ./state { database, State }
+import ./state { database, Session, State }
 import ./verdicts { Verdict }
 
 const max_sign_in_size = 1_024
@@ -29,7 +29,7 @@ pub const options: listener.Options = listener.Options {
 pub data Tokens { buyers: config.Tokens, instruments: config.Tokens }
 
 // Who a connection has signed in as. Tokens can't change while the server runs.
-type Caller = buyer | instrument(name: Text)
+type Caller = buyer | instrument(Session)
 
 pub fn handle_connection(
   edit connection: listener.Connection,
@@ -37,7 +37,11 @@ pub fn handle_connection(
   reference: Reference,
 ) {
   first_line = read_request(edit connection, max_sign_in_size)
-  caller = sign_in(connection.socket, first_line, tokens) else return connection.send("ERR token\n")
+  signed_in = sign_in(connection.socket, first_line, tokens) catch error.Error(failure) {
+    return report_down(edit connection, failure)
+  }
+
+  caller = signed_in else return connection.send("ERR token\n")
   connection.send("{greeting(caller)}\n")
 
   loop {
@@ -46,16 +50,19 @@ pub fn handle_connection(
       match e {
         // The client may be speaking another protocol, so its later lines mustn't run as commands.
         Refusal(:unknown) => return connection.send("ERR unknown\n")
+        Refusal(:replaced) => return connection.send("ERR replaced\n")
         Refusal(reason) => "ERR {reason.name}"
-        error.Error(failure) => {
-          Log.line("can't save a change: {failure}")
-          return connection.send("ERR down\n")
-        }
+        error.Error(failure) => return report_down(edit connection, failure)
       }
     }
 
     connection.send("{reply}\n")
   }
+}
+
+fn report_down(edit connection: listener.Connection, failure: error.Error) {
+  Log.line("can't save a change: {failure}")
+  connection.send("ERR down\n")
 }
 
 pub fn send_goodbye(socket: net.Conn, reason: listener.EndReason) {
@@ -74,7 +81,10 @@ fn read_request(edit connection: listener.Connection, max_size: Int) -> Text {
 fn sign_in(socket: net.Conn, line: Str, tokens: Tokens) -> Caller? {
   match line.words().list()[..] {
     ["BUYER", token] => owner_of(socket, token, tokens.buyers).map(_ => Caller.buyer)
-    ["INSTRUMENT", token] => :instrument(try owner_of(socket, token, tokens.instruments))
+    ["INSTRUMENT", token] => {
+      name = try owner_of(socket, token, tokens.instruments)
+      :instrument(change(state => state.sign_in(name)))
+    }
     else => none
   }
 }
@@ -89,14 +99,14 @@ fn owner_of(socket: net.Conn, token: Str, tokens: config.Tokens) -> Text? {
 fn greeting(caller: Caller) -> Text {
   match caller {
     :buyer => "OK"
-    :instrument(name) => "OK next={database.state().instrument(name).next_message}"
+    :instrument(session) => "OK next={database.state().instrument(session.instrument).next_message}"
   }
 }
 
 fn answer(caller: Caller, line: Str, reference: Reference) -> Text {
   match caller {
     :buyer => answer_buyer(line)
-    :instrument(name) => answer_instrument(name, line, reference)
+    :instrument(session) => answer_instrument(session, line, reference)
   }
 }
 
@@ -118,17 +128,19 @@ fn grade(name: LotName) -> Verdict {
   database.state().verdict_to_tell(name) else change(state => state.grade(name))
 }
 
-fn answer_instrument(name: Str, line: Str, reference: Reference) -> Text {
+fn answer_instrument(session: Session, line: Str, reference: Reference) -> Text {
   match protocol.parse_instrument_message(line) {
     :fibers(number, label, widths) =>
-      replies.counted(change(state => state.add_fibers(name, number, label, widths)))
+      replies.counted(change(state => state.add_fibers(session, number, label, widths)))
     :check(number, measured) =>
-      replies.checked(change(state => state.add_check(name, number, measured, reference)))
+      replies.checked(change(state => state.add_check(session, number, measured, reference)))
   }
 }
 
 // Runs `apply` on a draft of the State, and waits until its edits are on disk. If it fails, they're
 // discarded.
-fn change<T: Copy + Owned>(apply: pure fn(edit State) -> T fails Refusal uses nothing) -> T {
+fn change<T: Copy + Owned, E: Copy + Owned>(
+  apply: pure fn(edit State) -> T fails E uses nothing,
+) -> T {
   database.change(rules.no_caller(), (state, _) => apply(edit state))
 }
