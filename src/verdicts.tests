@@ -85,6 +85,16 @@ test "a sack that was skipped is asked for, even where another tuft would tell m
   expect judge(lot_of(9, drawn) + [sack(10, [16, 16])], []) is :sample(9, :start, _)
 }
 
+// Every sack is half 15.45 and half 17.45 µm, so the lot is 16.45, which is `first`. The buyer goes
+// back only to the sacks whose first two tufts happened to be fine.
+test "going back to just the sacks that looked fine can't get a lot a coarser grade" {
+  lot = List.filled_by(40, i => {
+    if i % 2 == 0 { sack(i + 1, [15.45, 15.45, 17.45, 17.45]) } else { sack(i + 1, [17.45, 17.45]) }
+  })
+
+  expect judge(lot, []) is :sample(_, :tuft, some(so_far)) and so_far.mean == 16.45
+}
+
 test "a lot on a boundary is undecided once its range is narrow" {
   expect judge(even_sacks(10, 16.50), []) is :sample(_, :tuft, _)
   expect judge(even_sacks(30, 16.50), ["east"]) is :check(["east"], _)
