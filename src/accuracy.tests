@@ -72,8 +72,9 @@ test "if the instrument also reads as coarse as its checks allow, under 4% do" {
   expect grade_lots(200, Herd { ..usual_herd, drift: 0.10 }, 16.49, :first).wrong < 8
 }
 
-// A cheat who knows every sack can't do better than to choose how far down the draw to go
-// (`picking_decides_nothing`). This one tries every place, and stops at a wrong grade if it can.
+// A cheat who knows every sack can only choose how far down the draw to go, and how many tufts to
+// take from all of those (`picking_decides_nothing`). This one tries every place in the draw, and
+// stops at a wrong grade if it can.
 test "a cheat who chooses how many sacks to open gets a wrong grade for under 1% of close lots" {
   set_time_limit(120s)
   herd = Herd { ..usual_herd, sacks: 20 }
@@ -91,4 +92,28 @@ test "a cheat who chooses how many sacks to open gets a wrong grade for under 1%
   }
 
   expect cheated < 3
+}
+
+// This cheat goes back to a sack for as long as it looks to be on the honest side of the boundary.
+test "a cheat who chooses which sacks to go back to gets a wrong grade for under 1% of close lots" {
+  set_time_limit(120s)
+  herd = Herd { sacks: 100, between: 0.3, within: 1.2 }
+  (fineness, push) = each((16.49, 1.0), (16.51, -1.0))
+  deserved: Grade = if fineness < 16.5 { :first } else { :second }
+  var cheated = 0, rng = random.new(1)
+  for _ in 0..200 {
+    var lot = List<Sack>()
+    for i, truth in make_lot(herd, fineness, edit rng) {
+      var tufts = List.filled_by(2, _ => draw_tuft(herd, truth, edit rng))
+      while tufts.size < 20 and (Sack(i + 1, tufts).mean() - 16.5) * push < 0.3 {
+        tufts.push(draw_tuft(herd, truth, edit rng))
+      }
+
+      lot.push(Sack(i + 1, tufts))
+    }
+
+    if verdicts.judge(lot, []) is :final(given) and given.grade != deserved { cheated += 1 }
+  }
+
+  expect cheated < 2
 }

@@ -167,12 +167,23 @@ pub fn judge(lot: [Sack], unchecked_by: [Text]) -> Verdict {
   :final(FinalGrade { grade: grade else return :undecided(finding), finding })
 }
 
-// **Choosing sacks.** Take a lot, and the same lot with more sacks opened out of their turn. If
-// those leave it with a final grade, it's the one that the draw alone gives.
-pub proof fn picking_decides_nothing(fair: [Sack], picked: [Sack], unchecked_by: [Text]) {
-  require not fair.is_empty() and fair.size == picked.size
-  require identical(in_turn(fair), in_turn(picked))
+// **Choosing sacks.** Take a lot whose first sacks have each given this many tufts. Then take the
+// same lot after someone has opened others out of their turn, or gone back to some of those first
+// sacks but not all. If that leaves it with a final grade, it's the one that the draw alone gives.
+pub proof fn picking_decides_nothing(
+  fair: [Sack],
+  picked: [Sack],
+  tufts: Size,
+  unchecked_by: [Text],
+) {
+  require fair.size == picked.size and in_turn(fair).size == in_turn(picked).size
   require every sack in fair[in_turn(fair).size..] { sack.tuft_means.size < 2 }
+  require every i, sack in in_turn(fair) {
+    picked[i].tuft_means.size >= tufts
+      and identical(sack.tuft_means[..], picked[i].tuft_means[..tufts])
+  }
+
+  require any sack in in_turn(picked) { sack.tuft_means.size == tufts }
 
   claim if judge(fair, unchecked_by) returns by_draw
       and judge(picked, unchecked_by) returns verdict {
