@@ -26,7 +26,7 @@ before anyone is paid by them.
 5. My grade never rests on an instrument that didn't pass its reference check, both before and after
    it measured my fibers.
 6. Nobody can decide my lot's grade, or have it called undecided, by choosing which of its sacks to
-   open.
+   open or to go back to.
 7. Once I'm told that a grade is final, it never changes.
 
 ## Other rules

@@ -41,6 +41,9 @@ The last reply is:
 - **The server draws the order** of the sacks at random. A sack that's sampled ahead of its turn can
   widen the range, but doesn't otherwise count until all the sacks before it do. If that's all that
   keeps a lot from a grade, the server asks for the sack that was skipped.
+- **Every sack counts the same number of tufts,** its lowest-numbered ones, so the server asks for
+  more from each sack in turn. Until the others catch up, a sack's extra tufts can only widen the
+  range. So nobody gains by going back to just the sacks that they didn't like.
 - **The range** is a 99% Student's t interval for a two-stage sample, plus the instruments' 0.10 µm.
   Sacks and tufts are never assumed to vary by less than 0.25 µm.
 - **A grade is final** when the whole range fits it, at least three sacks (or all of a smaller lot)
@@ -78,7 +81,7 @@ the lot has more than one.
 | An instrument sends | The reply is `OK` and |
 |-|-|
 | `INSTRUMENT token` | `next=`, the number for its next message. |
-| `FIBERS number lot sack tuft width…` | `down= coarse= rejected=` for this message. Tufts are numbered from 1 to 100 in each sack, and may take many messages. |
+| `FIBERS number lot sack tuft width…` | `down= coarse= rejected=` for this message. Tufts are numbered from 1 to 100 in each sack, in the order that they're taken, and may take many messages. |
 | `CHECK number width` | `passed confirmed=` or `failed rejected=`, with the number of fibers that were waiting. The width is the mean that it read on the reference. |
 
 A width is in µm, with up to two decimals, or is `?` if it couldn't be measured. An instrument
@@ -116,11 +119,13 @@ it saves and finds.
   sacks in that order, and each tuft's counts and total width are those stored under its label.
 - A tuft counts as one, however many fibers it has. A lot is judged final only from the first three or
   more sacks drawn (or all of a smaller lot), with two tufts from each and six in all.
-- Sacks that are opened out of turn never move the mean or narrow the range. If a lot with such sacks
-  is final, it would have the same grade without them, and if it's undecided, it would be so without
-  them. They can still delay a grade.
+- Sacks that are opened out of turn, and tufts that put a sack ahead of the others, never move the
+  mean or narrow the range. If a lot with those is final, it would have the same grade without them,
+  and if it's undecided, it would be so without them. They can still delay a grade. Whoever samples
+  still chooses when to stop.
 - The advice names a sack of the lot that needs what's asked for. New sacks are asked for in the order
-  of the draw. A sack is called hair only if it has shown more coarse fibers than down.
+  of the draw, and more tufts from a sack that has given the fewest. A sack is called hair only if it
+  has shown more coarse fibers than down.
 
 **Grades (4, 7)**
 - A lot is judged final only if every width in its range has that grade. Once enough sacks and tufts
@@ -135,8 +140,8 @@ it saves and finds.
 ## What's checked as it runs
 - The rules in `State.rules` are proved for every command, and also checked before each change is
   saved. They don't look again at rows that were saved earlier.
-- That an estimate's mean is within the limits of down, and its margins are finite. If one weren't,
-  that request would end with no verdict.
+- That a sack has at most 100 tufts, an estimate's mean is within the limits of down, and its margins
+  are finite. Otherwise that request would end with no verdict.
 
 ## What's only tested
 - Parsing, sign-in, the time limits and the wording of replies, and that a connection passes on the
@@ -144,14 +149,14 @@ it saves and finds.
 - That nothing is answered until it's on disk, and that fibers are counted once, a check is all or
   nothing, and a final grade is kept, through crashes, disk faults and races.
 - That each order of sacks is as likely as any other, and that a lot's name doesn't give it away.
-- Whether a new sack or another tuft is asked for, which sack gives that tuft, and that following the
-  advice ends in a verdict.
+- Whether a new sack or another tuft is asked for, and that following the advice ends in a verdict.
+- That the tufts that count are a sack's lowest-numbered ones.
 - The means, deviations and margins, so it isn't proved that the range holds the true fineness. The t
   table is checked against the distribution itself. Asking after every tuft gives a misleading sample
   more chances than "99%" suggests. In simulated lots 0.01 µm from a boundary, under 1% got a wrong
-  final grade, even from a cheat who chose how many sacks to open, and under 4% with an instrument at
-  the edge of its tolerance. Those lots vary normally. No sample can see one odd sack that it didn't
-  open.
+  final grade, even from a cheat who chose how many sacks to open or which to go back to, and under 4%
+  with an instrument at the edge of its tolerance. Those lots vary normally. No sample can see one odd
+  sack that it didn't open.
 
 ## The source
 In src/, **talk**, **protocol** and **replies** handle a connection, and **state** has the stored

@@ -4,7 +4,6 @@ import ./fibers { Microns }
 import ./grades { Range }
 import ./instruments
 import ./rounding
-import ./sacks { Sack }
 import ./statistics
 
 // A few tufts or sacks can agree by luck, so neither is taken to vary by less than 0.25 µm.
@@ -25,17 +24,18 @@ pub data Estimate {
   tuft_margin: F64,
 }
 
-// `sampled` has to be a random choice from a lot of `lot_size` sacks.
-pub fn estimate(sampled: [Sack], lot_size: Size) -> Estimate {
-  require sampled.all(sack => sack.is_sampled())
+// `sampled` has the means of each sack's tufts. Its sacks have to be a random choice from a lot of
+// `lot_size`, and how many tufts each gave mustn't depend on how its own turned out.
+pub fn estimate(sampled: [List<F64>], lot_size: Size) -> Estimate {
+  require sampled.all(sack => sack.size >= 2)
   require min(2, lot_size) <= sampled.size <= lot_size and lot_size >= 1
 
-  means = sampled.map(sack => sack.mean())
+  means = sampled.map(sack => statistics.mean(sack))
   count = F64(sampled.size)
   opened_share = count / F64(lot_size)
 
-  within_variance =
-    sampled.sum(sack => sack.variance() * freedom(sack)) / sampled.sum(sack => freedom(sack))
+  within_variance = sampled.sum(sack => statistics.variance(sack) * freedom(sack))
+    / sampled.sum(sack => freedom(sack))
 
   // How far each sack's mean may be off, and Satterthwaite's degrees of freedom for their sum.
   noise = sampled.sum(sack => noise_in_mean(sack, within_variance))
@@ -101,15 +101,10 @@ pub fn Estimate.range(self) -> Range {
   Range { low: max(low, fibers.thinnest_fiber), high: min(high, fibers.thickest_down) }
 }
 
-// How much one more tuft from this sack would tell us, for comparing it with the others.
-pub fn Estimate.gain_from_tuft(self, sack: Sack) -> F64 {
-  noise_in_mean(sack, @within_variance) / F64(sack.tufts() + 1)
-}
-
-fn freedom(sack: Sack) -> F64 { F64(sack.tufts() - 1) }
+fn freedom(sack: [F64]) -> F64 { F64(sack.size - 1) }
 
 // The error variance of a sack's mean. An uneven sack is judged by its own tufts, but an even one
 // gets no credit for what may be luck.
-fn noise_in_mean(sack: Sack, within_variance: F64) -> F64 {
-  max(max(sack.variance(), within_variance), min_variance) / F64(sack.tufts())
+fn noise_in_mean(sack: [F64], within_variance: F64) -> F64 {
+  max(max(statistics.variance(sack), within_variance), min_variance) / F64(sack.size)
 }

@@ -1,17 +1,9 @@
-import ./fibers
-import ./samples { sack }
-
 fn is_near(value: F64, expected: F64) -> Bool { (value - expected).abs() < 0.000_01 }
 
 // The expected values were worked out apart from this code. The sacks have 3 degrees of freedom,
 // and the tufts have 4.84.
 test "a worked example" {
-  sampled = [
-    sack(1, [15.8, 16.2]),
-    sack(2, [16.0, 17.2, 16.3]),
-    sack(3, [15.1, 15.5]),
-    sack(4, [16.4, 16.6]),
-  ]
+  sampled: List<List<F64>> = [[15.8, 16.2], [16.0, 17.2, 16.3], [15.1, 15.5], [16.4, 16.6]]
   found = estimate(sampled, 10)
   expect is_near(found.mean, 16.075)
   expect found.between_variance is some(between) and is_near(between, 0.3225)
@@ -22,24 +14,24 @@ test "a worked example" {
 }
 
 test "once every sack is open, only the tufts are in doubt" {
-  found = estimate([sack(1, [14, 14.5]), sack(2, [18, 18.5])], 2)
+  found = estimate([[14.0, 14.5], [18.0, 18.5]], 2)
   expect found.sack_margin == 0.0
   expect found.tuft_margin > 0.0
 }
 
 test "samples that agree exactly aren't taken for certainty" {
-  found = estimate([sack(1, [16, 16]), sack(2, [16, 16]), sack(3, [16, 16])], 10)
+  found = estimate([[16.0, 16.0], [16.0, 16.0], [16.0, 16.0]], 10)
   expect is_near(found.sack_margin, 9.925 * 0.25 * (0.7 / 3.0).sqrt())
   expect found.tuft_margin > 0.0
 }
 
 test "many tufts of an even sack don't hide an uneven one" {
-  even = sack(1, List<fibers.Microns>.filled(100, 16))
-  expect estimate([even, sack(2, [14, 18])], 2).margin() > 2.0
+  even = List.filled(100, 16.0)
+  expect estimate([even, [14.0, 18.0]], 2).margin() > 2.0
 }
 
 test "a lot of one sack has no variation between sacks" {
-  expect estimate([sack(1, [15, 16, 17])], 1).between_variance is none
+  expect estimate([[15.0, 16.0, 17.0]], 1).between_variance is none
 }
 
 test "a range is the margin to each side of the mean, rounded outward" {
@@ -56,20 +48,14 @@ test "a range is the margin to each side of the mean, rounded outward" {
 }
 
 test "a range stops at the limits of down, even for the wildest sample" {
-  expect estimate([sack(1, [5, 5, 5])], 1).range() == Range { low: 5, high: 6.54 }
-  expect estimate([sack(1, [30, 30, 30])], 1).range() == Range { low: 28.46, high: 30 }
-  expect estimate([sack(1, [5, 30])], 1).range() == Range { low: 5, high: 30 }
-  expect estimate([sack(1, [5, 5]), sack(2, [30, 30])], 1_000).range() == Range { low: 5, high: 30 }
+  expect estimate([[5.0, 5.0, 5.0]], 1).range() == Range { low: 5, high: 6.54 }
+  expect estimate([[30.0, 30.0, 30.0]], 1).range() == Range { low: 28.46, high: 30 }
+  expect estimate([[5.0, 30.0]], 1).range() == Range { low: 5, high: 30 }
+  expect estimate([[5.0, 5.0], [30.0, 30.0]], 1_000).range() == Range { low: 5, high: 30 }
 }
 
 // Each sack's mean has an error variance of 1, and 7 in 10 of the sacks weren't opened.
 test "sacks aren't taken to agree better than their own tufts do" {
-  found = estimate([sack(1, [15, 17]), sack(2, [15, 17]), sack(3, [15, 17])], 10)
+  found = estimate([[15.0, 17.0], [15.0, 17.0], [15.0, 17.0]], 10)
   expect is_near(found.sack_margin, 9.925 * (0.7 / 3.0).sqrt())
-}
-
-// A variance of 0.0625 is split among two tufts, and then among three.
-test "another tuft's gain is what it takes off the error variance of its sack's mean" {
-  even = sack(1, [16, 16])
-  expect is_near(estimate([even], 1).gain_from_tuft(even), 0.0625 / 2.0 - 0.0625 / 3.0)
 }

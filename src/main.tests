@@ -417,6 +417,21 @@ test "sacks that are opened out of turn count only once the one that was skipped
   })
 }
 
+// The tuft that's left over is sent first, and its number comes first as text.
+test "a sack that's ahead of the others counts its lowest-numbered tufts" {
+  with_instruments(() => {
+    _ = open_lot("buyer", "dorj", 3)
+    _ = send("east", "FIBERS 2 dorj 1 10 {widths("14.3")}")
+    for sack in 1..=3 {
+      _ = send("east", "FIBERS {sack + 2} dorj {sack} 9 {widths("14")}")
+      _ = send("west", "FIBERS {sack + 1} dorj {sack} 2 {widths("14")}")
+    }
+
+    expect send("buyer", "GRADE dorj")
+      == "OK CHECK instruments=east,west mean=14.00 low=13.30 high=14.70 sacks=3 tufts=6 tuft_sd=0.00 sack_sd=0.00"
+  })
+}
+
 // Has east measure two tufts of 16 µm, and then pass a check.
 fn measure_sack(edit number: Int, lot: Str, sack: Int) {
   for tuft in 1..=2 {

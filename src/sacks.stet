@@ -13,9 +13,9 @@ pub type Sack {
   pub readonly number: SackNumber,
   pub readonly tally: Tally,  // of all its fibers
 
-  // The mean width of each tuft that has enough down to count, in microns.
+  // The mean width of each tuft that has enough down to count, in microns, by the tufts' numbers.
   pub readonly tuft_means: List<F64>,
-}
+} where tuft_means.size <= labels.max_tufts
 
 pub fn Sack.new(number: SackNumber, tufts: [Tally]) -> Sack {
   // However many fibers a tuft has, it counts as one at most.

@@ -1,5 +1,5 @@
 // Decides whether a lot has been sampled enough to grade, and if not, which sack comes next.
-import ./estimates { Estimate }
+import ./estimates
 import ./fibers { Microns }
 import ./grades { Grade, Range }
 import ./labels { SackNumber }
@@ -77,16 +77,16 @@ pub fn judge(lot: [Sack], unchecked_by: [Text]) -> Verdict {
       and lot[..given.finding.sacks].sum(sack => sack.tuft_means.size) >= 6
   }
 
-  // It always shows a range once that much is sampled.
+  // It always shows a range once each of those sacks has given its share of the six.
   claim (result.finding() is not none)
     == (in_turn(lot).size >= min(3, lot.size)
-      and in_turn(lot).sum(sack => sack.tuft_means.size) >= 6)
+      and every sack in in_turn(lot) { sack.tuft_means.size * in_turn(lot).size >= 6 })
 
-  // **Picked sacks.** The mean is that of the sacks that were sampled in their turn. The range is
-  // theirs too, widened just enough to hold that of all the sampled sacks.
+  // **Picked sacks.** The mean is that of an even sample of the sacks that were opened in their
+  // turn. So is the range, widened just enough to hold that of all that was sampled.
   claim if result.finding() is some(found) {
-    fair = estimates.estimate(in_turn(lot), lot.size)
-    with_picked = estimates.estimate(lot.filter(sack => sack.is_sampled()), lot.size)
+    fair = estimates.estimate(even_sample(in_turn(lot)), lot.size)
+    with_picked = estimates.estimate(whole_sample(lot), lot.size)
     found.sacks == in_turn(lot).size
       and found.mean == rounding.nearest(fair.mean)
       and found.range.low == min(fair.range().low, with_picked.range().low)
@@ -98,6 +98,14 @@ pub fn judge(lot: [Sack], unchecked_by: [Text]) -> Verdict {
   claim if result is :sample(number, :start | :down, _) { number == lot[in_turn(lot).size].number }
   claim if result is :sample(_, :tuft, some(_)) {
     every sack in lot[in_turn(lot).size..] { sack.tuft_means.size < 2 }
+  }
+
+  // Another tuft is asked of a sack that has given the fewest.
+  claim if result is :sample(number, :tuft, _) {
+    any asked in in_turn(lot) {
+      asked.number == number
+        and every sack in in_turn(lot) { asked.tuft_means.size <= sack.tuft_means.size }
+    }
   }
 
   // Nothing is concluded while an instrument still owes a check.
@@ -116,12 +124,12 @@ pub fn judge(lot: [Sack], unchecked_by: [Text]) -> Verdict {
   }
 
   claim if result is :undecided(_) {
-    estimates.estimate(in_turn(lot), lot.size).range().grade() is none
+    estimates.estimate(even_sample(in_turn(lot)), lot.size).range().grade() is none
   }
 
   claim if result is :sample(_, _, some(found)) {
     found.range.high.units - found.range.low.units > 40
-      or estimates.estimate(in_turn(lot), lot.size).range().grade() is not none
+      or estimates.estimate(even_sample(in_turn(lot)), lot.size).range().grade() is not none
   }
 
   // **Advice.** It names a sack of this lot that needs what's asked for, and can give it.
@@ -133,15 +141,20 @@ pub fn judge(lot: [Sack], unchecked_by: [Text]) -> Verdict {
   drawn = lot[..lot.find_where(sack => not sack.is_sampled()) else lot.size]
   if drawn.size < min(min_sacks, lot.size) { return start_on(lot[drawn.size], none) }
 
-  estimate = estimates.estimate(drawn, lot.size)
-  tufts = drawn.sum(sack => sack.tufts())
-  if tufts < min_tufts {
-    sack = best_for_tuft(drawn, estimate) else panic("with so few tufts, no sack is exhausted")
-    return :sample(sack, :tuft, none)
-  }
+  prove identical(drawn, in_turn(lot))
+  behind = with_fewest_tufts(drawn)
+  tufts = behind.tufts() * drawn.size
+  if tufts < min_tufts { return :sample(behind.number, :tuft, none) }
 
-  // A sack that was picked by hand can widen the range, but it can't narrow it or move the mean.
-  sampled = lot.filter(sack => sack.is_sampled())
+  // What was picked by hand can widen the range, but it can't narrow it or move the mean.
+  estimate = estimates.estimate(even_sample(drawn), lot.size)
+  prove identical(even_sample(drawn), even_sample(in_turn(lot)))
+  prove identical(estimate, estimates.estimate(even_sample(in_turn(lot)), lot.size))
+  prove every sack in drawn { sack.tuft_means.size >= behind.tuft_means.size }
+  prove drawn.sum(sack => sack.tuft_means.size) >= behind.tuft_means.size * drawn.size
+  sampled = whole_sample(lot)
+  prove lot[..drawn.size].count(sack => sack.tuft_means.size >= 2) == drawn.size
+  prove sampled.size == drawn.size + lot[drawn.size..].count(sack => sack.tuft_means.size >= 2)
   finding = Finding {
     mean: rounding.nearest(estimate.mean),
     range: estimate.range().joined(estimates.estimate(sampled, lot.size).range()),
@@ -151,16 +164,30 @@ pub fn judge(lot: [Sack], unchecked_by: [Text]) -> Verdict {
     tufts,
   }
 
+  spec fair_range = estimates.estimate(even_sample(in_turn(lot)), lot.size).range()
+  spec whole_range = estimates.estimate(whole_sample(lot), lot.size).range()
+  prove fair_range == estimate.range()
+  prove finding.range.low == min(fair_range.low, whole_range.low)
+  prove finding.range.high == max(fair_range.high, whole_range.high)
+  prove fair_range.grade() == estimate.range().grade()
+
   grade = finding.range.grade()
   is_wide = finding.range.high - finding.range.low > narrowest_useful_range
 
-  // If only a picked sack stands in the way of a grade, giving up would let it decide the outcome.
+  // If only what was picked stands in the way of a grade, giving up would let it decide the
+  // outcome.
   if grade is none and (is_wide or estimate.range().grade() is not none) {
-    for_tuft = best_for_tuft(drawn, estimate)
+    is_exhausted = behind.tufts() >= labels.max_tufts
+    prove if is_exhausted and drawn.size == lot.size { identical(even_sample(drawn), sampled) } by {
+      prove identical(lot.filter(sack => sack.is_sampled()), drawn)
+      prove every i in 0..drawn.size { identical(even_sample(drawn)[i], drawn[i].tuft_means) }
+      prove every i in 0..drawn.size { identical(sampled[i], drawn[i].tuft_means) }
+    }
+
     has_skipped = sampled.size > drawn.size
-    prefers_new = has_skipped or estimate.sack_margin >= estimate.tuft_margin or for_tuft is none
+    prefers_new = has_skipped or estimate.sack_margin >= estimate.tuft_margin or is_exhausted
     if prefers_new and lot.get(drawn.size) is some(next) { return start_on(next, finding) }
-    if for_tuft is some(sack) { return :sample(sack, :tuft, finding) }
+    if not is_exhausted { return :sample(behind.number, :tuft, finding) }
   }
 
   if not unchecked_by.is_empty() { return :check(copy unchecked_by, finding) }
@@ -205,6 +232,19 @@ pub proof fn picking_decides_nothing(
   prove identical(fair[..turn].filter(sack => sack.is_sampled()), fair[..turn])
   prove fair[turn..].filter(sack => sack.is_sampled()).size == 0
   prove identical(fair.filter(sack => sack.is_sampled()), in_turn(fair))
+
+  // Both lots have the same even sample, and it's all that the fair one has.
+  prove every sack in in_turn(fair) { sack.tuft_means.size == tufts }
+  prove with_fewest_tufts(in_turn(fair)).tufts() == tufts
+  prove with_fewest_tufts(in_turn(picked)).tufts() == tufts
+  prove every i in 0..turn { identical(even_sample(in_turn(fair))[i], fair[i].tuft_means) }
+  prove every i in 0..turn {
+    identical(even_sample(in_turn(picked))[i], fair[i].tuft_means)
+  }
+
+  prove every i in 0..turn { identical(whole_sample(fair)[i], fair[i].tuft_means) }
+  prove identical(even_sample(in_turn(fair)), even_sample(in_turn(picked)))
+  prove identical(even_sample(in_turn(fair)), whole_sample(fair))
 }
 
 spec fn has_need(sack: Sack, need: Need) -> Bool {
@@ -219,10 +259,35 @@ fn start_on(sack: Sack, so_far: Finding?) -> Verdict {
   :sample(sack.number, if sack.is_mostly_hair() { :down } else { :start }, so_far)
 }
 
-// Returns none if no sack can give another tuft.
-fn best_for_tuft(drawn: [Sack], estimate: Estimate) -> SackNumber? {
-  with_room = drawn.filter(sack => sack.tufts() < labels.max_tufts)
-  with_room.min_by(sack => -estimate.gain_from_tuft(sack))?.number
+// In a tie, this is the one that was drawn first.
+fn with_fewest_tufts(drawn: [Sack]) -> read Sack {
+  require not drawn.is_empty()
+  claim every sack in drawn { result.tuft_means.size <= sack.tuft_means.size }
+  claim any sack in drawn { identical(sack, result) }
+
+  drawn.min_by(sack => sack.tufts()) else never
+}
+
+// The same number of tufts from each sack, starting with its first. If they all counted, going back
+// to just the sacks that look fine would undo their luck and keep that of the rest.
+fn even_sample(drawn: [Sack]) -> List<List<F64>> {
+  require not drawn.is_empty()
+  claim result.size == drawn.size
+  claim every i, taken in result {
+    identical(taken[..], drawn[i].tuft_means[..with_fewest_tufts(drawn).tufts()])
+  }
+
+  each_gives = with_fewest_tufts(drawn).tufts()
+  drawn.map(sack => copy sack.tuft_means[..each_gives])
+}
+
+// Every tuft of every sack that has two, whether or not it was taken in its turn.
+fn whole_sample(lot: [Sack]) -> List<List<F64>> {
+  spec sampled = lot.filter(sack => sack.tuft_means.size >= 2)
+  claim result.size == sampled.size
+  claim every i, taken in result { identical(taken, sampled[i].tuft_means) }
+
+  lot.filter(sack => sack.is_sampled()).map(sack => copy sack.tuft_means)
 }
 
 fn deviation(variance: F64) -> Microns { rounding.nearest(variance.sqrt()) }

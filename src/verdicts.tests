@@ -32,11 +32,11 @@ test "a grade waits for the instruments' checks, but advice doesn't" {
   expect judge(lot_of(10, even_sacks(3, 16)), ["east"]) is :sample(4, :start, some(_))
 }
 
-test "when the sacks disagree it opens another, and when tufts do it returns to their sack" {
+test "when the sacks disagree it opens another, and when tufts do it takes more of those" {
   uneven_lot = [sack(1, [15, 15]), sack(2, [16, 16]), sack(3, [17, 17])]
   expect judge(lot_of(4, uneven_lot), []) is :sample(4, :start, _)
   uneven_sack = [sack(1, [16, 16]), sack(2, [15, 17]), sack(3, [16, 16])]
-  expect judge(uneven_sack, []) is :sample(2, :tuft, _)
+  expect judge(uneven_sack, []) is :sample(1, :tuft, _)
 }
 
 test "sacks that were picked by hand can't make a grade" {
@@ -81,7 +81,7 @@ test "a lot that its draw leaves undecided isn't sampled further for a picked sa
 
 test "a sack that was skipped is asked for, even where another tuft would tell more" {
   drawn = [sack(1, [16, 16]), sack(2, [13, 19]), sack(3, [16, 16])] + even_sacks(8, 16)[3..]
-  expect judge(lot_of(10, drawn), []) is :sample(2, :tuft, _)
+  expect judge(lot_of(10, drawn), []) is :sample(1, :tuft, _)
   expect judge(lot_of(9, drawn) + [sack(10, [16, 16])], []) is :sample(9, :start, _)
 }
 
@@ -93,6 +93,30 @@ test "going back to just the sacks that looked fine can't get a lot a coarser gr
   })
 
   expect judge(lot, []) is :sample(_, :tuft, some(so_far)) and so_far.mean == 16.45
+}
+
+test "more tufts are asked of each sack in turn, and count once all have given one" {
+  var lot = even_sacks(3, 16)
+  for i in 0..3 {
+    expect judge(lot, []) is :sample(asked, :tuft, some(so_far))
+      and asked == i + 1
+      and so_far.tufts == 6
+    lot[i] = sack(i + 1, [16, 16, 16])
+  }
+
+  expect judge(lot, []) is :final(given) and given.finding.tufts == 9
+}
+
+test "a tuft that was taken out of turn holds up a grade that it casts doubt on" {
+  expect judge([sack(1, [14, 14, 14])] + even_sacks(3, 14)[1..], []) is :final(_)
+  expect judge([sack(1, [14, 14, 22])] + even_sacks(3, 14)[1..], [])
+      is :sample(2, :tuft, some(so_far))
+    and so_far.mean == 14
+}
+
+test "a lot of two sacks needs three tufts from each" {
+  expect judge([sack(1, [13, 13, 13, 13]), sack(2, [13, 13])], []) == :sample(2, :tuft, none)
+  expect judge([sack(1, [13, 13, 13]), sack(2, [13, 13, 13])], []) is :final(_)
 }
 
 test "a lot on a boundary is undecided once its range is narrow" {
