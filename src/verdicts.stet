@@ -141,20 +141,13 @@ pub fn judge(lot: [Sack], unchecked_by: [Text]) -> Verdict {
   drawn = lot[..lot.find_where(sack => not sack.is_sampled()) else lot.size]
   if drawn.size < min(min_sacks, lot.size) { return start_on(lot[drawn.size], none) }
 
-  prove identical(drawn, in_turn(lot))
   behind = with_fewest_tufts(drawn)
   tufts = behind.tufts() * drawn.size
   if tufts < min_tufts { return :sample(behind.number, :tuft, none) }
 
   // What was picked by hand can widen the range, but it can't narrow it or move the mean.
   estimate = estimates.estimate(even_sample(drawn), lot.size)
-  prove identical(even_sample(drawn), even_sample(in_turn(lot)))
-  prove identical(estimate, estimates.estimate(even_sample(in_turn(lot)), lot.size))
-  prove every sack in drawn { sack.tuft_means.size >= behind.tuft_means.size }
-  prove drawn.sum(sack => sack.tuft_means.size) >= behind.tuft_means.size * drawn.size
   sampled = whole_sample(lot)
-  prove lot[..drawn.size].count(sack => sack.tuft_means.size >= 2) == drawn.size
-  prove sampled.size == drawn.size + lot[drawn.size..].count(sack => sack.tuft_means.size >= 2)
   finding = Finding {
     mean: rounding.nearest(estimate.mean),
     range: estimate.range().joined(estimates.estimate(sampled, lot.size).range()),
@@ -164,6 +157,15 @@ pub fn judge(lot: [Sack], unchecked_by: [Text]) -> Verdict {
     tufts,
   }
 
+  // The sacks have at least the tufts that were counted, and any other sampled sack was picked.
+  prove every sack in drawn { sack.tuft_means.size >= behind.tuft_means.size }
+  prove drawn.sum(sack => sack.tuft_means.size) >= behind.tuft_means.size * drawn.size
+  prove sampled.size == drawn.size + lot[drawn.size..].count(sack => sack.tuft_means.size >= 2)
+
+  // These are the estimates that the claims speak of.
+  prove identical(drawn, in_turn(lot))
+  prove identical(even_sample(drawn), even_sample(in_turn(lot)))
+  prove identical(estimate, estimates.estimate(even_sample(in_turn(lot)), lot.size))
   spec fair_range = estimates.estimate(even_sample(in_turn(lot)), lot.size).range()
   spec whole_range = estimates.estimate(whole_sample(lot), lot.size).range()
   prove fair_range == estimate.range()
@@ -178,16 +180,13 @@ pub fn judge(lot: [Sack], unchecked_by: [Text]) -> Verdict {
   // outcome.
   if grade is none and (is_wide or estimate.range().grade() is not none) {
     is_exhausted = behind.tufts() >= labels.max_tufts
-    prove if is_exhausted and drawn.size == lot.size { identical(even_sample(drawn), sampled) } by {
-      prove identical(lot.filter(sack => sack.is_sampled()), drawn)
-      prove every i in 0..drawn.size { identical(even_sample(drawn)[i], drawn[i].tuft_means) }
-      prove every i in 0..drawn.size { identical(sampled[i], drawn[i].tuft_means) }
-    }
-
     has_skipped = sampled.size > drawn.size
     prefers_new = has_skipped or estimate.sack_margin >= estimate.tuft_margin or is_exhausted
     if prefers_new and lot.get(drawn.size) is some(next) { return start_on(next, finding) }
     if not is_exhausted { return :sample(behind.number, :tuft, finding) }
+
+    // Every sack has given all of its tufts, so none of them was picked.
+    prove identical(even_sample(drawn), sampled)
   }
 
   if not unchecked_by.is_empty() { return :check(copy unchecked_by, finding) }
