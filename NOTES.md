@@ -3,19 +3,32 @@
 ## Open questions
 SPEC.md gives no numbers, so those in README.md are our choices. The owner should confirm these
 before anyone is paid by them.
+- **Should every sack be opened?** We stop once a random sample is enough, and three sacks that agree
+  can be. That misgrades a lot that mixes two kinds of down. Of 300 lots with five sacks of 14 µm and
+  five of 21, which are 17.50 µm, 25 were called `ungraded` for good and 19 `superfine`. With one sack
+  of 26 µm among nine of 15, 118 got a finer grade than they deserved. Opening every sack would end
+  this, and asking for more than three would make it rarer. Until then, such a lot should be split.
 - **Are these the buyer's grades?** We end them at 15.50, 16.50, 17.50 and 19.00 µm. A width on a
   boundary gets the finer grade, in the herder's favor.
 - **Do a lot's sacks hold about the same amount of down?** The instruments send no weights, so each
   sack counts equally. A lot with a very small sack among large ones should be split.
 - **What is paid for a lot that sits on a boundary?** No amount of sampling makes it final. We say
   so, name the grades that it could be, and leave the price to the buyer and the herder.
+- **When should we give up on a lot?** We do once its range is within 0.40 µm. So two in three lots of
+  16.32 µm are called undecided, though more tufts could make them `first`. We could keep asking
+  while the mean is over 0.10 µm from the boundary, at the cost of hundreds of tufts.
+- **Should hair or unreadable fibers hold up a grade?** They don't. A lot that's 90% either is graded
+  on the rest, and only COUNT and SACKS show it. Yet one sack with no down holds up its lot for good
+  once its turn comes, and the others have to be opened as a new lot.
 - **Can a lot of one or two sacks be graded?** It has no "several sacks" to sample. We grade it once
   every sack is sampled, from as many tufts as a larger lot needs.
-- **Should every sack be opened?** We stop once a random sample is enough, which can miss one sack
-  that's unlike all the rest.
 - **Who watches the operator?** We take labels and checks as they're sent. Someone could send one
   tuft under two labels, fail a check to discard fibers, or open the same sacks as a new lot.
-  They also choose where in a sack each tuft is taken.
+  They also choose where in a sack each tuft is taken, how many of its fibers to measure, and its
+  number. One who went back to chosen sacks, and numbered the later tufts lower, got 40 of 100 large,
+  uneven lots of 16.45 µm the wrong grade. Rule 6 depends on tufts being sent as they're taken.
+- **Should a check expire?** It doesn't, with time or when the server is given another reference. So
+  a pass against a mistyped `--reference` still serves as the check before some fibers.
 
 ## Rules that must always hold
 1. Every fiber is counted once, as down, coarse or rejected, even if it's sent twice or the power
@@ -35,8 +48,10 @@ before anyone is paid by them.
 - A tuft that several instruments measure under one label is one tuft.
 - A message with one malformed word, or for a lot or sack that doesn't exist, is refused whole. Its
   fibers aren't counted until it's corrected and sent again.
-- A check never expires. If an instrument breaks with fibers unchecked, their lots wait until someone
-  signs in as it and sends `CHECK number ?`, which rejects those fibers.
+- If an instrument breaks with fibers unchecked, their lots wait until someone signs in as it and
+  sends `CHECK number ?`, which rejects those fibers.
+- A message with a used number gets `ERR repeat` even if it differs from the one that was counted. So
+  an instrument that has lost its place has to go on from `next=`.
 - An instrument with 10,000 unchecked tufts gets `ERR check` for any other, until it sends a check.
 - A sack that has shown 1,000 coarse fibers, and more of them than down, is called mostly hair. It
   isn't skipped, so its lot waits until it gives two tufts that count.

@@ -43,7 +43,7 @@ The last reply is:
   keeps a lot from a grade, the server asks for the sack that was skipped.
 - **Every sack counts the same number of tufts,** its lowest-numbered ones, so the server asks for
   more from each sack in turn. Until the others catch up, a sack's extra tufts can only widen the
-  range. So nobody gains by going back to just the sacks that they didn't like.
+  range. So if tufts are numbered as they're taken, going back to chosen sacks can't sway the grade.
 - **The range** is a 99% Student's t interval for a two-stage sample, plus the instruments' 0.10 µm.
   Sacks and tufts are never assumed to vary by less than 0.25 µm.
 - **A grade is final** when the whole range fits it, at least three sacks (or all of a smaller lot)
@@ -146,6 +146,7 @@ it saves and finds.
 ## What's only tested
 - Parsing, sign-in, the time limits and the wording of replies, and that a connection passes on the
   right instrument, reference and lot.
+- That `next=` and the counts in the replies to FIBERS, CHECK and COUNT match what's stored.
 - That nothing is answered until it's on disk, and that fibers are counted once, a check is all or
   nothing, and a final grade is kept, through crashes, disk faults and races.
 - That each order of sacks is as likely as any other, and that a lot's name doesn't give it away.
@@ -155,8 +156,8 @@ it saves and finds.
   table is checked against the distribution itself. Asking after every tuft gives a misleading sample
   more chances than "99%" suggests. In simulated lots 0.01 µm from a boundary, under 1% got a wrong
   final grade, even from a cheat who chose how many sacks to open or which to go back to, and under 4%
-  with an instrument at the edge of its tolerance. Those lots vary normally. No sample can see one odd
-  sack that it didn't open.
+  with an instrument at the edge of its tolerance. Those lots vary normally. A lot that mixes fine
+  sacks with coarse ones gets a wrong final grade far more often (NOTES.md, first question).
 
 ## The source
 In src/, **talk**, **protocol** and **replies** handle a connection, and **state** has the stored
