@@ -571,6 +571,54 @@ test "whatever fails, a grade that was called final stays final" {
   })
 }
 
+// ## How many sacks a grade needs
+
+// Has east measure these tufts of each sack, with 100 fibers of one width in each. `number` is that
+// of its next message.
+fn measure(edit number: Int, lot: Str, sacks: [Int], tufts: [Int], width: Str) {
+  for sack in sacks {
+    for tuft in tufts {
+      reply = send("east", "FIBERS {number} {lot} {sack} {tuft} {widths(width)}")
+      expect reply == "OK down=100 coarse=0 rejected=0"
+      number += 1
+    }
+  }
+}
+
+// Has east pass a check, and then asks for the lot's grade.
+fn checked_grade(edit number: Int, lot: Str) -> Text {
+  expect send("east", "CHECK {number} 16").starts_with("OK passed ")
+  number += 1
+  send("buyer", "GRADE {lot}")
+}
+
+test "a mixed lot isn't graded from the fine sacks that were drawn first" {
+  with_instruments(() => {
+    draw = open_lot("buyer", "dorj", 10)
+    var number = 2
+    measure(edit number, "dorj", draw[..3], [1, 2], "14.00")
+    expect checked_grade(edit number, "dorj") == "OK SAMPLE sack={draw[3]} need=start"
+
+    measure(edit number, "dorj", draw[3..5], [1, 2], "14.00")
+    measure(edit number, "dorj", draw[5..], [1, 2], "22.00")
+    expect checked_grade(edit number, "dorj")
+      == "OK FINAL grade=third mean=18.00 low=17.72 high=18.28 sacks=10 tufts=20 tuft_sd=0.00 sack_sd=4.22"
+  })
+}
+
+test "a lot of over 30 sacks needs the first 30 drawn" {
+  with_instruments(() => {
+    draw = open_lot("buyer", "dorj", 100)
+    var number = 2
+    measure(edit number, "dorj", draw[..29], [1, 2], "14.00")
+    expect checked_grade(edit number, "dorj") == "OK SAMPLE sack={draw[29]} need=start"
+
+    measure(edit number, "dorj", [draw[29]], [1, 2], "14.00")
+    expect checked_grade(edit number, "dorj")
+      == "OK FINAL grade=superfine mean=14.00 low=13.78 high=14.22 sacks=30 tufts=60 tuft_sd=0.00 sack_sd=0.00"
+  })
+}
+
 // ## The server against a plain list of fibers
 
 type Sender = east | west
