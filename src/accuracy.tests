@@ -72,6 +72,24 @@ test "if the instrument also reads as coarse as its checks allow, under 4% do" {
   expect grade_lots(200, Herd { ..usual_herd, drift: 0.10 }, 16.49, :first).wrong < 8
 }
 
+// Each of its sacks is even, and is one of two kinds of down.
+type DownWidth = Microns where 5 <= it <= 30
+type Mix = List<Bool> where 1 <= it.size <= 30
+
+test "a lot of up to 30 sacks never gets a wrong final grade for being mixed" (
+  mix: Mix,
+  one: DownWidth,
+  other: DownWidth,
+) {
+  truth = mix.map(is_one => if is_one { one } else { other })
+  herd = Herd { sacks: mix.size, between: 0.0, within: 0.0 }
+  var rng = random.new(1)
+  if follow_advice(herd, truth.map(width => F64(width)), edit rng) is :final(given) {
+    fineness = Microns.units(truth.sum(width => width.units) / truth.size)
+    expect given.grade == grades.grade_of(fineness)
+  }
+}
+
 // A cheat who knows every sack can only choose how far down the draw to go, and how many tufts to
 // take from all of those (`picking_decides_nothing`). This one tries every place in the draw, and
 // stops at a wrong grade if it can.

@@ -305,9 +305,9 @@ fn verdict_on(readings: Readings, name: LotName, lot: Lot) -> Verdict {
   claim result == verdicts.judge(sacks_in(readings, name, lot), unchecked_by(readings, name))
   claim if result is :final(_) | :undecided(_) { is_all_checked(readings, name) }
 
-  // **Several sacks.** Each of the first three in the draw has two tufts with 100 fibers of down.
+  // **Several sacks.** Each of the first 30 in the draw has two tufts with 100 fibers of down.
   claim if result is :final(_) {
-    every i in 0..min(3, lot.draw.size) {
+    every i in 0..min(30, lot.draw.size) {
       tufts_of(readings, name, lot.draw[i]).values().count(tuft => tuft.down >= 100) >= 2
     }
   }

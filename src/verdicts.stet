@@ -69,17 +69,20 @@ pub fn judge(lot: [Sack], unchecked_by: [Text]) -> Verdict {
   // **Ranges.** No range promises more than the instruments can tell.
   claim if result.finding() is some(found) { estimates.allows_for_drift(found.range, found.mean) }
 
-  // **Several sacks.** It rests on the first three sacks drawn or more, or all of a smaller lot,
-  // with two tufts from each and six in all.
+  // **Several sacks.** It rests on the first 30 sacks drawn or more, or all of a smaller lot, with
+  // two tufts from each and six in all.
   claim if result is :final(given) {
-    min(3, lot.size) <= given.finding.sacks <= lot.size
+    min(30, lot.size) <= given.finding.sacks <= lot.size
       and lot[..given.finding.sacks].all(sack => sack.tuft_means.size >= 2)
       and lot[..given.finding.sacks].sum(sack => sack.tuft_means.size) >= 6
   }
 
+  // Until those sacks count, it only asks for one of them.
+  claim if in_turn(lot).size < min(30, lot.size) { result is :sample(_, :start | :down, none) }
+
   // It always shows a range once each of those sacks has given its share of the six.
   claim (result.finding() is not none)
-    == (in_turn(lot).size >= min(3, lot.size)
+    == (in_turn(lot).size >= min(30, lot.size)
       and every sack in in_turn(lot) { sack.tuft_means.size * in_turn(lot).size >= 6 })
 
   // **Picked sacks.** The mean is that of an even sample of the sacks that were opened in their
