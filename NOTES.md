@@ -3,11 +3,6 @@
 ## Open questions
 SPEC.md gives no numbers, so those in README.md are our choices. The owner should confirm these
 before anyone is paid by them.
-- **Should every sack be opened?** We stop once a random sample is enough, and three sacks that agree
-  can be. That misgrades a lot that mixes two kinds of down. Of 300 lots with five sacks of 14 µm and
-  five of 21, which are 17.50 µm, 25 were called `ungraded` for good and 19 `superfine`. With one sack
-  of 26 µm among nine of 15, 118 got a finer grade than they deserved. Opening every sack would end
-  this, and asking for more than three would make it rarer. Until then, such a lot should be split.
 - **Are these the buyer's grades?** We end them at 15.50, 16.50, 17.50 and 19.00 µm. A width on a
   boundary gets the finer grade, in the herder's favor.
 - **Do a lot's sacks hold about the same amount of down?** The instruments send no weights, so each
@@ -41,6 +36,7 @@ before anyone is paid by them.
 6. Nobody can decide my lot's grade, or have it called undecided, by choosing which of its sacks to
    open or to go back to.
 7. Once I'm told that a grade is final, it never changes.
+8. No lot gets a new final grade until all of its sacks count, or the first 30 drawn.
 
 ## Other rules
 - Every buyer can read every lot, and every instrument can measure for any lot.

@@ -46,9 +46,13 @@ The last reply is:
   range. So if tufts are numbered as they're taken, going back to chosen sacks can't sway the grade.
 - **The range** is a 99% Student's t interval for a two-stage sample, plus the instruments' 0.10 µm.
   Sacks and tufts are never assumed to vary by less than 0.25 µm.
-- **A grade is final** when the whole range fits it, at least three sacks (or all of a smaller lot)
-  and six tufts count, and no fiber is waiting for a check. It's saved the first time that it's read,
-  and fibers that come for the lot after that are rejected.
+- **A lot of up to 30 sacks needs every sack to count,** and a larger one needs the first 30 drawn.
+  Until then, the server asks for the first sack in the draw that doesn't count, and shows no figures.
+  So **a lot of over 30 sacks can still hide odd ones,** and get a wrong final grade. Split such a lot
+  if its sacks may be of different kinds.
+- **A grade is final** when the whole range fits it, those sacks and at least six tufts count, and no
+  fiber is waiting for a check. It's saved the first time that it's read, and fibers that come for the
+  lot after that are rejected.
 
 | Grade | superfine | first | second | third | ungraded |
 |-|-|-|-|-|-|
@@ -114,11 +118,12 @@ it saves and finds.
   Nothing else confirms a fiber.
 - A grade is saved only if it's just what the lot's stored fibers come to, and none of them is waiting.
 
-**Sampling (3, 6)**
+**Sampling (3, 6, 8)**
 - A draw has each of the lot's sacks exactly once, and never changes. A lot is judged on all of its
   sacks in that order, and each tuft's counts and total width are those stored under its label.
-- A tuft counts as one, however many fibers it has. A lot is judged final only from the first three or
-  more sacks drawn (or all of a smaller lot), with two tufts from each and six in all.
+- A tuft counts as one, however many fibers it has. A lot is judged final only from the first 30 or
+  more sacks drawn (or all of a smaller lot), with two tufts from each and six in all. Until those
+  sacks count, the verdict asks for the first that doesn't, and has no figures.
 - Sacks that are opened out of turn, and tufts that put a sack ahead of the others, never move the
   mean or narrow the range. If a lot with those is final, it would have the same grade without them,
   and if it's undecided, it would be so without them. They can still delay a grade. Whoever samples
@@ -156,8 +161,8 @@ it saves and finds.
   table is checked against the distribution itself. Asking after every tuft gives a misleading sample
   more chances than "99%" suggests. In simulated lots 0.01 µm from a boundary, under 1% got a wrong
   final grade, even from a cheat who chose how many sacks to open or which to go back to, and under 4%
-  with an instrument at the edge of its tolerance. Those lots vary normally. A lot that mixes fine
-  sacks with coarse ones gets a wrong final grade far more often (NOTES.md, first question).
+  with an instrument at the edge of its tolerance. Those lots vary normally. Of simulated lots of up
+  to 30 even sacks, in any mix of two widths, none got a wrong final grade.
 
 ## The source
 In src/, **talk**, **protocol** and **replies** handle a connection, and **state** has the stored

@@ -63,7 +63,7 @@ test "lots in the middle of a grade all get it, from 40 tufts or fewer on averag
 
 test "of lots a hundredth of a micron from a boundary, under 1% get a wrong final grade" {
   set_time_limit(120s)
-  herd = Herd { ..usual_herd, sacks: each(1, 10) }
+  herd = Herd { ..usual_herd, sacks: each(1, 10, 50) }
   expect grade_lots(200, herd, 16.49, :first).wrong < 2
 }
 
@@ -95,7 +95,7 @@ test "a lot of up to 30 sacks never gets a wrong final grade for being mixed" (
 // stops at a wrong grade if it can.
 test "a cheat who chooses how many sacks to open gets a wrong grade for under 1% of close lots" {
   set_time_limit(120s)
-  herd = Herd { ..usual_herd, sacks: 20 }
+  herd = Herd { ..usual_herd, sacks: 50 }
   var cheated = 0, rng = random.new(1)
   for _ in 0..300 {
     truth = make_lot(herd, 16.49, edit rng)

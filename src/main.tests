@@ -385,9 +385,9 @@ fn sample_bat() {
 
 test "a buyer who follows the advice gets a grade from some of the sacks" {
   with_instruments(() => {
-    draw = open_lot("buyer", "dorj", 8)
+    draw = open_lot("buyer", "dorj", 40)
     var number = 2
-    for sack in draw[..3] {
+    for sack in draw[..30] {
       expect send("buyer", "GRADE dorj") == "OK SAMPLE sack={sack} need=start"
       for tuft, width in ["13.9", "14.1"] {
         _ = send("east", "FIBERS {number} dorj {sack} {tuft + 1} {widths(width)} 75 ?")
@@ -395,9 +395,9 @@ test "a buyer who follows the advice gets a grade from some of the sacks" {
       }
     }
 
-    found = "mean=14.00 low=12.71 high=15.29 sacks=3 tufts=6 tuft_sd=0.14 sack_sd=0.00"
+    found = "mean=14.00 low=13.80 high=14.20 sacks=30 tufts=60 tuft_sd=0.14 sack_sd=0.00"
     expect send("buyer", "GRADE dorj") == "OK CHECK instruments=east {found}"
-    expect send("east", "CHECK {number} 16.02") == "OK passed confirmed=612"
+    expect send("east", "CHECK {number} 16.02") == "OK passed confirmed=6120"
     expect send("buyer", "GRADE dorj") == "OK FINAL grade=superfine {found}"
     expect send("buyer", "GRADE nobody") == "ERR missing"
   })
@@ -405,15 +405,15 @@ test "a buyer who follows the advice gets a grade from some of the sacks" {
 
 test "sacks that are opened out of turn count only once the one that was skipped does" {
   with_instruments(() => {
-    draw = open_lot("buyer", "dorj", 12)
+    draw = open_lot("buyer", "dorj", 100)
     var number = 2
-    for sack in draw[..3] + draw[4..] { measure_sack(edit number, "dorj", sack) }
-    found = "mean=16.00 low=14.62 high=17.38 sacks=3 tufts=6 tuft_sd=0.00 sack_sd=0.00"
-    expect send("buyer", "GRADE dorj") == "OK SAMPLE sack={draw[3]} need=start {found}"
+    measure(edit number, "dorj", draw[..30] + draw[31..], [1, 2], "16.3")
+    found = "mean=16.30 low=16.08 high=16.52 sacks=30 tufts=60 tuft_sd=0.00 sack_sd=0.00"
+    expect checked_grade(edit number, "dorj") == "OK SAMPLE sack={draw[30]} need=start {found}"
 
-    measure_sack(edit number, "dorj", draw[3])
-    expect send("buyer", "GRADE dorj")
-      == "OK FINAL grade=first mean=16.00 low=15.74 high=16.26 sacks=12 tufts=24 tuft_sd=0.00 sack_sd=0.00"
+    measure(edit number, "dorj", [draw[30]], [1, 2], "16.3")
+    expect checked_grade(edit number, "dorj")
+      == "OK FINAL grade=first mean=16.30 low=16.15 high=16.45 sacks=100 tufts=200 tuft_sd=0.00 sack_sd=0.00"
   })
 }
 
@@ -430,17 +430,6 @@ test "a sack that's ahead of the others counts its lowest-numbered tufts" {
     expect send("buyer", "GRADE dorj")
       == "OK CHECK instruments=east,west mean=14.00 low=13.30 high=14.70 sacks=3 tufts=6 tuft_sd=0.00 sack_sd=0.00"
   })
-}
-
-// Has east measure two tufts of 16 µm, and then pass a check.
-fn measure_sack(edit number: Int, lot: Str, sack: Int) {
-  for tuft in 1..=2 {
-    _ = send("east", "FIBERS {number} {lot} {sack} {tuft} {widths("16")}")
-    number += 1
-  }
-
-  expect send("east", "CHECK {number} 16") == "OK passed confirmed=200"
-  number += 1
 }
 
 // The mean of 14, 15 and 17 is 15.33, and their standard deviation is 1.53.
@@ -464,8 +453,8 @@ test "the advice says when a sack is mostly hair, and when it needs another tuft
     expect send("buyer", "GRADE bat") == "OK SAMPLE sack=1 need=down"
     expect send("east", "CHECK 3 16") == "OK passed confirmed=1000"
     var number = 4
-    measure_sack(edit number, "bat", 1)
-    expect send("buyer", "GRADE bat") == "OK SAMPLE sack=1 need=tuft"
+    measure(edit number, "bat", [1], [1, 2], "16")
+    expect checked_grade(edit number, "bat") == "OK SAMPLE sack=1 need=tuft"
   })
 }
 

@@ -6,8 +6,9 @@ import ./labels { SackNumber }
 import ./rounding
 import ./sacks { Sack }
 
-// A lot with fewer sacks than this needs all of them sampled, and just as many tufts.
-const min_sacks = 3
+// A few sacks that agree say little about a lot that mixes fine ones with coarse. A lot with fewer
+// sacks than this needs all of them sampled, and just as many tufts.
+const min_sacks = 30
 const min_tufts = 6
 
 // Half of a range this narrow is the instruments' tolerance, so more sampling would do little.

@@ -17,7 +17,13 @@ test "thousands of fibers from one tuft, or many tufts from one sack, grade noth
   many_tufts = sack(1, List<Microns>.filled(100, 13))
   expect judge(lot_of(5, [many_tufts]), []) == :sample(2, :start, none)
   expect judge(lot_of(5, even_sacks(2, 13)), []) == :sample(3, :start, none)
-  expect judge(lot_of(5, even_sacks(3, 13)), []) is :final(FinalGrade { grade: :superfine, .. })
+  expect judge(even_sacks(5, 13), []) is :final(FinalGrade { grade: :superfine, .. })
+}
+
+test "a lot needs all of its sacks, or the first 30 drawn" {
+  (size, needed) = each((3, 3), (4, 4), (29, 29), (30, 30), (31, 30), (1_000, 30))
+  expect judge(lot_of(size, even_sacks(needed - 1, 13)), []) == :sample(needed, :start, none)
+  expect judge(lot_of(size, even_sacks(needed, 13)), []) is :final(_)
 }
 
 test "a lot of one or two sacks needs all of them, and six tufts" {
@@ -29,12 +35,12 @@ test "a lot of one or two sacks needs all of them, and six tufts" {
 
 test "a grade waits for the instruments' checks, but advice doesn't" {
   expect judge(even_sacks(3, 13), ["east"]) is :check(["east"], _)
-  expect judge(lot_of(10, even_sacks(3, 16)), ["east"]) is :sample(4, :start, some(_))
+  expect judge(lot_of(100, even_sacks(30, 16.4)), ["east"]) is :sample(31, :start, some(_))
 }
 
 test "when the sacks disagree it opens another, and when tufts do it takes more of those" {
-  uneven_lot = [sack(1, [15, 15]), sack(2, [16, 16]), sack(3, [17, 17])]
-  expect judge(lot_of(4, uneven_lot), []) is :sample(4, :start, _)
+  uneven_lot = [sack(1, [11, 11]), sack(2, [21, 21])] + even_sacks(30, 16)[2..]
+  expect judge(lot_of(100, uneven_lot), []) is :sample(31, :start, some(_))
   uneven_sack = [sack(1, [16, 16]), sack(2, [15, 17]), sack(3, [16, 16])]
   expect judge(uneven_sack, []) is :sample(1, :tuft, _)
 }
@@ -44,28 +50,28 @@ test "sacks that were picked by hand can't make a grade" {
 }
 
 test "a sack that was picked by hand holds up a grade that it casts doubt on" {
-  drawn = lot_of(9, even_sacks(3, 14))
-  expect judge(drawn + [sack(10, [14, 14])], []) is :final(_)
-  expect judge(drawn + [sack(10, [20, 20])], []) is :sample(4, :start, some(so_far))
-    and so_far.mean == 14
-    and so_far.sacks == 3
+  drawn = lot_of(99, even_sacks(30, 15.2))
+  expect judge(drawn + [sack(100, [15.2, 15.2])], []) is :final(_)
+  expect judge(drawn + [sack(100, [20, 20])], []) is :sample(31, :start, some(so_far))
+    and so_far.mean == 15.2
+    and so_far.sacks == 30
 }
 
 test "so does one that's finer than the rest" {
-  drawn = lot_of(9, even_sacks(3, 21))
-  expect judge(drawn + [sack(10, [21, 21])], []) is :final(_)
-  expect judge(drawn + [sack(10, [14, 14])], []) is :sample(4, :start, some(so_far))
-    and so_far.mean == 21
+  drawn = lot_of(99, even_sacks(30, 19.5))
+  expect judge(drawn + [sack(100, [19.5, 19.5])], []) is :final(_)
+  expect judge(drawn + [sack(100, [14, 14])], []) is :sample(31, :start, some(so_far))
+    and so_far.mean == 19.5
     and so_far.range.low < 19
 }
 
 test "sacks that were picked by hand can't narrow a range until it's final" {
-  all = even_sacks(20, 16)
+  all = even_sacks(100, 16.3)
   expect judge(all, []) is :final(FinalGrade { grade: :first, .. })
 
-  by_draw = judge(lot_of(20, all[..3]), [])
-  expect by_draw is :sample(4, :start, some(_))
-  expect judge(lot_of(4, all[..3]) + all[4..], []) == by_draw
+  by_draw = judge(lot_of(100, all[..30]), [])
+  expect by_draw is :sample(31, :start, some(_))
+  expect judge(lot_of(31, all[..30]) + all[31..], []) == by_draw
 }
 
 test "a sack that was picked by hand can't turn a final grade into an undecided one" {
@@ -80,9 +86,9 @@ test "a lot that its draw leaves undecided isn't sampled further for a picked sa
 }
 
 test "a sack that was skipped is asked for, even where another tuft would tell more" {
-  drawn = [sack(1, [16, 16]), sack(2, [13, 19]), sack(3, [16, 16])] + even_sacks(8, 16)[3..]
-  expect judge(lot_of(10, drawn), []) is :sample(1, :tuft, _)
-  expect judge(lot_of(9, drawn) + [sack(10, [16, 16])], []) is :sample(9, :start, _)
+  drawn = [sack(1, [16, 16]), sack(2, [10, 22])] + even_sacks(30, 16)[2..]
+  expect judge(lot_of(32, drawn), []) is :sample(1, :tuft, some(_))
+  expect judge(lot_of(31, drawn) + [sack(32, [16, 16])], []) is :sample(31, :start, some(_))
 }
 
 // Every sack is half 15.45 and half 17.45 µm, so the lot is 16.45, which is `first`. The buyer goes
@@ -134,8 +140,8 @@ test "a wild lot is undecided once its sacks have given all of their tufts" {
 
 test "a lot isn't given up on while it has a sack to open" {
   widths = List<Microns>.filled_by(100, i => if i % 2 == 0 { 5 } else { 28 })
-  exhausted = List.filled_by(19, i => sack(i + 1, widths))
-  expect judge(lot_of(20, exhausted), []) is :sample(20, :start, some(_))
+  exhausted = List.filled_by(30, i => sack(i + 1, widths))
+  expect judge(lot_of(31, exhausted), []) is :sample(31, :start, some(_))
 }
 
 test "a sack of hair is pointed out" {
@@ -148,15 +154,21 @@ test "a large tuft of good down isn't called hair for the coarse fibers in it" {
   expect judge(lot_of(3, [good]), []) == :sample(1, :start, none)
 }
 
-// Few tufts, of any width that down can have, in few sacks.
+// Few tufts, of any width that down can have, in few sacks. In a large lot, those come after 29
+// sacks that count.
 type DownWidth = Microns where 5 <= it <= 30
 type SackWidths = List<DownWidth> where it.size <= 4
 type LotWidths = List<SackWidths> where 1 <= it.size <= 6
 
 test "any sample gets a verdict, whose advice can be followed and whose range holds its mean" (
   widths: LotWidths,
+  is_large: Bool,
 ) {
-  lot = List.filled_by(widths.size, i => Sack(i + 1, widths[i].map(width => tuft(width))))
+  var lot = even_sacks(if is_large { 29 } else { 0 }, 16)
+  for taken in widths {
+    lot.push(Sack(lot.size + 1, taken.map(width => tuft(width))))
+  }
+
   finding = match judge(lot, []) {
     :sample(number, need, so_far) => {
       expect lot[number - 1].is_sampled() == (need is :tuft)
