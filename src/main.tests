@@ -608,6 +608,67 @@ test "a lot of over 30 sacks needs the first 30 drawn" {
   })
 }
 
+// ## The order in which tufts count
+
+// Cuts the power, starts the server with this reference, and signs everyone in again.
+fn restart(reference: Str = "16.00") {
+  power_loss()
+  start(["--listen", "127.0.0.1:8090", "--reference", reference])
+  for connection in ["buyer", "east", "west"] { close(connection) }
+  sign_in_buyer("buyer")
+  for name in ["east", "west"] {
+    expect sign_in_instrument(name, name).starts_with("OK next=")
+  }
+}
+
+test "going back to the fine sacks with lower tuft numbers doesn't move the mean" {
+  with_instruments(() => {
+    draw = open_lot("buyer", "dorj", 100)
+    sacks = draw.sorted()
+    var number = 2
+    measure(edit number, "dorj", sacks[..50], [3, 4], "15.85")
+    measure(edit number, "dorj", sacks[50..], [3, 4], "17.05")
+    measure(edit number, "dorj", sacks[..50], [1, 2], "17.05")
+
+    behind = draw.filter(sack => sack > 50)[0]
+    found = "mean=16.45 low=16.30 high=16.96 sacks=100 tufts=200 tuft_sd=0.00 sack_sd=0.60"
+    expect checked_grade(edit number, "dorj") == "OK SAMPLE sack={behind} need=tuft {found}"
+    restart()
+    expect checked_grade(edit number, "dorj") == "OK SAMPLE sack={behind} need=tuft {found}"
+  })
+}
+
+// The verdict on three sacks that each have two tufts of 14 µm, if sack 1 then has one of 22.
+fn with_coarse_tuft_last(draw: [Int]) -> Text {
+  found = "mean=14.00 low=6.57 high=23.20 sacks=3 tufts=6 tuft_sd=0.00 sack_sd=0.00"
+  "OK SAMPLE sack={draw.filter(sack => sack != 1)[0]} need=tuft {found}"
+}
+
+test "a tuft takes its place when its hundredth fiber of down arrives, from any instrument" {
+  with_instruments(() => {
+    draw = open_lot("buyer", "dorj", 3)
+    _ = send("east", "FIBERS 2 dorj 1 1 {widths("22.00", 99)}")
+    var number = 3
+    measure(edit number, "dorj", draw, [2, 3], "14.00")
+    _ = send("west", "FIBERS 2 dorj 1 1 22.00")
+    expect send("west", "CHECK 3 16") == "OK passed confirmed=1"
+    expect checked_grade(edit number, "dorj") == with_coarse_tuft_last(draw)
+  })
+}
+
+test "a tuft that a check rejects goes last when it's measured again" {
+  with_instruments(() => {
+    draw = open_lot("buyer", "dorj", 3)
+    _ = send("east", "FIBERS 2 dorj 1 1 {widths("22.00")}")
+    expect send("east", "CHECK 3 17") == "OK failed rejected=100"
+    expect send("east", "CHECK 4 16") == "OK passed confirmed=0"
+    var number = 5
+    measure(edit number, "dorj", draw, [2, 3], "14.00")
+    measure(edit number, "dorj", [1], [1], "22.00")
+    expect checked_grade(edit number, "dorj") == with_coarse_tuft_last(draw)
+  })
+}
+
 // ## The server against a plain list of fibers
 
 type Sender = east | west
