@@ -144,3 +144,127 @@ test "fibers can't be counted without using up a number" {
     state.instruments.put("east", unchanged)
   })
 }
+
+// ## Histories of a lot of three sacks
+
+// Each sack has six tufts, which are told apart by their widths. The steps only touch four.
+type Sender = east | west
+type SmallSack = Int where 1 <= it <= 3
+type SomeTuft = Int where 0 <= it <= 3
+
+table Amount | fibers: Size {
+  one        | 1
+  half       | 50
+  nearly     | 99
+  whole      | 100
+}
+
+// After a check that fails, the instrument is set right and passes another.
+type Step =
+  | down(Sender, SmallSack, SomeTuft, Amount)
+  | hair(SmallSack, SomeTuft)
+  | check(Sender, Bool)
+
+fn width_of(tuft: Int) -> Microns { Microns.units(1_400 + 150 * tuft) }
+
+// A State, and the numbers that the operator gives to each sack's tufts.
+data Bench { state: State, numbers: List<List<TuftNumber>> }
+
+fn Bench.new(numbering: u64) -> Bench {
+  var bench = Bench { state: State {}, numbers: [] }, rng = random.new(numbering)
+  for _ in 0..3 {
+    var numbers = List<TuftNumber>.filled_by(100, i => i + 1)
+    rng.shuffle(edit numbers)
+    bench.numbers.push(numbers)
+  }
+
+  _ = bench.state.open_lot("bat", 3, 0)
+  for sender in Sender.all {
+    _ = bench.state.sign_in(sender.name)
+    bench.check(sender, 16)
+  }
+
+  bench
+}
+
+fn Bench.check(edit self, sender: Sender, width: Microns) {
+  session = Session { instrument: sender.name, number: 1 }
+  _ = @state.add_check(session, @state.instrument(sender.name).next_message, width, 16)
+}
+
+fn Bench.send(edit self, sender: Sender, sack: SmallSack, tuft: Int, width: Microns, count: Size) {
+  session = Session { instrument: sender.name, number: 1 }
+  label = Label { lot: "bat", sack, tuft: @numbers[sack - 1][tuft] }
+  widths = List<Microns?>.filled(count, width)
+  _ = @state.add_fibers(session, @state.instrument(sender.name).next_message, label, widths)
+}
+
+fn Bench.take_step(edit self, step: Step) {
+  match step {
+    :down(sender, sack, tuft, amount) => @send(sender, sack, tuft, width_of(tuft), amount.fibers)
+    :hair(sack, tuft) => @send(:east, sack, tuft, 70, 100)
+    :check(sender, passes) => {
+      if not passes { @check(sender, 17) }
+      @check(sender, 16)
+    }
+  }
+}
+
+test "how tufts are numbered never changes a verdict" (steps: List<Step>, one: u64, other: u64) {
+  var benches = [Bench(one), Bench(other)]
+  for step in steps {
+    for edit bench in benches { bench.take_step(step) }
+    expect benches[0].state.judge("bat") == benches[1].state.judge("bat")
+  }
+
+  // The last two tufts of each sack see to it that the verdict has figures.
+  for edit bench in benches {
+    for sack in 1..=3 {
+      for tuft in 4..6 { bench.send(:east, sack, tuft, width_of(tuft), 100) }
+    }
+  }
+
+  expect benches[0].state.judge("bat") == benches[1].state.judge("bat")
+}
+
+data Batch { sender: Sender, sack: Int, tuft: Int, fibers: Size, is_waiting: Bool }
+
+// The down that hasn't been rejected, and a line of the tufts that have 100 fibers of it.
+data Model { batches: List<Batch> = [], line: List<(Int, Int)> = [] }
+
+fn Model.has_enough(self, sack: Int, tuft: Int) -> Bool {
+  @batches.filter(batch => (batch.sack, batch.tuft) == (sack, tuft)).sum(it => it.fibers) >= 100
+}
+
+fn Model.take_step(edit self, step: Step) {
+  match step {
+    :down(sender, sack, tuft, amount) => {
+      @batches.push(Batch { sender, sack, tuft, fibers: amount.fibers, is_waiting: true })
+      if @has_enough(sack, tuft) and not @line.has((sack, tuft)) { @line.push((sack, tuft)) }
+    }
+    :hair(_, _) => {}
+    :check(sender, passes) => {
+      @batches.retain(batch => passes or batch.sender != sender or not batch.is_waiting)
+      for edit batch in @batches {
+        if batch.sender == sender { batch.is_waiting = false }
+      }
+
+      @line = @line.filter(((sack, tuft)) => @has_enough(sack, tuft))
+    }
+  }
+}
+
+test "a sack's tufts count in the order that they reached 100 fibers of down" (
+  steps: List<Step>,
+  numbering: u64,
+) {
+  var bench = Bench(numbering), model = Model {}
+  for step in steps {
+    bench.take_step(step)
+    model.take_step(step)
+    for sack in bench.state.sacks_of("bat") {
+      in_line = model.line.filter(it => it.0 == sack.number)
+      expect sack.tuft_means == in_line.map(it => F64(width_of(it.1)))
+    }
+  }
+}
