@@ -19,9 +19,7 @@ before anyone is paid by them.
   every sack is sampled, from as many tufts as a larger lot needs.
 - **Who watches the operator?** We take labels and checks as they're sent. Someone could send one
   tuft under two labels, fail a check to discard fibers, or open the same sacks as a new lot.
-  They also choose where in a sack each tuft is taken, how many of its fibers to measure, and its
-  number. One who went back to chosen sacks, and numbered the later tufts lower, got 40 of 100 large,
-  uneven lots of 16.45 µm the wrong grade. Rule 6 depends on tufts being sent as they're taken.
+  They also choose where in a sack each tuft is taken, and how many of its fibers to measure.
 - **Should a check expire?** It doesn't, with time or when the server is given another reference. So
   a pass against a mistyped `--reference` still serves as the check before some fibers.
 
@@ -37,6 +35,7 @@ before anyone is paid by them.
    open or to go back to.
 7. Once I'm told that a grade is final, it never changes.
 8. No lot gets a new final grade until all of its sacks count, or the first 30 drawn.
+9. How my tufts are numbered never changes a verdict.
 
 ## Other rules
 - Every buyer can read every lot, and every instrument can measure for any lot.
@@ -53,3 +52,5 @@ before anyone is paid by them.
   isn't skipped, so its lot waits until it gives two tufts that count.
 - A range is rounded outward to 0.01 µm, and never goes outside 5 to 30 µm.
 - A connection that's silent for 30 minutes, or takes over a minute to send a line, is closed.
+- Tufts that counted before the server kept their order stay in the order of their numbers, ahead of
+  any that count later.

@@ -41,9 +41,12 @@ The last reply is:
 - **The server draws the order** of the sacks at random. A sack that's sampled ahead of its turn can
   widen the range, but doesn't otherwise count until all the sacks before it do. If that's all that
   keeps a lot from a grade, the server asks for the sack that was skipped.
-- **Every sack counts the same number of tufts,** its lowest-numbered ones, so the server asks for
-  more from each sack in turn. Until the others catch up, a sack's extra tufts can only widen the
-  range. So if tufts are numbered as they're taken, going back to chosen sacks can't sway the grade.
+- **A sack's tufts count in the order** in which the server saw each reach 100 fibers of down, checked
+  or waiting, over all instruments. A tuft's number is only its label, and more fibers don't move it.
+  One that a check takes below 100 loses its place, and goes last if it reaches 100 again.
+- **Every sack counts the same number of tufts,** its earliest ones, so the server asks for more from
+  each sack in turn. Until the others catch up, a sack's extra tufts can only widen the range. So
+  going back to chosen sacks for more tufts can't sway the grade.
 - **The range** is a 99% Student's t interval for a two-stage sample, plus the instruments' 0.10 µm.
   Sacks and tufts are never assumed to vary by less than 0.25 µm.
 - **A lot of up to 30 sacks needs every sack to count,** and a larger one needs the first 30 drawn.
@@ -85,7 +88,7 @@ the lot has more than one.
 | An instrument sends | The reply is `OK` and |
 |-|-|
 | `INSTRUMENT token` | `next=`, the number for its next message. |
-| `FIBERS number lot sack tuft width…` | `down= coarse= rejected=` for this message. Tufts are numbered from 1 to 100 in each sack, in the order that they're taken, and may take many messages. |
+| `FIBERS number lot sack tuft width…` | `down= coarse= rejected=` for this message. Tufts are numbered from 1 to 100 in each sack, in any order, and may take many messages. |
 | `CHECK number width` | `passed confirmed=` or `failed rejected=`, with the number of fibers that were waiting. The width is the mean that it read on the reference. |
 
 A width is in µm, with up to two decimals, or is `?` if it couldn't be measured. An instrument
@@ -118,12 +121,15 @@ it saves and finds.
   Nothing else confirms a fiber.
 - A grade is saved only if it's just what the lot's stored fibers come to, and none of them is waiting.
 
-**Sampling (3, 6, 8)**
+**Sampling (3, 6, 8, 9)**
 - A draw has each of the lot's sacks exactly once, and never changes. A lot is judged on all of its
   sacks in that order, and each tuft's counts and total width are those stored under its label.
 - A tuft counts as one, however many fibers it has. A lot is judged final only from the first 30 or
   more sacks drawn (or all of a smaller lot), with two tufts from each and six in all. Until those
   sacks count, the verdict asks for the first that doesn't, and has no figures.
+- A tuft goes behind the rest of its sack's when a message takes it to 100 fibers of down, and the
+  others keep their order. No other message of fibers moves a tuft. Finding how much down it had
+  before that message is only tested.
 - Sacks that are opened out of turn, and tufts that put a sack ahead of the others, never move the
   mean or narrow the range. If a lot with those is final, it would have the same grade without them,
   and if it's undecided, it would be so without them. They can still delay a grade. Whoever samples
@@ -156,7 +162,9 @@ it saves and finds.
   nothing, and a final grade is kept, through crashes, disk faults and races.
 - That each order of sacks is as likely as any other, and that a lot's name doesn't give it away.
 - Whether a new sack or another tuft is asked for, and that following the advice ends in a verdict.
-- That the tufts that count are a sack's lowest-numbered ones.
+- That the tufts that count are a sack's earliest ones, that their order survives a restart, and that
+  no numbering of them changes a verdict.
+- That the last release's data opens, and is judged as NOTES.md says.
 - The means, deviations and margins, so it isn't proved that the range holds the true fineness. The t
   table is checked against the distribution itself. Asking after every tuft gives a misleading sample
   more chances than "99%" suggests. In simulated lots 0.01 µm from a boundary, under 1% got a wrong
@@ -167,4 +175,5 @@ it saves and finds.
 ## The source
 In src/, **talk**, **protocol** and **replies** handle a connection, and **state** has the stored
 tables and their rules. The rest never waits: **fibers**, **instruments** and **readings** do the
-counting, and **sacks**, **estimates**, **rounding**, **grades** and **verdicts** do the grading.
+counting, and **orders**, **sacks**, **estimates**, **rounding**, **grades** and **verdicts** do the
+grading.

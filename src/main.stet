@@ -10,6 +10,7 @@ import server/config
 import server/listener
 import server/saved_state
 import ./instruments { Reference }
+import ./orders
 import ./readings
 import ./state { database }
 import ./talk
@@ -18,6 +19,9 @@ import ./talk
 claim never uses instruments.Instrument.record_check except [state.State.add_check]
 claim never uses readings.Reading.settle except [state.State.add_check]
 claim never uses readings.Reading.add except [state.State.add_fibers]
+
+// Nothing else moves a tuft, either.
+claim never uses orders.TuftOrder.put_last except [state.State.add_fibers]
 
 data Options is cli.Cli {
   listen: net.Address,   // where instruments and buyers connect

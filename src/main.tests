@@ -5,7 +5,7 @@ import server/scenarios { close, power_loss, set_disk_fault, start, wait, write_
 with scenarios
 
 // Starts the server, and signs in on the connection "buyer".
-fn with_server(scenario: fn(), reference: Str = "16.00") {
+fn with_server(scenario: fn(), reference: Str = "16.00", files: [(Str, [u8])] = []) {
   settings = [
     "--listen",
     "127.0.0.1:8090",
@@ -14,7 +14,7 @@ fn with_server(scenario: fn(), reference: Str = "16.00") {
     "BUYERS=saraa:token-of-the-buyer",
     "INSTRUMENTS=east:token-of-instrument-east,west:token-of-instrument-west",
   ]
-  scenarios.run(main, settings: settings, () => {
+  scenarios.run(main, settings: settings, files: files, () => {
     sign_in_buyer("buyer")
     scenario()
   })
@@ -417,16 +417,16 @@ test "sacks that are opened out of turn count only once the one that was skipped
   })
 }
 
-// The tuft that's left over is sent first, and its number comes first as text.
-test "a sack that's ahead of the others counts its lowest-numbered tufts" {
+// The tuft that's left over is sent last, and has the lowest number.
+test "a sack that's ahead of the others counts its earliest tufts" {
   with_instruments(() => {
     _ = open_lot("buyer", "dorj", 3)
-    _ = send("east", "FIBERS 2 dorj 1 10 {widths("14.3")}")
     for sack in 1..=3 {
-      _ = send("east", "FIBERS {sack + 2} dorj {sack} 9 {widths("14")}")
+      _ = send("east", "FIBERS {sack + 1} dorj {sack} 9 {widths("14")}")
       _ = send("west", "FIBERS {sack + 1} dorj {sack} 2 {widths("14")}")
     }
 
+    _ = send("east", "FIBERS 5 dorj 1 1 {widths("14.3")}")
     expect send("buyer", "GRADE dorj")
       == "OK CHECK instruments=east,west mean=14.00 low=13.30 high=14.70 sacks=3 tufts=6 tuft_sd=0.00 sack_sd=0.00"
   })
@@ -666,6 +666,86 @@ test "a tuft that a check rejects goes last when it's measured again" {
     measure(edit number, "dorj", draw, [2, 3], "14.00")
     measure(edit number, "dorj", [1], [1], "22.00")
     expect checked_grade(edit number, "dorj") == with_coarse_tuft_last(draw)
+  })
+}
+
+test "a tuft that two instruments fill at the same time goes last too" {
+  with_instruments(() => {
+    draw = open_lot("buyer", "dorj", 3)
+    var number = 2
+    measure(edit number, "dorj", draw, [2, 3], "14.00")
+    half = "dorj 1 1 {widths("22.00", 50)}"
+    _ = simulate(only: [], () => {
+      tasks.all(() => send("east", "FIBERS 8 {half}"), () => send("west", "FIBERS 2 {half}"))
+    })
+
+    expect send("buyer", "GRADE dorj") == with_coarse_tuft_last(draw)
+  })
+}
+
+test "whatever fails, a tuft's place is saved with its fibers" {
+  with_instruments(() => {
+    draw = open_lot("buyer", "dorj", 3)
+    var number = 2
+    measure(edit number, "dorj", draw, [2, 3], "14.00")
+    message = "FIBERS {number} dorj 1 1 {widths("22.00")}"
+    _ = simulate(() => send("east", message))
+
+    restart()
+    expect send("east", message) is "ERR repeat" | "OK down=100 coarse=0 rejected=0"
+    expect send("buyer", "GRADE dorj") == with_coarse_tuft_last(draw)
+  })
+}
+
+// ## Data from the release that kept no order of tufts
+
+// That release wrote these files, with a reference of 16.00. East's next message is 23, and its
+// latest check passed. West has passed one and then sent a tuft of "waiting", so its next is 3.
+// - "graded" and "open" each have 10 sacks, and two tufts of 14 µm from the first three drawn. Only
+//   the grade of "graded" was read. The fourth sack drawn of "open" is 7.
+// - "uneven" has 3 sacks, drawn in order, each with tufts 5 and 9 of 14 µm. Before those, sack 1
+//   got tuft 10 of 22 µm, and after them, 99 fibers of 22 µm for tuft 1.
+const earlier_data: List<(Str, [u8])> = [
+  ("data/state.0", earlier_0),
+  ("data/state.1", earlier_1),
+  ("data/state.end", earlier_end),
+]
+
+const earlier_0: [u8] = embed "../test/earlier-data/state.0"
+const earlier_1: [u8] = embed "../test/earlier-data/state.1"
+const earlier_end: [u8] = embed "../test/earlier-data/state.end"
+
+fn with_earlier_data(scenario: fn()) {
+  with_server(files: earlier_data, scenario: () => {
+    expect sign_in_instrument("east", "east") == "OK next=23"
+    expect sign_in_instrument("west", "west") == "OK next=3"
+    scenario()
+  })
+}
+
+test "an earlier release's grades stand, and its open lots are judged the new way" {
+  with_earlier_data(() => {
+    expect send("buyer", "GRADE graded")
+      == "OK FINAL grade=superfine mean=14.00 low=12.65 high=15.35 sacks=3 tufts=6 tuft_sd=0.00 sack_sd=0.00"
+    expect send("buyer", "GRADE open") == "OK SAMPLE sack=7 need=start"
+    expect send("east", "FIBERS 23 open 7 1 {widths("14.00")}") == "OK down=100 coarse=0 rejected=0"
+  })
+}
+
+test "its tufts keep the order of their numbers, ahead of any that count later" {
+  with_earlier_data(() => {
+    expect send("buyer", "GRADE uneven") == with_coarse_tuft_last([1, 2, 3])
+
+    // More fibers don't move tuft 5. Tuft 1 now counts, but after tuft 10.
+    var number = 23
+    measure(edit number, "uneven", [1], [5], "14.00")
+    measure(edit number, "uneven", [1], [1], "6.00")
+    expect checked_grade(edit number, "uneven").contains(" mean=14.00 ")
+
+    // This is the mean of 14, 14 and 22, and of six more of 14.
+    measure(edit number, "uneven", [2, 3], [1], "14.00")
+    restart()
+    expect checked_grade(edit number, "uneven").contains(" mean=14.89 ")
   })
 }
 

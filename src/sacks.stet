@@ -9,11 +9,15 @@ const min_down_per_tuft = 100
 // It takes two tufts to see how much a sack varies.
 const min_tufts_per_sack = 2
 
+// Whether a tuft counts.
+pub fn has_enough_down(tuft: Tally) -> Bool { tuft.down >= min_down_per_tuft }
+
 pub type Sack {
   pub readonly number: SackNumber,
   pub readonly tally: Tally,  // of all its fibers
 
-  // The mean width of each tuft that has enough down to count, in microns, by the tufts' numbers.
+  // The mean width of each tuft that has enough down to count, in microns, in the order that they
+  // count.
   pub readonly tuft_means: List<F64>,
 } where tuft_means.size <= labels.max_tufts
 
@@ -30,7 +34,7 @@ pub fn Sack.new(number: SackNumber, tufts: [Tally]) -> Sack {
   var tally = Tally(), tuft_means = List<F64>()
   for tuft in tufts {
     tally = tally.plus(tuft)
-    if tuft.down >= min_down_per_tuft { tuft_means.push(tuft.mean()) }
+    if has_enough_down(tuft) { tuft_means.push(tuft.mean()) }
   }
 
   Sack { number, tally, tuft_means }

@@ -5,6 +5,7 @@ import server/store
 import ./fibers { Microns, Tally }
 import ./instruments { Instrument, Reference }
 import ./labels { Label, LotName, SackNumber, TuftNumber }
+import ./orders { TuftOrder }
 import ./readings { Reading }
 import ./refusal { Refusal }
 import ./sacks { Sack }
@@ -35,6 +36,7 @@ ReadingIndexes is store.Indexes<ReadingKey, Reading> {
 }
 
 type Readings = store.Table<ReadingKey, Reading, store.InMemory, ReadingIndexes>
+type TuftOrders = store.Table<(LotName, SackNumber), TuftOrder>
 
 // How an instrument's check went, and how many fibers that confirmed or rejected.
 pub data CheckOutcome { has_passed: Bool, fibers: Int }
@@ -48,6 +50,7 @@ pub type State {
   instruments: store.Table<Text, Instrument> = store.Table(),
   sign_ins: store.Table<Text, Int> = store.Table(),  // how many each instrument has made
   readings: store.Table<ReadingKey, Reading, store.InMemory, ReadingIndexes> = store.Table(),
+  tuft_orders: store.Table<(LotName, SackNumber), TuftOrder> = store.Table(),
 
   // This is counted apart from the readings, so that `rules` can compare the two.
   fibers_received: Int = 0,
@@ -129,7 +132,7 @@ fn State.has_new_message(self, before: State, sender: Str) -> Bool {
 fn State.supports(self, name: LotName, grade: FinalGrade) -> Bool {
   claim if result { is_all_checked(@readings, name) }
 
-  @lots.get(name) is some(lot) and verdict_on(@readings, name, lot) == :final(grade)
+  @lots.get(name) is some(lot) and verdict_on(@readings, @tuft_orders, name, lot) == :final(grade)
 }
 
 // An instrument's down is added, and later confirmed, only while its latest check is a pass.
@@ -188,17 +191,33 @@ pub fn State.readings_of(self, name: LotName) -> List<Reading> {
 }
 
 // Returns all of a lot's sacks, in the order that they were drawn.
-pub fn State.sacks_of(self, name: LotName) -> List<Sack> { sacks_in(@readings, name, @lot(name)) }
+pub fn State.sacks_of(self, name: LotName) -> List<Sack> {
+  sacks_in(@readings, @tuft_orders, name, @lot(name))
+}
 
-fn sacks_in(readings: Readings, name: LotName, lot: Lot) -> List<Sack> {
+fn sacks_in(readings: Readings, orders: TuftOrders, name: LotName, lot: Lot) -> List<Sack> {
   // They're in the order of the draw, and each is made of its own tufts.
   claim result.size == lot.draw.size
   claim every i, sack in result {
     sack.number == lot.draw[i]
-      and identical(sack, Sack(sack.number, tufts_of(readings, name, sack.number).values()))
+      and identical(sack, Sack(sack.number, tufts_in_order(readings, orders, name, sack.number)))
   }
 
-  lot.draw.map(sack => Sack(sack, tufts_of(readings, name, sack).values()))
+  lot.draw.map(sack => Sack(sack, tufts_in_order(readings, orders, name, sack)))
+}
+
+fn tufts_in_order(
+  readings: Readings,
+  orders: TuftOrders,
+  name: LotName,
+  sack: SackNumber,
+) -> List<Tally> {
+  // The order neither adds a tuft that counts nor leaves one out.
+  claim result.count(tuft => tuft.down >= 100)
+    == tufts_of(readings, name, sack).values().count(tuft => tuft.down >= 100)
+
+  order = orders.get((name, sack)) else TuftOrder()
+  order.arrange(tufts_of(readings, name, sack)).map(tuft => tuft.value)
 }
 
 // A tuft that several instruments have measured is still one tuft.
@@ -251,12 +270,17 @@ fn rows_of(readings: Readings, name: LotName, sack: SackNumber) -> List<(Reading
   readings.all().under((name, sack)).to_list()
 }
 
+// One tuft's fibers, checked or waiting, from every instrument.
+fn tuft_at(stored: Readings, label: Label) -> Tally {
+  readings.combined(stored.all().under((label.lot, label.sack, label.tuft)).values())
+}
+
 // ## Grades
 
 // This is private, since a grade that it calls final may not have been saved yet.
 fn State.judge(self, name: LotName) -> Verdict {
   if @finals.get(name) is some(saved) { return :final(saved) }
-  verdict_on(@readings, name, @lot(name))
+  verdict_on(@readings, @tuft_orders, name, @lot(name))
 }
 
 fn State.is_final(self, name: LotName) -> Bool { @finals.has(name) }
@@ -283,7 +307,7 @@ pub fn State.grade(edit self, name: LotName) -> Verdict {
 
   // Until then, the verdict is worked out from the lot's stored fibers.
   claim if succeeds and (old @finals).row(name) is none {
-    @lots.row(name) is some(lot) and result == verdict_on(@readings, name, lot)
+    @lots.row(name) is some(lot) and result == verdict_on(@readings, @tuft_orders, name, lot)
   }
 
   claim identical(@finals, old @finals) or @finals.differs_only_at(old @finals, name)
@@ -300,9 +324,10 @@ spec fn is_all_checked(readings: Readings, name: LotName) -> Bool {
   }
 }
 
-fn verdict_on(readings: Readings, name: LotName, lot: Lot) -> Verdict {
+fn verdict_on(readings: Readings, orders: TuftOrders, name: LotName, lot: Lot) -> Verdict {
   // What's proved of `judge` holds of the whole stored lot.
-  claim result == verdicts.judge(sacks_in(readings, name, lot), unchecked_by(readings, name))
+  claim result
+    == verdicts.judge(sacks_in(readings, orders, name, lot), unchecked_by(readings, name))
   claim if result is :final(_) | :undecided(_) { is_all_checked(readings, name) }
 
   // **Several sacks.** Each of the first 30 in the draw has two tufts with 100 fibers of down.
@@ -312,7 +337,7 @@ fn verdict_on(readings: Readings, name: LotName, lot: Lot) -> Verdict {
     }
   }
 
-  verdicts.judge(sacks_in(readings, name, lot), unchecked_by(readings, name))
+  verdicts.judge(sacks_in(readings, orders, name, lot), unchecked_by(readings, name))
 }
 
 fn unchecked_by(readings: Readings, name: LotName) -> List<Text> {
@@ -397,6 +422,20 @@ pub fn State.add_fibers(
       )
   }
 
+  // **A tuft's place.** It goes last in its sack as it reaches 100 fibers of down, and otherwise no
+  // tuft moves.
+  spec in_sack = (label.lot, label.sack)
+  claim if succeeds {
+    had = tuft_at(old @readings, label).down
+    if had < 100 <= had + result.down {
+      @tuft_orders.differs_only_at(old @tuft_orders, in_sack)
+        and @tuft_orders.row(in_sack) is some(order)
+        and order.has_put_last((old @tuft_orders).row(in_sack) else TuftOrder(), label.tuft)
+    } else {
+      identical(@tuft_orders, old @tuft_orders)
+    }
+  }
+
   // Sending fibers is no way to pass a check.
   claim every name: Text {
     @instrument(name).passed_last_check == (old self).instrument(name).passed_last_check
@@ -416,6 +455,13 @@ pub fn State.add_fibers(
 
   is_usable = instrument.passed_last_check and not @is_final(label.lot)
   counted = reading.add(fibers.tally(widths), is_usable)
+  tuft = tuft_at(@readings, label)
+  if not sacks.has_enough_down(tuft) and sacks.has_enough_down(tuft.plus(counted)) {
+    var order = @tuft_orders.get((label.lot, label.sack)) else TuftOrder()
+    order.put_last(label.tuft)
+    @tuft_orders.put((label.lot, label.sack), order)
+  }
+
   @readings.put(key, reading)
   @instruments.put(sender, instrument)
   @fibers_received += widths.size

@@ -1,0 +1,2 @@
+
+2772197997 6955 35 2 2209
