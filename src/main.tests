@@ -697,6 +697,40 @@ test "whatever fails, a tuft's place is saved with its fibers" {
   })
 }
 
+// ## Changing the reference
+
+test "a pass against a mistyped reference confirms nothing once that's put right" {
+  with_server(reference: "17.00", scenario: () => {
+    for name in ["east", "west"] { _ = sign_in_instrument(name, name) }
+    expect send("east", "CHECK 1 17.00") == "OK passed confirmed=0"
+    draw = open_lot("buyer", "dorj", 3)
+    var number = 2
+    measure(edit number, "dorj", draw, [1, 2], "20.00")
+
+    restart("16.00")
+    tuft = "dorj 1 3 {widths("20.00")}"
+    expect send("east", "FIBERS 8 {tuft}") == "OK down=0 coarse=0 rejected=100"
+    expect send("east", "CHECK 9 16.00") == "OK passed confirmed=0 rejected=600"
+    expect send("buyer", "COUNT dorj") == "OK down=0 coarse=0 rejected=700 unchecked=0"
+    expect send("buyer", "GRADE dorj") == "OK SAMPLE sack={draw[0]} need=start"
+    expect send("east", "FIBERS 10 {tuft}") == "OK down=100 coarse=0 rejected=0"
+  })
+}
+
+test "a restart with another reference rejects nothing by itself" {
+  with_instruments(() => {
+    draw = open_lot("buyer", "dorj", 3)
+    var number = 2
+    measure(edit number, "dorj", draw, [1, 2], "20.00")
+
+    restart("17.00")
+    restart("16.00")
+    expect send("east", "CHECK {number} 16.00") == "OK passed confirmed=600"
+    expect send("buyer", "GRADE dorj")
+      == "OK FINAL grade=ungraded mean=20.00 low=19.30 high=20.70 sacks=3 tufts=6 tuft_sd=0.00 sack_sd=0.00"
+  })
+}
+
 // ## Data from the release that kept no order of tufts
 
 // That release wrote these files, with a reference of 16.00. East's next message is 23, and its
