@@ -610,15 +610,14 @@ test "a lot of over 30 sacks needs the first 30 drawn" {
 
 // ## The order in which tufts count
 
-// Cuts the power, starts the server with this reference, and signs everyone in again.
-fn restart(reference: Str = "16.00") {
+// Cuts the power, starts the server with this reference, and signs everyone in again. Returns the
+// numbers of east's and west's next messages.
+fn restart(reference: Str = "16.00") -> List<Int> {
   power_loss()
   start(["--listen", "127.0.0.1:8090", "--reference", reference])
   for connection in ["buyer", "east", "west"] { close(connection) }
   sign_in_buyer("buyer")
-  for name in ["east", "west"] {
-    expect sign_in_instrument(name, name).starts_with("OK next=")
-  }
+  ["east", "west"].map(name => next_number(sign_in_instrument(name, name)))
 }
 
 test "going back to the fine sacks with lower tuft numbers doesn't move the mean" {
@@ -633,7 +632,7 @@ test "going back to the fine sacks with lower tuft numbers doesn't move the mean
     behind = draw.filter(sack => sack > 50)[0]
     found = "mean=16.45 low=16.30 high=16.96 sacks=100 tufts=200 tuft_sd=0.00 sack_sd=0.60"
     expect checked_grade(edit number, "dorj") == "OK SAMPLE sack={behind} need=tuft {found}"
-    restart()
+    _ = restart()
     expect checked_grade(edit number, "dorj") == "OK SAMPLE sack={behind} need=tuft {found}"
   })
 }
@@ -691,7 +690,7 @@ test "whatever fails, a tuft's place is saved with its fibers" {
     message = "FIBERS {number} dorj 1 1 {widths("22.00")}"
     _ = simulate(() => send("east", message))
 
-    restart()
+    _ = restart()
     expect send("east", message) is "ERR repeat" | "OK down=100 coarse=0 rejected=0"
     expect send("buyer", "GRADE dorj") == with_coarse_tuft_last(draw)
   })
@@ -707,7 +706,7 @@ test "a pass against a mistyped reference confirms nothing once that's put right
     var number = 2
     measure(edit number, "dorj", draw, [1, 2], "20.00")
 
-    restart("16.00")
+    _ = restart("16.00")
     tuft = "dorj 1 3 {widths("20.00")}"
     expect send("east", "FIBERS 8 {tuft}") == "OK down=0 coarse=0 rejected=100"
     expect send("east", "CHECK 9 16.00") == "OK passed confirmed=0 rejected=600"
@@ -723,8 +722,8 @@ test "a restart with another reference rejects nothing by itself" {
     var number = 2
     measure(edit number, "dorj", draw, [1, 2], "20.00")
 
-    restart("17.00")
-    restart("16.00")
+    _ = restart("17.00")
+    _ = restart("16.00")
     expect send("east", "CHECK {number} 16.00") == "OK passed confirmed=600"
     expect send("buyer", "GRADE dorj")
       == "OK FINAL grade=ungraded mean=20.00 low=19.30 high=20.70 sacks=3 tufts=6 tuft_sd=0.00 sack_sd=0.00"
@@ -778,7 +777,7 @@ test "its tufts keep the order of their numbers, ahead of any that count later" 
 
     // This is the mean of 14, 14 and 22, and of six more of 14.
     measure(edit number, "uneven", [2, 3], [1], "14.00")
-    restart()
+    _ = restart()
     expect checked_grade(edit number, "uneven").contains(" mean=14.89 ")
   })
 }
@@ -793,16 +792,35 @@ table Sent | word: Str {
   rejected | "?"
 }
 
-type Step = fiber(Sender, Sent) | check(Sender, passes: Bool) | resend(Sender) | grade | power_loss
+// The last two are within the tolerance of each other, and still aren't the same.
+table Certified | width: Str {
+  mistyped      | "17.00"
+  right         | "16.00"
+  close         | "16.01"
+}
+
+type Step =
+  | fiber(Sender, Sent)
+  | check(Sender, passes: Bool)
+  | resend(Sender)
+  | grade
+  | power_loss
+  | restart_with(Certified)
+
 type Steps = List<Step> where it.size <= 16
 
-data ModelFiber { sender: Sender, counts_as: Sent, is_unchecked: Bool }
+data ModelFiber { sender: Sender, counts_as: Sent, is_unchecked: Bool, measured_with: Certified }
 
 // This begins as `sample_bat` leaves things.
 data Model {
-  fibers: List<ModelFiber> =
-    List.filled(700, ModelFiber { sender: :east, counts_as: :down, is_unchecked: true }),
-  has_passed: [Bool; 2] = [true, true],
+  fibers: List<ModelFiber> = List.filled(700, ModelFiber {
+    sender: :east,
+    counts_as: :down,
+    is_unchecked: true,
+    measured_with: :right,
+  }),
+  reference: Certified = :right,
+  passed_against: [Certified?; 2] = [:right, :right],  // This is none after a failed check.
   last_number: [Int; 2] = [8, 1],
   is_final: Bool = false,
 }
@@ -821,17 +839,35 @@ fn take_step(edit model: Model, step: Step) {
   match step {
     :fiber(sender, sent) => {
       _ = send(sender.name, "FIBERS {model.next_number(sender)} bat 1 1 {sent.word}")
-      is_used = model.has_passed[Int(sender)] and not model.is_final
+      is_used = model.passed_against[Int(sender)] == model.reference and not model.is_final
       counts_as: Sent = if is_used { sent } else { :rejected }
-      model.fibers.push(ModelFiber { sender, counts_as, is_unchecked: is_used })
+      model.fibers.push(ModelFiber {
+        sender,
+        counts_as,
+        is_unchecked: is_used,
+        measured_with: model.reference,
+      })
     }
     :check(sender, passes) => {
-      _ = send(sender.name, "CHECK {model.next_number(sender)} {if passes { 16 } else { 17 }}")
-      model.has_passed[Int(sender)] = passes
+      measured = if passes { model.reference.width } else { "18" }
+      reply = send(sender.name, "CHECK {model.next_number(sender)} {measured}")
+      model.passed_against[Int(sender)] = if passes { model.reference } else { none }
+      var confirmed = 0, rejected = 0
       for edit fiber in model.fibers {
         if fiber.sender != sender or not fiber.is_unchecked { continue }
         fiber.is_unchecked = false
-        if not passes { fiber.counts_as = :rejected }
+        if passes and fiber.measured_with == model.reference {
+          confirmed += 1
+        } else {
+          rejected += 1
+          fiber.counts_as = :rejected
+        }
+      }
+
+      expect reply == match (passes, rejected) {
+        (true, 0) => "OK passed confirmed={confirmed}"
+        (true, _) => "OK passed confirmed={confirmed} rejected={rejected}"
+        (false, _) => "OK failed rejected={rejected}"
       }
     }
     :resend(sender) => {
@@ -843,17 +879,16 @@ fn take_step(edit model: Model, step: Step) {
       model.is_final = has_sample and not model.fibers.any(fiber => fiber.is_unchecked)
       expect (send("buyer", "GRADE bat") == first_grade) == model.is_final
     }
-    :power_loss => {
-      power_loss()
-      start([])
-      for connection in ["buyer", "east", "west"] { close(connection) }
-      sign_in_buyer("buyer")
-      for sender in Sender.all {
-        expect sign_in_instrument(sender.name, sender.name)
-          == "OK next={model.last_number[Int(sender)] + 1}"
-      }
+    :power_loss => model.restart()
+    :restart_with(reference) => {
+      model.reference = reference
+      model.restart()
     }
   }
+}
+
+fn Model.restart(self) {
+  expect restart(@reference.width) == @last_number.map(number => number + 1)
 }
 
 test "the server agrees with a plain list of fibers" (steps: Steps) {
