@@ -20,8 +20,7 @@ before anyone is paid by them.
 - **Who watches the operator?** We take labels and checks as they're sent. Someone could send one
   tuft under two labels, fail a check to discard fibers, or open the same sacks as a new lot.
   They also choose where in a sack each tuft is taken, and how many of its fibers to measure.
-- **Should a check expire?** It doesn't, with time or when the server is given another reference. So
-  a pass against a mistyped `--reference` still serves as the check before some fibers.
+- **Should a check expire?** It doesn't with time.
 
 ## Rules that must always hold
 1. Every fiber is counted once, as down, coarse or rejected, even if it's sent twice or the power
@@ -36,6 +35,8 @@ before anyone is paid by them.
 7. Once I'm told that a grade is final, it never changes.
 8. No lot gets a new final grade until all of its sacks count, or the first 30 drawn.
 9. How my tufts are numbered never changes a verdict.
+10. No fiber is confirmed unless its instrument passed against the same reference before and after
+    measuring it.
 
 ## Other rules
 - Every buyer can read every lot, and every instrument can measure for any lot.
@@ -54,3 +55,5 @@ before anyone is paid by them.
 - A connection that's silent for 30 minutes, or takes over a minute to send a line, is closed.
 - Tufts that counted before the server kept their order stay in the order of their numbers, ahead of
   any that count later.
+- A pass that was saved before the server kept its reference is trusted for any reference. That lasts
+  through the instrument's next check, which confirms its waiting fibers if it passes.

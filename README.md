@@ -35,7 +35,9 @@ The last reply is:
 - **Fibers** from 5 to 30 µm are down, and those above that, up to 200 µm, are coarse. The rest are
   rejected. Only down counts toward fineness.
 - **An instrument** passes a check if it reads the reference within 0.10 µm. Its fibers are rejected
-  unless its checks both before and after them pass.
+  unless its checks both before and after them pass, against the same reference. So after a restart
+  with another `--reference`, its new fibers are rejected until it passes again, and its next check
+  rejects those that were waiting. The restart alone rejects nothing, and confirmed fibers stay so.
 - **A tuft** counts once it has 100 fibers of down, and then as one observation, however many more it
   has. **A sack** counts once two of its tufts do. The lot's fineness is the mean of its sacks' means.
 - **The server draws the order** of the sacks at random. A sack that's sampled ahead of its turn can
@@ -89,7 +91,7 @@ the lot has more than one.
 |-|-|
 | `INSTRUMENT token` | `next=`, the number for its next message. |
 | `FIBERS number lot sack tuft width…` | `down= coarse= rejected=` for this message. Tufts are numbered from 1 to 100 in each sack, in any order, and may take many messages. |
-| `CHECK number width` | `passed confirmed=` or `failed rejected=`, with the number of fibers that were waiting. The width is the mean that it read on the reference. |
+| `CHECK number width` | `passed confirmed=` or `failed rejected=`, with the number of fibers that were waiting. A pass that rejects some, since the reference has changed, gets `passed confirmed=0 rejected=`. The width is the mean that it read on the reference. |
 
 A width is in µm, with up to two decimals, or is `?` if it couldn't be measured. An instrument
 numbers its messages 1, 2, 3 and so on for life. If a reply is lost, it sends the same message with
@@ -114,11 +116,14 @@ it saves and finds.
   uses up for good. Then a check is always accepted, and so are fibers for a sack that exists, unless
   the instrument has 10,000 unchecked tufts.
 
-**Checks (5)**
+**Checks (5, 10)**
 - A check passes exactly when it's within 0.10 µm. Fibers are rejected as they arrive unless their
-  instrument's latest check passed and their lot has no saved grade. Otherwise they wait.
-- A check confirms or rejects all of its instrument's waiting fibers, in every lot, and no others.
-  Nothing else confirms a fiber.
+  instrument's latest check passed against the server's reference, and their lot has no saved grade.
+  Otherwise they wait.
+- A check confirms or rejects all of its instrument's waiting fibers, in every lot, and no others. It
+  confirms them just if it and the check before them passed against the same reference. Nothing else
+  confirms a fiber.
+- In both of those, a pass that an earlier release saved with no reference serves for any.
 - A grade is saved only if it's just what the lot's stored fibers come to, and none of them is waiting.
 
 **Sampling (3, 6, 8, 9)**

@@ -13,11 +13,26 @@ pub type Instrument {
   // An instrument numbers its messages from 1, and never starts again.
   pub readonly next_message: Int = 1,
   pub readonly passed_last_check: Bool = false,
+
+  // The reference of that check. Earlier releases didn't save it.
+  pub readonly checked_against: Reference? = none,
 }
 
 pub Instrument is store.Row
 
 pub fn Instrument.new() -> Instrument { Instrument {} }
+
+// Whether its latest check was a pass against this reference. One that an earlier release saved is
+// trusted for any.
+pub fn Instrument.has_passed_against(self, reference: Reference) -> Bool {
+  claim if @checked_against is some(used) {
+    result == (@passed_last_check and used.units == reference.units)
+  } else {
+    result == @passed_last_check
+  }
+
+  @passed_last_check and (@checked_against is none or @checked_against == reference)
+}
 
 // Uses up a message's number, so that the message can't be counted again if it's resent.
 pub fn Instrument.take_message(edit self, number: Int) {
@@ -34,8 +49,10 @@ pub fn Instrument.take_message(edit self, number: Int) {
 pub fn Instrument.record_check(edit self, measured: Microns?, reference: Reference) {
   claim @passed_last_check
     == (measured is some(width) and -10 <= width.units - reference.units <= 10)
+  claim @checked_against == reference
   claim @next_message == old @next_message
 
+  @checked_against = reference
   @passed_last_check =
     measured is some(width) and reference - tolerance <= width <= reference + tolerance
 }

@@ -730,7 +730,23 @@ test "a restart with another reference rejects nothing by itself" {
   })
 }
 
-// ## Data from the release that kept no order of tufts
+test "a check that rejects a tuft for its reference takes its place away too" {
+  with_instruments(() => {
+    draw = open_lot("buyer", "dorj", 3)
+    _ = restart("17.00")
+    expect send("east", "CHECK 2 17") == "OK passed confirmed=0"
+    _ = send("east", "FIBERS 3 dorj 1 1 {widths("22.00")}")
+
+    _ = restart("16.00")
+    expect send("east", "CHECK 4 16") == "OK passed confirmed=0 rejected=100"
+    var number = 5
+    measure(edit number, "dorj", draw, [2, 3], "14.00")
+    measure(edit number, "dorj", [1], [1], "22.00")
+    expect checked_grade(edit number, "dorj") == with_coarse_tuft_last(draw)
+  })
+}
+
+// ## Data from the release that saved no order of tufts, and no reference
 
 // That release wrote these files, with a reference of 16.00. East's next message is 23, and its
 // latest check passed. West has passed one and then sent a tuft of "waiting", so its next is 3.
@@ -779,6 +795,19 @@ test "its tufts keep the order of their numbers, ahead of any that count later" 
     measure(edit number, "uneven", [2, 3], [1], "14.00")
     _ = restart()
     expect checked_grade(edit number, "uneven").contains(" mean=14.89 ")
+  })
+}
+
+test "its passes are trusted until each instrument's next check, and no longer" {
+  with_earlier_data(() => {
+    reference = each("16.00", "17.00")
+    _ = restart(reference)
+    expect send("west", "FIBERS 3 waiting 1 1 14") == "OK down=1 coarse=0 rejected=0"
+    expect send("west", "CHECK 4 {reference}") == "OK passed confirmed=101"
+
+    _ = restart("18.00")
+    expect send("west", "FIBERS 5 waiting 1 1 14") == "OK down=0 coarse=0 rejected=1"
+    expect send("east", "FIBERS 23 waiting 1 1 14") == "OK down=1 coarse=0 rejected=0"
   })
 }
 

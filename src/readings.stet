@@ -26,9 +26,9 @@ pub spec fn Reading.is_after_fibers(self, was: Reading, measured: Tally, is_usab
 }
 
 // A check confirms or rejects every fiber that was waiting for it.
-pub spec fn Reading.is_after_check(self, was: Reading, has_passed: Bool) -> Bool {
+pub spec fn Reading.is_after_check(self, was: Reading, is_confirmed: Bool) -> Bool {
   @unchecked == Tally()
-    and if has_passed {
+    and if is_confirmed {
       @settled.has_added(was.settled, was.unchecked)
     } else {
       @settled.has_rejected(was.settled, was.unchecked)
@@ -54,14 +54,14 @@ pub fn Reading.add(edit self, measured: Tally, is_usable: Bool) -> Tally {
   measured.all_rejected()
 }
 
-// Nobody knows when an instrument that fails began to drift, so that rejects all that it has
-// measured since it last passed.
-pub fn Reading.settle(edit self, has_passed: Bool) {
+// Nobody knows when an instrument began to read wrong, so all that it has measured since its last
+// check is confirmed or rejected together.
+pub fn Reading.settle(edit self, is_confirmed: Bool) {
   claim @total() == old @total() and @unchecked.total() == 0
-  claim @settled.down == old @settled.down + if has_passed { old @unchecked.down } else { 0 }
-  claim @is_after_check(old self, has_passed)
+  claim @settled.down == old @settled.down + if is_confirmed { old @unchecked.down } else { 0 }
+  claim @is_after_check(old self, is_confirmed)
 
-  @settled = @settled.plus(if has_passed { @unchecked } else { @unchecked.all_rejected() })
+  @settled = @settled.plus(if is_confirmed { @unchecked } else { @unchecked.all_rejected() })
   @unchecked = Tally()
 }
 

@@ -10,11 +10,11 @@ pub fn opened(lot: Lot) -> Text { "OK draw={lot.draw.map(sack => "{sack}").join(
 pub fn counted(tally: Tally) -> Text { "OK {counts(tally)}" }
 
 pub fn checked(outcome: CheckOutcome) -> Text {
-  if outcome.has_passed {
-    "OK passed confirmed={outcome.fibers}"
-  } else {
-    "OK failed rejected={outcome.fibers}"
-  }
+  if not outcome.has_passed { return "OK failed rejected={outcome.rejected}" }
+
+  var reply = "OK passed confirmed={outcome.confirmed}"
+  if outcome.rejected > 0 { reply.add(" rejected={outcome.rejected}") }
+  reply
 }
 
 pub fn lot_count(all: [Reading]) -> Text {

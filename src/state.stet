@@ -38,8 +38,8 @@ ReadingIndexes is store.Indexes<ReadingKey, Reading> {
 type Readings = store.Table<ReadingKey, Reading, store.InMemory, ReadingIndexes>
 type TuftOrders = store.Table<(LotName, SackNumber), TuftOrder>
 
-// How an instrument's check went, and how many fibers that confirmed or rejected.
-pub data CheckOutcome { has_passed: Bool, fibers: Int }
+// How an instrument's check went, and how many fibers that confirmed and rejected.
+pub data CheckOutcome { has_passed: Bool, confirmed: Int = 0, rejected: Int = 0 }
 
 // One sign-in by an instrument. They're numbered from 1.
 pub type Session { pub readonly instrument: Text, number: Int }
@@ -97,11 +97,12 @@ pub State is saved_state.Stored {
       (key, was, now) => heeds_checks(
         was else Reading(),
         now else Reading(),
+        before.instrument(key.3),
         after.instrument(key.3),
       ),
     )
     kept_checks_are_heeded =
-      tx.keeps_rule("down only counts between two passed checks", checks_are_heeded)
+      tx.keeps_rule("down only counts between two passes against one reference", checks_are_heeded)
     proved require kept_checks_are_heeded
 
     finals_are_judged = after.finals.all_changes(
@@ -135,14 +136,18 @@ fn State.supports(self, name: LotName, grade: FinalGrade) -> Bool {
   @lots.get(name) is some(lot) and verdict_on(@readings, @tuft_orders, name, lot) == :final(grade)
 }
 
-// An instrument's down is added, and later confirmed, only while its latest check is a pass.
-fn heeds_checks(was: Reading, now: Reading, instrument: Instrument) -> Bool {
+// An instrument's down is added only while its latest check is a pass. It's confirmed only if the
+// one before that was too, against the same reference. `earlier` and `later` are the instrument
+// before and after the change.
+fn heeds_checks(was: Reading, now: Reading, earlier: Instrument, later: Instrument) -> Bool {
   confirmed = now.settled.down - was.settled.down
-  if instrument.passed_last_check {
-    confirmed <= was.unchecked.down
-  } else {
-    confirmed == 0 and now.unchecked.down <= was.unchecked.down
+  if not later.passed_last_check {
+    return confirmed == 0 and now.unchecked.down <= was.unchecked.down
   }
+
+  has_passed_twice =
+    later.checked_against is some(reference) and earlier.has_passed_against(reference)
+  confirmed <= if has_passed_twice { was.unchecked.down } else { 0 }
 }
 
 // ## Lots
@@ -386,6 +391,7 @@ pub fn State.add_fibers(
   number: Int,
   label: Label,
   widths: [Microns?],
+  reference: Reference,
 ) -> Tally {
   claim if succeeds {
     (old self).is_latest(session)
@@ -411,13 +417,14 @@ pub fn State.add_fibers(
 
   claim if succeeds { @readings.differs_only_at(old @readings, labeled) }
 
-  // **The check before.** They're usable only after a pass, and until the lot's grade is saved.
+  // **The check before.** They're usable only after a pass against the server's reference, and
+  // until the lot's grade is saved.
   claim if succeeds {
     @readings.row(labeled) is some(now)
       and now.is_after_fibers(
         (old @readings).row(labeled) else Reading(),
         fibers.tally(widths),
-        (old self).instrument(session.instrument).passed_last_check
+        (old self).instrument(session.instrument).has_passed_against(reference)
           and @finals.row(label.lot) is none,
       )
   }
@@ -436,9 +443,10 @@ pub fn State.add_fibers(
     }
   }
 
-  // Sending fibers is no way to pass a check.
+  // Sending fibers is no way to pass a check, or to change what one was against.
   claim every name: Text {
     @instrument(name).passed_last_check == (old self).instrument(name).passed_last_check
+      and @instrument(name).checked_against == (old self).instrument(name).checked_against
   }
 
   if not @is_latest(session) { fail Refusal.replaced }
@@ -453,7 +461,7 @@ pub fn State.add_fibers(
   is_at_limit = @readings.count_by(it => it.unchecked_by, sender) >= max_unchecked_tufts
   if is_at_limit and reading.unchecked.total() == 0 { fail Refusal.check }
 
-  is_usable = instrument.passed_last_check and not @is_final(label.lot)
+  is_usable = instrument.has_passed_against(reference) and not @is_final(label.lot)
   counted = reading.add(fibers.tally(widths), is_usable)
   tuft = tuft_at(@readings, label)
   if not sacks.has_enough_down(tuft) and sacks.has_enough_down(tuft.plus(counted)) {
@@ -481,19 +489,22 @@ pub fn State.add_check(
   claim if succeeds {
     result.has_passed == (measured is some(width) and -10 <= width.units - reference.units <= 10)
       and @instrument(session.instrument).passed_last_check == result.has_passed
+      and @instrument(session.instrument).checked_against == reference
       and @instrument(session.instrument).next_message == number + 1
       and @instruments.differs_only_at(old @instruments, session.instrument)
   }
 
   // **The check after.** It settles all of this instrument's unchecked fibers, in every lot, and
-  // leaves all other fibers alone.
+  // leaves all other fibers alone. It confirms them just if it and the check before them both
+  // passed against this reference.
   claim if succeeds {
     every key: ReadingKey {
       is_checked(
         (old @readings).row(key),
         @readings.row(key),
         key.3 == session.instrument,
-        result.has_passed,
+        result.has_passed
+          and (old self).instrument(session.instrument).has_passed_against(reference),
       )
     }
   }
@@ -503,8 +514,10 @@ pub fn State.add_check(
   sender = session.instrument
   var instrument = @instrument(sender)
   instrument.take_message(number)
+  had_passed = instrument.has_passed_against(reference)
   instrument.record_check(measured, reference)
   has_passed = instrument.passed_last_check
+  confirms = had_passed and has_passed
   @instruments.put(sender, instrument)
 
   var settled = 0
@@ -513,7 +526,7 @@ pub fn State.add_check(
     invariant every other: ReadingKey {
       if waiting[..done].has(other) {
         other.3 == sender
-          and is_checked((old @readings).row(other), @readings.row(other), true, has_passed)
+          and is_checked((old @readings).row(other), @readings.row(other), true, confirms)
       } else {
         @readings.row(other) == (old @readings).row(other)
       }
@@ -521,17 +534,21 @@ pub fn State.add_check(
 
     var reading = @readings.get(key) else panic("an index only has the keys of rows")
     settled += reading.unchecked.total()
-    reading.settle(has_passed)
+    reading.settle(confirms)
     @readings.put(key, reading)
   }
 
-  CheckOutcome { has_passed, fibers: settled }
+  if confirms {
+    CheckOutcome { has_passed, confirmed: settled }
+  } else {
+    CheckOutcome { has_passed, rejected: settled }
+  }
 }
 
 // What a check does to one reading. `is_own` is true if the checked instrument made it.
-spec fn is_checked(was: Reading?, now: Reading?, is_own: Bool, has_passed: Bool) -> Bool {
+spec fn is_checked(was: Reading?, now: Reading?, is_own: Bool, confirms: Bool) -> Bool {
   if is_own and was is some(earlier) and earlier.unchecked.total() > 0 {
-    now is some(later) and later.is_after_check(earlier, has_passed)
+    now is some(later) and later.is_after_check(earlier, confirms)
   } else {
     now == was
   }

@@ -8,15 +8,15 @@ test "an instrument can leave only so many tufts unchecked" {
   _ = state.add_check(east, 1, 16, 16)
   for i in 0..10_000 {
     label = Label { lot: "bat", sack: 1 + i / 100, tuft: 1 + i % 100 }
-    _ = state.add_fibers(east, 2 + i, label, [15])
+    _ = state.add_fibers(east, 2 + i, label, [15], 16)
   }
 
   (begun, fresh) =
     (Label { lot: "bat", sack: 1, tuft: 1 }, Label { lot: "bat", sack: 101, tuft: 1 })
-  expect state.add_fibers(east, 10_002, fresh, [15]) fails :check
-  expect state.add_fibers(east, 10_002, begun, [15]).down == 1
-  expect state.add_check(east, 10_003, 16, 16).fibers == 10_001
-  expect state.add_fibers(east, 10_004, fresh, [15]).down == 1
+  expect state.add_fibers(east, 10_002, fresh, [15], 16) fails :check
+  expect state.add_fibers(east, 10_002, begun, [15], 16).down == 1
+  expect state.add_check(east, 10_003, 16, 16).confirmed == 10_001
+  expect state.add_fibers(east, 10_004, fresh, [15], 16).down == 1
 }
 
 // Each order is due 1,000 times, give or take 31.
@@ -38,7 +38,7 @@ fn sampled_state() -> State {
   expect state.sign_in("east") == east
   _ = state.add_check(east, 1, 16, 16)
   for tuft in 1..=6 {
-    _ = state.add_fibers(east, 1 + tuft, Label { lot: "bat", sack: 1, tuft }, [14; 100])
+    _ = state.add_fibers(east, 1 + tuft, Label { lot: "bat", sack: 1, tuft }, [14; 100], 16)
   }
 
   _ = state.add_check(east, 8, 16, 16)
@@ -61,7 +61,7 @@ fn is_allowed_from(before: State, make_edit: fn(edit State) fails Refusal) -> Bo
 
 test "fibers can't be lost or made up" {
   expect is_allowed(state => {
-    _ = state.add_fibers(east, 9, Label { lot: "bat", sack: 1, tuft: 1 }, [15])
+    _ = state.add_fibers(east, 9, Label { lot: "bat", sack: 1, tuft: 1 }, [15], 16)
   })
 
   expect not is_allowed(state => {
@@ -98,7 +98,7 @@ test "a grade can't be saved while any fiber is waiting for a check" {
   var before = sampled_state()
   :final(earned) = before.judge("bat") else panic("the lot was sampled enough")
   width: Microns? = each(some(Microns.units(1_400)), some(Microns.units(7_000)), none)
-  _ = before.add_fibers(east, 9, Label { lot: "bat", sack: 1, tuft: 7 }, [width])
+  _ = before.add_fibers(east, 9, Label { lot: "bat", sack: 1, tuft: 7 }, [width], 16)
   expect not is_allowed_from(before, state => state.finals.put("bat", earned))
 }
 
@@ -114,6 +114,19 @@ test "down can't be added by an instrument that hasn't passed, or skip the check
   expect is_allowed(state => add_down(edit state, "east", is_confirmed: false))
   expect not is_allowed(state => add_down(edit state, "east", is_confirmed: true))
   expect not is_allowed(state => add_down(edit state, "west", is_confirmed: false))
+}
+
+test "down can't be confirmed by a pass against another reference than the one before it" {
+  var before = sampled_state()
+  _ = before.add_fibers(east, 9, Label { lot: "bat", sack: 1, tuft: 1 }, [15], 16)
+  reference: Reference = each(16, 16.01, 17)
+  expect (reference == 16) == is_allowed_from(before, state => {
+    var instrument = state.instrument("east")
+    instrument.take_message(10)
+    instrument.record_check(reference, reference)
+    state.instruments.put("east", instrument)
+    _ = state.readings.update(first_tuft, reading => reading.settle(true))
+  })
 }
 
 fn add_down(edit state: State, sender: Str, is_confirmed: Bool) {
@@ -140,7 +153,7 @@ test "an instrument's numbers can't start again" {
 test "fibers can't be counted without using up a number" {
   expect not is_allowed(state => {
     unchanged = state.instrument("east")
-    _ = state.add_fibers(east, 9, Label { lot: "bat", sack: 1, tuft: 1 }, [15])
+    _ = state.add_fibers(east, 9, Label { lot: "bat", sack: 1, tuft: 1 }, [15], 16)
     state.instruments.put("east", unchanged)
   })
 }
@@ -196,7 +209,7 @@ fn Bench.send(edit self, sender: Sender, sack: SmallSack, tuft: Int, width: Micr
   session = Session { instrument: sender.name, number: 1 }
   label = Label { lot: "bat", sack, tuft: @numbers[sack - 1][tuft] }
   widths = List<Microns?>.filled(count, width)
-  _ = @state.add_fibers(session, @state.instrument(sender.name).next_message, label, widths)
+  _ = @state.add_fibers(session, @state.instrument(sender.name).next_message, label, widths, 16)
 }
 
 fn Bench.take_step(edit self, step: Step) {

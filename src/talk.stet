@@ -131,7 +131,7 @@ fn grade(name: LotName) -> Verdict {
 fn answer_instrument(session: Session, line: Str, reference: Reference) -> Text {
   match protocol.parse_instrument_message(line) {
     :fibers(number, label, widths) =>
-      replies.counted(change(state => state.add_fibers(session, number, label, widths)))
+      replies.counted(change(state => state.add_fibers(session, number, label, widths, reference)))
     :check(number, measured) =>
       replies.checked(change(state => state.add_check(session, number, measured, reference)))
   }
