@@ -1,26 +1,10 @@
 # Notes
 
 ## Open questions
-SPEC.md gives no numbers, so those in README.md are our choices. The owner should confirm these
-before anyone is paid by them.
-- **Are these the buyer's grades?** We end them at 15.50, 16.50, 17.50 and 19.00 µm. A width on a
-  boundary gets the finer grade, in the herder's favor.
-- **Do a lot's sacks hold about the same amount of down?** The instruments send no weights, so each
-  sack counts equally. A lot with a very small sack among large ones should be split.
-- **What is paid for a lot that sits on a boundary?** No amount of sampling makes it final. We say
-  so, name the grades that it could be, and leave the price to the buyer and the herder.
-- **When should we give up on a lot?** We do once its range is within 0.40 µm. So two in three lots of
-  16.32 µm are called undecided, though more tufts could make them `first`. We could keep asking
-  while the mean is over 0.10 µm from the boundary, at the cost of hundreds of tufts.
-- **Should hair or unreadable fibers hold up a grade?** They don't. A lot that's 90% either is graded
-  on the rest, and only COUNT and SACKS show it. Yet one sack with no down holds up its lot for good
-  once its turn comes, and the others have to be opened as a new lot.
-- **Can a lot of one or two sacks be graded?** It has no "several sacks" to sample. We grade it once
-  every sack is sampled, from as many tufts as a larger lot needs.
-- **Who watches the operator?** We take labels and checks as they're sent. Someone could send one
-  tuft under two labels, fail a check to discard fibers, or open the same sacks as a new lot.
-  They also choose where in a sack each tuft is taken, and how many of its fibers to measure.
-- **Should a check expire?** It doesn't with time.
+- **Should the first check after the upgrade confirm fibers that were already waiting?** It does, if it
+  passes. Nothing says what reference the pass before them was against, and we take "trusted until
+  that instrument's next check" to include that check. So rule 10 rests on trust for those fibers. If
+  such a pass may have been against a wrong reference, have the instrument send `CHECK number ?` first.
 
 ## Rules that must always hold
 1. Every fiber is counted once, as down, coarse or rejected, even if it's sent twice or the power
@@ -55,5 +39,5 @@ before anyone is paid by them.
 - A connection that's silent for 30 minutes, or takes over a minute to send a line, is closed.
 - Tufts that counted before the server kept their order stay in the order of their numbers, ahead of
   any that count later.
-- A pass that was saved before the server kept its reference is trusted for any reference. That lasts
-  through the instrument's next check, which confirms its waiting fibers if it passes.
+- A pass that was saved before the server kept its reference is trusted for any reference, until that
+  instrument's next check.

@@ -53,8 +53,6 @@ The last reply is:
   Sacks and tufts are never assumed to vary by less than 0.25 µm.
 - **A lot of up to 30 sacks needs every sack to count,** and a larger one needs the first 30 drawn.
   Until then, the server asks for the first sack in the draw that doesn't count, and shows no figures.
-  So **a lot of over 30 sacks can still hide odd ones,** and get a wrong final grade. Split such a lot
-  if its sacks may be of different kinds.
 - **A grade is final** when the whole range fits it, those sacks and at least six tufts count, and no
   fiber is waiting for a check. It's saved the first time that it's read, and fibers that come for the
   lot after that are rejected.
@@ -62,6 +60,24 @@ The last reply is:
 | Grade | superfine | first | second | third | ungraded |
 |-|-|-|-|-|-|
 | Mean width of the down, in µm | to 15.50 | to 16.50 | to 17.50 | to 19.00 | above 19.00 |
+
+A width on a boundary gets the finer grade.
+
+## Limits that a buyer needs to know
+- **A lot of over 30 sacks can still hide odd ones,** and so get a wrong final grade. In a lot of 100,
+  the first 30 drawn miss a single odd sack seven times in ten. Split a lot whose sacks may differ.
+- **Sacks count equally,** whatever they weigh, so a very small sack among large ones should go in
+  another lot. A lot of one or two sacks is graded from all of them, and still needs six tufts.
+- **A lot on a boundary stays undecided,** and its price is left to the buyer and the herder. The
+  advice stops once the range is within 0.40 µm, though more tufts may settle a lot that's only near a
+  boundary. Such a lot stays open, and they can still be sent.
+- **Hair and unreadable fibers hold up no grade.** A lot that's 90% either is graded on its down, and
+  only COUNT and SACKS show it. But a sack with no down holds up its lot once its turn comes, and the
+  other sacks then have to be opened as a new lot.
+- **Labels, checks, and which tufts and fibers are sent are taken on trust.** An operator could send
+  one tuft under two labels, hold a tuft back, fail a check to discard fibers, or open the same sacks
+  as a new lot.
+- **Time doesn't expire a check.** A pass serves until the instrument's next one, however late that is.
 
 ## The protocol
 A request is a line of words, of up to 64 KiB. Requests may be sent without waiting, and are answered
@@ -126,7 +142,7 @@ it saves and finds.
 - In both of those, a pass that an earlier release saved with no reference serves for any.
 - A grade is saved only if it's just what the lot's stored fibers come to, and none of them is waiting.
 
-**Sampling (3, 6, 8, 9)**
+**Sampling (3, 6, 8)**
 - A draw has each of the lot's sacks exactly once, and never changes. A lot is judged on all of its
   sacks in that order, and each tuft's counts and total width are those stored under its label.
 - A tuft counts as one, however many fibers it has. A lot is judged final only from the first 30 or
@@ -168,8 +184,8 @@ it saves and finds.
 - That each order of sacks is as likely as any other, and that a lot's name doesn't give it away.
 - Whether a new sack or another tuft is asked for, and that following the advice ends in a verdict.
 - That the tufts that count are a sack's earliest ones, that their order survives a restart, and that
-  no numbering of them changes a verdict.
-- That the last release's data opens, and is judged as NOTES.md says.
+  no numbering of them changes a verdict (9).
+- That an earlier release's data opens, and is judged as NOTES.md says.
 - The means, deviations and margins, so it isn't proved that the range holds the true fineness. The t
   table is checked against the distribution itself. Asking after every tuft gives a misleading sample
   more chances than "99%" suggests. In simulated lots 0.01 µm from a boundary, under 1% got a wrong
