@@ -217,9 +217,12 @@ fn tufts_in_order(
   name: LotName,
   sack: SackNumber,
 ) -> List<Tally> {
-  // The order neither adds a tuft that counts nor leaves one out.
-  claim result.count(tuft => tuft.down >= 100)
-    == tufts_of(readings, name, sack).values().count(tuft => tuft.down >= 100)
+  // They're the sack's stored tufts, each just once, in its saved order.
+  spec stored = tufts_of(readings, name, sack)
+  claim is_permutation(result, stored.values())
+  claim result.count(tuft => tuft.down >= 100) == stored.values().count(tuft => tuft.down >= 100)
+  claim result
+    == (orders.row((name, sack)) else TuftOrder()).arrange(stored).map(tuft => tuft.value)
 
   order = orders.get((name, sack)) else TuftOrder()
   order.arrange(tufts_of(readings, name, sack)).map(tuft => tuft.value)
