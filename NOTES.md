@@ -1,10 +1,11 @@
 # Notes
 
 ## Open questions
-- **Should the first check after the upgrade confirm fibers that were already waiting?** It does, if it
-  passes. Nothing says what reference the pass before them was against, and we take "trusted until
-  that instrument's next check" to include that check. So rule 10 rests on trust for those fibers. If
-  such a pass may have been against a wrong reference, have the instrument send `CHECK number ?` first.
+- **Should a weighed lot be called undecided after round 100, if that round alone would have graded
+  it?** It can be. When extra tufts hold up its grade, the rounds go on and take them into the sample.
+  If that sample fits no grade either, we take "then it is undecided" to apply, however wide the range
+  is. In the ticket's case 7, one more tuft from sack 2 does that. Rule 13 is kept in that a tuft
+  decides nothing until every sack has completed its round. The lot stays open for more.
 
 ## Rules that must always hold
 1. Every fiber is counted once, as down, coarse or rejected, even if it's sent twice or the power
@@ -21,10 +22,16 @@
 9. How my tufts are numbered never changes a verdict.
 10. No fiber is confirmed unless its instrument passed against the same reference before and after
     measuring it.
+11. My weighed lot gets no final grade until every sack counts, and each counts by its weight.
+12. Nobody can sway my grade by giving or changing a weight once any of my lot has been measured.
+13. Nobody can decide my weighed lot's grade, or have it called undecided, by choosing which sacks to
+    go back to.
 
 ## Other rules
 - Every buyer can read every lot, and every instrument can measure for any lot.
 - A lot is never removed, and its name is never free again.
+- A weight is written in digits, with at most two after a point. So `1.000`, `+5` and `1e2` are
+  refused. Bad weights get `ERR bad` even if the lot's name is taken.
 - A tuft that several instruments measure under one label is one tuft.
 - A message with one malformed word, or for a lot or sack that doesn't exist, is refused whole. Its
   fibers aren't counted until it's corrected and sent again.
@@ -40,4 +47,4 @@
 - Tufts that counted before the server kept their order stay in the order of their numbers, ahead of
   any that count later.
 - A pass that was saved before the server kept its reference is trusted for any reference, until that
-  instrument's next check.
+  instrument's next check. If that check passes, it confirms the fibers that were waiting.
