@@ -10,6 +10,7 @@ import ./statistics
 const min_variance = 0.25 * 0.25
 
 pub data Estimate {
+  // The mean of the sacks' means, each counted by its share of their weight.
   mean: F64,
 
   // How much the sacks differ from each other, which one sack can't show.
@@ -24,37 +25,45 @@ pub data Estimate {
   tuft_margin: F64,
 }
 
-// `sampled` has the means of each sack's tufts. Its sacks have to be a random choice from a lot of
-// `lot_size`, and how many tufts each gave mustn't depend on how its own turned out.
-pub fn estimate(sampled: [List<F64>], lot_size: Size) -> Estimate {
-  require sampled.all(sack => sack.size >= 2)
+// What one sack gave to a sample. Its weight can be in any unit, since only its share matters.
+pub data Portion { tuft_means: List<F64>, weight: Int } where weight >= 1
+
+// The sacks have to be a random choice from a lot of `lot_size`, and how many tufts each gave
+// mustn't depend on how its own turned out.
+pub fn estimate(sampled: [Portion], lot_size: Size) -> Estimate {
+  require sampled.all(sack => sack.tuft_means.size >= 2)
   require min(2, lot_size) <= sampled.size <= lot_size and lot_size >= 1
 
-  means = sampled.map(sack => statistics.mean(sack))
+  // Some of the sacks can stand for the rest only if they all count alike.
+  require sampled.size == lot_size or sampled.all(sack => sack.weight == sampled[0].weight)
+
+  means = sampled.map(sack => statistics.mean(sack.tuft_means))
   count = F64(sampled.size)
   opened_share = count / F64(lot_size)
+  weight = F64(sampled.sum(sack => sack.weight))
 
-  within_variance = sampled.sum(sack => statistics.variance(sack) * freedom(sack))
+  within_variance = sampled.sum(sack => statistics.variance(sack.tuft_means) * freedom(sack))
     / sampled.sum(sack => freedom(sack))
 
   // How far each sack's mean may be off, and Satterthwaite's degrees of freedom for their sum.
-  noise = sampled.sum(sack => noise_in_mean(sack, within_variance))
+  noise = sampled.sum(sack => weighted_noise(sack, within_variance))
   noise_freedom = noise.powi(2)
-    / sampled.sum(sack => noise_in_mean(sack, within_variance).powi(2) / freedom(sack))
-  tuft_margin = statistics.margin(opened_share * noise / count.powi(2), noise_freedom)
+    / sampled.sum(sack => weighted_noise(sack, within_variance).powi(2) / freedom(sack))
+  tuft_margin = statistics.margin(opened_share * noise / weight.powi(2), noise_freedom)
 
   // The sacks' means can't be expected to agree better than they're known.
   between_variance: F64? = if means.size >= 2 { statistics.variance(means) } else { none }
   sack_margin = match between_variance {
     some(observed) => {
-      assumed = max(max(observed, noise / count), min_variance)
+      mean_noise = sampled.sum(sack => noise_in_mean(sack.tuft_means, within_variance)) / count
+      assumed = max(max(observed, mean_noise), min_variance)
       statistics.margin((1.0 - opened_share) * assumed / count, count - 1.0)
     }
     none => 0.0  // The lot has no other sack.
   }
 
   Estimate {
-    mean: statistics.mean(means),
+    mean: sampled.sum(sack => F64(sack.weight) * statistics.mean(sack.tuft_means)) / weight,
     between_variance,
     within_variance,
     sack_margin,
@@ -101,10 +110,15 @@ pub fn Estimate.range(self) -> Range {
   Range { low: max(low, fibers.thinnest_fiber), high: min(high, fibers.thickest_down) }
 }
 
-fn freedom(sack: [F64]) -> F64 { F64(sack.size - 1) }
+fn freedom(sack: Portion) -> F64 { F64(sack.tuft_means.size - 1) }
 
 // The error variance of a sack's mean. An uneven sack is judged by its own tufts, but an even one
 // gets no credit for what may be luck.
 fn noise_in_mean(sack: [F64], within_variance: F64) -> F64 {
   max(max(statistics.variance(sack), within_variance), min_variance) / F64(sack.size)
+}
+
+// The error variance of a sack's mean times its weight.
+fn weighted_noise(sack: Portion, within_variance: F64) -> F64 {
+  F64(sack.weight).powi(2) * noise_in_mean(sack.tuft_means, within_variance)
 }

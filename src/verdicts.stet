@@ -1,5 +1,5 @@
 // Decides whether a lot has been sampled enough to grade, and if not, which sack comes next.
-import ./estimates
+import ./estimates { Portion }
 import ./fibers { Microns }
 import ./grades { Grade, Range }
 import ./labels { SackNumber }
@@ -240,12 +240,18 @@ pub proof fn picking_decides_nothing(
   prove every sack in in_turn(fair) { sack.tuft_means.size == tufts }
   prove with_fewest_tufts(in_turn(fair)).tufts() == tufts
   prove with_fewest_tufts(in_turn(picked)).tufts() == tufts
-  prove every i in 0..turn { identical(even_sample(in_turn(fair))[i], fair[i].tuft_means) }
   prove every i in 0..turn {
-    identical(even_sample(in_turn(picked))[i], fair[i].tuft_means)
+    identical(even_sample(in_turn(fair))[i].tuft_means, fair[i].tuft_means)
   }
 
-  prove every i in 0..turn { identical(whole_sample(fair)[i], fair[i].tuft_means) }
+  prove every i in 0..turn {
+    identical(even_sample(in_turn(picked))[i].tuft_means, fair[i].tuft_means)
+  }
+
+  prove every i in 0..turn {
+    identical(whole_sample(fair)[i].tuft_means, fair[i].tuft_means)
+  }
+
   prove identical(even_sample(in_turn(fair)), even_sample(in_turn(picked)))
   prove identical(even_sample(in_turn(fair)), whole_sample(fair))
 }
@@ -273,24 +279,29 @@ fn with_fewest_tufts(drawn: [Sack]) -> read Sack {
 
 // The same number of tufts from each sack, starting with its first. If they all counted, going back
 // to just the sacks that look fine would undo their luck and keep that of the rest.
-fn even_sample(drawn: [Sack]) -> List<List<F64>> {
+fn even_sample(drawn: [Sack]) -> List<Portion> {
   require not drawn.is_empty()
   claim result.size == drawn.size
   claim every i, taken in result {
-    identical(taken[..], drawn[i].tuft_means[..with_fewest_tufts(drawn).tufts()])
+    identical(taken.tuft_means[..], drawn[i].tuft_means[..with_fewest_tufts(drawn).tufts()])
+      and taken.weight == 1
   }
 
   each_gives = with_fewest_tufts(drawn).tufts()
-  drawn.map(sack => copy sack.tuft_means[..each_gives])
+  drawn.map(sack => Portion { tuft_means: copy sack.tuft_means[..each_gives], weight: 1 })
 }
 
 // Every tuft of every sack that has two, whether or not it was taken in its turn.
-fn whole_sample(lot: [Sack]) -> List<List<F64>> {
+fn whole_sample(lot: [Sack]) -> List<Portion> {
   spec sampled = lot.filter(sack => sack.tuft_means.size >= 2)
   claim result.size == sampled.size
-  claim every i, taken in result { identical(taken, sampled[i].tuft_means) }
+  claim every i, taken in result {
+    identical(taken.tuft_means, sampled[i].tuft_means) and taken.weight == 1
+  }
 
-  lot.filter(sack => sack.is_sampled()).map(sack => copy sack.tuft_means)
+  lot
+    .filter(sack => sack.is_sampled())
+    .map(sack => Portion { tuft_means: sack.tuft_means, weight: 1 })
 }
 
 fn deviation(variance: F64) -> Microns { rounding.nearest(variance.sqrt()) }
