@@ -7,26 +7,35 @@ import ./statistics
 const min_down_per_tuft = 100
 
 // It takes two tufts to see how much a sack varies.
-const min_tufts_per_sack = 2
+pub const min_tufts_per_sack = 2
+
+pub type Kilograms = Decimal(2)
+
+// What one sack weighs, hair and all.
+pub type Weight = Kilograms where 0.01 <= it <= 1_000
+
+// What a sack counts for beside the others of its lot.
+pub type RelativeWeight = Int where 1 <= it <= 100_000
 
 // Whether a tuft counts.
 pub fn has_enough_down(tuft: Tally) -> Bool { tuft.down >= min_down_per_tuft }
 
 pub type Sack {
   pub readonly number: SackNumber,
-  pub readonly tally: Tally,  // of all its fibers
+  pub readonly weight: Weight?,  // A lot has one for every sack, or for none.
+  pub readonly tally: Tally,     // of all its fibers
 
   // The mean width of each tuft that has enough down to count, in microns, in the order that they
   // count.
   pub readonly tuft_means: List<F64>,
 } where tuft_means.size <= labels.max_tufts
 
-pub fn Sack.new(number: SackNumber, tufts: [Tally]) -> Sack {
+pub fn Sack.new(number: SackNumber, tufts: [Tally], weight: Weight? = none) -> Sack {
   // However many fibers a tuft has, it counts as one at most.
   claim result.tuft_means.size == tufts.count(tuft => tuft.down >= 100)
 
   // Its totals have the fibers of every tuft, even one that's too small to count.
-  claim result.number == number
+  claim result.number == number and result.weight == weight
   claim result.tally.down == tufts.sum(tuft => tuft.down)
   claim result.tally.coarse == tufts.sum(tuft => tuft.coarse)
   claim result.tally.rejected == tufts.sum(tuft => tuft.rejected)
@@ -37,10 +46,17 @@ pub fn Sack.new(number: SackNumber, tufts: [Tally]) -> Sack {
     if has_enough_down(tuft) { tuft_means.push(tuft.mean()) }
   }
 
-  Sack { number, tally, tuft_means }
+  Sack { number, weight, tally, tuft_means }
 }
 
 pub fn Sack.tufts(self) -> Size { @tuft_means.size }
+
+pub fn Sack.relative_weight(self) -> RelativeWeight {
+  // A sack counts by its weight, and those that have none count alike.
+  claim result == if @weight is some(kilograms) { kilograms.units } else { 1 }
+
+  @weight?.units else 1
+}
 
 pub fn Sack.is_sampled(self) -> Bool { @tufts() >= min_tufts_per_sack }
 

@@ -1,7 +1,7 @@
 // Helpers that make tufts and sacks for the other tests.
 import ./fibers { Microns, Tally }
 import ./labels { SackNumber }
-import ./sacks { Sack }
+import ./sacks { Sack, Weight }
 
 // A tuft whose fibers all have one width.
 pub fn tuft(width: Microns, size: Size = 100) -> Tally {
@@ -9,6 +9,6 @@ pub fn tuft(width: Microns, size: Size = 100) -> Tally {
 }
 
 // A sack with a tuft of each of these widths.
-pub fn sack(number: SackNumber, widths: [Microns]) -> Sack {
-  Sack(number, widths.map(width => tuft(width)))
+pub fn sack(number: SackNumber, widths: [Microns], weight: Weight? = none) -> Sack {
+  Sack(number, widths.map(width => tuft(width)), weight)
 }
