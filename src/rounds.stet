@@ -39,6 +39,11 @@ fn completed_by(sack: Sack, heaviest_weight: RelativeWeight) -> Round {
   sack.tufts() * heaviest_weight / sack.relative_weight()
 }
 
+// Whether one of these sacks has yet to give what it owes by this round.
+pub spec fn is_short(sack: Sack, drawn: [Sack], round: Round) -> Bool {
+  sack.tuft_means.size < owed(sack.relative_weight(), heaviest(drawn), round)
+}
+
 // How far the rounds have got.
 pub data Progress {
   // The last round that every sack has completed.
@@ -51,6 +56,14 @@ pub data Progress {
 
 pub fn progress(drawn: [Sack]) -> Progress {
   require not drawn.is_empty() and drawn.all(sack => sack.is_sampled())
+  claim result.behind < drawn.size
+  claim every sack in drawn { not is_short(sack, drawn, result.round) }
+  claim if result.round == last_round {
+    every sack in drawn { sack.tuft_means.size == 100 }
+  } else {
+    is_short(drawn[result.behind], drawn, result.round + 1)
+      and every sack in drawn[..result.behind] { not is_short(sack, drawn, result.round + 1) }
+  }
 
   heaviest_weight = heaviest(drawn)
   completed = drawn.map(sack => completed_by(sack, heaviest_weight))
@@ -62,6 +75,14 @@ pub fn progress(drawn: [Sack]) -> Progress {
 // every tuft counted, going back to just the sacks that look fine would undo their luck and keep
 // that of the rest.
 pub fn sample(drawn: [Sack]) -> List<Portion> {
+  require not drawn.is_empty() and drawn.all(sack => sack.is_sampled())
+  claim result.size == drawn.size
+  claim every i, taken in result {
+    tufts = owed(drawn[i].relative_weight(), heaviest(drawn), progress(drawn).round)
+    taken.weight == drawn[i].relative_weight()
+      and identical(taken.tuft_means[..], drawn[i].tuft_means[..tufts])
+  }
+
   heaviest_weight = heaviest(drawn)
   round = progress(drawn).round
   drawn.map(sack => {

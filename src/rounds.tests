@@ -41,7 +41,7 @@ type Tufts = Size where 2 <= it <= 100
 type Given = List<(SmallWeight, Tufts)> where 1 <= it.size <= 4
 
 // Whether a sack with this many tufts has to give another by this round.
-fn is_short(tufts: Size, weight: Weight, top: Weight, round: Int) -> Bool {
+fn must_give(tufts: Size, weight: Weight, top: Weight, round: Int) -> Bool {
   tufts < 2 or (tufts < 100 and top * tufts < weight * round)
 }
 
@@ -50,13 +50,13 @@ test "it agrees with taking tufts one round at a time" (given: Given) {
   lot = lot_of(given.map(it => (it.0, it.1)))
   var taken = List<Size>.filled(given.size, 0)
   for round in 1..=2_000 {
-    if given.find_where(it => is_short(it.1, it.0, top, round)) is some(behind) {
+    if given.find_where(it => must_give(it.1, it.0, top, round)) is some(behind) {
       expect progress(lot) == Progress { round: round - 1, behind }
       break
     }
 
     for i, (weight, _) in given {
-      while is_short(taken[i], weight, top, round) { taken[i] += 1 }
+      while must_give(taken[i], weight, top, round) { taken[i] += 1 }
     }
   }
 

@@ -4,15 +4,20 @@ import ./fibers { Microns }
 import ./grades { Grade, Range }
 import ./labels { SackNumber }
 import ./rounding
-import ./sacks { Sack }
+import ./rounds { Round }
+import ./sacks { Kilograms, Sack }
 
 // A few sacks that agree say little about a lot that mixes fine ones with coarse. A lot with fewer
-// sacks than this needs all of them sampled, and just as many tufts.
+// sacks than this needs all of them sampled, and just as many tufts. So does any weighed lot, since
+// one unopened sack could outweigh the rest.
 const min_sacks = 30
 const min_tufts = 6
 
 // Half of a range this narrow is the instruments' tolerance, so more sampling would do little.
 const narrowest_useful_range: Microns = 0.40
+
+// By the end of this round, the heaviest sack has given all of its tufts.
+const last_useful_round = labels.max_tufts
 
 // What the sample says about a lot. The deviations are between sacks, and between a sack's tufts.
 pub data Finding {
@@ -22,6 +27,7 @@ pub data Finding {
   within_deviation: Microns,
   sacks: Size,
   tufts: Size,
+  weight: Kilograms? = none,  // of the whole lot, if it was weighed
 }
 
 pub data FinalGrade { grade: Grade, finding: Finding }
@@ -53,6 +59,15 @@ spec fn in_turn(lot: [Sack]) -> [Sack] {
   lot[..lot.find_where(sack => sack.tuft_means.size < 2) else lot.size]
 }
 
+spec fn is_weighed(lot: [Sack]) -> Bool {
+  any sack in lot { sack.weight is not none }
+}
+
+// How many of the first sacks drawn have to count.
+spec fn sacks_needed(lot: [Sack]) -> Int {
+  if is_weighed(lot) { lot.size } else { min(30, lot.size) }
+}
+
 // `lot` has all of the lot's sacks, in the order that they were drawn. `unchecked_by` names the
 // instruments that have measured some of it since their latest check.
 pub fn judge(lot: [Sack], unchecked_by: [Text]) -> Verdict {
@@ -78,18 +93,25 @@ pub fn judge(lot: [Sack], unchecked_by: [Text]) -> Verdict {
       and lot[..given.finding.sacks].sum(sack => sack.tuft_means.size) >= 6
   }
 
+  // A weighed lot's grade rests on every sack, however many there are.
+  claim if result is :final(given) and is_weighed(lot) { given.finding.sacks == lot.size }
+
   // Until those sacks count, it only asks for one of them.
-  claim if in_turn(lot).size < min(30, lot.size) { result is :sample(_, :start | :down, none) }
+  claim if in_turn(lot).size < sacks_needed(lot) { result is :sample(_, :start | :down, none) }
 
   // It always shows a range once each of those sacks has given its share of the six.
   claim (result.finding() is not none)
-    == (in_turn(lot).size >= min(30, lot.size)
-      and every sack in in_turn(lot) { sack.tuft_means.size * in_turn(lot).size >= 6 })
+    == (in_turn(lot).size >= sacks_needed(lot)
+      and rounds.sample(in_turn(lot)).sum(taken => taken.tuft_means.size) >= 6)
+  claim if not is_weighed(lot) and in_turn(lot).size >= min(30, lot.size) {
+    (result.finding() is not none)
+      == every sack in in_turn(lot) { sack.tuft_means.size * in_turn(lot).size >= 6 }
+  }
 
-  // **Picked sacks.** The mean is that of an even sample of the sacks that were opened in their
-  // turn. So is the range, widened just enough to hold that of all that was sampled.
+  // **Picked sacks.** The mean is that of the completed rounds, from the sacks that were opened in
+  // their turn. So is the range, widened just enough to hold that of all that was sampled.
   claim if result.finding() is some(found) {
-    fair = estimates.estimate(even_sample(in_turn(lot)), lot.size)
+    fair = estimates.estimate(rounds.sample(in_turn(lot)), lot.size)
     with_picked = estimates.estimate(whole_sample(lot), lot.size)
     found.sacks == in_turn(lot).size
       and found.mean == rounding.nearest(fair.mean)
@@ -104,8 +126,13 @@ pub fn judge(lot: [Sack], unchecked_by: [Text]) -> Verdict {
     every sack in lot[in_turn(lot).size..] { sack.tuft_means.size < 2 }
   }
 
-  // Another tuft is asked of a sack that has given the fewest.
+  // Another tuft is asked of the first sack that's short of the next round. Without weights, that's
+  // one that has given the fewest.
   claim if result is :sample(number, :tuft, _) {
+    number == lot[rounds.progress(in_turn(lot)).behind].number
+  }
+
+  claim if result is :sample(number, :tuft, _) and not is_weighed(lot) {
     any asked in in_turn(lot) {
       asked.number == number
         and every sack in in_turn(lot) { asked.tuft_means.size <= sack.tuft_means.size }
@@ -119,21 +146,30 @@ pub fn judge(lot: [Sack], unchecked_by: [Text]) -> Verdict {
   // A verdict never shows a range that fits a grade, and yet withholds that grade for sampling.
   claim if result is :sample(_, _, some(found)) | :undecided(found) { found.range.grade() is none }
 
-  // It gives up on a lot only once the range is within 0.40 µm or every sack is exhausted, and
-  // never on one that the draw alone would grade. Short of that, it asks for no more of a narrow
-  // range.
+  // It gives up on a lot only once the range is within 0.40 µm or round 100 is complete, which
+  // without weights takes 100 tufts from every sack. It never gives up on one that the draw alone
+  // would grade. Short of that, it asks for no more of a narrow range, or after round 100.
   claim if result is :undecided(found) {
+    found.range.high.units - found.range.low.units <= 40
+      or (in_turn(lot).size == lot.size and rounds.progress(in_turn(lot)).round >= 100)
+  }
+
+  claim if result is :undecided(found) and not is_weighed(lot) {
     found.range.high.units - found.range.low.units <= 40
       or every sack in lot { sack.tuft_means.size >= 100 }
   }
 
   claim if result is :undecided(_) {
-    estimates.estimate(even_sample(in_turn(lot)), lot.size).range().grade() is none
+    estimates.estimate(rounds.sample(in_turn(lot)), lot.size).range().grade() is none
   }
 
   claim if result is :sample(_, _, some(found)) {
     found.range.high.units - found.range.low.units > 40
-      or estimates.estimate(even_sample(in_turn(lot)), lot.size).range().grade() is not none
+      or estimates.estimate(rounds.sample(in_turn(lot)), lot.size).range().grade() is not none
+  }
+
+  claim if result is :sample(_, :tuft, some(_)) and rounds.progress(in_turn(lot)).round >= 100 {
+    estimates.estimate(rounds.sample(in_turn(lot)), lot.size).range().grade() is not none
   }
 
   // **Advice.** It names a sack of this lot that needs what's asked for, and can give it.
@@ -143,14 +179,18 @@ pub fn judge(lot: [Sack], unchecked_by: [Text]) -> Verdict {
 
   // Only the sacks that were sampled in their turn are a random choice from the lot.
   drawn = lot[..lot.find_where(sack => not sack.is_sampled()) else lot.size]
-  if drawn.size < min(min_sacks, lot.size) { return start_on(lot[drawn.size], none) }
+  weight = weight_of(lot)
+  needed = if weight is none { min(min_sacks, lot.size) } else { lot.size }
+  if drawn.size < needed { return start_on(lot[drawn.size], none) }
 
-  behind = with_fewest_tufts(drawn)
-  tufts = behind.tufts() * drawn.size
+  progress = rounds.progress(drawn)
+  behind = drawn[progress.behind]
+  sample = rounds.sample(drawn)
+  tufts = sample.sum(taken => taken.tuft_means.size)
   if tufts < min_tufts { return :sample(behind.number, :tuft, none) }
 
   // What was picked by hand can widen the range, but it can't narrow it or move the mean.
-  estimate = estimates.estimate(even_sample(drawn), lot.size)
+  estimate = estimates.estimate(sample, lot.size)
   sampled = whole_sample(lot)
   finding = Finding {
     mean: rounding.nearest(estimate.mean),
@@ -159,18 +199,18 @@ pub fn judge(lot: [Sack], unchecked_by: [Text]) -> Verdict {
     within_deviation: deviation(estimate.within_variance),
     sacks: drawn.size,
     tufts,
+    weight,
   }
 
   // The sacks have at least the tufts that were counted, and any other sampled sack was picked.
-  prove every sack in drawn { sack.tuft_means.size >= behind.tuft_means.size }
-  prove drawn.sum(sack => sack.tuft_means.size) >= behind.tuft_means.size * drawn.size
+  prove drawn.sum(sack => sack.tuft_means.size) >= tufts
   prove sampled.size == drawn.size + lot[drawn.size..].count(sack => sack.tuft_means.size >= 2)
 
   // These are the estimates that the claims speak of.
   prove identical(drawn, in_turn(lot))
-  prove identical(even_sample(drawn), even_sample(in_turn(lot)))
-  prove identical(estimate, estimates.estimate(even_sample(in_turn(lot)), lot.size))
-  spec fair_range = estimates.estimate(even_sample(in_turn(lot)), lot.size).range()
+  prove identical(rounds.sample(drawn), rounds.sample(in_turn(lot)))
+  prove identical(estimate, estimates.estimate(rounds.sample(in_turn(lot)), lot.size))
+  spec fair_range = estimates.estimate(rounds.sample(in_turn(lot)), lot.size).range()
   spec whole_range = estimates.estimate(whole_sample(lot), lot.size).range()
   prove fair_range == estimate.range()
   prove finding.range.low == min(fair_range.low, whole_range.low)
@@ -182,38 +222,42 @@ pub fn judge(lot: [Sack], unchecked_by: [Text]) -> Verdict {
 
   // If only what was picked stands in the way of a grade, giving up would let it decide the
   // outcome.
-  if grade is none and (is_wide or estimate.range().grade() is not none) {
-    is_exhausted = behind.tufts() >= labels.max_tufts
+  is_held_up = estimate.range().grade() is not none
+  if grade is none and (is_wide or is_held_up) {
+    is_exhausted = progress.round >= last_useful_round
     has_skipped = sampled.size > drawn.size
     prefers_new = has_skipped or estimate.sack_margin >= estimate.tuft_margin or is_exhausted
     if prefers_new and lot.get(drawn.size) is some(next) { return start_on(next, finding) }
-    if not is_exhausted { return :sample(behind.number, :tuft, finding) }
 
-    // Every sack has given all of its tufts, so none of them was picked.
-    prove identical(even_sample(drawn), sampled)
+    // Once every sack has given all of its tufts, none was picked, so nothing holds up a grade.
+    prove if behind.tufts() == 100 and drawn.size == lot.size { identical(sample, sampled) }
+    if not is_exhausted or is_held_up { return :sample(behind.number, :tuft, finding) }
   }
 
   if not unchecked_by.is_empty() { return :check(copy unchecked_by, finding) }
   :final(FinalGrade { grade: grade else return :undecided(finding), finding })
 }
 
-// **Choosing sacks.** Take a lot whose first sacks have each given this many tufts. Then take the
-// same lot after someone has opened others out of their turn, or gone back to some of those first
-// sacks but not all. If that leaves it with a final grade, it's the one that the draw alone gives.
+// **Choosing sacks.** Take a lot whose first sacks have each given just what they owe by some
+// round. Then take the same lot after someone has opened others out of their turn, or gone back to
+// some of those first sacks without completing the next round. If that leaves it with a final
+// grade, it's the one that the draw alone gives.
 pub proof fn picking_decides_nothing(
   fair: [Sack],
   picked: [Sack],
-  tufts: Size,
+  round: Round,
   unchecked_by: [Text],
 ) {
   require fair.size == picked.size and in_turn(fair).size == in_turn(picked).size
+  require every i, sack in fair { sack.weight == picked[i].weight }
   require every sack in fair[in_turn(fair).size..] { sack.tuft_means.size < 2 }
   require every i, sack in in_turn(fair) {
+    tufts = rounds.owed(sack.relative_weight(), rounds.heaviest(in_turn(fair)), round)
     picked[i].tuft_means.size >= tufts
       and identical(sack.tuft_means[..], picked[i].tuft_means[..tufts])
   }
 
-  require any sack in in_turn(picked) { sack.tuft_means.size == tufts }
+  require not in_turn(picked).is_empty() and rounds.progress(in_turn(picked)).round == round
 
   claim if judge(fair, unchecked_by) returns by_draw
       and judge(picked, unchecked_by) returns verdict {
@@ -236,24 +280,9 @@ pub proof fn picking_decides_nothing(
   prove fair[turn..].filter(sack => sack.is_sampled()).size == 0
   prove identical(fair.filter(sack => sack.is_sampled()), in_turn(fair))
 
-  // Both lots have the same even sample, and it's all that the fair one has.
-  prove every sack in in_turn(fair) { sack.tuft_means.size == tufts }
-  prove with_fewest_tufts(in_turn(fair)).tufts() == tufts
-  prove with_fewest_tufts(in_turn(picked)).tufts() == tufts
-  prove every i in 0..turn {
-    identical(even_sample(in_turn(fair))[i].tuft_means, fair[i].tuft_means)
-  }
-
-  prove every i in 0..turn {
-    identical(even_sample(in_turn(picked))[i].tuft_means, fair[i].tuft_means)
-  }
-
-  prove every i in 0..turn {
-    identical(whole_sample(fair)[i].tuft_means, fair[i].tuft_means)
-  }
-
-  prove identical(even_sample(in_turn(fair)), even_sample(in_turn(picked)))
-  prove identical(even_sample(in_turn(fair)), whole_sample(fair))
+  // Both lots have the same sample, and it's all that the fair one has.
+  prove identical(rounds.sample(in_turn(fair)), rounds.sample(in_turn(picked)))
+  prove identical(rounds.sample(in_turn(fair)), whole_sample(fair))
 }
 
 spec fn has_need(sack: Sack, need: Need) -> Bool {
@@ -268,27 +297,11 @@ fn start_on(sack: Sack, so_far: Finding?) -> Verdict {
   :sample(sack.number, if sack.is_mostly_hair() { :down } else { :start }, so_far)
 }
 
-// In a tie, this is the one that was drawn first.
-fn with_fewest_tufts(drawn: [Sack]) -> read Sack {
-  require not drawn.is_empty()
-  claim every sack in drawn { result.tuft_means.size <= sack.tuft_means.size }
-  claim any sack in drawn { identical(sack, result) }
+fn weight_of(lot: [Sack]) -> Kilograms? {
+  claim (result is not none) == is_weighed(lot)
 
-  drawn.min_by(sack => sack.tufts()) else never
-}
-
-// The same number of tufts from each sack, starting with its first. If they all counted, going back
-// to just the sacks that look fine would undo their luck and keep that of the rest.
-fn even_sample(drawn: [Sack]) -> List<Portion> {
-  require not drawn.is_empty()
-  claim result.size == drawn.size
-  claim every i, taken in result {
-    identical(taken.tuft_means[..], drawn[i].tuft_means[..with_fewest_tufts(drawn).tufts()])
-      and taken.weight == 1
-  }
-
-  each_gives = with_fewest_tufts(drawn).tufts()
-  drawn.map(sack => Portion { tuft_means: copy sack.tuft_means[..each_gives], weight: 1 })
+  weights: List<Kilograms> = lot.filter_map(sack => sack.weight)
+  if weights.is_empty() { none } else { weights.sum() }
 }
 
 // Every tuft of every sack that has two, whether or not it was taken in its turn.
@@ -296,12 +309,13 @@ fn whole_sample(lot: [Sack]) -> List<Portion> {
   spec sampled = lot.filter(sack => sack.tuft_means.size >= 2)
   claim result.size == sampled.size
   claim every i, taken in result {
-    identical(taken.tuft_means, sampled[i].tuft_means) and taken.weight == 1
+    identical(taken.tuft_means, sampled[i].tuft_means)
+      and taken.weight == sampled[i].relative_weight()
   }
 
   lot
     .filter(sack => sack.is_sampled())
-    .map(sack => Portion { tuft_means: sack.tuft_means, weight: 1 })
+    .map(sack => Portion { tuft_means: sack.tuft_means, weight: sack.relative_weight() })
 }
 
 fn deviation(variance: F64) -> Microns { rounding.nearest(variance.sqrt()) }

@@ -1,3 +1,4 @@
+import ./sacks { Weight }
 import ./samples { sack, tuft }
 
 // A lot whose sacks were drawn in the order of their numbers. Those after `opened` are untouched.
@@ -179,4 +180,90 @@ test "any sample gets a verdict, whose advice can be followed and whose range ho
   }
 
   expect finding.range.low <= finding.mean <= finding.range.high
+}
+
+// ## Weighed lots
+
+fn tufts_at(width: Microns, count: Size) -> List<Microns> { List<Microns>.filled(count, width) }
+
+test "a weighed lot needs every sack, however many there are" {
+  size = each(31, 1_000)
+  light = List.filled_by(size - 1, i => sack(i + 1, [14, 14], 0.01))
+  expect judge(light + [sack(size, [22], 1_000)], []) == :sample(size, :start, none)
+  expect judge(light + [Sack(size, [tuft(80, 1_000)], 1_000)], []) == :sample(size, :down, none)
+
+  whole = light + [sack(size, tufts_at(22, 4), 1_000)]
+  expect judge(whole, ["east"]) is :check(["east"], _)
+  expect judge(whole, []) is :final(given)
+    and given.grade == :ungraded
+    and given.finding.sacks == size
+}
+
+test "six tufts show no figures unless they're all in the sample" {
+  expect judge([sack(1, tufts_at(14, 9), 10), sack(2, tufts_at(17, 3), 40)], [])
+    == :sample(2, :tuft, none)
+}
+
+test "a weighed lot on a boundary is undecided once its range is narrow" {
+  light = sack(2, [16.5, 16.5], 1)
+  expect judge([sack(1, tufts_at(16.5, 46), 1_000), light], []) is :sample(1, :tuft, _)
+  expect judge([sack(1, tufts_at(16.5, 48), 1_000), light], []) is :undecided(finding)
+    and finding.range == Range { low: 16.30, high: 16.70 }
+}
+
+test "round 100 isn't complete until the light sacks have given their part" {
+  heavy = sack(1, List<Microns>.filled_by(100, i => if i % 2 == 0 { 15.5 } else { 17.5 }), 50)
+  expect judge([heavy, sack(2, tufts_at(16.5, 2), 1.01)], []) is :sample(2, :tuft, _)
+  expect judge([heavy, sack(2, tufts_at(16.5, 3), 1.01)], []) is :undecided(_)
+}
+
+// The last verdict is the open question in NOTES.md.
+test "after round 100, the rounds go on only while extra tufts are all that hold up a grade" {
+  heavy = sack(1, tufts_at(16.2, 100), 50)
+  (light, asked) = (sack(2, tufts_at(16.2, 2), 1), sack(2, tufts_at(16.2, 3), 1))
+  expect judge([heavy, light, sack(3, tufts_at(16.2, 2), 1)], []) is :final(_)
+
+  picked = sack(3, tufts_at(16.2, 2) + tufts_at(28, 8), 1)
+  expect judge([heavy, light, picked], []) is :sample(2, :tuft, some(so_far))
+    and so_far.mean == 16.2
+  expect judge([heavy, asked, picked], []) is :undecided(found) and found.tufts == 106
+}
+
+test "sacks of one weight are judged as they are with none" (widths: LotWidths, weight: Weight) {
+  plain = judge(List.filled_by(widths.size, i => sack(i + 1, widths[i].map(it => it))), [])
+  weighed =
+    judge(List.filled_by(widths.size, i => sack(i + 1, widths[i].map(it => it), weight)), [])
+  expect weighed == match plain {
+    :sample(number, need, so_far) =>
+      Verdict.sample(number, need, so_far.map(found => with_weight(found, weight)))
+    :final(given) => :final(FinalGrade { ..given, finding: with_weight(given.finding, weight) })
+    :undecided(found) => :undecided(with_weight(found, weight))
+    :check(_, _) => panic("all was checked")
+  }
+}
+
+fn with_weight(found: Finding, each_weighs: Kilograms) -> Finding {
+  Finding { ..found, weight: each_weighs * found.sacks }
+}
+
+type WeighedSacks = List<(Weight, DownWidth, DownWidth, SackWidths)> where 1 <= it.size <= 6
+
+test "whatever its sacks weigh, a lot's range holds the weighted mean of all its tufts" (
+  given: WeighedSacks,
+) {
+  var lot = List<Sack>(), total = 0.0
+  for (weight, first, second, rest) in given {
+    widths: List<Microns> = [first, second] + rest.map(it => it)
+    lot.push(sack(lot.size + 1, widths, weight))
+    total += F64(weight) * widths.sum(width => F64(width)) / F64(widths.size)
+  }
+
+  finding = match judge(lot, []) {
+    :sample(_, _, so_far) => so_far else return
+    :final(graded) => graded.finding
+    :undecided(found) | :check(_, found) => found
+  }
+
+  mean = rounding.nearest(total / given.sum(it => F64(it.0)))
+  expect finding.range.low <= mean <= finding.range.high
 }
