@@ -33,8 +33,8 @@ fn send(connection: Str, request: Str) -> Text {
 }
 
 // Opens a lot, and returns its sacks in the order that they were drawn.
-fn open_lot(connection: Str, lot: Str, sacks: Int) -> List<Int> {
-  reply = send(connection, "OPEN {lot} {sacks}")
+fn open_lot(connection: Str, lot: Str, sacks: Int, weights: Str = "") -> List<Int> {
+  reply = send(connection, "OPEN {lot} {sacks} {weights}".trim_end())
   draw = reply.strip_prefix("OK draw=") else panic("the lot wasn't opened")
   draw.split(',').map(sack => sack.to_int() else panic("a sack isn't a number"))
 }
@@ -75,7 +75,7 @@ test "when two buyers open the same lot at once, only one succeeds" {
 
 test "a bad argument is refused, and the connection stays open" {
   with_server(() => {
-    for request in ["OPEN bat", "OPEN bat 0", "OPEN bat 1001", "OPEN Bat 1", "OPEN bat 1 1"] {
+    for request in ["OPEN bat", "OPEN bat 0", "OPEN bat 1001", "OPEN Bat 1", "OPEN bat 1 1 1"] {
       expect send("buyer", request) == "ERR bad"
     }
   })
@@ -808,6 +808,86 @@ test "its passes are trusted until each instrument's next check, and no longer" 
     _ = restart("18.00")
     expect send("west", "FIBERS 5 waiting 1 1 14") == "OK down=0 coarse=0 rejected=1"
     expect send("east", "FIBERS 23 waiting 1 1 14") == "OK down=1 coarse=0 rejected=0"
+  })
+}
+
+// ## Weighing a lot
+
+test "a bad weight, or too few or too many, opens nothing" {
+  with_server(() => {
+    weights = each(
+      "5",
+      "5 6 7",
+      "5 0",
+      "5 -1",
+      "5 1000.01",
+      "5 6.125",
+      "5 ?",
+      "5 1.000",
+      "5 1e2",
+      "5 +5",
+      "5 .",
+    )
+    expect send("buyer", "OPEN w 2 {weights}") == "ERR bad"
+    expect send("buyer", "COUNT w") == "ERR missing"
+  })
+}
+
+test "weights are saved with the lot, and can't be changed" {
+  with_instruments(() => {
+    draw = open_lot("buyer", "w", 2, "0.01 1000")
+    expect send("buyer", "OPEN w 2 5 6") == "ERR exists"
+    _ = restart()
+    lines = [
+      "sack=1 tufts=0 down=0 coarse=0 rejected=0 kg=0.01",
+      "sack=2 tufts=0 down=0 coarse=0 rejected=0 kg=1000.00",
+    ]
+    expect send("buyer", "SACKS w") == "OK 2\n{lines[draw[0] - 1]}\n{lines[draw[1] - 1]}"
+  })
+}
+
+test "a lot that was opened with no weights can't be given any" {
+  with_instruments(() => {
+    sample_bat()
+    expect send("buyer", "OPEN bat 1 5") == "ERR exists"
+    _ = send("east", "CHECK 9 16")
+    expect send("buyer", "GRADE bat") == first_grade
+  })
+}
+
+test "a sack's line and a verdict end with the weight, after all that they had" {
+  with_instruments(() => {
+    _ = open_lot("buyer", "dorj", 1, "7.5")
+    var number = 2
+    measure(edit number, "dorj", [1], [1, 2, 3, 4, 5, 6, 7], "16")
+    expect send("buyer", "SACKS dorj")
+      == "OK 1\nsack=1 tufts=7 down=700 coarse=0 rejected=0 mean=16.00 tuft_sd=0.00 fiber_sd=0.00 kg=7.50"
+    expect send("buyer", "GRADE dorj")
+      == "OK CHECK instruments=east mean=16.00 low=15.54 high=16.46 sacks=1 tufts=7 tuft_sd=0.00 kg=7.50"
+    expect checked_grade(edit number, "dorj") == "{first_grade} kg=7.50"
+  })
+}
+
+test "when two buyers weigh the same lot at once, it has the weights of the one who opened it" {
+  with_server(() => {
+    buyers = ["5", "6"]
+    for buyer in buyers { sign_in_buyer(buyer) }
+    replies = simulate(only: [], () => tasks.map(buyers, kg => send(kg, "OPEN bat 1 {kg}")))
+    expect replies.sorted() == ["ERR exists", "OK draw=1"]
+    expect send("buyer", "SACKS bat")
+      .ends_with(if replies[0] == "OK draw=1" { " kg=5.00" } else { " kg=6.00" })
+  })
+}
+
+test "whatever fails, a lot is saved with its weights or not at all" {
+  with_instruments(() => {
+    told = simulate(() => send("buyer", "OPEN dorj 1 5"))
+    expect told is "OK draw=1" | "" | "ERR down"
+
+    _ = restart()
+    listed = send("buyer", "SACKS dorj")
+    expect listed == "OK 1\nsack=1 tufts=0 down=0 coarse=0 rejected=0 kg=5.00"
+      or (listed == "ERR missing" and told != "OK draw=1")
   })
 }
 

@@ -2,9 +2,10 @@
 import ./fibers { Microns }
 import ./labels { Label, LotName, SackNumber, TuftNumber }
 import ./refusal { Refusal }
+import ./sacks { Kilograms, Weight }
 
 pub type BuyerRequest =
-  | open(lot: LotName, sacks: SackNumber)
+  | open(lot: LotName, sacks: SackNumber, weights: List<Weight>)
   | count(lot: LotName)
   | sacks(lot: LotName)
   | grade(lot: LotName)
@@ -14,8 +15,14 @@ pub type InstrumentMessage =
   | check(number: Int, measured: Microns?)
 
 pub fn parse_buyer_request(line: Str) -> BuyerRequest {
-  match line.words().list()[..] {
-    ["OPEN", lot, sacks] => :open(parse_lot(lot), parse_sack(sacks))
+  words = line.words().list()
+  match words[..] {
+    ["OPEN", lot, count, ..] => {
+      size = parse_sack(count)
+      weights = words[3..].map(word => parse_weight(word))
+      if not weights.is_empty() and weights.size != size { fail Refusal.bad }
+      :open(parse_lot(lot), size, weights)
+    }
     ["COUNT", lot] => :count(parse_lot(lot))
     ["SACKS", lot] => :sacks(parse_lot(lot))
     ["GRADE", lot] => :grade(parse_lot(lot))
@@ -49,6 +56,13 @@ fn parse_message_number(word: Str) -> Int {
   number = parse_number(word)
   if number < 1 { fail Refusal.bad }
   number
+}
+
+// A weight can't be corrected, so one like "1.000", which may mean a thousand, isn't guessed at.
+fn parse_weight(word: Str) -> Weight {
+  if not word.bytes.all(c => c is '0'..='9' | '.') { fail Refusal.bad }
+  if word.cut('.').1 is some(decimals) and decimals.size > 2 { fail Refusal.bad }
+  Weight.of(Kilograms.read(word) else fail Refusal.bad) else fail Refusal.bad
 }
 
 // An instrument sends "?" for something that it couldn't measure.

@@ -32,6 +32,7 @@ fn sack_line(sack: Sack) -> Text {
     line.add(" fiber_sd={sack.tally.deviation().to_fixed(2)}")
   }
 
+  if sack.weight is some(weight) { line.add(" kg={weight}") }
   line
 }
 
@@ -52,6 +53,7 @@ fn fields(finding: Finding) -> Text {
   var text = "mean={finding.mean} low={finding.range.low} high={finding.range.high}"
   text.add(" sacks={finding.sacks} tufts={finding.tufts} tuft_sd={finding.within_deviation}")
   if finding.between_deviation is some(between) { text.add(" sack_sd={between}") }
+  if finding.weight is some(weight) { text.add(" kg={weight}") }
   text
 }
 

@@ -8,7 +8,7 @@ import ./labels { Label, LotName, SackNumber, TuftNumber }
 import ./orders { TuftOrder }
 import ./readings { Reading }
 import ./refusal { Refusal }
-import ./sacks { Sack }
+import ./sacks { Sack, Weight }
 import ./verdicts { FinalGrade, Verdict }
 
 // A check settles all of an instrument's unchecked tufts in one change, which other writers wait
@@ -18,6 +18,9 @@ const max_unchecked_tufts = 10_000
 pub data Lot {
   // All of the lot's sacks, in the order that they're to be sampled.
   draw: List<SackNumber>,
+
+  // What each sack weighs, in the order of their numbers. It's empty if the lot wasn't weighed.
+  weights: List<Weight> = [],
 }
 
 // The last part is the name of the instrument that measured the tuft.
@@ -63,14 +66,21 @@ pub const database = saved_state.Database<State>.new()
 pub State is saved_state.Stored {
   // This runs after every change, and nothing is saved if a rule is broken.
   fn rules(before: State, after: State, edit tx: saved_state.Tx) {
-    draws_are_fixed = after.lots.all_old_rows(before.lots, _ => false)
-    kept_draws_are_fixed = tx.keeps_rule("a lot's sacks are drawn only once", draws_are_fixed)
-    proved require kept_draws_are_fixed
+    lots_are_fixed = after.lots.all_old_rows(before.lots, _ => false)
+    kept_lots_are_fixed =
+      tx.keeps_rule("a lot's sacks are drawn and weighed only as it's opened", lots_are_fixed)
+    proved require kept_lots_are_fixed
 
     draws_are_whole =
       after.lots.all_changes(before.lots, (_, _, now) => now?.has_each_sack() != false)
     kept_draws_are_whole = tx.keeps_rule("a draw has each sack exactly once", draws_are_whole)
     proved require kept_draws_are_whole
+
+    weights_are_whole =
+      after.lots.all_changes(before.lots, (_, _, now) => now?.weighs_all_or_none() != false)
+    kept_weights_are_whole =
+      tx.keeps_rule("a lot has a weight for every sack, or for none", weights_are_whole)
+    proved require kept_weights_are_whole
 
     newly_counted = after.readings.total_change(before.readings, reading => reading.total())
     newly_received = i128(after.fibers_received) - before.fibers_received
@@ -124,6 +134,8 @@ fn Lot.has_each_sack(self) -> Bool {
   not @draw.is_empty() and every sack in 1..@draw.size + 1 { @draw.any(drawn => drawn == sack) }
 }
 
+fn Lot.weighs_all_or_none(self) -> Bool { @weights.is_empty() or @weights.size == @draw.size }
+
 fn State.has_new_message(self, before: State, sender: Str) -> Bool {
   @instrument(sender).next_message > before.instrument(sender).next_message
 }
@@ -154,8 +166,19 @@ fn heeds_checks(was: Reading, now: Reading, earlier: Instrument, later: Instrume
 
 pub fn State.lot(self, name: LotName) -> Lot { @lots.get(name) else fail Refusal.missing }
 
+fn Lot.weight_of(self, sack: SackNumber) -> Weight? {
+  if @weights.is_empty() { none } else { @weights[sack - 1] }
+}
+
 // The seed has to be one that neither the buyer nor the herder can predict.
-pub fn State.open_lot(edit self, name: LotName, sacks: SackNumber, seed: u64) -> Lot {
+pub fn State.open_lot(
+  edit self,
+  name: LotName,
+  sacks: SackNumber,
+  seed: u64,
+  weights: [Weight] = [],
+) -> Lot {
+  require weights.is_empty() or weights.size == sacks
   claim succeeds == ((old @lots).row(name) is none)
 
   // **The draw** has each of the lot's sacks exactly once, and the buyer is told the one that's
@@ -164,11 +187,11 @@ pub fn State.open_lot(edit self, name: LotName, sacks: SackNumber, seed: u64) ->
     result.draw.size == sacks and every sack in 1..sacks + 1 { result.draw.count_of(sack) == 1 }
   }
 
-  claim if succeeds { @lots.row(name) == result }
+  claim if succeeds { @lots.row(name) == result and result.weights == weights }
 
   if @lots.has(name) { fail Refusal.exists }
 
-  lot = Lot { draw: draw_sacks(sacks, seed) }
+  lot = Lot { draw: draw_sacks(sacks, seed), weights }
   @lots.insert(name, lot)
   lot
 }
@@ -201,14 +224,27 @@ pub fn State.sacks_of(self, name: LotName) -> List<Sack> {
 }
 
 fn sacks_in(readings: Readings, orders: TuftOrders, name: LotName, lot: Lot) -> List<Sack> {
-  // They're in the order of the draw, and each is made of its own tufts.
+  // They're in the order of the draw, and each has its own tufts and its own weight.
   claim result.size == lot.draw.size
   claim every i, sack in result {
     sack.number == lot.draw[i]
-      and identical(sack, Sack(sack.number, tufts_in_order(readings, orders, name, sack.number)))
+      and identical(
+        sack,
+        Sack(sack.number, tufts_in_order(readings, orders, name, sack.number), sack.weight),
+      )
   }
 
-  lot.draw.map(sack => Sack(sack, tufts_in_order(readings, orders, name, sack)))
+  claim every sack in result {
+    if lot.weights.is_empty() {
+      sack.weight is none
+    } else {
+      sack.weight == lot.weights.get(sack.number - 1) and sack.weight is not none
+    }
+  }
+
+  lot.draw.map(
+    sack => Sack(sack, tufts_in_order(readings, orders, name, sack), lot.weight_of(sack))
+  )
 }
 
 fn tufts_in_order(
@@ -338,9 +374,10 @@ fn verdict_on(readings: Readings, orders: TuftOrders, name: LotName, lot: Lot) -
     == verdicts.judge(sacks_in(readings, orders, name, lot), unchecked_by(readings, name))
   claim if result is :final(_) | :undecided(_) { is_all_checked(readings, name) }
 
-  // **Several sacks.** Each of the first 30 in the draw has two tufts with 100 fibers of down.
+  // **Several sacks.** Each of the first 30 in the draw has two tufts with 100 fibers of down, and
+  // so has every sack of a weighed lot.
   claim if result is :final(_) {
-    every i in 0..min(30, lot.draw.size) {
+    every i in 0..if lot.weights.is_empty() { min(30, lot.draw.size) } else { lot.draw.size } {
       tufts_of(readings, name, lot.draw[i]).values().count(tuft => tuft.down >= 100) >= 2
     }
   }

@@ -110,6 +110,26 @@ test "a draw can't leave a sack out, or have one twice" {
   }
 }
 
+test "a lot's weights can't be given later, changed or taken away" {
+  expect not is_allowed_from(sampled_state(), state => state.lots.put("bat", Lot {
+    draw: [1],
+    weights: [5],
+  }))
+
+  var before = State {}
+  lot = before.open_lot("dorj", 2, 0, [5, 6])
+  others: List<List<Weight>> = [[], [6, 5], [5, 6.01]]
+  for weights in others {
+    expect not is_allowed_from(before, state => state.lots.put("dorj", Lot { ..lot, weights }))
+  }
+}
+
+test "a lot can't have too few weights, or too many" {
+  count = each(0..4)
+  lot = Lot { draw: [2, 1], weights: List<Weight>.filled(count, 5) }
+  expect is_allowed(state => state.lots.put("dorj", lot)) == (count is 0 | 2)
+}
+
 test "down can't be added by an instrument that hasn't passed, or skip the check that follows" {
   expect is_allowed(state => add_down(edit state, "east", is_confirmed: false))
   expect not is_allowed(state => add_down(edit state, "east", is_confirmed: true))

@@ -112,9 +112,9 @@ fn answer(caller: Caller, line: Str, reference: Reference) -> Text {
 
 fn answer_buyer(line: Str) -> Text {
   match protocol.parse_buyer_request(line) {
-    :open(name, sacks) => {
+    :open(name, sacks, weights) => {
       seed = Random.bytes(8).load_le64(0)
-      replies.opened(change(state => state.open_lot(name, sacks, seed)))
+      replies.opened(change(state => state.open_lot(name, sacks, seed, weights)))
     }
     :count(name) => replies.lot_count(database.state().readings_of(name))
     :sacks(name) => replies.sack_list(database.state().sacks_of(name))
