@@ -891,6 +891,137 @@ test "whatever fails, a lot is saved with its weights or not at all" {
   })
 }
 
+// ## Grading by weight
+
+// Sends one tuft for the sack that GRADE names, until it names none. `width` is given the sack and
+// the tuft's number. Returns how many tufts each sack gave, and the last verdict.
+fn follow_advice(
+  edit number: Int,
+  lot: Str,
+  sacks: Size,
+  width: fn(Int, Int) -> Text,
+) -> (List<Int>, Text) {
+  var given = List.filled(sacks, 0)
+  loop {
+    verdict = checked_grade(edit number, lot)
+    advice = verdict.strip_prefix("OK SAMPLE sack=") else return (given, verdict)
+    sack = advice.cut(' ').0.to_int() else panic("a sack isn't a number")
+    given[sack - 1] += 1
+    measure(edit number, lot, [sack], [given[sack - 1]], width(sack, given[sack - 1]))
+  }
+}
+
+fn numbered(first: Int, last: Int) -> List<Int> { List.filled_by(last - first + 1, i => first + i) }
+
+fn sorted_clip(sack: Int, _tuft: Int) -> Text {
+  if sack <= 2 { "14.50" } else { "17.00" }
+}
+
+test "small sacks of fine down count only for their weight" {
+  with_instruments(() => {
+    _ = open_lot("buyer", "clip", 6, "6 8 35 40 40 25")
+    var number = 2
+    graded = "OK FINAL grade=second mean=16.77 low=16.51 high=17.04 sacks=6 tufts=23 tuft_sd=0.00 sack_sd=1.29 kg=154.00"
+    expect follow_advice(edit number, "clip", 6, sorted_clip) == ([2, 2, 5, 5, 5, 4], graded)
+    _ = restart()
+    expect checked_grade(edit number, "clip") == graded
+
+    _ = open_lot("buyer", "plain", 6)
+    expect follow_advice(edit number, "plain", 6, sorted_clip).1
+      == "OK FINAL grade=first mean=16.17 low=15.88 high=16.45 sacks=6 tufts=18 tuft_sd=0.00 sack_sd=1.29"
+  })
+}
+
+test "sacks of one weight count equally" {
+  with_instruments(() => {
+    draw = open_lot("buyer", "dorj", 10, "12.5 ".repeat(10))
+    var number = 2
+    measure(edit number, "dorj", draw[..5], [1, 2], "14.00")
+    measure(edit number, "dorj", draw[5..], [1, 2], "22.00")
+    expect checked_grade(edit number, "dorj")
+      == "OK FINAL grade=third mean=18.00 low=17.72 high=18.28 sacks=10 tufts=20 tuft_sd=0.00 sack_sd=4.22 kg=125.00"
+  })
+}
+
+test "a heavier sack is asked for more tufts, round by round" {
+  with_instruments(() => {
+    _ = open_lot("buyer", "pair", 2, "40 10")
+    var number = 2
+    measure(edit number, "pair", [1], [1, 2, 3], "17.00")
+    measure(edit number, "pair", [2], [1, 2], "14.00")
+    expect checked_grade(edit number, "pair") == "OK SAMPLE sack=1 need=tuft"
+
+    rest = "tuft_sd=0.00 sack_sd=2.12 kg=50.00"
+    measure(edit number, "pair", [1], [4], "17.00")
+    expect checked_grade(edit number, "pair")
+      == "OK SAMPLE sack=1 need=tuft mean=16.40 low=15.68 high=17.12 sacks=2 tufts=6 {rest}"
+
+    measure(edit number, "pair", [1], numbered(5, 9), "17.00")
+    expect checked_grade(edit number, "pair")
+      == "OK SAMPLE sack=2 need=tuft mean=16.40 low=16.02 high=16.78 sacks=2 tufts=10 {rest}"
+
+    measure(edit number, "pair", [2], [3], "14.00")
+    expect checked_grade(edit number, "pair")
+      == "OK SAMPLE sack=1 need=tuft mean=16.40 low=16.06 high=16.74 sacks=2 tufts=12 {rest}"
+  })
+}
+
+test "going back to a light sack only widens the range" {
+  with_instruments(() => {
+    _ = open_lot("buyer", "back", 2, "40 10")
+    var number = 2
+    measure(edit number, "back", [1], numbered(1, 8), "17.00")
+    measure(edit number, "back", [2], [1, 2], "14.00")
+    measure(edit number, "back", [2], numbered(3, 8), "12.00")
+    expect checked_grade(edit number, "back")
+      == "OK SAMPLE sack=1 need=tuft mean=16.40 low=15.34 high=16.86 sacks=2 tufts=10 tuft_sd=0.00 sack_sd=2.12 kg=50.00"
+  })
+}
+
+test "a weighed lot of over 30 sacks waits for its last, and one can outweigh the rest" {
+  with_instruments(() => {
+    draw = open_lot("buyer", "dorj", 40, "{"1 ".repeat(39)}161")
+    var number = 2
+    for sack in draw {
+      expect checked_grade(edit number, "dorj") == "OK SAMPLE sack={sack} need=start"
+      measure(edit number, "dorj", [sack], [1, 2], if sack == 40 { "22.00" } else { "14.00" })
+    }
+
+    expect checked_grade(edit number, "dorj")
+      == "OK SAMPLE sack=40 need=tuft mean=20.44 low=11.27 high=29.61 sacks=40 tufts=80 tuft_sd=0.00 sack_sd=1.26 kg=200.00"
+    measure(edit number, "dorj", [40], [3], "22.00")
+    expect checked_grade(edit number, "dorj")
+      == "OK FINAL grade=ungraded mean=20.44 low=19.18 high=21.70 sacks=40 tufts=81 tuft_sd=0.00 sack_sd=1.26 kg=200.00"
+  })
+}
+
+fn on_the_edge(sack: Int, tuft: Int) -> Text {
+  if sack == 2 { "16.50" } else if tuft % 2 == 1 { "15.50" } else { "17.50" }
+}
+
+test "a weighed lot that fits no grade is undecided once round 100 is complete" {
+  with_instruments(() => {
+    _ = open_lot("buyer", "edge", 2, "50 1")
+    var number = 2
+    (given, verdict) = follow_advice(edit number, "edge", 2, on_the_edge)
+    expect given == [100, 2]
+    expect verdict
+      == "OK UNDECIDED grades=first,second mean=16.50 low=16.12 high=16.88 sacks=2 tufts=102 tuft_sd=1.00 sack_sd=0.00 kg=51.00"
+  })
+}
+
+test "the rounds go on past 100 if extra tufts are all that keep a lot from its grade" {
+  with_instruments(() => {
+    _ = open_lot("buyer", "late", 3, "50 1 1")
+    var number = 2
+    measure(edit number, "late", [1], numbered(1, 100), "16.20")
+    measure(edit number, "late", [2, 3], [1, 2], "16.20")
+    measure(edit number, "late", [3], numbered(3, 10), "28.00")
+    expect checked_grade(edit number, "late")
+      == "OK SAMPLE sack=2 need=tuft mean=16.20 low=15.89 high=16.88 sacks=3 tufts=104 tuft_sd=0.00 sack_sd=0.00 kg=52.00"
+  })
+}
+
 // ## The server against a plain list of fibers
 
 type Sender = east | west
