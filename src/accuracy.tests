@@ -4,17 +4,29 @@
 import random
 import ./fibers { Microns, Tally }
 import ./grades { Grade }
-import ./sacks { Sack }
+import ./sacks { Sack, Weight }
 import ./samples
 import ./verdicts { Verdict }
 
 // How lots vary, in microns. `drift` is how far off the instrument reads, within its tolerance.
-data Herd { sacks: Size, between: F64, within: F64, drift: F64 = 0.0 }
+data Herd { sacks: Size, between: F64, within: F64, drift: F64 = 0.0, weights: List<Weight> = [] }
 
-// Returns each sack's true fineness. Their mean is exactly `fineness`.
+// The sack at this place in the draw, which has that number too.
+fn Herd.sack(self, place: Size, tufts: [Tally]) -> Sack {
+  Sack(place + 1, tufts, @weights.get(place))
+}
+
+// Returns each sack's true fineness. Their mean, by weight, is exactly `fineness`.
 fn make_lot(herd: Herd, fineness: F64, edit rng: random.Rng) -> List<F64> {
   offsets = List.filled_by(herd.sacks, _ => herd.between * rng.normal())
-  center = offsets.sum() / F64(herd.sacks)
+  var total = 0.0, total_weight = 0.0
+  for i, offset in offsets {
+    weight = if herd.weights.is_empty() { 1.0 } else { F64(herd.weights[i]) }
+    total += weight * offset
+    total_weight += weight
+  }
+
+  center = total / total_weight
   offsets.map(offset => fineness + offset - center)
 }
 
@@ -25,12 +37,12 @@ fn draw_tuft(herd: Herd, fineness: F64, edit rng: random.Rng) -> Tally {
 
 fn follow_advice(herd: Herd, truth: [F64], edit rng: random.Rng) -> Verdict {
   var tufts = List.filled(truth.size, List<Tally>())
-  var lot = List.filled_by(truth.size, i => Sack(i + 1, []))
+  var lot = List.filled_by(truth.size, i => herd.sack(i, []))
   loop {
     verdict = verdicts.judge(lot, [])
     :sample(number, _, _) = verdict else return verdict
     tufts[number - 1].push(draw_tuft(herd, truth[number - 1], edit rng))
-    lot[number - 1] = Sack(number, tufts[number - 1])
+    lot[number - 1] = herd.sack(number - 1, tufts[number - 1])
   }
 }
 
@@ -134,4 +146,88 @@ test "a cheat who chooses which sacks to go back to gets a wrong grade for under
   }
 
   expect cheated < 2
+}
+
+// ## Weighed lots
+
+fn weighed(weights: [Weight]) -> Herd { Herd { ..usual_herd, sacks: weights.size, weights } }
+
+const sorted_clip = weighed([6, 8, 35, 40, 40, 25])
+
+// In the last three, one sack has 80%, 96% and 99.999% of the weight.
+const weighed_herds: List<Herd> = [
+  sorted_clip,
+  weighed(List<Weight>.filled(10, 12.5)),
+  weighed(List<Weight>.filled(39, 1) + [161]),
+  weighed([50, 1, 1]),
+  weighed([1_000, 0.01]),
+]
+
+// Lots just to each side of a boundary. `push` is the direction of the wrong grade.
+data CloseLot { fineness: F64, deserved: Grade, push: F64 }
+
+const close_lots: List<CloseLot> = [
+  CloseLot { fineness: 16.49, deserved: :first, push: 1.0 },
+  CloseLot { fineness: 16.51, deserved: :second, push: -1.0 },
+]
+
+test "weighed lots in the middle of a grade all get it" {
+  set_time_limit(120s)
+  expect grade_lots(200, each(weighed_herds), 16.0, :first).right == 200
+}
+
+test "of weighed lots a hundredth of a micron from a boundary, under 1% get a wrong final grade" {
+  set_time_limit(120s)
+  (herd, close) = (each(weighed_herds), each(close_lots))
+  expect grade_lots(1_000, herd, close.fineness, close.deserved).wrong < 10
+}
+
+test "if the instrument also reads as far off as its checks allow, under 4% of them do" {
+  set_time_limit(120s)
+  close = each(close_lots)
+  herd = Herd { ..each(weighed_herds), drift: 0.10 * close.push }
+  expect grade_lots(1_000, herd, close.fineness, close.deserved).wrong < 40
+}
+
+// This cheat goes back to each sack in turn for as long as it looks to be on the honest side of the
+// boundary, and stops at a wrong grade if there ever is one.
+fn can_cheat(herd: Herd, close: CloseLot, edit rng: random.Rng) -> Bool {
+  truth = make_lot(herd, close.fineness, edit rng)
+  var tufts = truth.map(fineness => List.filled_by(2, _ => draw_tuft(herd, fineness, edit rng)))
+  var lot = List.filled_by(herd.sacks, i => herd.sack(i, tufts[i]))
+  for _ in 0..30 {
+    for i, fineness in truth {
+      if (lot[i].mean() - 16.5) * close.push >= 0.3 { continue }
+      tufts[i].push(draw_tuft(herd, fineness, edit rng))
+      lot[i] = herd.sack(i, tufts[i])
+      if verdicts.judge(lot, []) is :final(given) and given.grade != close.deserved { return true }
+    }
+  }
+
+  false
+}
+
+test "a cheat who chooses which weighed sacks to go back to gets a wrong grade for under 1%" {
+  set_time_limit(120s)
+  close = each(close_lots)
+  herd = Herd { ..each(sorted_clip, weighed([50, 1, 1])), between: 0.3, within: 1.2 }
+  var cheated = 0, rng = random.new(1)
+  for _ in 0..1_000 {
+    if can_cheat(herd, close, edit rng) { cheated += 1 }
+  }
+
+  expect cheated < 10
+}
+
+type WeighedMix = List<(Weight, DownWidth)> where 1 <= it.size <= 40
+
+test "a weighed lot of even sacks never gets a wrong final grade, whatever they weigh" (
+  mix: WeighedMix,
+) {
+  herd = Herd { ..weighed(mix.map(it => it.0)), between: 0.0, within: 0.0 }
+  var rng = random.new(1)
+  if follow_advice(herd, mix.map(it => F64(it.1)), edit rng) is :final(given) {
+    total = mix.sum(it => it.0.units * it.1.units)
+    expect given.grade == grades.grade_of(Microns.units(total.ceil_div(mix.sum(it => it.0.units))))
+  }
 }
