@@ -280,9 +280,46 @@ pub proof fn picking_decides_nothing(
   prove fair[turn..].filter(sack => sack.is_sampled()).size == 0
   prove identical(fair.filter(sack => sack.is_sampled()), in_turn(fair))
 
-  // Both lots have the same sample, and it's all that the fair one has.
+  // Both lots have completed the same round.
+  spec drawn = in_turn(fair)
+  spec heaviest = rounds.heaviest(drawn)
+  prove every i in 0..turn {
+    drawn[i].relative_weight() == in_turn(picked)[i].relative_weight()
+  }
+
+  prove rounds.heaviest(in_turn(picked)) == heaviest
+  prove every sack in drawn {
+    sack.tuft_means.size == rounds.owed(sack.relative_weight(), heaviest, round)
+  }
+
+  prove rounds.progress(drawn).round >= round
+  prove rounds.progress(drawn).round <= round
+
+  // So they have the same sample, and it's all that the fair one has.
+  prove every i in 0..turn {
+    identical(rounds.sample(drawn)[i].tuft_means, fair[i].tuft_means)
+  }
+
+  prove every i in 0..turn {
+    identical(rounds.sample(in_turn(picked))[i].tuft_means, fair[i].tuft_means)
+  }
+
+  prove every i in 0..turn {
+    identical(whole_sample(fair)[i].tuft_means, fair[i].tuft_means)
+  }
+
+  prove every i in 0..turn {
+    identical(rounds.sample(drawn)[i], rounds.sample(in_turn(picked))[i])
+  }
+
+  prove every i in 0..turn { identical(rounds.sample(drawn)[i], whole_sample(fair)[i]) }
   prove identical(rounds.sample(in_turn(fair)), rounds.sample(in_turn(picked)))
   prove identical(rounds.sample(in_turn(fair)), whole_sample(fair))
+
+  // They need the same sacks too.
+  prove every i in 0..fair.size { fair[i].weight == picked[i].weight }
+  prove is_weighed(fair) == is_weighed(picked)
+  prove sacks_needed(fair) == sacks_needed(picked)
 }
 
 spec fn has_need(sack: Sack, need: Need) -> Bool {
