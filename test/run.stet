@@ -1,6 +1,6 @@
-// Runs the built server on the largest lot and the longest line, with many instruments at once, and
-// checks that the grade survives a kill. Tests of behavior, races and failures are in
-// src/main.tests.
+// Runs the built server on the largest lot, with and without weights, and on the longest line. Many
+// instruments send at once, and the grade has to survive a kill. Tests of behavior, races and
+// failures are in src/main.tests.
 //
 // This starts in an empty folder, with the program's path in PROGRAM and a free port in PORT.
 import exec
@@ -15,9 +15,10 @@ const tufts_per_sack = 100
 
 fn token(name: Str) -> Text { "{name}:token-that-belongs-to-{name}" }
 
-fn start_server(port: net.Port) -> exec.Child {
+fn start_server(port: net.Port, data: Str) -> exec.Child {
   program = Env.get("PROGRAM") else panic("PROGRAM isn't set")
-  command = exec.any_program(program, ["--listen", "127.0.0.1:{port}", "--reference", "16"])
+  command =
+    exec.any_program(program, ["--listen", "127.0.0.1:{port}", "--reference", "16", "--data", data])
   instrument_tokens = List.filled_by(instruments, i => token("scope-{i}")).join(",")
   variables = [
     exec.Variable { name: "BUYERS", value: token("buyer") },
@@ -68,12 +69,9 @@ fn measure_sacks(edit connection: listener.Connection, first_sack: Int) {
   ask(edit connection, "CHECK {number} 16", "OK passed confirmed=204000")
 }
 
-fn main() {
-  port = settings.port("PORT") else panic("PORT isn't set")
-  grade = "OK FINAL grade=first mean=16.00 low=15.89 high=16.11 sacks=1000 tufts=100000"
-
-  first = start_server(port)
-  as_caller(port, "BUYER", "buyer", buyer => ask(edit buyer, "OPEN big 1000", "OK draw="))
+fn grade_largest_lot(port: net.Port, data: Str, opening: Str, grade: Str) {
+  first = start_server(port, data)
+  as_caller(port, "BUYER", "buyer", buyer => ask(edit buyer, opening, "OK draw="))
   _ = tasks.map_index(instruments, i => {
     as_caller(
       port,
@@ -86,7 +84,7 @@ fn main() {
   as_caller(port, "BUYER", "buyer", buyer => ask(edit buyer, "GRADE big", grade))
   _ = exec.stop(first, :kill, 10s)
 
-  second = start_server(port)
+  second = start_server(port, data)
   as_caller(port, "INSTRUMENT", "scope-0", scope => {
     // This is 65,535 bytes. Its fibers come after the grade, so they're rejected.
     longest = "FIBERS 2003 big 1 1{" 5".repeat(32_758)}"
@@ -101,4 +99,14 @@ fn main() {
   })
 
   if exec.stop(second, :term, 10s) is not :exited(0) { panic("the server didn't stop cleanly") }
+}
+
+fn main() {
+  port = settings.port("PORT") else panic("PORT isn't set")
+  grade = "OK FINAL grade=first mean=16.00 low=15.89 high=16.11 sacks=1000 tufts=100000"
+  grade_largest_lot(port, "plain", "OPEN big 1000", grade)
+
+  // The lightest sacks beside the heaviest take the most rounds.
+  opening = "OPEN big 1000{" 1000.00 0.01".repeat(500)}"
+  grade_largest_lot(port, "weighed", opening, "{grade} tuft_sd=0.50 sack_sd=0.00 kg=500005.00")
 }
