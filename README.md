@@ -31,6 +31,23 @@ The last reply is:
 
     OK FINAL grade=superfine mean=14.60 low=13.90 high=15.30 sacks=3 tufts=6 tuft_sd=0.00 sack_sd=0.05
 
+To grade a lot by weight, give each sack's kilograms as you open it. In the same bash, this follows
+the advice for a lot whose two small sacks have the finest down:
+
+    buyer OPEN clip 6 6 8 35 40 40 25
+    given=()
+    while [[ $(buyer GRADE clip) =~ SAMPLE\ sack=([0-9]+) ]]; do
+      sack=${BASH_REMATCH[1]}
+      width=$( ((sack <= 2)) && echo 14.50 || echo 17.00)
+      scope FIBERS $((++n)) clip $sack $((++given[sack])) $(yes $width | head -n 100)
+    done
+    scope CHECK $((++n)) 16.00
+    buyer GRADE clip
+
+The last reply is this, where the same sacks with no weights would be `first`:
+
+    OK FINAL grade=second mean=16.77 low=16.51 high=17.04 sacks=6 tufts=23 tuft_sd=0.00 sack_sd=1.29 kg=154.00
+
 ## How a lot is graded
 - **Fibers** from 5 to 30 µm are down, and those above that, up to 200 µm, are coarse. The rest are
   rejected. Only down counts toward fineness.
@@ -63,11 +80,27 @@ The last reply is:
 
 A width on a boundary gets the finer grade.
 
+### A weighed lot
+A lot that's opened with weights differs in these ways.
+- **Every sack must count,** however many there are, since one unopened sack could outweigh the rest.
+- **Heavier sacks give more tufts,** in rounds. By round r, a sack owes r times its weight divided by
+  the heaviest sack's, rounded up, but at least 2 tufts and at most 100. The server asks for the first
+  sack in the draw that's short of the next round.
+- **The sample** is what each sack owed by the last round that all have completed, from its earliest
+  tufts. It needs six tufts before any figures show. Tufts beyond it can only widen the range.
+- **The fineness** is the mean of the sacks' means in the sample, each counted by its share of the
+  lot's weight. In the range, each sack's error variance is multiplied by the square of that share.
+- **A lot that fits no grade** is undecided once its range is within 0.40 µm, or round 100 is complete.
+  But if tufts beyond the sample are all that keep it from a grade, the rounds go on.
+
 ## Limits that a buyer needs to know
-- **A lot of over 30 sacks can still hide odd ones,** and so get a wrong final grade. In a lot of 100,
-  the first 30 drawn miss a single odd sack seven times in ten. Split a lot whose sacks may differ.
-- **Sacks count equally,** whatever they weigh, so a very small sack among large ones should go in
-  another lot. A lot of one or two sacks is graded from all of them, and still needs six tufts.
+- **A lot of over 30 sacks with no weights can still hide odd ones,** and so get a wrong final grade.
+  In a lot of 100, the first 30 drawn miss a single odd sack seven times in ten. Weigh or split a lot
+  whose sacks may differ.
+- **With no weights, sacks count equally,** so weigh a lot that has small sacks among large ones. A lot
+  of one or two sacks is graded from all of them, and still needs six tufts.
+- **Weights are taken on trust, and include the hair.** So a sack with much hair counts for more than
+  its share of the down. They can't be given or corrected once the lot is open.
 - **A lot on a boundary stays undecided,** and its price is left to the buyer and the herder. The
   advice stops once the range is within 0.40 µm, though more tufts may settle a lot that's only near a
   boundary. Such a lot stays open, and they can still be sent.
@@ -76,7 +109,7 @@ A width on a boundary gets the finer grade.
   other sacks then have to be opened as a new lot.
 - **Labels, checks, and which tufts and fibers are sent are taken on trust.** An operator could send
   one tuft under two labels, hold a tuft back, fail a check to discard fibers, or open the same sacks
-  as a new lot.
+  as a new lot, with other weights.
 - **Time doesn't expire a check.** A pass serves until the instrument's next one, however late that is.
 
 ## The protocol
@@ -88,8 +121,9 @@ instrument.
 |-|-|
 | `BUYER token` | |
 | `OPEN lot sacks` | `draw=2,3,1`, the order in which to sample the sacks. Number them from 1 first. A name is up to 64 of `a-z`, `0-9` and `-`, and a lot has up to 1,000 sacks. |
+| `OPEN lot sacks weight…` | The same, for a weighed lot. Give one weight for each sack, in the order of their numbers, from 0.01 to 1000.00 kg with up to two decimals. |
 | `COUNT lot` | `down= coarse= rejected= unchecked=`. The first three add up to every fiber sent. The last is how many of them are waiting for a check. |
-| `SACKS lot` | The number of sacks, and then a line for each, as drawn: `sack= tufts= down= coarse= rejected=`, and once it has two tufts, `mean= tuft_sd= fiber_sd=`. |
+| `SACKS lot` | The number of sacks, and then a line for each, as drawn: `sack= tufts= down= coarse= rejected=`, and once it has two tufts, `mean= tuft_sd= fiber_sd=`. In a weighed lot, each ends with `kg=`. |
 | `GRADE lot` | One of the verdicts below. |
 
 | Verdict | Meaning |
@@ -97,11 +131,12 @@ instrument.
 | `FINAL grade=` | This is the grade, for good. |
 | `SAMPLE sack= need=` | Sample this sack next. It needs its first two tufts (`start`) or one more (`tuft`). With `down`, it has shown mostly hair, and may have to be left out of a new lot. |
 | `CHECK instruments=` | There's no more to sample, but these instruments have to send a check. |
-| `UNDECIDED grades=` | The range crosses a boundary, though it's within 0.40 µm or every sack has given 100 tufts. The lot stays open. |
+| `UNDECIDED grades=` | The range crosses a boundary, though it's within 0.40 µm or every sack has given 100 tufts (in a weighed lot, round 100 is complete). The lot stays open. |
 
 Once enough sacks and tufts count, each verdict ends with `mean= low= high= sacks= tufts=`, the
 standard deviation of tufts within a sack (`tuft_sd=`), and that of the sacks' means (`sack_sd=`) if
-the lot has more than one.
+the lot has more than one. Those two are found without weights. A weighed lot's verdict then ends with
+`kg=`, the weight of the whole lot.
 
 | An instrument sends | The reply is `OK` and |
 |-|-|
@@ -151,13 +186,25 @@ it saves and finds.
 - A tuft goes behind the rest of its sack's when a message takes it to 100 fibers of down, and the
   others keep their order. No other message of fibers moves a tuft. Finding how much down it had
   before that message is only tested.
-- Sacks that are opened out of turn, and tufts that put a sack ahead of the others, never move the
-  mean or narrow the range. If a lot with those is final, it would have the same grade without them,
-  and if it's undecided, it would be so without them. They can still delay a grade. Whoever samples
-  still chooses when to stop.
+- Sacks that are opened out of turn, and tufts beyond the same number from each (or a weighed lot's
+  sample), never move the mean or narrow the range. If a lot with those is final, it would have the
+  same grade without them, and if it's undecided, it would be so without them. They can still delay a
+  grade. Whoever samples still chooses when to stop.
 - The advice names a sack of the lot that needs what's asked for. New sacks are asked for in the order
-  of the draw, and more tufts from a sack that has given the fewest. A sack is called hair only if it
-  has shown more coarse fibers than down.
+  of the draw, and more tufts from a sack that has given the fewest, unless the lot is weighed. A sack
+  is called hair only if it has shown more coarse fibers than down.
+
+**Weights (11, 12, 13)**
+- A lot is saved with the weights that it's opened with, or with none, and that never changes. No
+  fiber is accepted for it until then.
+- A weighed lot is judged final only once every sack has two tufts. Until then, the verdict asks for
+  the first in the draw that doesn't, and has no figures.
+- Its mean and range are worked out from what each sack owed by the last round that all have
+  completed, and from the weight that's saved for that sack's number. That the arithmetic counts each
+  sack by its share is only tested.
+- Another tuft is asked of the first sack in the draw that's short of the next round.
+- Tufts beyond the sample decide nothing, as above. Once their round is complete, they count like any
+  others (see the open question in NOTES.md).
 
 **Grades (4, 7)**
 - A lot is judged final only if every width in its range has that grade. Once enough sacks and tufts
@@ -165,7 +212,9 @@ it saves and finds.
 - A range holds its mean and 0.10 µm to each side, as far as 5 and 30 µm. Rounding takes nothing off
   the margin that the statistics gave, beyond a float's error. How large that margin should be is only
   tested.
-- A lot is undecided only if its range is within 0.40 µm, or every sack has given 100 tufts.
+- A lot is undecided only if its range is within 0.40 µm, or every sack has given 100 tufts. For a
+  weighed lot, it's enough that round 100 is complete, and after that it's asked for another tuft only
+  if its sample alone fits a grade.
 - A saved grade never changes. It's the only grade that's given out as final, and it's the answer to
   every later request for one.
 
@@ -182,6 +231,7 @@ it saves and finds.
 - That nothing is answered until it's on disk, and that fibers are counted once, a check is all or
   nothing, and a final grade is kept, through crashes, disk faults and races.
 - That each order of sacks is as likely as any other, and that a lot's name doesn't give it away.
+- That `kg=` adds up the lot's weights, and `tufts=` its sample.
 - Whether a new sack or another tuft is asked for, and that following the advice ends in a verdict.
 - That the tufts that count are a sack's earliest ones, that their order survives a restart, and that
   no numbering of them changes a verdict (9).
@@ -192,9 +242,24 @@ it saves and finds.
   final grade, even from a cheat who chose how many sacks to open or which to go back to, and under 4%
   with an instrument at the edge of its tolerance. Those lots vary normally. Of simulated lots of up
   to 30 even sacks, in any mix of two widths, none got a wrong final grade.
+- How often a weighed lot 0.01 µm from a boundary gets a wrong final grade. The table has 1,000
+  simulated lots at 16.49 µm and 1,000 at 16.51 for each row, sampled as advised. Their sacks vary
+  normally by 0.8 µm, and their tufts by 0.5 µm. Nearly all of the rest were undecided. A cheat who
+  chose which sacks to go back to got a wrong grade for under 1%.
+
+  | Sacks, in kg | Wrong final grades | With an instrument at the edge of its tolerance |
+  |-|-|-|
+  | 6, 8, 35, 40, 40 and 25 | 0 | 17 (0.85%) |
+  | ten of 12.5 | 1 (0.05%) | 16 (0.8%) |
+  | 161, and 39 of 1 | 2 (0.1%) | 25 (1.25%) |
+  | 50, 1 and 1 | 5 (0.25%) | 35 (1.75%) |
+  | 1,000 and 0.01 | 6 (0.3%) | 45 (2.25%) |
+
+  In the last two rows, one sack is nearly all the weight. The tests hold each side of each row under
+  1%, and under 4% with that instrument.
 
 ## The source
 In src/, **talk**, **protocol** and **replies** handle a connection, and **state** has the stored
 tables and their rules. The rest never waits: **fibers**, **instruments** and **readings** do the
-counting, and **orders**, **sacks**, **estimates**, **rounding**, **grades** and **verdicts** do the
-grading.
+counting, and **orders**, **sacks**, **rounds**, **estimates**, **rounding**, **grades** and
+**verdicts** do the grading.
