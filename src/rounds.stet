@@ -83,6 +83,13 @@ pub fn sample(drawn: [Sack]) -> List<Portion> {
       and identical(taken.tuft_means[..], drawn[i].tuft_means[..tufts])
   }
 
+  // Sacks that count alike each give as many tufts as the one that has the fewest.
+  claim if every sack in drawn { sack.relative_weight() == drawn[0].relative_weight() } {
+    every taken in result {
+      taken.tuft_means.size == drawn[progress(drawn).behind].tuft_means.size
+    }
+  }
+
   heaviest_weight = heaviest(drawn)
   round = progress(drawn).round
   drawn.map(sack => {
