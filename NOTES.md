@@ -1,11 +1,10 @@
 # Notes
 
 ## Open questions
-- **Should a weighed lot be called undecided after round 100, if that round alone would have graded
-  it?** It can be. When extra tufts hold up its grade, the rounds go on and take them into the sample.
-  If that sample fits no grade either, we take "then it is undecided" to apply, however wide the range
-  is. In the ticket's case 7, one more tuft from sack 2 does that. Rule 13 is kept in that a tuft
-  decides nothing until every sack has completed its round. The lot stays open for more.
+- **Should a weight be correctable once some of the lot has been measured?** We refuse it with
+  `ERR fixed`. The ticket on WEIGH names only lots with no weights or a final grade, but rule 12 still
+  stands, and a buyer who had seen the widths could pick a grade by picking the weights. So a slip
+  that's noticed after the first fiber still means opening a new lot.
 
 ## Rules that must always hold
 1. Every fiber is counted once, as down, coarse or rejected, even if it's sent twice or the power
@@ -26,12 +25,18 @@
 12. Nobody can sway my grade by giving or changing a weight once any of my lot has been measured.
 13. Nobody can decide my weighed lot's grade, or have it called undecided, by choosing which sacks to
     go back to.
+14. A correction changes only the weight that it names, and never my lot's draw.
+15. Once I'm told that a weight is corrected, that isn't lost, even if the power fails.
 
 ## Other rules
 - Every buyer can read every lot, and every instrument can measure for any lot.
 - A lot is never removed, and its name is never free again.
 - A weight is written in digits, with at most two after a point. So `1.000`, `+5` and `1e2` are
   refused. Bad weights get `ERR bad` even if the lot's name is taken.
+- A lot has been measured once one fiber is counted for any of its sacks, even if it's coarse,
+  unreadable, waiting or rejected, since someone has seen it. Checks and refused messages don't count.
+- Once a lot's weights are fixed, WEIGH gets `ERR fixed` even for the weight that the sack already has.
+  So if a reply was lost, SACKS tells whether the correction was saved.
 - A tuft that several instruments measure under one label is one tuft.
 - A message with one malformed word, or for a lot or sack that doesn't exist, is refused whole. Its
   fibers aren't counted until it's corrected and sent again.
