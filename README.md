@@ -104,6 +104,9 @@ A lot that's opened with weights differs in these ways.
 - **A lot on a boundary stays undecided,** and its price is left to the buyer and the herder. The
   advice stops once the range is within 0.40 µm, though more tufts may settle a lot that's only near a
   boundary. Such a lot stays open, and they can still be sent.
+- **A weighed lot may be undecided after round 100, however wide its range.** Once their round is
+  complete, tufts count like any others, whoever chose to take them. So extra tufts from a chosen sack
+  can leave a lot undecided that round 100 alone would have graded. It stays open for more.
 - **Hair and unreadable fibers hold up no grade.** A lot that's 90% either is graded on its down, and
   only COUNT and SACKS show it. But a sack with no down holds up its lot once its turn comes, and the
   other sacks then have to be opened as a new lot.
@@ -204,7 +207,7 @@ it saves and finds.
   sack by its share is only tested.
 - Another tuft is asked of the first sack in the draw that's short of the next round.
 - Tufts beyond the sample decide nothing, as above. Once their round is complete, they count like any
-  others (see the open question in NOTES.md).
+  others (see the limits above).
 
 **Grades (4, 7)**
 - A lot is judged final only if every width in its range has that grade. Once enough sacks and tufts

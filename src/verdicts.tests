@@ -217,7 +217,7 @@ test "round 100 isn't complete until the light sacks have given their part" {
   expect judge([heavy, sack(2, tufts_at(16.5, 3), 1.01)], []) is :undecided(_)
 }
 
-// The last verdict is the open question in NOTES.md.
+// Once their round is complete, the picked tufts count like any others.
 test "after round 100, the rounds go on only while extra tufts are all that hold up a grade" {
   heavy = sack(1, tufts_at(16.2, 100), 50)
   (light, asked) = (sack(2, tufts_at(16.2, 2), 1), sack(2, tufts_at(16.2, 3), 1))
