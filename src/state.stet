@@ -66,10 +66,22 @@ pub const database = saved_state.Database<State>.new()
 pub State is saved_state.Stored {
   // This runs after every change, and nothing is saved if a rule is broken.
   fn rules(before: State, after: State, edit tx: saved_state.Tx) {
-    lots_are_fixed = after.lots.all_old_rows(before.lots, _ => false)
-    kept_lots_are_fixed =
-      tx.keeps_rule("a lot's sacks are drawn and weighed only as it's opened", lots_are_fixed)
-    proved require kept_lots_are_fixed
+    draws_are_fixed =
+      after.lots.all_changes(before.lots, (_, was, now) => was is none or now?.draw == was?.draw)
+    kept_draws_are_fixed =
+      tx.keeps_rule("a lot's sacks are drawn only as it's opened", draws_are_fixed)
+    proved require kept_draws_are_fixed
+
+    weights_come_first = after.lots.all_changes(
+      before.lots,
+      (name, was, now) => was is none
+        or (now?.weights.size == was?.weights.size and not is_measured(after.readings, name)),
+    )
+    kept_weights_come_first = tx.keeps_rule(
+      "weights come only with a new lot, and are corrected only before it's measured",
+      weights_come_first,
+    )
+    proved require kept_weights_come_first
 
     draws_are_whole =
       after.lots.all_changes(before.lots, (_, _, now) => now?.has_each_sack() != false)
@@ -212,6 +224,23 @@ fn draw_sacks(sacks: SackNumber, seed: u64) -> List<SackNumber> {
   rng.shuffle(edit draw)
   draw
 }
+
+// Whoever has seen some of a lot's widths could choose its grade by choosing its weights, so
+// they're fixed from its first fiber on.
+pub fn State.correct_weight(edit self, name: LotName, sack: SackNumber, weight: Weight) -> Lot {
+  var lot = @lot(name)
+  if sack > lot.draw.size { fail Refusal.missing }
+  if lot.weights.is_empty() or @is_final(name) or is_measured(@readings, name) {
+    fail Refusal.fixed
+  }
+
+  lot.weights[sack - 1] = weight
+  @lots.put(name, lot)
+  lot
+}
+
+// Rejected fibers count too, or failing a check would be a way to unfix the weights.
+fn is_measured(readings: Readings, name: LotName) -> Bool { readings.count_under(name) > 0 }
 
 pub fn State.readings_of(self, name: LotName) -> List<Reading> {
   if not @lots.has(name) { fail Refusal.missing }

@@ -27,6 +27,26 @@ test "every order of a lot's sacks is drawn about as often" {
   expect times.all((_, count) => 850 <= count <= 1_150)
 }
 
+type Weights = List<Weight> where 1 <= it.size <= 8
+
+test "a corrected lot is just as if it had been opened with the right weights" (
+  typed: Weights,
+  corrections: List<(u8, Weight)>,
+  seed: u64,
+) {
+  var state = State {}, right: List<Weight> = copy typed
+  _ = state.open_lot("bat", typed.size, seed, typed)
+  other = state.open_lot("bat-2", typed.size, seed, typed)
+  for (choice, weight) in corrections {
+    place = Int(choice) % typed.size
+    right[place] = weight
+    var fresh = State {}
+    expected = fresh.open_lot("bat", typed.size, seed, right)
+    expect state.correct_weight("bat", place + 1, weight) == expected
+    expect state.lot("bat") == expected and state.lot("bat-2") == other
+  }
+}
+
 // ## Breaking each of `State.rules` on purpose, which the commands never do
 
 const first_tuft: ReadingKey = ("bat", 1, 1, "east")
@@ -110,18 +130,41 @@ test "a draw can't leave a sack out, or have one twice" {
   }
 }
 
-test "a lot's weights can't be given later, changed or taken away" {
+test "a lot's weights can't be given later or taken away, and its draw can't be changed" {
   expect not is_allowed_from(sampled_state(), state => state.lots.put("bat", Lot {
     draw: [1],
     weights: [5],
   }))
 
   var before = State {}
+  plain = before.open_lot("bat", 2, 0)
+  expect not is_allowed_from(before, state => state.lots.put("bat", Lot {
+    ..plain,
+    weights: [5, 6],
+  }))
+
   lot = before.open_lot("dorj", 2, 0, [5, 6])
-  others: List<List<Weight>> = [[], [6, 5], [5, 6.01]]
-  for weights in others {
-    expect not is_allowed_from(before, state => state.lots.put("dorj", Lot { ..lot, weights }))
+  for other in [Lot { ..lot, weights: [] }, Lot { ..lot, draw: lot.draw.reversed() }] {
+    expect not is_allowed_from(before, state => state.lots.put("dorj", other))
   }
+
+  expect not is_allowed_from(before, state => state.lots.remove("dorj"))
+}
+
+test "a lot's weights can be changed until its first fiber, and not along with it or after" {
+  var before = sampled_state()
+  lot = before.open_lot("dorj", 2, 0, [5, 6])
+  label = Label { lot: "dorj", sack: 1, tuft: 1 }
+  others: List<List<Weight>> = [[6, 5], [5, 6.01]]
+  changed = Lot { ..lot, weights: others[each(0..2)] }
+  expect is_allowed_from(before, state => state.lots.put("dorj", changed))
+  expect not is_allowed_from(before, state => {
+    _ = state.add_fibers(east, 9, label, [none], 16)
+    state.lots.put("dorj", changed)
+  })
+
+  _ = before.add_fibers(east, 9, label, [none], 16)
+  expect not is_allowed_from(before, state => state.lots.put("dorj", changed))
 }
 
 test "a lot can't have too few weights, or too many" {
