@@ -11,7 +11,7 @@ fn with_server(scenario: fn(), reference: Str = "16.00", files: [(Str, [u8])] = 
     "127.0.0.1:8090",
     "--reference",
     reference,
-    "BUYERS=saraa:token-of-the-buyer",
+    "BUYERS=saraa:token-of-the-buyer,bold:token-of-another-buyer",
     "INSTRUMENTS=east:token-of-instrument-east,west:token-of-instrument-west",
   ]
   scenarios.run(main, settings: settings, files: files, () => {
@@ -833,7 +833,7 @@ test "a bad weight, or too few or too many, opens nothing" {
   })
 }
 
-test "weights are saved with the lot, and can't be changed" {
+test "weights are saved with the lot, and opening it again doesn't change them" {
   with_instruments(() => {
     draw = open_lot("buyer", "w", 2, "0.01 1000")
     expect send("buyer", "OPEN w 2 5 6") == "ERR exists"
@@ -1019,6 +1019,100 @@ test "the rounds go on past 100 if extra tufts are all that keep a lot from its 
     measure(edit number, "late", [3], numbered(3, 10), "28.00")
     expect checked_grade(edit number, "late")
       == "OK SAMPLE sack=2 need=tuft mean=16.20 low=15.89 high=16.88 sacks=3 tufts=104 tuft_sd=0.00 sack_sd=0.00 kg=52.00"
+  })
+}
+
+// ## Correcting a weight
+
+// What SACKS says of a lot that has no fibers. `weights` are in the order of the sacks' numbers.
+fn unmeasured(draw: [Int], weights: Str) -> Text {
+  kg = weights.words().list()
+  lines = draw.map(sack => "sack={sack} tufts=0 down=0 coarse=0 rejected=0 kg={kg[sack - 1]}")
+  "OK {draw.size}\n{lines.join("\n")}"
+}
+
+test "a lot is sampled and graded by its corrected weight, which is then fixed" {
+  with_instruments(() => {
+    draw = open_lot("buyer", "clip", 6, "60 8 35 40 40 25")
+    expect send("buyer", "WEIGH clip 1 6") == "OK kg=154.00"
+    expect send("buyer", "SACKS clip") == unmeasured(draw, "6.00 8.00 35.00 40.00 40.00 25.00")
+
+    var number = 2
+    graded = "OK FINAL grade=second mean=16.77 low=16.51 high=17.04 sacks=6 tufts=23 tuft_sd=0.00 sack_sd=1.29 kg=154.00"
+    expect follow_advice(edit number, "clip", 6, sorted_clip) == ([2, 2, 5, 5, 5, 4], graded)
+
+    listed = send("buyer", "SACKS clip")
+    expect send("buyer", "WEIGH clip 1 60") == "ERR fixed"
+    expect send("buyer", "WEIGH clip 1 6") == "ERR fixed"
+    expect send("buyer", "WEIGH clip 7 60") == "ERR missing"
+    expect send("buyer", "WEIGH clip 1 0") == "ERR bad"
+    expect send("buyer", "SACKS clip") == listed
+    expect checked_grade(edit number, "clip") == graded
+  })
+}
+
+test "a correction can make another sack the heaviest, and survives a restart" {
+  with_instruments(() => {
+    _ = open_lot("buyer", "clip-2", 2, "4 10")
+    expect send("buyer", "WEIGH clip-2 1 40") == "OK kg=50.00"
+    _ = restart()
+    var number = 2
+    measure(edit number, "clip-2", [1], numbered(1, 9), "17.00")
+    measure(edit number, "clip-2", [2], [1, 2], "14.00")
+    expect checked_grade(edit number, "clip-2")
+      == "OK SAMPLE sack=2 need=tuft mean=16.40 low=16.02 high=16.78 sacks=2 tufts=10 tuft_sd=0.00 sack_sd=2.12 kg=50.00"
+  })
+}
+
+test "any buyer can correct a sack again, and a refused correction changes nothing" {
+  with_server(() => {
+    draw = open_lot("buyer", "w", 2, "5 6")
+    expect send("buyer", "WEIGH w 2 6") == "OK kg=11.00"
+    expect send("buyer", "WEIGH w 2 1000") == "OK kg=1005.00"
+    expect send("other", "BUYER token-of-another-buyer") == "OK"
+    for _ in 0..2 { expect send("other", "WEIGH w 2 0.01") == "OK kg=5.01" }
+
+    for words in [
+      "",
+      "w",
+      "w 2",
+      "w 2 5 6",
+      "w 0 5",
+      "w 1001 5",
+      "w 2 0",
+      "w 2 1000.01",
+      "w 2 1.000",
+      "w 2 ?",
+      "W 2 5",
+      "nowhere 1 -1",
+    ] {
+      expect send("buyer", "WEIGH {words}") == "ERR bad"
+    }
+
+    for words in ["w 3 5", "w 1000 5", "nowhere 1 5"] {
+      expect send("buyer", "WEIGH {words}") == "ERR missing"
+    }
+
+    expect send("buyer", "SACKS w") == unmeasured(draw, "5.00 0.01")
+  })
+}
+
+test "a lot with no weights has none to correct" {
+  with_server(() => {
+    _ = open_lot("buyer", "plain", 1)
+    expect send("buyer", "WEIGH plain 1 20") == "ERR fixed"
+    expect send("buyer", "WEIGH plain 2 20") == "ERR missing"
+    expect send("buyer", "SACKS plain") == "OK 1\nsack=1 tufts=0 down=0 coarse=0 rejected=0"
+  })
+}
+
+test "an instrument can't correct a weight" {
+  with_instruments(() => {
+    draw = open_lot("buyer", "w", 2, "5 6")
+    reply = write_bytes("east", "WEIGH w 1 7\n", 1s)
+    expect reply.bytes() == "ERR unknown\n"
+    expect reply.is_closed()
+    expect send("buyer", "SACKS w") == unmeasured(draw, "5.00 6.00")
   })
 }
 

@@ -6,6 +6,7 @@ import ./sacks { Kilograms, Weight }
 
 pub type BuyerRequest =
   | open(lot: LotName, sacks: SackNumber, weights: List<Weight>)
+  | weigh(lot: LotName, sack: SackNumber, weight: Weight)
   | count(lot: LotName)
   | sacks(lot: LotName)
   | grade(lot: LotName)
@@ -23,10 +24,11 @@ pub fn parse_buyer_request(line: Str) -> BuyerRequest {
       if not weights.is_empty() and weights.size != size { fail Refusal.bad }
       :open(parse_lot(lot), size, weights)
     }
+    ["WEIGH", lot, sack, weight] => :weigh(parse_lot(lot), parse_sack(sack), parse_weight(weight))
     ["COUNT", lot] => :count(parse_lot(lot))
     ["SACKS", lot] => :sacks(parse_lot(lot))
     ["GRADE", lot] => :grade(parse_lot(lot))
-    ["OPEN" | "COUNT" | "SACKS" | "GRADE", ..] => fail Refusal.bad
+    ["OPEN" | "WEIGH" | "COUNT" | "SACKS" | "GRADE", ..] => fail Refusal.bad
     else => fail Refusal.unknown
   }
 }
@@ -58,7 +60,7 @@ fn parse_message_number(word: Str) -> Int {
   number
 }
 
-// A weight can't be corrected, so one like "1.000", which may mean a thousand, isn't guessed at.
+// A weight can decide a grade, so one like "1.000", which may mean a thousand, isn't guessed at.
 fn parse_weight(word: Str) -> Weight {
   if not word.bytes.all(c => c is '0'..='9' | '.') { fail Refusal.bad }
   if word.cut('.').1 is some(decimals) and decimals.size > 2 { fail Refusal.bad }

@@ -7,6 +7,8 @@ import ./verdicts { FinalGrade, Finding, Verdict }
 
 pub fn opened(lot: Lot) -> Text { "OK draw={lot.draw.map(sack => "{sack}").join(",")}" }
 
+pub fn corrected(lot: Lot) -> Text { "OK kg={lot.weights.sum()}" }
+
 pub fn counted(tally: Tally) -> Text { "OK {counts(tally)}" }
 
 pub fn checked(outcome: CheckOutcome) -> Text {

@@ -116,6 +116,8 @@ fn answer_buyer(line: Str) -> Text {
       seed = Random.bytes(8).load_le64(0)
       replies.opened(change(state => state.open_lot(name, sacks, seed, weights)))
     }
+    :weigh(name, sack, weight) =>
+      replies.corrected(change(state => state.correct_weight(name, sack, weight)))
     :count(name) => replies.lot_count(database.state().readings_of(name))
     :sacks(name) => replies.sack_list(database.state().sacks_of(name))
     :grade(name) => replies.verdict(grade(name))
