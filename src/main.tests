@@ -1116,6 +1116,127 @@ test "an instrument can't correct a weight" {
   })
 }
 
+test "a buyer who has seen a lot's widths can't pick its grade by changing a weight" {
+  with_instruments(() => {
+    _ = open_lot("buyer", "clip", 6, "6 8 35 40 40 25")
+    var number = 2
+    measure(edit number, "clip", [1, 2], numbered(1, 5), "14.50")
+    measure(edit number, "clip", [3, 4, 5, 6], numbered(1, 5), "17.00")
+    expect send("buyer", "WEIGH clip 1 60") == "ERR fixed"
+    expect checked_grade(edit number, "clip").starts_with("OK FINAL grade=second mean=16.77 ")
+  })
+}
+
+test "one fiber of any kind fixes every sack's weight, whatever a check makes of it" {
+  with_instruments(() => {
+    _ = open_lot("buyer", "w", 2, "5 6")
+    expect send("east", "FIBERS 2 w 2 100 {each("15", "70", "?")}").starts_with("OK ")
+    if each(false, true) {
+      expect send("east", "CHECK 3 {each("16", "?")}").starts_with("OK ")
+      _ = restart()
+    }
+
+    listed = send("buyer", "SACKS w")
+    for words in ["1 7", "2 7", "2 6"] { expect send("buyer", "WEIGH w {words}") == "ERR fixed" }
+    expect send("buyer", "WEIGH w 3 7") == "ERR missing"
+    expect send("buyer", "SACKS w") == listed
+  })
+}
+
+test "so does a fiber that's rejected as it arrives" {
+  with_instruments(() => {
+    _ = open_lot("buyer", "w", 2, "5 6")
+    expect send("east", "CHECK 2 17") == "OK failed rejected=0"
+    expect send("east", "FIBERS 3 w 1 1 15") == "OK down=0 coarse=0 rejected=1"
+    expect send("buyer", "WEIGH w 1 7") == "ERR fixed"
+  })
+}
+
+test "other lots' fibers, refused messages, checks and reads fix no weight" {
+  with_instruments(() => {
+    for lot in ["cli", "clip", "clip-2"] { _ = open_lot("buyer", lot, 2, "5 6") }
+    expect send("east", "FIBERS 2 cli 1 1 15") == "OK down=1 coarse=0 rejected=0"
+    expect send("east", "FIBERS 3 clip-2 1 1 15") == "OK down=1 coarse=0 rejected=0"
+    expect send("east", "FIBERS 4 clip 3 1 15") == "ERR missing"
+    expect send("east", "FIBERS 5 clip 1 1 15") == "ERR gap"
+    expect send("east", "CHECK 4 16") == "OK passed confirmed=2"
+    for request in ["COUNT", "SACKS", "GRADE"] {
+      expect send("buyer", "{request} clip").starts_with("OK ")
+    }
+
+    expect send("buyer", "WEIGH clip 1 7") == "OK kg=13.00"
+  })
+}
+
+test "buyers who correct different sacks at once don't undo each other's corrections" {
+  with_server(() => {
+    draw = open_lot("buyer", "w", 3, "1 1 1")
+    sacks = ["1", "2", "3"]
+    for sack in sacks { sign_in_buyer(sack) }
+    replies = simulate(only: [], () => tasks.map(sacks, sack => send(sack, "WEIGH w {sack} 2")))
+    expect replies.sorted() == ["OK kg=4.00", "OK kg=5.00", "OK kg=6.00"]
+    expect send("buyer", "SACKS w") == unmeasured(draw, "2.00 2.00 2.00")
+  })
+}
+
+test "a correction that races the first fiber is either saved before it or refused" {
+  with_instruments(() => {
+    _ = open_lot("buyer", "w", 1, "5")
+    sign_in_buyer("watcher")
+    (told, seen) = simulate(only: [], () => {
+      tasks.all(
+        () => send("buyer", "WEIGH w 1 7"),
+        () => {
+          _ = send("east", "FIBERS 2 w 1 1 15")
+          send("watcher", "SACKS w")
+        },
+      )
+    })
+
+    expect told is "OK kg=7.00" | "ERR fixed"
+    kg = if told == "ERR fixed" { "5.00" } else { "7.00" }
+    expect seen == "OK 1\nsack=1 tufts=0 down=1 coarse=0 rejected=0 kg={kg}"
+    expect send("buyer", "SACKS w") == seen
+  })
+}
+
+test "a fiber that's still being saved fixes the weights too" {
+  with_instruments(() => {
+    _ = open_lot("buyer", "w", 1, "5")
+    set_disk_fault(:slow(2s))
+    expect write_bytes("east", "FIBERS 2 w 1 1 15\n", 500ms).bytes() == ""
+    expect send("buyer", "WEIGH w 1 7") == "ERR fixed"
+  })
+}
+
+// The second buyer's change finds the weight already there, and so has nothing of its own to save.
+test "no buyer is told that a weight is corrected until it's on disk" {
+  with_server(() => {
+    _ = open_lot("buyer", "w", 1, "5")
+    sign_in_buyer("second")
+    set_disk_fault(:slow(2s))
+    for buyer in ["buyer", "second"] {
+      expect write_bytes(buyer, "WEIGH w 1 7\n", 500ms).bytes() == ""
+    }
+
+    wait(5s)
+    for buyer in ["buyer", "second"] { expect write_bytes(buyer, "", 1s).bytes() == "OK kg=7.00\n" }
+  })
+}
+
+test "whatever fails, a correction that was answered is kept, and nothing else changes" {
+  with_instruments(() => {
+    draw = open_lot("buyer", "w", 3, "60 8 35")
+    told = simulate(() => send("buyer", "WEIGH w 1 6"))
+    expect told is "OK kg=49.00" | "" | "ERR down"
+
+    _ = restart()
+    listed = send("buyer", "SACKS w")
+    expect listed == unmeasured(draw, "6.00 8.00 35.00")
+      or (listed == unmeasured(draw, "60.00 8.00 35.00") and told != "OK kg=49.00")
+  })
+}
+
 // ## The server against a plain list of fibers
 
 type Sender = east | west
