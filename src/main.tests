@@ -1237,6 +1237,30 @@ test "whatever fails, a correction that was answered is kept, and nothing else c
   })
 }
 
+// The release before WEIGH wrote these files. It opened "clip 6 60 8 35 40 40 25" and
+// "begun 2 5 6", and took one fiber for sack 2 of "begun".
+const weighed_data: List<(Str, [u8])> = [
+  ("data/state.0", weighed_0),
+  ("data/state.1", weighed_1),
+  ("data/state.end", weighed_end),
+]
+
+const weighed_0: [u8] = embed "../test/weighed-data/state.0"
+const weighed_1: [u8] = embed "../test/weighed-data/state.1"
+const weighed_end: [u8] = embed "../test/weighed-data/state.end"
+
+test "an earlier release's weights can be corrected, unless their lot has been measured" {
+  with_server(files: weighed_data, scenario: () => {
+    expect sign_in_instrument("east", "east") == "OK next=3"
+    expect sign_in_instrument("west", "west") == "OK next=1"
+    expect send("buyer", "WEIGH clip 1 6") == "OK kg=154.00"
+    expect send("buyer", "WEIGH begun 1 6") == "ERR fixed"
+    _ = restart()
+    expect send("buyer", "SACKS clip")
+      == unmeasured([2, 4, 6, 1, 5, 3], "6.00 8.00 35.00 40.00 40.00 25.00")
+  })
+}
+
 // ## The server against a plain list of fibers
 
 type Sender = east | west
