@@ -13,6 +13,8 @@ const instruments = 50
 const sacks_each = 20
 const tufts_per_sack = 100
 
+type Kilograms = Decimal(2)
+
 fn token(name: Str) -> Text { "{name}:token-that-belongs-to-{name}" }
 
 fn start_server(port: net.Port, data: Str) -> exec.Child {
@@ -69,9 +71,13 @@ fn measure_sacks(edit connection: listener.Connection, first_sack: Int) {
   ask(edit connection, "CHECK {number} 16", "OK passed confirmed=204000")
 }
 
-fn grade_largest_lot(port: net.Port, data: Str, opening: Str, grade: Str) {
+// `opening` has the buyer's requests before any fibers, each with how its reply begins.
+fn grade_largest_lot(port: net.Port, data: Str, opening: [(Text, Text)], grade: Str) {
   first = start_server(port, data)
-  as_caller(port, "BUYER", "buyer", buyer => ask(edit buyer, opening, "OK draw="))
+  as_caller(port, "BUYER", "buyer", buyer => {
+    for (request, reply) in opening { ask(edit buyer, request, reply) }
+  })
+
   _ = tasks.map_index(instruments, i => {
     as_caller(
       port,
@@ -81,7 +87,11 @@ fn grade_largest_lot(port: net.Port, data: Str, opening: Str, grade: Str) {
     )
   })
 
-  as_caller(port, "BUYER", "buyer", buyer => ask(edit buyer, "GRADE big", grade))
+  as_caller(port, "BUYER", "buyer", buyer => {
+    ask(edit buyer, "WEIGH big 1000 5", "ERR fixed")
+    ask(edit buyer, "GRADE big", grade)
+  })
+
   _ = exec.stop(first, :kill, 10s)
 
   second = start_server(port, data)
@@ -104,9 +114,18 @@ fn grade_largest_lot(port: net.Port, data: Str, opening: Str, grade: Str) {
 fn main() {
   port = settings.port("PORT") else panic("PORT isn't set")
   grade = "OK FINAL grade=first mean=16.00 low=15.89 high=16.11 sacks=1000 tufts=100000"
-  grade_largest_lot(port, "plain", "OPEN big 1000", grade)
+  grade_largest_lot(port, "plain", [("OPEN big 1000", "OK draw=")], grade)
 
-  // The lightest sacks beside the heaviest take the most rounds.
-  opening = "OPEN big 1000{" 1000.00 0.01".repeat(500)}"
+  // The lightest sacks beside the heaviest take the most rounds, so every other one is corrected.
+  var opening: List<(Text, Text)> = [
+    ("OPEN big 1000{" 1000.00".repeat(1_000)}", "OK draw="),
+    ("WEIGH big 1000 1000", "OK kg=1000000.00"),
+  ]
+  var total: Kilograms = 1_000_000
+  for sack in 2..=1_000 by 2 {
+    total -= 999.99
+    opening.push(("WEIGH big {sack} 0.01", "OK kg={total}"))
+  }
+
   grade_largest_lot(port, "weighed", opening, "{grade} tuft_sd=0.50 sack_sd=0.00 kg=500005.00")
 }
