@@ -228,11 +228,46 @@ fn draw_sacks(sacks: SackNumber, seed: u64) -> List<SackNumber> {
 // Whoever has seen some of a lot's widths could choose its grade by choosing its weights, so
 // they're fixed from its first fiber on.
 pub fn State.correct_weight(edit self, name: LotName, sack: SackNumber, weight: Weight) -> Lot {
+  // It's refused just for a sack that doesn't exist, or else for a lot whose weights are fixed.
+  claim if (old @lots).row(name) is some(was) and sack <= was.draw.size {
+    if was.weights.is_empty() or @finals.row(name) is not none or has_fibers(@readings, name) {
+      fails Refusal.fixed
+    } else {
+      succeeds
+    }
+  } else {
+    fails Refusal.missing
+  }
+
+  // **Just that weight.** The draw, the other sacks and the other lots stay as they were.
+  claim if succeeds {
+    (old @lots).row(name) is some(was)
+      and result.draw == was.draw
+      and result.weights.size == was.weights.size
+      and every i, now in result.weights {
+        now == if i == sack - 1 { weight } else { was.weights[i] }
+      }
+  }
+
+  claim if succeeds {
+    @lots.row(name) == result and @lots.differs_only_at(old @lots, name)
+  }
+
+  claim identical(self, State { ..old self, lots: @lots })
+  claim if fails { identical(self, old self) }
+
+  // **No swaying.** Whatever is asked for, a lot that anyone has measured stays as it was.
+  claim every key: ReadingKey {
+    if (old @readings).row(key) is not none { @lots.row(key.0) == (old @lots).row(key.0) }
+  }
+
   var lot = @lot(name)
   if sack > lot.draw.size { fail Refusal.missing }
   if lot.weights.is_empty() or @is_final(name) or is_measured(@readings, name) {
     fail Refusal.fixed
   }
+
+  if not lot.has_each_sack() or not lot.weighs_all_or_none() { panic("a stored lot breaks a rule") }
 
   lot.weights[sack - 1] = weight
   @lots.put(name, lot)
@@ -240,7 +275,16 @@ pub fn State.correct_weight(edit self, name: LotName, sack: SackNumber, weight: 
 }
 
 // Rejected fibers count too, or failing a check would be a way to unfix the weights.
-fn is_measured(readings: Readings, name: LotName) -> Bool { readings.count_under(name) > 0 }
+fn is_measured(readings: Readings, name: LotName) -> Bool {
+  claim result == has_fibers(readings, name)
+
+  readings.count_under(name) > 0
+}
+
+// Some instrument has a reading of one of the lot's tufts.
+spec fn has_fibers(readings: Readings, name: LotName) -> Bool {
+  any key: ReadingKey { key.0 == name and readings.row(key) is not none }
+}
 
 pub fn State.readings_of(self, name: LotName) -> List<Reading> {
   if not @lots.has(name) { fail Refusal.missing }
