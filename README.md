@@ -48,6 +48,16 @@ The last reply is this, where the same sacks with no weights would be `first`:
 
     OK FINAL grade=second mean=16.77 low=16.51 high=17.04 sacks=6 tufts=23 tuft_sd=0.00 sack_sd=1.29 kg=154.00
 
+To correct a mistyped weight, send `WEIGH` with the lot, the sack and the right weight, **before any
+of the lot is measured.** Here 6 kg went in as 60:
+
+    buyer OPEN clip-2 6 60 8 35 40 40 25
+    buyer WEIGH clip-2 1 6
+
+The reply is the whole lot's new weight, to compare with the scale's total:
+
+    OK kg=154.00
+
 ## How a lot is graded
 - **Fibers** from 5 to 30 µm are down, and those above that, up to 200 µm, are coarse. The rest are
   rejected. Only down counts toward fineness.
@@ -82,6 +92,8 @@ A width on a boundary gets the finer grade.
 
 ### A weighed lot
 A lot that's opened with weights differs in these ways.
+- **A weight can be corrected until the lot's first fiber arrives,** as often as needed. The lot keeps
+  its name and its draw, and is sampled and graded as if it had been opened with that weight.
 - **Every sack must count,** however many there are, since one unopened sack could outweigh the rest.
 - **Heavier sacks give more tufts,** in rounds. By round r, a sack owes r times its weight divided by
   the heaviest sack's, rounded up, but at least 2 tufts and at most 100. The server asks for the first
@@ -100,7 +112,10 @@ A lot that's opened with weights differs in these ways.
 - **With no weights, sacks count equally,** so weigh a lot that has small sacks among large ones. A lot
   of one or two sacks is graded from all of them, and still needs six tufts.
 - **Weights are taken on trust, and include the hair.** So a sack with much hair counts for more than
-  its share of the down. They can't be given or corrected once the lot is open.
+  its share of the down. A lot that's opened with none can't be given any.
+- **Check the weights with SACKS before measuring.** One fiber from any sack fixes them all, even if
+  it's rejected, or someone who had seen the widths could pick the grade by picking the weights. After
+  that, a slip means opening a new lot. The server can't know of measuring that it wasn't sent.
 - **A lot on a boundary stays undecided,** and its price is left to the buyer and the herder. The
   advice stops once the range is within 0.40 µm, though more tufts may settle a lot that's only near a
   boundary. Such a lot stays open, and they can still be sent.
@@ -125,6 +140,7 @@ instrument.
 | `BUYER token` | |
 | `OPEN lot sacks` | `draw=2,3,1`, the order in which to sample the sacks. Number them from 1 first. A name is up to 64 of `a-z`, `0-9` and `-`, and a lot has up to 1,000 sacks. |
 | `OPEN lot sacks weight…` | The same, for a weighed lot. Give one weight for each sack, in the order of their numbers, from 0.01 to 1000.00 kg with up to two decimals. |
+| `WEIGH lot sack weight` | `kg=`, the whole lot's weight once that sack's is replaced. The weight is written as in OPEN. It's refused with the first that applies of `ERR bad`, `ERR missing` (no such lot or sack) and `ERR fixed` (the lot has no weights, or has been measured or graded). |
 | `COUNT lot` | `down= coarse= rejected= unchecked=`. The first three add up to every fiber sent. The last is how many of them are waiting for a check. |
 | `SACKS lot` | The number of sacks, and then a line for each, as drawn: `sack= tufts= down= coarse= rejected=`, and once it has two tufts, `mean= tuft_sd= fiber_sd=`. In a weighed lot, each ends with `kg=`. |
 | `GRADE lot` | One of the verdicts below. |
@@ -197,9 +213,12 @@ it saves and finds.
   of the draw, and more tufts from a sack that has given the fewest, unless the lot is weighed. A sack
   is called hair only if it has shown more coarse fibers than down.
 
-**Weights (11, 12, 13)**
-- A lot is saved with the weights that it's opened with, or with none, and that never changes. No
-  fiber is accepted for it until then.
+**Weights (11 to 14)**
+- A lot is saved with the weights that it's opened with, or with none. No fiber is accepted for it
+  until then. It never gains or loses weights, and none changes once a fiber is stored for it.
+- A correction replaces just the weight that it names, and changes nothing else. It's refused, and
+  changes nothing, just if there's no such lot or sack, or else the lot has no weights, a stored fiber
+  or a saved grade.
 - A weighed lot is judged final only once every sack has two tufts. Until then, the verdict asks for
   the first in the draw that doesn't, and has no figures.
 - Its mean and range are worked out from what each sack owed by the last round that all have
@@ -224,6 +243,7 @@ it saves and finds.
 ## What's checked as it runs
 - The rules in `State.rules` are proved for every command, and also checked before each change is
   saved. They don't look again at rows that were saved earlier.
+- That a lot which is being corrected was saved with a whole draw, and a weight for every sack.
 - That a sack has at most 100 tufts, an estimate's mean is within the limits of down, and its margins
   are finite. Otherwise that request would end with no verdict.
 
@@ -232,13 +252,14 @@ it saves and finds.
   right instrument, reference and lot.
 - That `next=` and the counts in the replies to FIBERS, CHECK and COUNT match what's stored.
 - That nothing is answered until it's on disk, and that fibers are counted once, a check is all or
-  nothing, and a final grade is kept, through crashes, disk faults and races.
+  nothing, and a final grade and a corrected weight (15) are kept, through crashes, disk faults and
+  races.
 - That each order of sacks is as likely as any other, and that a lot's name doesn't give it away.
 - That `kg=` adds up the lot's weights, and `tufts=` its sample.
 - Whether a new sack or another tuft is asked for, and that following the advice ends in a verdict.
 - That the tufts that count are a sack's earliest ones, that their order survives a restart, and that
   no numbering of them changes a verdict (9).
-- That an earlier release's data opens, and is judged as NOTES.md says.
+- That an earlier release's data opens, is judged as NOTES.md says, and can have its weights corrected.
 - The means, deviations and margins, so it isn't proved that the range holds the true fineness. The t
   table is checked against the distribution itself. Asking after every tuft gives a misleading sample
   more chances than "99%" suggests. In simulated lots 0.01 µm from a boundary, under 1% got a wrong
