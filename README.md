@@ -174,26 +174,28 @@ its number. The connection is closed after `ERR unknown`, `ERR token` (a bad sig
 saved.
 
 ## What's proved
-The numbers are those of the rules in NOTES.md. The proofs begin with a parsed request and end with
-the answer before it's worded. They cover the calls that return, and take the store's word for what
-it saves and finds.
+The numbers are those of the rules in NOTES.md. The proofs are about what's saved and how a lot is
+judged. They trust the store to keep what it's given, and don't rule out a request that ends with no
+answer. Reading a request and wording its reply are only tested. When GRADE says `FINAL`, that's proved
+to be the saved grade. That its other answers match how the lot was judged is only tested.
 
 **Counting (1, 2)**
 - Each fiber in a message is counted as exactly one of down, coarse and rejected, and only the down's
   widths are added up. It goes to the tuft on its label and to no other. The stored counts, over all
   lots, add up to the number of fibers accepted.
-- A message is accepted only from the instrument's latest sign-in and with its next number, which it
-  uses up for good. Then a check is always accepted, and so are fibers for a sack that exists, unless
-  the instrument has 10,000 unchecked tufts.
+- A message is accepted only with the instrument's next number, which it uses up for good, and only
+  from its latest sign-in. Telling which sign-in is the latest is only tested.
+- Such a message is always accepted if it's a check. It's also accepted if it has fibers for a sack
+  that exists, unless the instrument has 10,000 unchecked tufts.
 
 **Checks (5, 10)**
 - A check passes exactly when it's within 0.10 µm. Fibers are rejected as they arrive unless their
   instrument's latest check passed against the server's reference, and their lot has no saved grade.
-  Otherwise they wait.
+  Otherwise they wait. That a new instrument counts as failed until its first check is only tested.
 - A check confirms or rejects all of its instrument's waiting fibers, in every lot, and no others. It
-  confirms them just if it and the check before them passed against the same reference. Nothing else
-  confirms a fiber.
-- In both of those, a pass that an earlier release saved with no reference serves for any.
+  confirms them if it and the check before them passed against the same reference, and otherwise
+  rejects them. Nothing else confirms a fiber.
+- As an exception, a pass that an earlier release saved with no reference serves for any reference.
 - A grade is saved only if it's just what the lot's stored fibers come to, and none of them is waiting.
 
 **Sampling (3, 6, 8)**
@@ -205,25 +207,27 @@ it saves and finds.
 - A tuft goes behind the rest of its sack's when a message takes it to 100 fibers of down, and the
   others keep their order. No other message of fibers moves a tuft. Finding how much down it had
   before that message is only tested.
-- Sacks that are opened out of turn, and tufts beyond the same number from each (or a weighed lot's
-  sample), never move the mean or narrow the range. If a lot with those is final, it would have the
-  same grade without them, and if it's undecided, it would be so without them. They can still delay a
-  grade. Whoever samples still chooses when to stop.
+- Sacks that are opened out of turn never move the mean or narrow the range. Nor do a sack's extra
+  tufts, until the other sacks catch up. If a lot with those is final or undecided, it would have the
+  same outcome without them, though they can delay it. That the extra tufts are a sack's latest ones is
+  only tested. Whoever samples still chooses when to stop, and can move the mean by sending more fibers
+  under an earlier tuft's label.
 - The advice names a sack of the lot that needs what's asked for. New sacks are asked for in the order
   of the draw, and more tufts from a sack that has given the fewest, unless the lot is weighed. A sack
   is called hair only if it has shown more coarse fibers than down.
 
 **Weights (11 to 14)**
-- A lot is saved with the weights that it's opened with, or with none. No fiber is accepted for it
-  until then. It never gains or loses weights, and none changes once a fiber is stored for it.
-- A correction replaces just the weight that it names, and changes nothing else. It's refused, and
-  changes nothing, just if there's no such lot or sack, or else the lot has no weights, a stored fiber
-  or a saved grade.
+- A lot's weights are saved as it's opened, before any fiber can be accepted for it. It never gains or
+  loses weights, and none changes once a fiber is stored for it.
+- A correction replaces the weight that it names, and changes nothing else.
+- A correction gets `ERR missing` if there's no such lot or sack. Otherwise it gets `ERR fixed` if the
+  lot has no weights, has any fiber, or has a saved grade. A refused one changes nothing, and any other
+  is accepted.
 - A weighed lot is judged final only once every sack has two tufts. Until then, the verdict asks for
   the first in the draw that doesn't, and has no figures.
-- Its mean and range are worked out from what each sack owed by the last round that all have
-  completed, and from the weight that's saved for that sack's number. That the arithmetic counts each
-  sack by its share is only tested.
+- Its mean and range are worked out from each sack's saved weight, and from its sample: the tufts that
+  each sack owed by the last round that all have completed. That the arithmetic counts each sack by its
+  share is only tested.
 - Another tuft is asked of the first sack in the draw that's short of the next round.
 - Tufts beyond the sample decide nothing, as above. Once their round is complete, they count like any
   others (see the limits above).
@@ -234,9 +238,9 @@ it saves and finds.
 - A range holds its mean and 0.10 µm to each side, as far as 5 and 30 µm. Rounding takes nothing off
   the margin that the statistics gave, beyond a float's error. How large that margin should be is only
   tested.
-- A lot is undecided only if its range is within 0.40 µm, or every sack has given 100 tufts. For a
-  weighed lot, it's enough that round 100 is complete, and after that it's asked for another tuft only
-  if its sample alone fits a grade.
+- A lot is judged undecided only if its range is within 0.40 µm, or every sack has given 100 tufts. For
+  a weighed lot, it's enough that round 100 is complete. After that round, another tuft is asked for
+  only if the sample alone fits a grade.
 - A saved grade never changes. It's the only grade that's given out as final, and it's the answer to
   every later request for one.
 
@@ -248,8 +252,8 @@ it saves and finds.
   are finite. Otherwise that request would end with no verdict.
 
 ## What's only tested
-- Parsing, sign-in, the time limits and the wording of replies, and that a connection passes on the
-  right instrument, reference and lot.
+- Parsing, sign-in, the time limits and the wording of replies, and that a connection passes on each
+  request as it was sent, with the right instrument and reference.
 - That `next=` and the counts in the replies to FIBERS, CHECK and COUNT match what's stored.
 - That nothing is answered until it's on disk, and that fibers are counted once, a check is all or
   nothing, and a final grade and a corrected weight (15) are kept, through crashes, disk faults and
