@@ -59,3 +59,62 @@ proved" false. The tests caught all four. README.md now says that those parts ar
 - `Instrument.new` starts an instrument as passed, before any check.
 - `State.is_latest` accepts every earlier sign-in. The claims use it as their own definition.
 - `Sack.new` puts the newest tuft first, so that extra tufts move the mean.
+
+## 2027-01-09, of b278ee5
+**No bug found.** Gap 10 comes closest, since it goes against the wording of rule 6.
+
+### What was tried
+This looked where the review above didn't, again against the built server.
+- Four earlier releases, built from the history: 143 upgrades in random chains kept every count, sack,
+  message number and final grade. The three from before weights refuse weighed data, and leave it whole.
+- 50 kills, clean stops and spells of refused disk writes during six million messages, 11 of them in a
+  rewrite of the log. Nothing that was answered was lost or counted twice.
+- With the disk refusing writes, or memory full (1.2 million tufts in 64 MB), a write gets `ERR down`
+  and reads go on. Once the disk has room, writes work again with no restart.
+- A check of 10,000 tufts takes 0.07 s, and GRADE of the largest lot, measured by six instruments,
+  0.12 s. While one buyer sent 1,500 GRADEs at once, an instrument's check waited 0.02 s.
+- Half-closed and dropped connections, streams that trickle for over a minute, 600 silent strangers,
+  100 wrong tokens, and odd lists of tokens.
+- Lots of 300 and 1,000 sacks at 15.51 µm, varying normally by 1 to 1.5 µm. Of 3,320, 18 got a wrong
+  final grade (0.5%), as did 74 of 3,000 (2.5%) with an instrument at the edge of its tolerance. Both
+  are within README.md's figures. All but 320 were followed only as far as 120 sacks.
+
+### For the owner to decide
+These go on from the list above. Tufts again have 100 fibers of one width, unless it says otherwise.
+
+10. **Opening one more sack can turn a grade into undecided.** In `OPEN a 42`, follow the advice, with
+    each sack's first two tufts at 15.31 and its third at 15.29. After 30 sacks there's no more to
+    sample, and a check gives `FINAL grade=superfine … high=15.50 sacks=30 tufts=90`. But if two tufts
+    at 15.29 are taken from the 31st sack drawn before that check, it's
+    `UNDECIDED grades=superfine,first … high=15.51 sacks=31 tufts=62`, as the 30 third tufts stop
+    counting. One more tuft from that sack makes it final, but the server doesn't ask for it. Opening
+    the 32nd instead changes nothing. In simulated lots of 15.28 that had earned their grade, opening
+    the next sack left 11 of 410 undecided. It's listed as a gap since README.md says that a sack counts
+    once those before it do, and the lot stays open. Should the server ask that sack to catch up, or
+    should rule 6 allow this?
+11. **Any buyer can change another's weights unnoticed.** After `OPEN clip 6 6 8 35 40 40 25`, a second
+    buyer set sack 1 to 60, and sacks 4 and 5 to 13. The total was still `kg=154.00`, and the ticket's
+    `second` clip got `FINAL grade=first mean=15.90`. SACKS shows the new weights, but nothing records
+    that they changed, or who changed them.
+12. **The draw of a large lot with no weights can be used to hide sacks.** With 95 sacks at 15.25 and
+    five at 21.00, a lot is `first`. Opening it under new names until the first 30 missed those five
+    took four tries on average, and gave `superfine` 20 times in 20. OPEN also tells which sacks come
+    last. With the last 30 of 60 at 21.00 and the rest at 14.50, a `third` lot got
+    `FINAL grade=superfine`, even though a tuft from each coarse sack had been measured and confirmed.
+13. **Tufts just short of 100 fibers of down are ignored, however many there are.** Three sacks each gave
+    two tufts at 14.50, and ten with 99 fibers at 19.00 and one hair. That got
+    `FINAL grade=superfine mean=14.50`, though the down that was measured averages 18.24. An instrument
+    that stops at 100 fibers would lose every tuft that has a hair in this way.
+14. **A grade from an early release stands, with no warning.** The release at d3e593b called a lot of 100
+    `FINAL grade=superfine … sacks=3`, and today's repeats it. That's rule 7, but README.md doesn't tell
+    a buyer that such grades may be wrong, and no request lists them.
+15. **Fibers can be confirmed without their own instrument's pass.** `CHECK 8 14.503` got `ERR bad` for
+    its third decimal, so it rejected nothing, and `CHECK 8 16.00` then confirmed 600 fibers for a final
+    grade. And with `INSTRUMENTS=east:one-token,east:another-token`, the server starts with no warning,
+    and a check from the second device confirmed the first one's fibers.
+16. **`ERR repeat` can hide lost fibers.** An instrument that signed in again and reused number 2 for
+    another tuft got `ERR repeat`, which README.md says means that it was counted. It wasn't.
+17. **Two limits that the owner has accepted, and what they cost.** Of 120 lots at 15.70 µm, in 31 to 100
+    sacks, 60 were undecided, after hundreds of tufts or more. And in `OPEN v 2 40 1`, 100 tufts from
+    sack 1 (15.50 and 16.50 in turn) and three from sack 2 (16.00) are `FINAL grade=first`. With 97 more
+    from the 1 kg sack (13.00 and 19.00 in turn), it's `UNDECIDED grades=superfine,first,second`.
