@@ -1261,6 +1261,59 @@ test "an earlier release's weights can be corrected, unless their lot has been m
   })
 }
 
+// ## How many tufts a grade needs
+
+test "three sacks show no figures until they've given 30 tufts" {
+  with_instruments(() => {
+    draw = open_lot("buyer", "dorj", 3)
+    var number = 2
+    for tufts in [numbered(1, 2), numbered(3, 9)] {
+      measure(edit number, "dorj", draw, tufts, "14.50")
+      expect checked_grade(edit number, "dorj") == "OK SAMPLE sack={draw[0]} need=tuft"
+    }
+
+    measure(edit number, "dorj", draw, [10], "14.50")
+    expect checked_grade(edit number, "dorj")
+      == "OK FINAL grade=superfine mean=14.50 low=14.27 high=14.73 sacks=3 tufts=30 tuft_sd=0.00 sack_sd=0.00"
+  })
+}
+
+test "a lot with coarse pockets isn't graded from the fine tufts that came first" {
+  with_instruments(() => {
+    draw = open_lot("buyer", "dorj", 3)
+    var number = 2
+    for tuft in 1..=10 {
+      expect checked_grade(edit number, "dorj").starts_with("OK SAMPLE ")
+      measure(edit number, "dorj", draw, [tuft], if tuft % 5 == 0 { "21.00" } else { "14.50" })
+    }
+
+    expect checked_grade(edit number, "dorj")
+      == "OK SAMPLE sack={draw[0]} need=tuft mean=15.80 low=14.31 high=17.29 sacks=3 tufts=30 tuft_sd=2.74 sack_sd=0.00"
+  })
+}
+
+// The last release that graded from six tufts wrote these files. East's next message is 15.
+// - "read" and "unread" each have 3 sacks, with two checked tufts of 14.50 µm from each. Only the
+//   grade of "read" was read. The first sack drawn of "unread" is 1.
+// - Saraa opened "old 2 60 8".
+const six_tuft_data: List<(Str, [u8])> = [
+  ("data/state.0", six_tuft_0),
+  ("data/state.1", six_tuft_1),
+  ("data/state.end", six_tuft_end),
+]
+
+const six_tuft_0: [u8] = embed "../test/six-tuft-data/state.0"
+const six_tuft_1: [u8] = embed "../test/six-tuft-data/state.1"
+const six_tuft_end: [u8] = embed "../test/six-tuft-data/state.end"
+
+test "a grade that was saved from six tufts stands, and one that was never read needs 30" {
+  with_server(files: six_tuft_data, scenario: () => {
+    expect send("buyer", "GRADE read")
+      == "OK FINAL grade=superfine mean=14.50 low=13.80 high=15.20 sacks=3 tufts=6 tuft_sd=0.00 sack_sd=0.00"
+    expect send("buyer", "GRADE unread") == "OK SAMPLE sack=1 need=tuft"
+  })
+}
+
 // ## The server against a plain list of fibers
 
 type Sender = east | west
