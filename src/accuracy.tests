@@ -9,7 +9,14 @@ import ./samples
 import ./verdicts { Verdict }
 
 // How lots vary, in microns. `drift` is how far off the instrument reads, within its tolerance.
-data Herd { sacks: Size, between: F64, within: F64, drift: F64 = 0.0, weights: List<Weight> = [] }
+data Herd {
+  sacks: Size,
+  between: F64,
+  within: F64,
+  drift: F64 = 0.0,
+  weights: List<Weight> = [],
+  pockets: F64 = 0.0,  // the share of tufts that are 21 µm, whatever their sack's fineness
+}
 
 // The sack at this place in the draw, which has that number too.
 fn Herd.sack(self, place: Size, tufts: [Tally]) -> Sack {
@@ -31,6 +38,8 @@ fn make_lot(herd: Herd, fineness: F64, edit rng: random.Rng) -> List<F64> {
 }
 
 fn draw_tuft(herd: Herd, fineness: F64, edit rng: random.Rng) -> Tally {
+  if herd.pockets > 0.0 and rng.float() < herd.pockets { return samples.tuft(21) }
+
   width = fineness + herd.within * rng.normal() + herd.drift
   samples.tuft(Microns.from_float(width, :half_even) else panic("huge"))
 }
@@ -230,4 +239,21 @@ test "a weighed lot of even sacks never gets a wrong final grade, whatever they 
     total = mix.sum(it => it.0.units * it.1.units)
     expect given.grade == grades.grade_of(Microns.units(total.ceil_div(mix.sum(it => it.0.units))))
   }
+}
+
+// ## Coarse pockets
+
+// Each lot is `first`, though all but its pockets are superfine. Thirty tufts miss every pocket of
+// 1, 42 and 215 such lots in 1,000, on average.
+table Pockets | share: F64 | rest: F64 | most_wrong: Int {
+  fifth       | 0.20       | 14.50     | 20
+  tenth       | 0.10       | 15.00     | 70
+  twentieth   | 0.05       | 15.25     | 260
+}
+
+test "coarse pockets get a lot a wrong final grade about as seldom as 30 tufts miss them" {
+  set_time_limit(120s)
+  (kind, pockets) = (each(Herd { ..usual_herd, sacks: 3 }, sorted_clip), each(Pockets.all))
+  herd = Herd { ..kind, between: 0.0, within: 0.0, pockets: pockets.share }
+  expect grade_lots(1_000, herd, pockets.rest, :first).wrong <= pockets.most_wrong
 }

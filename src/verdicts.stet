@@ -86,11 +86,11 @@ pub fn judge(lot: [Sack], unchecked_by: [Text]) -> Verdict {
   claim if result.finding() is some(found) { estimates.allows_for_drift(found.range, found.mean) }
 
   // **Several sacks.** It rests on the first 30 sacks drawn or more, or all of a smaller lot, with
-  // two tufts from each and six in all.
+  // two tufts from each and 30 in all.
   claim if result is :final(given) {
     min(30, lot.size) <= given.finding.sacks <= lot.size
       and lot[..given.finding.sacks].all(sack => sack.tuft_means.size >= 2)
-      and lot[..given.finding.sacks].sum(sack => sack.tuft_means.size) >= 6
+      and lot[..given.finding.sacks].sum(sack => sack.tuft_means.size) >= given.finding.tufts >= 30
   }
 
   // A weighed lot's grade rests on every sack, however many there are.
@@ -99,13 +99,13 @@ pub fn judge(lot: [Sack], unchecked_by: [Text]) -> Verdict {
   // Until those sacks count, it only asks for one of them.
   claim if in_turn(lot).size < sacks_needed(lot) { result is :sample(_, :start | :down, none) }
 
-  // It always shows a range once each of those sacks has given its share of the six.
+  // It always shows a range once each of those sacks has given its share of the 30 tufts.
   claim (result.finding() is not none)
     == (in_turn(lot).size >= sacks_needed(lot)
-      and rounds.sample(in_turn(lot)).sum(taken => taken.tuft_means.size) >= 6)
+      and rounds.sample(in_turn(lot)).sum(taken => taken.tuft_means.size) >= 30)
   claim if not is_weighed(lot) and in_turn(lot).size >= min(30, lot.size) {
     (result.finding() is not none)
-      == every sack in in_turn(lot) { sack.tuft_means.size * in_turn(lot).size >= 6 }
+      == every sack in in_turn(lot) { sack.tuft_means.size * in_turn(lot).size >= 30 }
   }
 
   // **Picked sacks.** The mean is that of the completed rounds, from the sacks that were opened in
@@ -120,7 +120,7 @@ pub fn judge(lot: [Sack], unchecked_by: [Text]) -> Verdict {
   }
 
   // Sacks are started in the order of the draw. Once one has been skipped, it's asked for before
-  // more is taken from the others, provided that they've given six tufts.
+  // more is taken from the others, provided that they've given 30 tufts.
   claim if result is :sample(number, :start | :down, _) { number == lot[in_turn(lot).size].number }
   claim if result is :sample(_, :tuft, some(_)) {
     every sack in lot[in_turn(lot).size..] { sack.tuft_means.size < 2 }
