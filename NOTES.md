@@ -27,6 +27,7 @@
     go back to.
 14. A correction changes only the weight that it names, and never my lot's draw.
 15. Once I'm told that a weight is corrected, that isn't lost, even if the power fails.
+16. No lot gets a new final grade from under 30 tufts.
 
 ## Other rules
 - Every buyer can read every lot, and every instrument can measure for any lot.

@@ -21,7 +21,7 @@ on a network that you trust. In another bash, this grades a lot of three sacks:
     scope INSTRUMENT another-random-token
     scope CHECK 1 16.03
     n=2
-    for sack in 1 2 3; do for tuft in 1 2; do
+    for sack in 1 2 3; do for tuft in $(seq 10); do
       scope FIBERS $((n++)) bat-1 $sack $tuft $(seq 12 0.05 17.$sack) 68.4 '?'
     done; done
     scope CHECK $n 15.98
@@ -29,7 +29,7 @@ on a network that you trust. In another bash, this grades a lot of three sacks:
 
 The last reply is:
 
-    OK FINAL grade=superfine mean=14.60 low=13.90 high=15.30 sacks=3 tufts=6 tuft_sd=0.00 sack_sd=0.05
+    OK FINAL grade=superfine mean=14.60 low=14.37 high=14.83 sacks=3 tufts=30 tuft_sd=0.00 sack_sd=0.05
 
 To grade a lot by weight, give each sack's kilograms as you open it. In the same bash, this follows
 the advice for a lot whose two small sacks have the finest down:
@@ -46,7 +46,7 @@ the advice for a lot whose two small sacks have the finest down:
 
 The last reply is this, where the same sacks with no weights would be `first`:
 
-    OK FINAL grade=second mean=16.77 low=16.51 high=17.04 sacks=6 tufts=23 tuft_sd=0.00 sack_sd=1.29 kg=154.00
+    OK FINAL grade=second mean=16.77 low=16.54 high=17.01 sacks=6 tufts=30 tuft_sd=0.00 sack_sd=1.29 kg=154.00
 
 To correct a mistyped weight, send `WEIGH` with the lot, the sack and the right weight, **before any
 of the lot is measured.** Here 6 kg went in as 60:
@@ -80,9 +80,10 @@ The reply is the whole lot's new weight, to compare with the scale's total:
   Sacks and tufts are never assumed to vary by less than 0.25 µm.
 - **A lot of up to 30 sacks needs every sack to count,** and a larger one needs the first 30 drawn.
   Until then, the server asks for the first sack in the draw that doesn't count, and shows no figures.
-- **A grade is final** when the whole range fits it, those sacks and at least six tufts count, and no
-  fiber is waiting for a check. It's saved the first time that it's read, and fibers that come for the
-  lot after that are rejected.
+- **Every lot needs 30 tufts that count.** Until then, the server asks for more, and shows no figures.
+- **A grade is final** when the whole range fits it, those sacks and tufts count, and no fiber is
+  waiting for a check. It's saved the first time that it's read, and fibers that come for the lot after
+  that are rejected.
 
 | Grade | superfine | first | second | third | ungraded |
 |-|-|-|-|-|-|
@@ -99,18 +100,24 @@ A lot that's opened with weights differs in these ways.
   the heaviest sack's, rounded up, but at least 2 tufts and at most 100. The server asks for the first
   sack in the draw that's short of the next round.
 - **The sample** is what each sack owed by the last round that all have completed, from its earliest
-  tufts. It needs six tufts before any figures show. Tufts beyond it can only widen the range.
+  tufts. It needs 30 tufts before any figures show. Tufts beyond it can only widen the range.
 - **The fineness** is the mean of the sacks' means in the sample, each counted by its share of the
   lot's weight. In the range, each sack's error variance is multiplied by the square of that share.
 - **A lot that fits no grade** is undecided once its range is within 0.40 µm, or round 100 is complete.
   But if tufts beyond the sample are all that keep it from a grade, the rounds go on.
 
 ## Limits that a buyer needs to know
+- **Rare coarse pockets can still be missed,** and the lot then gets too fine a grade for good. Thirty
+  tufts miss pockets that are a fifth of a lot's tufts about one time in 800, a tenth one time in 24,
+  and a twentieth one time in five. A sample that finds just one or two can mislead too: of 1,000
+  simulated lots of three sacks with each of those shares, 6, 40 and 236 got a wrong final grade. The
+  30 are counted over the whole lot, so pockets in a single sack are missed far more often, even in a
+  heavy one. A sack may give as few as two tufts.
 - **A lot of over 30 sacks with no weights can still hide odd ones,** and so get a wrong final grade.
   In a lot of 100, the first 30 drawn miss a single odd sack seven times in ten. Weigh or split a lot
   whose sacks may differ.
 - **With no weights, sacks count equally,** so weigh a lot that has small sacks among large ones. A lot
-  of one or two sacks is graded from all of them, and still needs six tufts.
+  of one or two sacks is graded from all of them, and still needs 30 tufts.
 - **Weights are taken on trust, and include the hair.** So a sack with much hair counts for more than
   its share of the down. A lot that's opened with none can't be given any.
 - **Check the weights with SACKS before measuring.** One fiber from any sack fixes them all, even if
@@ -198,11 +205,11 @@ to be the saved grade. That its other answers match how the lot was judged is on
 - As an exception, a pass that an earlier release saved with no reference serves for any reference.
 - A grade is saved only if it's just what the lot's stored fibers come to, and none of them is waiting.
 
-**Sampling (3, 6, 8)**
+**Sampling (3, 6, 8, 16)**
 - A draw has each of the lot's sacks exactly once, and never changes. A lot is judged on all of its
   sacks in that order, and each tuft's counts and total width are those stored under its label.
 - A tuft counts as one, however many fibers it has. A lot is judged final only from the first 30 or
-  more sacks drawn (or all of a smaller lot), with two tufts from each and six in all. Until those
+  more sacks drawn (or all of a smaller lot), with two tufts from each and 30 in all. Until those
   sacks count, the verdict asks for the first that doesn't, and has no figures.
 - A tuft goes behind the rest of its sack's when a message takes it to 100 fibers of down, and the
   others keep their order. No other message of fibers moves a tuft. Finding how much down it had
@@ -270,6 +277,9 @@ to be the saved grade. That its other answers match how the lot was judged is on
   final grade, even from a cheat who chose how many sacks to open or which to go back to, and under 4%
   with an instrument at the edge of its tolerance. Those lots vary normally. Of simulated lots of up
   to 30 even sacks, in any mix of two widths, none got a wrong final grade.
+- How often coarse pockets get a lot a wrong final grade. The simulated pockets are 21.00 µm, among
+  tufts of 14.50 (a fifth), 15.00 (a tenth) or 15.25 (a twentieth), so that each lot is `first`. The
+  tests hold wrong grades to 2%, 7% and 26%, in three sacks and in the weighed clip above.
 - How often a weighed lot 0.01 µm from a boundary gets a wrong final grade. The table has 1,000
   simulated lots at 16.49 µm and 1,000 at 16.51 for each row, sampled as advised. Their sacks vary
   normally by 0.8 µm, and their tufts by 0.5 µm. Nearly all of the rest were undecided. A cheat who
@@ -277,11 +287,11 @@ to be the saved grade. That its other answers match how the lot was judged is on
 
   | Sacks, in kg | Wrong final grades | With an instrument at the edge of its tolerance |
   |-|-|-|
-  | 6, 8, 35, 40, 40 and 25 | 0 | 17 (0.85%) |
-  | ten of 12.5 | 1 (0.05%) | 16 (0.8%) |
+  | 6, 8, 35, 40, 40 and 25 | 0 | 12 (0.6%) |
+  | ten of 12.5 | 0 | 13 (0.65%) |
   | 161, and 39 of 1 | 2 (0.1%) | 25 (1.25%) |
-  | 50, 1 and 1 | 5 (0.25%) | 35 (1.75%) |
-  | 1,000 and 0.01 | 6 (0.3%) | 45 (2.25%) |
+  | 50, 1 and 1 | 0 | 29 (1.45%) |
+  | 1,000 and 0.01 | 1 (0.05%) | 35 (1.75%) |
 
   In the last two rows, one sack is nearly all the weight. The tests hold each side of each row under
   1%, and under 4% with that instrument.

@@ -373,11 +373,11 @@ test "the sacks are listed as they were drawn, and a tuft on two instruments is 
 // ## Grades
 
 const first_grade =
-  "OK FINAL grade=first mean=16.00 low=15.54 high=16.46 sacks=1 tufts=7 tuft_sd=0.00"
+  "OK FINAL grade=first mean=16.00 low=15.77 high=16.23 sacks=1 tufts=30 tuft_sd=0.00"
 
-// Has east measure seven tufts of "bat", which is enough for `first_grade`. Its next message is 9.
+// Has east measure 30 tufts of "bat", which is enough for `first_grade`. Its next message is 32.
 fn sample_bat() {
-  for tuft in 1..=7 {
+  for tuft in 1..=30 {
     reply = send("east", "FIBERS {tuft + 1} bat 1 {tuft} {widths("16")}")
     expect reply == "OK down=100 coarse=0 rejected=0"
   }
@@ -421,14 +421,15 @@ test "sacks that are opened out of turn count only once the one that was skipped
 test "a sack that's ahead of the others counts its earliest tufts" {
   with_instruments(() => {
     _ = open_lot("buyer", "dorj", 3)
+    var number = 2
+    measure(edit number, "dorj", [1, 2, 3], numbered(9, 17), "14")
     for sack in 1..=3 {
-      _ = send("east", "FIBERS {sack + 1} dorj {sack} 9 {widths("14")}")
       _ = send("west", "FIBERS {sack + 1} dorj {sack} 2 {widths("14")}")
     }
 
-    _ = send("east", "FIBERS 5 dorj 1 1 {widths("14.3")}")
+    measure(edit number, "dorj", [1], [1], "14.3")
     expect send("buyer", "GRADE dorj")
-      == "OK CHECK instruments=east,west mean=14.00 low=13.30 high=14.70 sacks=3 tufts=6 tuft_sd=0.00 sack_sd=0.00"
+      == "OK CHECK instruments=east,west mean=14.00 low=13.77 high=14.24 sacks=3 tufts=30 tuft_sd=0.00 sack_sd=0.00"
   })
 }
 
@@ -436,13 +437,14 @@ test "a sack that's ahead of the others counts its earliest tufts" {
 test "a verdict shows how much the sacks differ" {
   with_instruments(() => {
     _ = open_lot("buyer", "dorj", 3)
+    var number = 2
     for i, width in ["14", "15", "17"] {
       _ = send("west", "FIBERS {i + 2} dorj {i + 1} 1 {widths(width)}")
-      _ = send("east", "FIBERS {i + 2} dorj {i + 1} 2 {widths(width)}")
+      measure(edit number, "dorj", [i + 1], numbered(2, 10), width)
     }
 
     expect send("buyer", "GRADE dorj").ends_with(
-      " need=tuft mean=15.33 low=14.63 high=16.03 sacks=3 tufts=6 tuft_sd=0.00 sack_sd=1.53"
+      " need=tuft mean=15.33 low=15.10 high=15.56 sacks=3 tufts=30 tuft_sd=0.00 sack_sd=1.53"
     )
   })
 }
@@ -474,7 +476,7 @@ test "a lot on a boundary is told both grades, and can still be sampled" {
 test "after a failed check, the sack has to be sampled again" {
   with_instruments(() => {
     sample_bat()
-    expect send("east", "CHECK 9 16.40") == "OK failed rejected=700"
+    expect send("east", "CHECK 32 16.40") == "OK failed rejected=3000"
     expect send("buyer", "GRADE bat") == "OK SAMPLE sack=1 need=start"
   })
 }
@@ -484,7 +486,7 @@ test "a grade waits for every instrument that has measured the lot, and for no o
     sample_bat()
     _ = send("west", "FIBERS 2 bat 1 1 16")
     expect send("buyer", "GRADE bat").starts_with("OK CHECK instruments=east,west mean=")
-    _ = send("east", "CHECK 9 16")
+    _ = send("east", "CHECK 32 16")
     expect send("buyer", "GRADE bat").starts_with("OK CHECK instruments=west mean=")
     _ = send("west", "CHECK 3 16")
     expect send("buyer", "OPEN bat-2 1") == "OK draw=1"
@@ -495,11 +497,11 @@ test "a grade waits for every instrument that has measured the lot, and for no o
 
 test "the instruments that owe a check are listed by name" {
   with_instruments(() => {
-    for tuft in 1..=7 {
+    for tuft in 1..=30 {
       _ = send("west", "FIBERS {tuft + 1} bat 1 {tuft} {widths("16")}")
     }
 
-    _ = send("east", "FIBERS 2 bat 1 8 ?")
+    _ = send("east", "FIBERS 2 bat 1 31 ?")
     expect send("buyer", "GRADE bat").starts_with("OK CHECK instruments=east,west mean=")
   })
 }
@@ -507,9 +509,9 @@ test "the instruments that owe a check are listed by name" {
 test "fibers that arrive as a grade is read either hold it up or are rejected" {
   with_instruments(() => {
     sample_bat()
-    _ = send("east", "CHECK 9 16")
+    _ = send("east", "CHECK 32 16")
     (graded, counted) = simulate(only: [], () => {
-      tasks.all(() => send("buyer", "GRADE bat"), () => send("west", "FIBERS 2 bat 1 8 25"))
+      tasks.all(() => send("buyer", "GRADE bat"), () => send("west", "FIBERS 2 bat 1 31 25"))
     })
 
     if graded == first_grade {
@@ -525,7 +527,7 @@ test "fibers that arrive as a grade is read either hold it up or are rejected" {
 test "no buyer is told that a grade is final until it's on disk" {
   with_instruments(() => {
     sample_bat()
-    _ = send("east", "CHECK 9 16")
+    _ = send("east", "CHECK 32 16")
     sign_in_buyer("second")
     set_disk_fault(:slow(2s))
     for buyer in ["buyer", "second"] {
@@ -542,20 +544,20 @@ test "no buyer is told that a grade is final until it's on disk" {
 test "whatever fails, a grade that was called final stays final" {
   with_instruments(() => {
     sample_bat()
-    _ = send("east", "CHECK 9 16")
+    _ = send("east", "CHECK 32 16")
     told = simulate(() => send("buyer", "GRADE bat"))
     expect told == first_grade or told is "" | "ERR down"
 
     power_loss()
     start([])
     _ = sign_in_instrument("late", "east")
-    late = send("late", "FIBERS 10 bat 1 8 {widths("25")}")
+    late = send("late", "FIBERS 33 bat 1 31 {widths("25")}")
     if told == first_grade {
       expect late == "OK down=0 coarse=0 rejected=100"
-      _ = send("late", "CHECK 11 ?")
+      _ = send("late", "CHECK 34 ?")
       sign_in_buyer("after")
       expect send("after", "GRADE bat") == first_grade
-      expect send("after", "COUNT bat") == "OK down=700 coarse=0 rejected=100 unchecked=0"
+      expect send("after", "COUNT bat") == "OK down=3000 coarse=0 rejected=100 unchecked=0"
     }
   })
 }
@@ -585,13 +587,13 @@ test "a mixed lot isn't graded from the fine sacks that were drawn first" {
   with_instruments(() => {
     draw = open_lot("buyer", "dorj", 10)
     var number = 2
-    measure(edit number, "dorj", draw[..3], [1, 2], "14.00")
+    measure(edit number, "dorj", draw[..3], numbered(1, 10), "14.00")
     expect checked_grade(edit number, "dorj") == "OK SAMPLE sack={draw[3]} need=start"
 
-    measure(edit number, "dorj", draw[3..5], [1, 2], "14.00")
-    measure(edit number, "dorj", draw[5..], [1, 2], "22.00")
+    measure(edit number, "dorj", draw[3..5], [1, 2, 3], "14.00")
+    measure(edit number, "dorj", draw[5..], [1, 2, 3], "22.00")
     expect checked_grade(edit number, "dorj")
-      == "OK FINAL grade=third mean=18.00 low=17.72 high=18.28 sacks=10 tufts=20 tuft_sd=0.00 sack_sd=4.22"
+      == "OK FINAL grade=third mean=18.00 low=17.77 high=18.23 sacks=10 tufts=30 tuft_sd=0.00 sack_sd=4.22"
   })
 }
 
@@ -637,9 +639,9 @@ test "going back to the fine sacks with lower tuft numbers doesn't move the mean
   })
 }
 
-// The verdict on three sacks that each have two tufts of 14 µm, if sack 1 then has one of 22.
+// The verdict on three sacks that each have ten tufts of 15 µm, if sack 1 then has one of 22.
 fn with_coarse_tuft_last(draw: [Int]) -> Text {
-  found = "mean=14.00 low=6.57 high=23.20 sacks=3 tufts=6 tuft_sd=0.00 sack_sd=0.00"
+  found = "mean=15.00 low=14.31 high=16.11 sacks=3 tufts=30 tuft_sd=0.00 sack_sd=0.00"
   "OK SAMPLE sack={draw.filter(sack => sack != 1)[0]} need=tuft {found}"
 }
 
@@ -648,7 +650,7 @@ test "a tuft takes its place when its hundredth fiber of down arrives, from any 
     draw = open_lot("buyer", "dorj", 3)
     _ = send("east", "FIBERS 2 dorj 1 1 {widths("22.00", 99)}")
     var number = 3
-    measure(edit number, "dorj", draw, [2, 3], "14.00")
+    measure(edit number, "dorj", draw, numbered(2, 11), "15.00")
     _ = send("west", "FIBERS 2 dorj 1 1 22.00")
     expect send("west", "CHECK 3 16") == "OK passed confirmed=1"
     expect checked_grade(edit number, "dorj") == with_coarse_tuft_last(draw)
@@ -662,7 +664,7 @@ test "a tuft that a check rejects goes last when it's measured again" {
     expect send("east", "CHECK 3 17") == "OK failed rejected=100"
     expect send("east", "CHECK 4 16") == "OK passed confirmed=0"
     var number = 5
-    measure(edit number, "dorj", draw, [2, 3], "14.00")
+    measure(edit number, "dorj", draw, numbered(2, 11), "15.00")
     measure(edit number, "dorj", [1], [1], "22.00")
     expect checked_grade(edit number, "dorj") == with_coarse_tuft_last(draw)
   })
@@ -672,10 +674,10 @@ test "a tuft that two instruments fill at the same time goes last too" {
   with_instruments(() => {
     draw = open_lot("buyer", "dorj", 3)
     var number = 2
-    measure(edit number, "dorj", draw, [2, 3], "14.00")
+    measure(edit number, "dorj", draw, numbered(2, 11), "15.00")
     half = "dorj 1 1 {widths("22.00", 50)}"
     _ = simulate(only: [], () => {
-      tasks.all(() => send("east", "FIBERS 8 {half}"), () => send("west", "FIBERS 2 {half}"))
+      tasks.all(() => send("east", "FIBERS 32 {half}"), () => send("west", "FIBERS 2 {half}"))
     })
 
     expect send("buyer", "GRADE dorj") == with_coarse_tuft_last(draw)
@@ -686,7 +688,7 @@ test "whatever fails, a tuft's place is saved with its fibers" {
   with_instruments(() => {
     draw = open_lot("buyer", "dorj", 3)
     var number = 2
-    measure(edit number, "dorj", draw, [2, 3], "14.00")
+    measure(edit number, "dorj", draw, numbered(2, 11), "15.00")
     message = "FIBERS {number} dorj 1 1 {widths("22.00")}"
     _ = simulate(() => send("east", message))
 
@@ -720,13 +722,13 @@ test "a restart with another reference rejects nothing by itself" {
   with_instruments(() => {
     draw = open_lot("buyer", "dorj", 3)
     var number = 2
-    measure(edit number, "dorj", draw, [1, 2], "20.00")
+    measure(edit number, "dorj", draw, numbered(1, 10), "20.00")
 
     _ = restart("17.00")
     _ = restart("16.00")
-    expect send("east", "CHECK {number} 16.00") == "OK passed confirmed=600"
+    expect send("east", "CHECK {number} 16.00") == "OK passed confirmed=3000"
     expect send("buyer", "GRADE dorj")
-      == "OK FINAL grade=ungraded mean=20.00 low=19.30 high=20.70 sacks=3 tufts=6 tuft_sd=0.00 sack_sd=0.00"
+      == "OK FINAL grade=ungraded mean=20.00 low=19.77 high=20.23 sacks=3 tufts=30 tuft_sd=0.00 sack_sd=0.00"
   })
 }
 
@@ -740,7 +742,7 @@ test "a check that rejects a tuft for its reference takes its place away too" {
     _ = restart("16.00")
     expect send("east", "CHECK 4 16") == "OK passed confirmed=0 rejected=100"
     var number = 5
-    measure(edit number, "dorj", draw, [2, 3], "14.00")
+    measure(edit number, "dorj", draw, numbered(2, 11), "15.00")
     measure(edit number, "dorj", [1], [1], "22.00")
     expect checked_grade(edit number, "dorj") == with_coarse_tuft_last(draw)
   })
@@ -781,20 +783,21 @@ test "an earlier release's grades stand, and its open lots are judged the new wa
   })
 }
 
-test "its tufts keep the order of their numbers, ahead of any that count later" {
+test "its tufts stay ahead of any that count later" {
   with_earlier_data(() => {
-    expect send("buyer", "GRADE uneven") == with_coarse_tuft_last([1, 2, 3])
+    expect send("buyer", "GRADE uneven") == "OK SAMPLE sack=2 need=tuft"
 
-    // More fibers don't move tuft 5. Tuft 1 now counts, but after tuft 10.
+    // Tuft 1 now counts, but as sack 1's eleventh. More fibers don't move tuft 5.
     var number = 23
+    measure(edit number, "uneven", [1, 2, 3], numbered(11, 17), "14.00")
+    measure(edit number, "uneven", [1], [1], "30.00")
     measure(edit number, "uneven", [1], [5], "14.00")
-    measure(edit number, "uneven", [1], [1], "6.00")
-    expect checked_grade(edit number, "uneven").contains(" mean=14.00 ")
 
-    // This is the mean of 14, 14 and 22, and of six more of 14.
+    // This is the mean of one tuft of 22 and 29 of 14.
     measure(edit number, "uneven", [2, 3], [1], "14.00")
+    expect send("buyer", "GRADE uneven").contains(" mean=14.27 ")
     _ = restart()
-    expect checked_grade(edit number, "uneven").contains(" mean=14.89 ")
+    expect checked_grade(edit number, "uneven").contains(" mean=14.27 ")
   })
 }
 
@@ -850,7 +853,7 @@ test "a lot that was opened with no weights can't be given any" {
   with_instruments(() => {
     sample_bat()
     expect send("buyer", "OPEN bat 1 5") == "ERR exists"
-    _ = send("east", "CHECK 9 16")
+    _ = send("east", "CHECK 32 16")
     expect send("buyer", "GRADE bat") == first_grade
   })
 }
@@ -859,11 +862,11 @@ test "a sack's line and a verdict end with the weight, after all that they had" 
   with_instruments(() => {
     _ = open_lot("buyer", "dorj", 1, "7.5")
     var number = 2
-    measure(edit number, "dorj", [1], [1, 2, 3, 4, 5, 6, 7], "16")
+    measure(edit number, "dorj", [1], numbered(1, 30), "16")
     expect send("buyer", "SACKS dorj")
-      == "OK 1\nsack=1 tufts=7 down=700 coarse=0 rejected=0 mean=16.00 tuft_sd=0.00 fiber_sd=0.00 kg=7.50"
+      == "OK 1\nsack=1 tufts=30 down=3000 coarse=0 rejected=0 mean=16.00 tuft_sd=0.00 fiber_sd=0.00 kg=7.50"
     expect send("buyer", "GRADE dorj")
-      == "OK CHECK instruments=east mean=16.00 low=15.54 high=16.46 sacks=1 tufts=7 tuft_sd=0.00 kg=7.50"
+      == "OK CHECK instruments=east mean=16.00 low=15.77 high=16.23 sacks=1 tufts=30 tuft_sd=0.00 kg=7.50"
     expect checked_grade(edit number, "dorj") == "{first_grade} kg=7.50"
   })
 }
@@ -905,6 +908,7 @@ fn follow_advice(
   loop {
     verdict = checked_grade(edit number, lot)
     advice = verdict.strip_prefix("OK SAMPLE sack=") else return (given, verdict)
+    expect not verdict.contains(" mean=") or given.sum() >= 30
     sack = advice.cut(' ').0.to_int() else panic("a sack isn't a number")
     given[sack - 1] += 1
     measure(edit number, lot, [sack], [given[sack - 1]], width(sack, given[sack - 1]))
@@ -921,14 +925,14 @@ test "small sacks of fine down count only for their weight" {
   with_instruments(() => {
     _ = open_lot("buyer", "clip", 6, "6 8 35 40 40 25")
     var number = 2
-    graded = "OK FINAL grade=second mean=16.77 low=16.51 high=17.04 sacks=6 tufts=23 tuft_sd=0.00 sack_sd=1.29 kg=154.00"
-    expect follow_advice(edit number, "clip", 6, sorted_clip) == ([2, 2, 5, 5, 5, 4], graded)
+    graded = "OK FINAL grade=second mean=16.77 low=16.54 high=17.01 sacks=6 tufts=30 tuft_sd=0.00 sack_sd=1.29 kg=154.00"
+    expect follow_advice(edit number, "clip", 6, sorted_clip) == ([2, 2, 7, 7, 7, 5], graded)
     _ = restart()
     expect checked_grade(edit number, "clip") == graded
 
     _ = open_lot("buyer", "plain", 6)
     expect follow_advice(edit number, "plain", 6, sorted_clip).1
-      == "OK FINAL grade=first mean=16.17 low=15.88 high=16.45 sacks=6 tufts=18 tuft_sd=0.00 sack_sd=1.29"
+      == "OK FINAL grade=first mean=16.17 low=15.93 high=16.40 sacks=6 tufts=30 tuft_sd=0.00 sack_sd=1.29"
   })
 }
 
@@ -936,33 +940,34 @@ test "sacks of one weight count equally" {
   with_instruments(() => {
     draw = open_lot("buyer", "dorj", 10, "12.5 ".repeat(10))
     var number = 2
-    measure(edit number, "dorj", draw[..5], [1, 2], "14.00")
-    measure(edit number, "dorj", draw[5..], [1, 2], "22.00")
+    measure(edit number, "dorj", draw[..5], [1, 2, 3], "14.00")
+    measure(edit number, "dorj", draw[5..], [1, 2, 3], "22.00")
     expect checked_grade(edit number, "dorj")
-      == "OK FINAL grade=third mean=18.00 low=17.72 high=18.28 sacks=10 tufts=20 tuft_sd=0.00 sack_sd=4.22 kg=125.00"
+      == "OK FINAL grade=third mean=18.00 low=17.77 high=18.23 sacks=10 tufts=30 tuft_sd=0.00 sack_sd=4.22 kg=125.00"
   })
 }
 
 test "a heavier sack is asked for more tufts, round by round" {
   with_instruments(() => {
-    _ = open_lot("buyer", "pair", 2, "40 10")
+    draw = open_lot("buyer", "pair", 2, "40 10")
     var number = 2
-    measure(edit number, "pair", [1], [1, 2, 3], "17.00")
-    measure(edit number, "pair", [2], [1, 2], "14.00")
+    measure(edit number, "pair", [1], numbered(1, 23), "17.00")
+    measure(edit number, "pair", [2], numbered(1, 6), "14.00")
     expect checked_grade(edit number, "pair") == "OK SAMPLE sack=1 need=tuft"
 
+    // Both sacks are short of round 25.
     rest = "tuft_sd=0.00 sack_sd=2.12 kg=50.00"
-    measure(edit number, "pair", [1], [4], "17.00")
+    measure(edit number, "pair", [1], [24], "17.00")
     expect checked_grade(edit number, "pair")
-      == "OK SAMPLE sack=1 need=tuft mean=16.40 low=15.68 high=17.12 sacks=2 tufts=6 {rest}"
+      == "OK SAMPLE sack={draw[0]} need=tuft mean=16.40 low=16.17 high=16.63 sacks=2 tufts=30 {rest}"
 
-    measure(edit number, "pair", [1], numbered(5, 9), "17.00")
+    measure(edit number, "pair", [1], [25], "17.00")
     expect checked_grade(edit number, "pair")
-      == "OK SAMPLE sack=2 need=tuft mean=16.40 low=16.02 high=16.78 sacks=2 tufts=10 {rest}"
+      == "OK SAMPLE sack=2 need=tuft mean=16.40 low=16.17 high=16.63 sacks=2 tufts=30 {rest}"
 
-    measure(edit number, "pair", [2], [3], "14.00")
+    measure(edit number, "pair", [2], [7], "14.00")
     expect checked_grade(edit number, "pair")
-      == "OK SAMPLE sack=1 need=tuft mean=16.40 low=16.06 high=16.74 sacks=2 tufts=12 {rest}"
+      == "OK SAMPLE sack=1 need=tuft mean=16.40 low=16.17 high=16.63 sacks=2 tufts=32 {rest}"
   })
 }
 
@@ -970,11 +975,11 @@ test "going back to a light sack only widens the range" {
   with_instruments(() => {
     _ = open_lot("buyer", "back", 2, "40 10")
     var number = 2
-    measure(edit number, "back", [1], numbered(1, 8), "17.00")
-    measure(edit number, "back", [2], [1, 2], "14.00")
-    measure(edit number, "back", [2], numbered(3, 8), "12.00")
+    measure(edit number, "back", [1], numbered(1, 24), "17.00")
+    measure(edit number, "back", [2], numbered(1, 6), "14.00")
+    measure(edit number, "back", [2], numbered(7, 24), "12.00")
     expect checked_grade(edit number, "back")
-      == "OK SAMPLE sack=1 need=tuft mean=16.40 low=15.34 high=16.86 sacks=2 tufts=10 tuft_sd=0.00 sack_sd=2.12 kg=50.00"
+      == "OK SAMPLE sack=1 need=tuft mean=16.40 low=15.70 high=16.63 sacks=2 tufts=30 tuft_sd=0.00 sack_sd=2.12 kg=50.00"
   })
 }
 
@@ -1038,8 +1043,8 @@ test "a lot is sampled and graded by its corrected weight, which is then fixed" 
     expect send("buyer", "SACKS clip") == unmeasured(draw, "6.00 8.00 35.00 40.00 40.00 25.00")
 
     var number = 2
-    graded = "OK FINAL grade=second mean=16.77 low=16.51 high=17.04 sacks=6 tufts=23 tuft_sd=0.00 sack_sd=1.29 kg=154.00"
-    expect follow_advice(edit number, "clip", 6, sorted_clip) == ([2, 2, 5, 5, 5, 4], graded)
+    graded = "OK FINAL grade=second mean=16.77 low=16.54 high=17.01 sacks=6 tufts=30 tuft_sd=0.00 sack_sd=1.29 kg=154.00"
+    expect follow_advice(edit number, "clip", 6, sorted_clip) == ([2, 2, 7, 7, 7, 5], graded)
 
     listed = send("buyer", "SACKS clip")
     expect send("buyer", "WEIGH clip 1 60") == "ERR fixed"
@@ -1057,10 +1062,10 @@ test "a correction can make another sack the heaviest, and survives a restart" {
     expect send("buyer", "WEIGH clip-2 1 40") == "OK kg=50.00"
     _ = restart()
     var number = 2
-    measure(edit number, "clip-2", [1], numbered(1, 9), "17.00")
-    measure(edit number, "clip-2", [2], [1, 2], "14.00")
+    measure(edit number, "clip-2", [1], numbered(1, 25), "17.00")
+    measure(edit number, "clip-2", [2], numbered(1, 6), "14.00")
     expect checked_grade(edit number, "clip-2")
-      == "OK SAMPLE sack=2 need=tuft mean=16.40 low=16.02 high=16.78 sacks=2 tufts=10 tuft_sd=0.00 sack_sd=2.12 kg=50.00"
+      == "OK SAMPLE sack=2 need=tuft mean=16.40 low=16.17 high=16.63 sacks=2 tufts=30 tuft_sd=0.00 sack_sd=2.12 kg=50.00"
   })
 }
 
@@ -1120,8 +1125,8 @@ test "a buyer who has seen a lot's widths can't pick its grade by changing a wei
   with_instruments(() => {
     _ = open_lot("buyer", "clip", 6, "6 8 35 40 40 25")
     var number = 2
-    measure(edit number, "clip", [1, 2], numbered(1, 5), "14.50")
-    measure(edit number, "clip", [3, 4, 5, 6], numbered(1, 5), "17.00")
+    measure(edit number, "clip", [1, 2], numbered(1, 7), "14.50")
+    measure(edit number, "clip", [3, 4, 5, 6], numbered(1, 7), "17.00")
     expect send("buyer", "WEIGH clip 1 60") == "ERR fixed"
     expect checked_grade(edit number, "clip").starts_with("OK FINAL grade=second mean=16.77 ")
   })
@@ -1345,7 +1350,7 @@ data ModelFiber { sender: Sender, counts_as: Sent, is_unchecked: Bool, measured_
 
 // This begins as `sample_bat` leaves things.
 data Model {
-  fibers: List<ModelFiber> = List.filled(700, ModelFiber {
+  fibers: List<ModelFiber> = List.filled(3_000, ModelFiber {
     sender: :east,
     counts_as: :down,
     is_unchecked: true,
@@ -1353,7 +1358,7 @@ data Model {
   }),
   reference: Certified = :right,
   passed_against: [Certified?; 2] = [:right, :right],  // This is none after a failed check.
-  last_number: [Int; 2] = [8, 1],
+  last_number: [Int; 2] = [31, 1],
   is_final: Bool = false,
 }
 

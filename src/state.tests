@@ -51,17 +51,17 @@ test "a corrected lot is just as if it had been opened with the right weights" (
 
 const first_tuft: ReadingKey = ("bat", 1, 1, "east")
 
-// "bat" has been sampled enough and checked, but not yet graded. East's next message is 9.
+// "bat" has been sampled enough and checked, but not yet graded. East's next message is 33.
 fn sampled_state() -> State {
   var state = State {}
   _ = state.open_lot("bat", 1, 0)
   expect state.sign_in("east") == east
   _ = state.add_check(east, 1, 16, 16)
-  for tuft in 1..=6 {
+  for tuft in 1..=30 {
     _ = state.add_fibers(east, 1 + tuft, Label { lot: "bat", sack: 1, tuft }, [14; 100], 16)
   }
 
-  _ = state.add_check(east, 8, 16, 16)
+  _ = state.add_check(east, 32, 16, 16)
   state
 }
 
@@ -81,7 +81,7 @@ fn is_allowed_from(before: State, make_edit: fn(edit State) fails Refusal) -> Bo
 
 test "fibers can't be lost or made up" {
   expect is_allowed(state => {
-    _ = state.add_fibers(east, 9, Label { lot: "bat", sack: 1, tuft: 1 }, [15], 16)
+    _ = state.add_fibers(east, 33, Label { lot: "bat", sack: 1, tuft: 1 }, [15], 16)
   })
 
   expect not is_allowed(state => {
@@ -118,7 +118,7 @@ test "a grade can't be saved while any fiber is waiting for a check" {
   var before = sampled_state()
   :final(earned) = before.judge("bat") else panic("the lot was sampled enough")
   width: Microns? = each(some(Microns.units(1_400)), some(Microns.units(7_000)), none)
-  _ = before.add_fibers(east, 9, Label { lot: "bat", sack: 1, tuft: 7 }, [width], 16)
+  _ = before.add_fibers(east, 33, Label { lot: "bat", sack: 1, tuft: 31 }, [width], 16)
   expect not is_allowed_from(before, state => state.finals.put("bat", earned))
 }
 
@@ -159,11 +159,11 @@ test "a lot's weights can be changed until its first fiber, and not along with i
   changed = Lot { ..lot, weights: others[each(0..2)] }
   expect is_allowed_from(before, state => state.lots.put("dorj", changed))
   expect not is_allowed_from(before, state => {
-    _ = state.add_fibers(east, 9, label, [none], 16)
+    _ = state.add_fibers(east, 33, label, [none], 16)
     state.lots.put("dorj", changed)
   })
 
-  _ = before.add_fibers(east, 9, label, [none], 16)
+  _ = before.add_fibers(east, 33, label, [none], 16)
   expect not is_allowed_from(before, state => state.lots.put("dorj", changed))
 }
 
@@ -181,11 +181,11 @@ test "down can't be added by an instrument that hasn't passed, or skip the check
 
 test "down can't be confirmed by a pass against another reference than the one before it" {
   var before = sampled_state()
-  _ = before.add_fibers(east, 9, Label { lot: "bat", sack: 1, tuft: 1 }, [15], 16)
+  _ = before.add_fibers(east, 33, Label { lot: "bat", sack: 1, tuft: 1 }, [15], 16)
   reference: Reference = each(16, 16.01, 17)
   expect (reference == 16) == is_allowed_from(before, state => {
     var instrument = state.instrument("east")
-    instrument.take_message(10)
+    instrument.take_message(34)
     instrument.record_check(reference, reference)
     state.instruments.put("east", instrument)
     _ = state.readings.update(first_tuft, reading => reading.settle(true))
@@ -216,14 +216,14 @@ test "an instrument's numbers can't start again" {
 test "fibers can't be counted without using up a number" {
   expect not is_allowed(state => {
     unchanged = state.instrument("east")
-    _ = state.add_fibers(east, 9, Label { lot: "bat", sack: 1, tuft: 1 }, [15], 16)
+    _ = state.add_fibers(east, 33, Label { lot: "bat", sack: 1, tuft: 1 }, [15], 16)
     state.instruments.put("east", unchanged)
   })
 }
 
 // ## Histories of a lot of three sacks
 
-// Each sack has six tufts, which are told apart by their widths. The steps only touch four.
+// Each sack has 14 tufts, which are told apart by their widths. The steps only touch four.
 type Sender = east | west
 type SmallSack = Int where 1 <= it <= 3
 type SomeTuft = Int where 0 <= it <= 3
@@ -241,7 +241,7 @@ type Step =
   | hair(SmallSack, SomeTuft)
   | check(Sender, Bool)
 
-fn width_of(tuft: Int) -> Microns { Microns.units(1_400 + 150 * tuft) }
+fn width_of(tuft: Int) -> Microns { Microns.units(1_400 + 100 * tuft) }
 
 // A State, and the numbers that the operator gives to each sack's tufts.
 data Bench { state: State, numbers: List<List<TuftNumber>> }
@@ -293,10 +293,10 @@ test "how tufts are numbered never changes a verdict" (steps: List<Step>, one: u
     expect benches[0].state.judge("bat") == benches[1].state.judge("bat")
   }
 
-  // The last two tufts of each sack see to it that the verdict has figures.
+  // The last ten tufts of each sack see to it that the verdict has figures.
   for edit bench in benches {
     for sack in 1..=3 {
-      for tuft in 4..6 { bench.send(:east, sack, tuft, width_of(tuft), 100) }
+      for tuft in 4..14 { bench.send(:east, sack, tuft, width_of(tuft), 100) }
     }
   }
 

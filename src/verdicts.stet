@@ -8,10 +8,12 @@ import ./rounds { Round }
 import ./sacks { Kilograms, Sack }
 
 // A few sacks that agree say little about a lot that mixes fine ones with coarse. A lot with fewer
-// sacks than this needs all of them sampled, and just as many tufts. So does any weighed lot, since
-// one unopened sack could outweigh the rest.
+// sacks than this needs all of them sampled. So does any weighed lot, since one unopened sack could
+// outweigh the rest.
 const min_sacks = 30
-const min_tufts = 6
+
+// Nor do a few tufts that agree say much about a lot with coarse pockets, however few its sacks.
+const min_tufts = 30
 
 // Half of a range this narrow is the instruments' tolerance, so more sampling would do little.
 const narrowest_useful_range: Microns = 0.40
@@ -187,6 +189,11 @@ pub fn judge(lot: [Sack], unchecked_by: [Text]) -> Verdict {
   behind = drawn[progress.behind]
   sample = rounds.sample(drawn)
   tufts = sample.sum(taken => taken.tuft_means.size)
+  prove if weight is none {
+    every taken in sample { taken.tuft_means.size == behind.tufts() }
+  }
+
+  prove if weight is none { tufts == behind.tufts() * drawn.size }
   if tufts < min_tufts { return :sample(behind.number, :tuft, none) }
 
   // What was picked by hand can widen the range, but it can't narrow it or move the mean.

@@ -8,46 +8,51 @@ fn lot_of(size: SackNumber, opened: [Sack]) -> List<Sack> {
   lot
 }
 
-// The first `count` sacks, with two tufts each that are all alike.
-fn even_sacks(count: Size, width: Microns) -> List<Sack> {
-  List.filled_by(count, i => sack(i + 1, [width, width]))
+fn tufts_at(width: Microns, count: Size) -> List<Microns> { List<Microns>.filled(count, width) }
+
+// The first `count` sacks, whose tufts are all alike.
+fn even_sacks(count: Size, width: Microns, tufts_each: Size = 2) -> List<Sack> {
+  List.filled_by(count, i => sack(i + 1, tufts_at(width, tufts_each)))
 }
 
 test "thousands of fibers from one tuft, or many tufts from one sack, grade nothing" {
   expect judge(lot_of(5, [Sack(1, [tuft(13, 10_000)])]), []) == :sample(1, :start, none)
   many_tufts = sack(1, List<Microns>.filled(100, 13))
   expect judge(lot_of(5, [many_tufts]), []) == :sample(2, :start, none)
-  expect judge(lot_of(5, even_sacks(2, 13)), []) == :sample(3, :start, none)
-  expect judge(even_sacks(5, 13), []) is :final(FinalGrade { grade: :superfine, .. })
+  expect judge(lot_of(5, even_sacks(2, 13, 15)), []) == :sample(3, :start, none)
+  expect judge(even_sacks(5, 13, 6), []) is :final(FinalGrade { grade: :superfine, .. })
 }
 
 test "a lot needs all of its sacks, or the first 30 drawn" {
   (size, needed) = each((3, 3), (4, 4), (29, 29), (30, 30), (31, 30), (1_000, 30))
-  expect judge(lot_of(size, even_sacks(needed - 1, 13)), []) == :sample(needed, :start, none)
-  expect judge(lot_of(size, even_sacks(needed, 13)), []) is :final(_)
+  tufts_each = max(2, 30.ceil_div(needed))
+  expect judge(lot_of(size, even_sacks(needed - 1, 13, tufts_each)), [])
+    == :sample(needed, :start, none)
+  expect judge(lot_of(size, even_sacks(needed, 13, tufts_each)), []) is :final(_)
 }
 
-test "a lot of one or two sacks needs all of them, and six tufts" {
-  expect judge([sack(1, [13, 13, 13, 13, 13])], []) == :sample(1, :tuft, none)
-  expect judge([sack(1, [13, 13, 13, 13, 13, 13])], []) is :final(_)
-  expect judge(lot_of(2, [sack(1, [13, 13, 13, 13, 13, 13])]), []) == :sample(2, :start, none)
-  expect judge([sack(1, [13, 13, 13]), sack(2, [13, 13])], []) == :sample(2, :tuft, none)
+test "a lot of one or two sacks needs all of them, and 30 tufts" {
+  expect judge(even_sacks(1, 13, 29), []) == :sample(1, :tuft, none)
+  expect judge(even_sacks(1, 13, 30), []) is :final(_)
+  expect judge(lot_of(2, even_sacks(1, 13, 30)), []) == :sample(2, :start, none)
+  expect judge([sack(1, tufts_at(13, 15)), sack(2, tufts_at(13, 14))], [])
+    == :sample(2, :tuft, none)
 }
 
 test "a grade waits for the instruments' checks, but advice doesn't" {
-  expect judge(even_sacks(3, 13), ["east"]) is :check(["east"], _)
+  expect judge(even_sacks(3, 13, 10), ["east"]) is :check(["east"], _)
   expect judge(lot_of(100, even_sacks(30, 16.4)), ["east"]) is :sample(31, :start, some(_))
 }
 
 test "when the sacks disagree it opens another, and when tufts do it takes more of those" {
   uneven_lot = [sack(1, [11, 11]), sack(2, [21, 21])] + even_sacks(30, 16)[2..]
   expect judge(lot_of(100, uneven_lot), []) is :sample(31, :start, some(_))
-  uneven_sack = [sack(1, [16, 16]), sack(2, [15, 17]), sack(3, [16, 16])]
-  expect judge(uneven_sack, []) is :sample(1, :tuft, _)
+  uneven_sack = [sack(1, [16, 16]), sack(2, [12, 20])] + even_sacks(15, 16)[2..]
+  expect judge(uneven_sack, []) is :sample(1, :tuft, some(_))
 }
 
 test "sacks that were picked by hand can't make a grade" {
-  expect judge([Sack(9, [])] + even_sacks(8, 13), []) == :sample(9, :start, none)
+  expect judge([Sack(9, [])] + even_sacks(8, 13, 4), []) == :sample(9, :start, none)
 }
 
 test "a sack that was picked by hand holds up a grade that it casts doubt on" {
@@ -103,31 +108,32 @@ test "going back to just the sacks that looked fine can't get a lot a coarser gr
 }
 
 test "more tufts are asked of each sack in turn, and count once all have given one" {
-  var lot = even_sacks(3, 16)
+  var lot = even_sacks(3, 16.28, 10)
   for i in 0..3 {
     expect judge(lot, []) is :sample(asked, :tuft, some(so_far))
       and asked == i + 1
-      and so_far.tufts == 6
-    lot[i] = sack(i + 1, [16, 16, 16])
+      and so_far.tufts == 30
+    lot[i] = sack(i + 1, tufts_at(16.28, 11))
   }
 
-  expect judge(lot, []) is :final(given) and given.finding.tufts == 9
+  expect judge(lot, []) is :final(given) and given.finding.tufts == 33
 }
 
 test "a tuft that was taken out of turn holds up a grade that it casts doubt on" {
-  expect judge([sack(1, [14, 14, 14])] + even_sacks(3, 14)[1..], []) is :final(_)
-  expect judge([sack(1, [14, 14, 22])] + even_sacks(3, 14)[1..], [])
-      is :sample(2, :tuft, some(so_far))
-    and so_far.mean == 14
+  others = even_sacks(3, 15, 10)[1..]
+  expect judge([sack(1, tufts_at(15, 11))] + others, []) is :final(_)
+  expect judge([sack(1, tufts_at(15, 10) + [22])] + others, []) is :sample(2, :tuft, some(so_far))
+    and so_far.mean == 15
 }
 
-test "a lot of two sacks needs three tufts from each" {
-  expect judge([sack(1, [13, 13, 13, 13]), sack(2, [13, 13])], []) == :sample(2, :tuft, none)
-  expect judge([sack(1, [13, 13, 13]), sack(2, [13, 13, 13])], []) is :final(_)
+test "a lot of two sacks needs 15 tufts from each" {
+  expect judge([sack(1, tufts_at(13, 16)), sack(2, tufts_at(13, 14))], [])
+    == :sample(2, :tuft, none)
+  expect judge(even_sacks(2, 13, 15), []) is :final(_)
 }
 
 test "a lot on a boundary is undecided once its range is narrow" {
-  expect judge(even_sacks(10, 16.50), []) is :sample(_, :tuft, _)
+  expect judge(even_sacks(10, 16.50, 3), []) is :sample(_, :tuft, some(_))
   expect judge(even_sacks(30, 16.50), ["east"]) is :check(["east"], _)
   expect judge(even_sacks(30, 16.50), []) is :undecided(finding)
     and finding.range == Range { low: 16.31, high: 16.69 }
@@ -161,14 +167,20 @@ type DownWidth = Microns where 5 <= it <= 30
 type SackWidths = List<DownWidth> where it.size <= 4
 type LotWidths = List<SackWidths> where 1 <= it.size <= 6
 
+// A small lot has figures only once its few widths have been repeated.
+type Repeats = Size where 1 <= it <= 25
+
+fn repeated(widths: [DownWidth], times: Size) -> List<Microns> {
+  List<Microns>.filled_by(widths.size * times, i => widths[i % widths.size])
+}
+
 test "any sample gets a verdict, whose advice can be followed and whose range holds its mean" (
   widths: LotWidths,
+  times: Repeats,
   is_large: Bool,
 ) {
   var lot = even_sacks(if is_large { 29 } else { 0 }, 16)
-  for taken in widths {
-    lot.push(Sack(lot.size + 1, taken.map(width => tuft(width))))
-  }
+  for taken in widths { lot.push(sack(lot.size + 1, repeated(taken, times))) }
 
   finding = match judge(lot, []) {
     :sample(number, need, so_far) => {
@@ -184,8 +196,6 @@ test "any sample gets a verdict, whose advice can be followed and whose range ho
 
 // ## Weighed lots
 
-fn tufts_at(width: Microns, count: Size) -> List<Microns> { List<Microns>.filled(count, width) }
-
 test "a weighed lot needs every sack, however many there are" {
   size = each(31, 1_000)
   light = List.filled_by(size - 1, i => sack(i + 1, [14, 14], 0.01))
@@ -199,8 +209,8 @@ test "a weighed lot needs every sack, however many there are" {
     and given.finding.sacks == size
 }
 
-test "six tufts show no figures unless they're all in the sample" {
-  expect judge([sack(1, tufts_at(14, 9), 10), sack(2, tufts_at(17, 3), 40)], [])
+test "30 tufts show no figures unless they're all in the sample" {
+  expect judge([sack(1, tufts_at(14, 30), 10), sack(2, tufts_at(17, 23), 40)], [])
     == :sample(2, :tuft, none)
 }
 
@@ -229,10 +239,14 @@ test "after round 100, the rounds go on only while extra tufts are all that hold
   expect judge([heavy, asked, picked], []) is :undecided(found) and found.tufts == 106
 }
 
-test "sacks of one weight are judged as they are with none" (widths: LotWidths, weight: Weight) {
-  plain = judge(List.filled_by(widths.size, i => sack(i + 1, widths[i].map(it => it))), [])
+test "sacks of one weight are judged as they are with none" (
+  widths: LotWidths,
+  times: Repeats,
+  weight: Weight,
+) {
+  plain = judge(List.filled_by(widths.size, i => sack(i + 1, repeated(widths[i], times))), [])
   weighed =
-    judge(List.filled_by(widths.size, i => sack(i + 1, widths[i].map(it => it), weight)), [])
+    judge(List.filled_by(widths.size, i => sack(i + 1, repeated(widths[i], times), weight)), [])
   expect weighed == match plain {
     :sample(number, need, so_far) =>
       Verdict.sample(number, need, so_far.map(found => with_weight(found, weight)))
@@ -253,13 +267,13 @@ test "whatever its sacks weigh, a lot's range holds the weighted mean of all its
 ) {
   var lot = List<Sack>(), total = 0.0
   for (weight, first, second, rest) in given {
-    widths: List<Microns> = [first, second] + rest.map(it => it)
+    widths = repeated([first, second] + rest, 15)
     lot.push(sack(lot.size + 1, widths, weight))
     total += F64(weight) * widths.sum(width => F64(width)) / F64(widths.size)
   }
 
   finding = match judge(lot, []) {
-    :sample(_, _, so_far) => so_far else return
+    :sample(_, _, so_far) => so_far else panic("every sack gave 30 tufts or more")
     :final(graded) => graded.finding
     :undecided(found) | :check(_, found) => found
   }
