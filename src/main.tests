@@ -1319,6 +1319,64 @@ test "a grade that was saved from six tufts stands, and one that was never read 
   })
 }
 
+// ## Tufts that are short of counting
+
+test "tufts that are one fiber short have to be finished, by the draw and then by number" {
+  with_instruments(() => {
+    draw = open_lot("buyer", "dorj", 3)
+    var number = 2
+    measure(edit number, "dorj", draw, numbered(1, 10), "14.50")
+    for sack in 1..=3 {
+      for tuft in reverse 11..=20 {
+        _ = send("east", "FIBERS {number} dorj {sack} {tuft} {widths("19.00", 99)} 60.00")
+        number += 1
+      }
+    }
+
+    for sack in draw {
+      for tuft in 11..=20 {
+        expect checked_grade(edit number, "dorj") == "OK SAMPLE sack={sack} need=finish tuft={tuft}"
+        _ = send("east", "FIBERS {number} dorj {sack} {tuft} 19.00")
+        number += 1
+      }
+    }
+
+    expect checked_grade(edit number, "dorj")
+      == "OK SAMPLE sack={draw[0]} need=tuft mean=16.75 low=15.83 high=17.67 sacks=3 tufts=60 tuft_sd=2.31 sack_sd=0.00"
+  })
+}
+
+test "a tuft is unfinished from its 50th fiber of down, from any instrument, until that's rejected" {
+  with_instruments(() => {
+    draw = open_lot("buyer", "dorj", 3, each("", "5 6 7"))
+    _ = send("east", "FIBERS 2 dorj {draw[2]} 7 {widths("14.50", 49)}")
+    var number = 3
+    expect checked_grade(edit number, "dorj") == "OK SAMPLE sack={draw[0]} need=start"
+
+    _ = send("west", "FIBERS 2 dorj {draw[2]} 7 14.50")
+    expect checked_grade(edit number, "dorj") == "OK SAMPLE sack={draw[2]} need=finish tuft=7"
+    _ = restart()
+    expect checked_grade(edit number, "dorj") == "OK SAMPLE sack={draw[2]} need=finish tuft=7"
+
+    expect send("west", "CHECK 3 17") == "OK failed rejected=1"
+    expect checked_grade(edit number, "dorj") == "OK SAMPLE sack={draw[0]} need=start"
+  })
+}
+
+test "half a tuft that arrives as a grade is read either has to be finished or is rejected" {
+  with_instruments(() => {
+    sample_bat()
+    _ = send("east", "CHECK 32 16")
+    half = "FIBERS 2 bat 1 31 {widths("25", 50)}"
+    replies = simulate(only: [], () => {
+      tasks.all(() => send("buyer", "GRADE bat"), () => send("west", half))
+    })
+
+    expect replies == (first_grade, "OK down=0 coarse=0 rejected=50")
+      or replies == ("OK SAMPLE sack=1 need=finish tuft=31", "OK down=50 coarse=0 rejected=0")
+  })
+}
+
 // ## The server against a plain list of fibers
 
 type Sender = east | west
