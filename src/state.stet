@@ -455,6 +455,14 @@ fn verdict_on(readings: Readings, orders: TuftOrders, name: LotName, lot: Lot) -
     }
   }
 
+  // **No tuft left out.** There's no grade, nor any figure, while any sack has a tuft with 50
+  // fibers of down that doesn't count.
+  claim if result.finding() is not none {
+    every sack in lot.draw {
+      every _, tuft in tufts_of(readings, name, sack) { tuft.down < 50 or tuft.down >= 100 }
+    }
+  }
+
   verdicts.judge(sacks_in(readings, orders, name, lot), unchecked_by(readings, name))
 }
 

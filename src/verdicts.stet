@@ -48,7 +48,7 @@ pub type Verdict =
   | undecided(Finding)  // The range crosses a boundary, and more sampling won't help much.
 
 // What the verdict shows of the lot, if it has been sampled enough to show anything.
-spec fn Verdict.finding(self) -> Finding? {
+pub spec fn Verdict.finding(self) -> Finding? {
   match self {
     :final(given) => given.finding
     :sample(_, _, so_far) => so_far
