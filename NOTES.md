@@ -18,7 +18,7 @@
    open or to go back to.
 7. Once I'm told that a grade is final, it never changes.
 8. No lot gets a new final grade until all of its sacks count, or the first 30 drawn.
-9. How my tufts are numbered never changes a verdict.
+9. How my tufts are numbered never changes a verdict, apart from which tuft it says to finish.
 10. No fiber is confirmed unless its instrument passed against the same reference before and after
     measuring it.
 11. My weighed lot gets no final grade until every sack counts, and each counts by its weight.
@@ -27,7 +27,7 @@
     go back to.
 14. A correction changes only the weight that it names, and never my lot's draw.
 15. Once I'm told that a weight is corrected, that isn't lost, even if the power fails.
-16. No lot gets a new final grade from under 30 tufts.
+16. No lot gets a new final grade from under 30 tufts, or while a tuft is unfinished.
 
 ## Other rules
 - Every buyer can read every lot, and every instrument can measure for any lot.

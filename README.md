@@ -67,6 +67,9 @@ The reply is the whole lot's new weight, to compare with the scale's total:
   rejects those that were waiting. The restart alone rejects nothing, and confirmed fibers stay so.
 - **A tuft** counts once it has 100 fibers of down, and then as one observation, however many more it
   has. **A sack** counts once two of its tufts do. The lot's fineness is the mean of its sacks' means.
+- **A tuft with 50 to 99 fibers of down has to be finished,** whether those are checked or waiting,
+  over all instruments. Until the lot's grade is saved, the server asks for that before anything else,
+  even in a sack that's ahead of its turn.
 - **The server draws the order** of the sacks at random. A sack that's sampled ahead of its turn can
   widen the range, but doesn't otherwise count until all the sacks before it do. If that's all that
   keeps a lot from a grade, the server asks for the sack that was skipped.
@@ -113,6 +116,8 @@ A lot that's opened with weights differs in these ways.
   simulated lots of three sacks with each of those shares, 6, 40 and 236 got a wrong final grade. The
   30 are counted over the whole lot, so pockets in a single sack are missed far more often, even in a
   heavy one. A sack may give as few as two tufts.
+- **A tuft with under 50 fibers of down is still ignored,** however many such tufts there are. Only
+  COUNT and SACKS show their fibers. So measure each tuft until it has 100 of down, not counting hair.
 - **A lot of over 30 sacks with no weights can still hide odd ones,** and so get a wrong final grade.
   In a lot of 100, the first 30 drawn miss a single odd sack seven times in ten. Weigh or split a lot
   whose sacks may differ.
@@ -156,13 +161,14 @@ instrument.
 |-|-|
 | `FINAL grade=` | This is the grade, for good. |
 | `SAMPLE sack= need=` | Sample this sack next. It needs its first two tufts (`start`) or one more (`tuft`). With `down`, it has shown mostly hair, and may have to be left out of a new lot. |
+| `SAMPLE sack= need=finish tuft=` | Send more of this tuft, which has 50 to 99 fibers of down. It's the lowest-numbered such tuft of the first sack in the draw that has one. This comes ahead of any verdict but a saved grade, and has no figures. |
 | `CHECK instruments=` | There's no more to sample, but these instruments have to send a check. |
 | `UNDECIDED grades=` | The range crosses a boundary, though it's within 0.40 µm or every sack has given 100 tufts (in a weighed lot, round 100 is complete). The lot stays open. |
 
-Once enough sacks and tufts count, each verdict ends with `mean= low= high= sacks= tufts=`, the
-standard deviation of tufts within a sack (`tuft_sd=`), and that of the sacks' means (`sack_sd=`) if
-the lot has more than one. Those two are found without weights. A weighed lot's verdict then ends with
-`kg=`, the weight of the whole lot.
+Once enough sacks and tufts count, each verdict but `need=finish` ends with
+`mean= low= high= sacks= tufts=`, the standard deviation of tufts within a sack (`tuft_sd=`), and that
+of the sacks' means (`sack_sd=`) if the lot has more than one. Those two are found without weights. A
+weighed lot's verdict then ends with `kg=`, the weight of the whole lot.
 
 | An instrument sends | The reply is `OK` and |
 |-|-|
@@ -208,6 +214,9 @@ to be the saved grade. That its other answers match how the lot was judged is on
 **Sampling (3, 6, 8, 16)**
 - A draw has each of the lot's sacks exactly once, and never changes. A lot is judged on all of its
   sacks in that order, and each tuft's counts and total width are those stored under its label.
+- While any sack has a stored tuft with 50 to 99 fibers of down, the lot gets no new grade and no
+  figures. The verdict asks for the lowest-numbered such tuft of the first such sack in the draw. What's
+  said below of other advice holds once there's no such tuft.
 - A tuft counts as one, however many fibers it has. A lot is judged final only from the first 30 or
   more sacks drawn (or all of a smaller lot), with two tufts from each and 30 in all. Until those
   sacks count, the verdict asks for the first that doesn't, and has no figures.
@@ -269,7 +278,7 @@ to be the saved grade. That its other answers match how the lot was judged is on
 - That `kg=` adds up the lot's weights, and `tufts=` its sample.
 - Whether a new sack or another tuft is asked for, and that following the advice ends in a verdict.
 - That the tufts that count are a sack's earliest ones, that their order survives a restart, and that
-  no numbering of them changes a verdict (9).
+  no numbering of them changes more of a verdict than the tuft that it names (9).
 - That an earlier release's data opens, is judged as NOTES.md says, and can have its weights corrected.
 - The means, deviations and margins, so it isn't proved that the range holds the true fineness. The t
   table is checked against the distribution itself. Asking after every tuft gives a misleading sample

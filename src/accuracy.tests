@@ -20,7 +20,7 @@ data Herd {
 
 // The sack at this place in the draw, which has that number too.
 fn Herd.sack(self, place: Size, tufts: [Tally]) -> Sack {
-  Sack(place + 1, tufts, @weights.get(place))
+  samples.sack_of(place + 1, tufts, @weights.get(place))
 }
 
 // Returns each sack's true fineness. Their mean, by weight, is exactly `fineness`.
@@ -66,7 +66,8 @@ fn grade_lots(count: Int, herd: Herd, fineness: F64, deserved: Grade) -> Outcome
         outcomes.tufts += given.finding.tufts
       }
       :undecided(_) => outcomes.undecided += 1
-      :sample(_, _, _) | :check(_, _) => panic("the advice was followed, and all was checked")
+      :finish(_, _) | :sample(_, _, _) | :check(_, _) =>
+        panic("the advice was followed, and all was checked")
     }
   }
 
@@ -122,7 +123,7 @@ test "a cheat who chooses how many sacks to open gets a wrong grade for under 1%
     truth = make_lot(herd, 16.49, edit rng)
     var lot = List.filled_by(herd.sacks, i => Sack(i + 1, []))
     for i, fineness in truth {
-      lot[i] = Sack(i + 1, List.filled_by(2, _ => draw_tuft(herd, fineness, edit rng)))
+      lot[i] = samples.sack_of(i + 1, List.filled_by(2, _ => draw_tuft(herd, fineness, edit rng)))
       if verdicts.judge(lot, []) is :final(given) and given.grade != :first {
         cheated += 1
         break
@@ -144,11 +145,11 @@ test "a cheat who chooses which sacks to go back to gets a wrong grade for under
     var lot = List<Sack>()
     for i, truth in make_lot(herd, fineness, edit rng) {
       var tufts = List.filled_by(2, _ => draw_tuft(herd, truth, edit rng))
-      while tufts.size < 20 and (Sack(i + 1, tufts).mean() - 16.5) * push < 0.3 {
+      while tufts.size < 20 and (samples.sack_of(i + 1, tufts).mean() - 16.5) * push < 0.3 {
         tufts.push(draw_tuft(herd, truth, edit rng))
       }
 
-      lot.push(Sack(i + 1, tufts))
+      lot.push(samples.sack_of(i + 1, tufts))
     }
 
     if verdicts.judge(lot, []) is :final(given) and given.grade != deserved { cheated += 1 }

@@ -785,7 +785,7 @@ test "an earlier release's grades stand, and its open lots are judged the new wa
 
 test "its tufts stay ahead of any that count later" {
   with_earlier_data(() => {
-    expect send("buyer", "GRADE uneven") == "OK SAMPLE sack=2 need=tuft"
+    expect send("buyer", "GRADE uneven") == "OK SAMPLE sack=1 need=finish tuft=1"
 
     // Tuft 1 now counts, but as sack 1's eleventh. More fibers don't move tuft 5.
     var number = 23

@@ -41,6 +41,7 @@ fn sack_line(sack: Sack) -> Text {
 pub fn verdict(reached: Verdict) -> Text {
   match reached {
     :final(FinalGrade { grade, finding }) => "OK FINAL grade={grade.name} {fields(finding)}"
+    :finish(sack, tuft) => "OK SAMPLE sack={sack} need=finish tuft={tuft}"
     :sample(sack, need, none) => "OK SAMPLE sack={sack} need={need.name}"
     :sample(sack, need, some(so_far)) => "OK SAMPLE sack={sack} need={need.name} {fields(so_far)}"
     :check(instruments, so_far) => "OK CHECK instruments={instruments.join(",")} {fields(so_far)}"

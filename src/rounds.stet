@@ -90,6 +90,11 @@ pub fn sample(drawn: [Sack]) -> List<Portion> {
     }
   }
 
+  claim if every sack in drawn { sack.relative_weight() == drawn[0].relative_weight() } {
+    result.sum(taken => taken.tuft_means.size)
+      == drawn[progress(drawn).behind].tuft_means.size * drawn.size
+  }
+
   heaviest_weight = heaviest(drawn)
   round = progress(drawn).round
   drawn.map(sack => {

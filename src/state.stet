@@ -8,7 +8,7 @@ import ./labels { Label, LotName, SackNumber, TuftNumber }
 import ./orders { TuftOrder }
 import ./readings { Reading }
 import ./refusal { Refusal }
-import ./sacks { Sack, Weight }
+import ./sacks { NumberedTuft, Sack, Weight }
 import ./verdicts { FinalGrade, Verdict }
 
 // A check settles all of an instrument's unchecked tufts in one change, which other writers wait
@@ -325,16 +325,16 @@ fn tufts_in_order(
   orders: TuftOrders,
   name: LotName,
   sack: SackNumber,
-) -> List<Tally> {
+) -> List<NumberedTuft> {
   // They're the sack's stored tufts, each just once, in its saved order.
   spec stored = tufts_of(readings, name, sack)
-  claim is_permutation(result, stored.values())
-  claim result.count(tuft => tuft.down >= 100) == stored.values().count(tuft => tuft.down >= 100)
-  claim result
-    == (orders.row((name, sack)) else TuftOrder()).arrange(stored).map(tuft => tuft.value)
+  claim is_permutation(result, stored.entry_list())
+  claim result.count(tuft => tuft.value.down >= 100)
+    == stored.values().count(tuft => tuft.down >= 100)
+  claim result == (orders.row((name, sack)) else TuftOrder()).arrange(stored)
 
   order = orders.get((name, sack)) else TuftOrder()
-  order.arrange(tufts_of(readings, name, sack)).map(tuft => tuft.value)
+  order.arrange(tufts_of(readings, name, sack))
 }
 
 // A tuft that several instruments have measured is still one tuft.

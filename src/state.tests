@@ -223,7 +223,7 @@ test "fibers can't be counted without using up a number" {
 
 // ## Histories of a lot of three sacks
 
-// Each sack has 14 tufts, which are told apart by their widths. The steps only touch four.
+// Each sack has ten tufts, which are told apart by their widths. The steps only touch four.
 type Sender = east | west
 type SmallSack = Int where 1 <= it <= 3
 type SomeTuft = Int where 0 <= it <= 3
@@ -241,7 +241,7 @@ type Step =
   | hair(SmallSack, SomeTuft)
   | check(Sender, Bool)
 
-fn width_of(tuft: Int) -> Microns { Microns.units(1_400 + 100 * tuft) }
+fn width_of(tuft: Int) -> Microns { Microns.units(1_400 + 150 * tuft) }
 
 // A State, and the numbers that the operator gives to each sack's tufts.
 data Bench { state: State, numbers: List<List<TuftNumber>> }
@@ -286,17 +286,27 @@ fn Bench.take_step(edit self, step: Step) {
   }
 }
 
-test "how tufts are numbered never changes a verdict" (steps: List<Step>, one: u64, other: u64) {
+// The verdict, with 1 for the number of any tuft that it names.
+fn Bench.unlabeled_verdict(self) -> Verdict {
+  verdict = @state.judge("bat")
+  if verdict is :finish(sack, _) { :finish(sack, 1) } else { verdict }
+}
+
+test "how tufts are numbered changes nothing in a verdict but a tuft's label" (
+  steps: List<Step>,
+  one: u64,
+  other: u64,
+) {
   var benches = [Bench(one), Bench(other)]
   for step in steps {
     for edit bench in benches { bench.take_step(step) }
-    expect benches[0].state.judge("bat") == benches[1].state.judge("bat")
+    expect benches[0].unlabeled_verdict() == benches[1].unlabeled_verdict()
   }
 
-  // The last ten tufts of each sack see to it that the verdict has figures.
+  // Filling all of each sack's tufts sees to it that the verdict has figures.
   for edit bench in benches {
     for sack in 1..=3 {
-      for tuft in 4..14 { bench.send(:east, sack, tuft, width_of(tuft), 100) }
+      for tuft in 0..10 { bench.send(:east, sack, tuft, width_of(tuft), 100) }
     }
   }
 
@@ -308,9 +318,11 @@ data Batch { sender: Sender, sack: Int, tuft: Int, fibers: Size, is_waiting: Boo
 // The down that hasn't been rejected, and a line of the tufts that have 100 fibers of it.
 data Model { batches: List<Batch> = [], line: List<(Int, Int)> = [] }
 
-fn Model.has_enough(self, sack: Int, tuft: Int) -> Bool {
-  @batches.filter(batch => (batch.sack, batch.tuft) == (sack, tuft)).sum(it => it.fibers) >= 100
+fn Model.down(self, sack: Int, tuft: Int) -> Int {
+  @batches.filter(batch => (batch.sack, batch.tuft) == (sack, tuft)).sum(it => it.fibers)
 }
+
+fn Model.has_enough(self, sack: Int, tuft: Int) -> Bool { @down(sack, tuft) >= 100 }
 
 fn Model.take_step(edit self, step: Step) {
   match step {
@@ -341,6 +353,27 @@ test "a sack's tufts count in the order that they reached 100 fibers of down" (
     for sack in bench.state.sacks_of("bat") {
       in_line = model.line.filter(it => it.0 == sack.number)
       expect sack.tuft_means == in_line.map(it => F64(width_of(it.1)))
+    }
+  }
+}
+
+test "the tuft to finish is the lowest-numbered with 50 to 99 fibers of down, in the first such sack" (
+  steps: List<Step>,
+  numbering: u64,
+) {
+  var bench = Bench(numbering), model = Model {}
+  for step in steps {
+    bench.take_step(step)
+    model.take_step(step)
+    unfinished = bench.state.lot("bat").draw.flat_map(sack => {
+      tufts = [0, 1, 2, 3].filter(tuft => 50 <= model.down(sack, tuft) <= 99)
+      tufts.map(tuft => (sack, bench.numbers[sack - 1][tuft])).sorted()
+    })
+
+    if unfinished.first() is some((sack, tuft)) {
+      expect bench.state.judge("bat") == :finish(sack, tuft)
+    } else {
+      expect bench.state.judge("bat") is :sample(_, _, none)
     }
   }
 }

@@ -2,7 +2,7 @@
 import ./estimates { Portion }
 import ./fibers { Microns }
 import ./grades { Grade, Range }
-import ./labels { SackNumber }
+import ./labels { SackNumber, TuftNumber }
 import ./rounding
 import ./rounds { Round }
 import ./sacks { Kilograms, Sack }
@@ -42,6 +42,7 @@ pub type Need =
 
 pub type Verdict =
   | final(FinalGrade)
+  | finish(sack: SackNumber, tuft: TuftNumber)  // This tuft needs more down before anything else.
   | sample(sack: SackNumber, need: Need, so_far: Finding?)
   // There's no more to sample, but some fibers are unchecked.
   | check(instruments: List<Text>, so_far: Finding)
@@ -51,6 +52,7 @@ pub type Verdict =
 pub spec fn Verdict.finding(self) -> Finding? {
   match self {
     :final(given) => given.finding
+    :finish(_, _) => none
     :sample(_, _, so_far) => so_far
     :check(_, found) | :undecided(found) => found
   }
@@ -63,6 +65,10 @@ spec fn in_turn(lot: [Sack]) -> [Sack] {
 
 spec fn is_weighed(lot: [Sack]) -> Bool {
   any sack in lot { sack.weight is not none }
+}
+
+spec fn is_finished(lot: [Sack]) -> Bool {
+  every sack in lot { sack.unfinished is none }
 }
 
 // How many of the first sacks drawn have to count.
@@ -84,8 +90,18 @@ pub fn judge(lot: [Sack], unchecked_by: [Text]) -> Verdict {
     }
   }
 
+  claim if result is :final(given) { given.finding.range.grade() == given.grade }
+
   // **Ranges.** No range promises more than the instruments can tell.
   claim if result.finding() is some(found) { estimates.allows_for_drift(found.range, found.mean) }
+
+  // **Unfinished tufts** come before all else, starting with the first sack drawn that has one.
+  claim (result is :finish(_, _)) == not is_finished(lot)
+  claim if result is :finish(number, tuft) {
+    any i, sack in lot {
+      sack.number == number and sack.unfinished == tuft and is_finished(lot[..i])
+    }
+  }
 
   // **Several sacks.** It rests on the first 30 sacks drawn or more, or all of a smaller lot, with
   // two tufts from each and 30 in all.
@@ -99,13 +115,16 @@ pub fn judge(lot: [Sack], unchecked_by: [Text]) -> Verdict {
   claim if result is :final(given) and is_weighed(lot) { given.finding.sacks == lot.size }
 
   // Until those sacks count, it only asks for one of them.
-  claim if in_turn(lot).size < sacks_needed(lot) { result is :sample(_, :start | :down, none) }
+  claim if is_finished(lot) and in_turn(lot).size < sacks_needed(lot) {
+    result is :sample(_, :start | :down, none)
+  }
 
   // It always shows a range once each of those sacks has given its share of the 30 tufts.
   claim (result.finding() is not none)
-    == (in_turn(lot).size >= sacks_needed(lot)
+    == (is_finished(lot)
+      and in_turn(lot).size >= sacks_needed(lot)
       and rounds.sample(in_turn(lot)).sum(taken => taken.tuft_means.size) >= 30)
-  claim if not is_weighed(lot) and in_turn(lot).size >= min(30, lot.size) {
+  claim if is_finished(lot) and not is_weighed(lot) and in_turn(lot).size >= min(30, lot.size) {
     (result.finding() is not none)
       == every sack in in_turn(lot) { sack.tuft_means.size * in_turn(lot).size >= 30 }
   }
@@ -179,6 +198,10 @@ pub fn judge(lot: [Sack], unchecked_by: [Text]) -> Verdict {
     any sack in lot { sack.number == number and has_need(sack, need) }
   }
 
+  for sack in lot {
+    if sack.unfinished is some(tuft) { return :finish(sack.number, tuft) }
+  }
+
   // Only the sacks that were sampled in their turn are a random choice from the lot.
   drawn = lot[..lot.find_where(sack => not sack.is_sampled()) else lot.size]
   weight = weight_of(lot)
@@ -190,7 +213,7 @@ pub fn judge(lot: [Sack], unchecked_by: [Text]) -> Verdict {
   sample = rounds.sample(drawn)
   tufts = sample.sum(taken => taken.tuft_means.size)
   prove if weight is none {
-    every taken in sample { taken.tuft_means.size == behind.tufts() }
+    every sack in drawn { sack.relative_weight() == 1 }
   }
 
   prove if weight is none { tufts == behind.tufts() * drawn.size }
@@ -257,6 +280,7 @@ pub proof fn picking_decides_nothing(
 ) {
   require fair.size == picked.size and in_turn(fair).size == in_turn(picked).size
   require every i, sack in fair { sack.weight == picked[i].weight }
+  require is_finished(fair) or not is_finished(picked)
   require every sack in fair[in_turn(fair).size..] { sack.tuft_means.size < 2 }
   require every i, sack in in_turn(fair) {
     tufts = rounds.owed(sack.relative_weight(), rounds.heaviest(in_turn(fair)), round)
@@ -327,6 +351,40 @@ pub proof fn picking_decides_nothing(
   prove every i in 0..fair.size { fair[i].weight == picked[i].weight }
   prove is_weighed(fair) == is_weighed(picked)
   prove sacks_needed(fair) == sacks_needed(picked)
+
+  // So if the picked lot has figures, the fair one has its mean, and a range within its range.
+  prove if judge(fair, unchecked_by) returns by_draw
+      and judge(picked, unchecked_by) returns verdict
+      and verdict.finding() is not none {
+    is_finished(fair) and by_draw.finding() is not none
+  }
+
+  prove if judge(fair, unchecked_by) returns by_draw
+      and judge(picked, unchecked_by) returns verdict
+      and verdict.finding() is some(widened) {
+    by_draw.finding() is some(found)
+      and found.mean == widened.mean
+      and widened.range.holds(found.range)
+  }
+
+  prove if judge(fair, unchecked_by) returns by_draw
+      and judge(picked, unchecked_by) returns verdict
+      and verdict is :final(given)
+      and by_draw.finding() is some(found) {
+    grades.covers(given.grade, found.range.low)
+      and grades.covers(given.grade, found.range.high)
+      and found.range.grade() == given.grade
+      and unchecked_by.is_empty()
+  }
+
+  prove if judge(fair, unchecked_by) returns by_draw
+      and judge(picked, unchecked_by) returns verdict
+      and verdict is :undecided(_)
+      and by_draw.finding() is some(found) {
+    found.range.grade() is none
+      and by_draw is not :sample(_, _, _)
+      and not grades.covers(grades.grade_of(found.range.low), found.range.high)
+  }
 }
 
 spec fn has_need(sack: Sack, need: Need) -> Bool {

@@ -1,5 +1,5 @@
 import ./sacks { Weight }
-import ./samples { sack, tuft }
+import ./samples { sack, sack_of, tuft }
 
 // A lot whose sacks were drawn in the order of their numbers. Those after `opened` are untouched.
 fn lot_of(size: SackNumber, opened: [Sack]) -> List<Sack> {
@@ -16,7 +16,7 @@ fn even_sacks(count: Size, width: Microns, tufts_each: Size = 2) -> List<Sack> {
 }
 
 test "thousands of fibers from one tuft, or many tufts from one sack, grade nothing" {
-  expect judge(lot_of(5, [Sack(1, [tuft(13, 10_000)])]), []) == :sample(1, :start, none)
+  expect judge(lot_of(5, [sack_of(1, [tuft(13, 10_000)])]), []) == :sample(1, :start, none)
   many_tufts = sack(1, List<Microns>.filled(100, 13))
   expect judge(lot_of(5, [many_tufts]), []) == :sample(2, :start, none)
   expect judge(lot_of(5, even_sacks(2, 13, 15)), []) == :sample(3, :start, none)
@@ -152,13 +152,25 @@ test "a lot isn't given up on while it has a sack to open" {
 }
 
 test "a sack of hair is pointed out" {
-  hair = Sack(1, [tuft(80, 500), tuft(80, 500).plus(tuft(16, 20))])
+  hair = sack_of(1, [tuft(80, 500), tuft(80, 500).plus(tuft(16, 20))])
   expect judge(lot_of(3, [hair]), []) == :sample(1, :down, none)
 }
 
 test "a large tuft of good down isn't called hair for the coarse fibers in it" {
-  good = Sack(1, [tuft(15, 9_000).plus(tuft(80, 1_500))])
+  good = sack_of(1, [tuft(15, 9_000).plus(tuft(80, 1_500))])
   expect judge(lot_of(3, [good]), []) == :sample(1, :start, none)
+}
+
+test "a tuft with 50 to 99 fibers of down comes before any other verdict, in any sack" {
+  others = each(even_sacks(30, 13), even_sacks(60, 16.5), even_sacks(30, 16.4), [
+    sack_of(1, [tuft(80, 1_000)]),
+  ])
+  unchecked_by = each(List<Text>(), ["east"])
+  for down in [49, 50, 99, 100] {
+    last = sack_of(100, [tuft(80, 60), tuft(19, down).plus(tuft(80, 60)).plus(tuft(1, 60))])
+    expect judge(lot_of(99, others) + [last], unchecked_by)
+      == if down is 50 | 99 { :finish(100, 2) } else { judge(lot_of(100, others), unchecked_by) }
+  }
 }
 
 // Few tufts, of any width that down can have, in few sacks. In a large lot, those come after 29
@@ -189,6 +201,7 @@ test "any sample gets a verdict, whose advice can be followed and whose range ho
     }
     :final(given) => given.finding
     :undecided(found) | :check(_, found) => found
+    :finish(_, _) => panic("every tuft is whole")
   }
 
   expect finding.range.low <= finding.mean <= finding.range.high
@@ -200,7 +213,7 @@ test "a weighed lot needs every sack, however many there are" {
   size = each(31, 1_000)
   light = List.filled_by(size - 1, i => sack(i + 1, [14, 14], 0.01))
   expect judge(light + [sack(size, [22], 1_000)], []) == :sample(size, :start, none)
-  expect judge(light + [Sack(size, [tuft(80, 1_000)], 1_000)], []) == :sample(size, :down, none)
+  expect judge(light + [sack_of(size, [tuft(80, 1_000)], 1_000)], []) == :sample(size, :down, none)
 
   whole = light + [sack(size, tufts_at(22, 4), 1_000)]
   expect judge(whole, ["east"]) is :check(["east"], _)
@@ -252,7 +265,7 @@ test "sacks of one weight are judged as they are with none" (
       Verdict.sample(number, need, so_far.map(found => with_weight(found, weight)))
     :final(given) => :final(FinalGrade { ..given, finding: with_weight(given.finding, weight) })
     :undecided(found) => :undecided(with_weight(found, weight))
-    :check(_, _) => panic("all was checked")
+    :check(_, _) | :finish(_, _) => panic("every tuft is whole, and all was checked")
   }
 }
 
@@ -276,6 +289,7 @@ test "whatever its sacks weigh, a lot's range holds the weighted mean of all its
     :sample(_, _, so_far) => so_far else panic("every sack gave 30 tufts or more")
     :final(graded) => graded.finding
     :undecided(found) | :check(_, found) => found
+    :finish(_, _) => panic("every tuft is whole")
   }
 
   mean = rounding.nearest(total / given.sum(it => F64(it.0)))
