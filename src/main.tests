@@ -1377,6 +1377,40 @@ test "half a tuft that arrives as a grade is read either has to be finished or i
   })
 }
 
+// ## A later sack that's behind the first 30
+
+test "a sack that's opened after a lot has earned its grade is asked to catch up" {
+  with_instruments(() => {
+    draw = open_lot("buyer", "dorj", 42)
+    var number = 2
+    measure(edit number, "dorj", draw[..30], [1, 2], "15.31")
+    measure(edit number, "dorj", draw[..30], [3], "15.29")
+    measure(edit number, "dorj", [draw[30]], [1, 2], "15.29")
+    asked = "OK SAMPLE sack={draw[30]} need=tuft mean=15.31 low=15.11 high=15.51 sacks=31 tufts=62 tuft_sd=0.00 sack_sd=0.00"
+    expect send("buyer", "GRADE dorj") == asked
+    expect checked_grade(edit number, "dorj") == asked
+
+    measure(edit number, "dorj", [draw[30]], [3], "15.29")
+    expect checked_grade(edit number, "dorj")
+      == "OK FINAL grade=superfine mean=15.30 low=15.11 high=15.50 sacks=31 tufts=93 tuft_sd=0.01 sack_sd=0.00"
+  })
+}
+
+test "a lot on a boundary is undecided only once that sack has caught up" {
+  with_instruments(() => {
+    draw = open_lot("buyer", "dorj", 42)
+    var number = 2
+    measure(edit number, "dorj", draw[..30], [1, 2, 3], "15.50")
+    measure(edit number, "dorj", [draw[30]], [1, 2], "15.50")
+    expect checked_grade(edit number, "dorj")
+      .starts_with("OK SAMPLE sack={draw[30]} need=tuft mean=")
+
+    measure(edit number, "dorj", [draw[30]], [3], "15.50")
+    expect checked_grade(edit number, "dorj")
+      == "OK UNDECIDED grades=superfine,first mean=15.50 low=15.31 high=15.69 sacks=31 tufts=93 tuft_sd=0.00 sack_sd=0.00"
+  })
+}
+
 // ## The server against a plain list of fibers
 
 type Sender = east | west
