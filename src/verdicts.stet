@@ -71,6 +71,13 @@ spec fn is_finished(lot: [Sack]) -> Bool {
   every sack in lot { sack.unfinished is none }
 }
 
+// The lot has no weights, and a later sack that counts has fewer tufts than each of the first 30.
+spec fn has_straggler(lot: [Sack]) -> Bool {
+  not is_weighed(lot) and any i in 30..in_turn(lot).size {
+    every j in 0..30 { lot[i].tuft_means.size < lot[j].tuft_means.size }
+  }
+}
+
 // How many of the first sacks drawn have to count.
 spec fn sacks_needed(lot: [Sack]) -> Int {
   if is_weighed(lot) { lot.size } else { min(30, lot.size) }
@@ -166,6 +173,12 @@ pub fn judge(lot: [Sack], unchecked_by: [Text]) -> Verdict {
 
   // A verdict never shows a range that fits a grade, and yet withholds that grade for sampling.
   claim if result is :sample(_, _, some(found)) | :undecided(found) { found.range.grade() is none }
+
+  // **Stragglers.** While a later sack is behind, a lot that fits no grade is always sampled
+  // further.
+  claim if has_straggler(lot) and result.finding() is some(found) and found.range.grade() is none {
+    result is :sample(_, _, _)
+  }
 
   // It gives up on a lot only once the range is within 0.40 µm or round 100 is complete, which
   // without weights takes 100 tufts from every sack. It never gives up on one that the draw alone

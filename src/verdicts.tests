@@ -207,6 +207,34 @@ test "any sample gets a verdict, whose advice can be followed and whose range ho
   expect finding.range.low <= finding.mean <= finding.range.high
 }
 
+// ## Later sacks that are behind the first 30
+
+type Count = Size where it <= 5
+type Counts = List<Count> where it.size <= 6
+
+// Every tuft is on a boundary and the range is narrow, so only a sack that's behind is a reason to
+// go on. One of the first 30 may have fewer tufts than the rest of them.
+test "a lot is undecided just when no later sack that counts is behind the first 30" (
+  one: Count,
+  later: Counts,
+  is_checked: Bool,
+) {
+  fewest_of_30 = min(2 + one, 5)
+  counts = List<Size>.filled(29, 5) + [fewest_of_30] + later
+  lot = List.filled_by(counts.size, i => sack(i + 1, tufts_at(16.5, counts[i])))
+  counting = counts[..counts.find_where(count => count < 2) else counts.size]
+  fewest = counting.min() else never
+
+  verdict = judge(lot, if is_checked { [] } else { ["east"] })
+  if fewest == fewest_of_30 {
+    expect if is_checked { verdict is :undecided(_) } else { verdict is :check(_, _) }
+  } else if counts[counting.size..].any(count => count >= 2) {
+    expect verdict is :sample(asked, :start, some(_)) and asked == counting.size + 1
+  } else {
+    expect verdict is :sample(asked, :tuft, some(_)) and counting.find(fewest) == asked - 1
+  }
+}
+
 // ## Weighed lots
 
 test "a weighed lot needs every sack, however many there are" {
