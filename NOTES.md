@@ -28,6 +28,7 @@
 14. A correction changes only the weight that it names, and never my lot's draw.
 15. Once I'm told that a weight is corrected, that isn't lost, even if the power fails.
 16. No lot gets a new final grade from under 30 tufts, or while a tuft is unfinished.
+17. My unweighed lot is never undecided while a later sack that counts is behind the first 30.
 
 ## Other rules
 - Every buyer can read every lot, and every instrument can measure for any lot.
@@ -48,6 +49,8 @@
 - An instrument with 10,000 unchecked tufts gets `ERR check` for any other, until it sends a check.
 - A sack that has shown 1,000 coarse fibers, and more of them than down, is called mostly hair. It
   isn't skipped, so its lot waits until it gives two tufts that count.
+- A sack that was opened ahead of its turn doesn't count yet, so it isn't one that's behind the first
+  30. Its few tufts alone don't keep a lot from being undecided.
 - A range is rounded outward to 0.01 µm, and never goes outside 5 to 30 µm.
 - A connection that's silent for 30 minutes, or takes over a minute to send a line, is closed.
 - Tufts that counted before the server kept their order stay in the order of their numbers, ahead of

@@ -79,6 +79,10 @@ The reply is the whole lot's new weight, to compare with the scale's total:
 - **Every sack counts the same number of tufts,** its earliest ones, so the server asks for more from
   each sack in turn. Until the others catch up, a sack's extra tufts can only widen the range. So
   going back to chosen sacks for more tufts can't sway the grade.
+- **A later sack has to catch up before its lot is undecided.** While a later sack that counts has
+  fewer tufts than each of the first 30, a lot with no weights that fits no grade is sampled further,
+  however narrow its range. Where it would have stopped, the server asks for a skipped sack if there is
+  one, and otherwise for a tuft from the first drawn of the counting sacks with the fewest.
 - **The range** is a 99% Student's t interval for a two-stage sample, plus the instruments' 0.10 µm.
   Sacks and tufts are never assumed to vary by less than 0.25 µm.
 - **A lot of up to 30 sacks needs every sack to count,** and a larger one needs the first 30 drawn.
@@ -121,6 +125,9 @@ A lot that's opened with weights differs in these ways.
 - **A lot of over 30 sacks with no weights can still hide odd ones,** and so get a wrong final grade.
   In a lot of 100, the first 30 drawn miss a single odd sack seven times in ten. Weigh or split a lot
   whose sacks may differ.
+- **A sack that's opened in its turn can still move the range,** even after the lot has earned a grade
+  that nobody has read. It counts like those before it, so the lot may be undecided, or get another
+  grade, once that sack has caught up.
 - **With no weights, sacks count equally,** so weigh a lot that has small sacks among large ones. A lot
   of one or two sacks is graded from all of them, and still needs 30 tufts.
 - **Weights are taken on trust, and include the hair.** So a sack with much hair counts for more than
@@ -163,7 +170,7 @@ instrument.
 | `SAMPLE sack= need=` | Sample this sack next. It needs its first two tufts (`start`) or one more (`tuft`). With `down`, it has shown mostly hair, and may have to be left out of a new lot. |
 | `SAMPLE sack= need=finish tuft=` | Send more of this tuft, which has 50 to 99 fibers of down. It's the lowest-numbered such tuft of the first sack in the draw that has one. This comes ahead of any verdict but a saved grade, and has no figures. |
 | `CHECK instruments=` | There's no more to sample, but these instruments have to send a check. |
-| `UNDECIDED grades=` | The range crosses a boundary, though it's within 0.40 µm or every sack has given 100 tufts (in a weighed lot, round 100 is complete). The lot stays open. |
+| `UNDECIDED grades=` | The range crosses a boundary, though it's within 0.40 µm or every sack has given 100 tufts (in a weighed lot, round 100 is complete), and no later sack has to catch up. The lot stays open. |
 
 Once enough sacks and tufts count, each verdict but `need=finish` ends with
 `mean= low= high= sacks= tufts=`, the standard deviation of tufts within a sack (`tuft_sd=`), and that
@@ -248,7 +255,7 @@ to be the saved grade. That its other answers match how the lot was judged is on
 - Tufts beyond the sample decide nothing, as above. Once their round is complete, they count like any
   others (see the limits above).
 
-**Grades (4, 7)**
+**Grades (4, 7, 17)**
 - A lot is judged final only if every width in its range has that grade. Once enough sacks and tufts
   count and no fiber is waiting, a range that fits a grade always gets it.
 - A range holds its mean and 0.10 µm to each side, as far as 5 and 30 µm. Rounding takes nothing off
@@ -257,6 +264,8 @@ to be the saved grade. That its other answers match how the lot was judged is on
 - A lot is judged undecided only if its range is within 0.40 µm, or every sack has given 100 tufts. For
   a weighed lot, it's enough that round 100 is complete. After that round, another tuft is asked for
   only if the sample alone fits a grade.
+- While a later sack that counts has fewer tufts than each of the first 30, a lot with no weights that
+  fits no grade is asked for more. It's neither judged undecided nor left waiting for a check.
 - A saved grade never changes. It's the only grade that's given out as final, and it's the answer to
   every later request for one.
 

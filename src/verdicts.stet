@@ -182,7 +182,8 @@ pub fn judge(lot: [Sack], unchecked_by: [Text]) -> Verdict {
 
   // It gives up on a lot only once the range is within 0.40 µm or round 100 is complete, which
   // without weights takes 100 tufts from every sack. It never gives up on one that the draw alone
-  // would grade. Short of that, it asks for no more of a narrow range, or after round 100.
+  // would grade. Short of that, it asks for no more after round 100, and no more of a narrow range
+  // unless there's a straggler.
   claim if result is :undecided(found) {
     found.range.high.units - found.range.low.units <= 40
       or (in_turn(lot).size == lot.size and rounds.progress(in_turn(lot)).round >= 100)
@@ -197,9 +198,16 @@ pub fn judge(lot: [Sack], unchecked_by: [Text]) -> Verdict {
     estimates.estimate(rounds.sample(in_turn(lot)), lot.size).range().grade() is none
   }
 
-  claim if result is :sample(_, _, some(found)) {
+  claim if result is :sample(_, _, some(found)) and not has_straggler(lot) {
     found.range.high.units - found.range.low.units > 40
       or estimates.estimate(rounds.sample(in_turn(lot)), lot.size).range().grade() is not none
+  }
+
+  // Even then, it starts no sack but one that was skipped.
+  claim if result is :sample(_, :start | :down, some(found)) {
+    found.range.high.units - found.range.low.units > 40
+      or estimates.estimate(rounds.sample(in_turn(lot)), lot.size).range().grade() is not none
+      or any sack in lot[in_turn(lot).size..] { sack.tuft_means.size >= 2 }
   }
 
   claim if result is :sample(_, :tuft, some(_)) and rounds.progress(in_turn(lot)).round >= 100 {
@@ -266,10 +274,16 @@ pub fn judge(lot: [Sack], unchecked_by: [Text]) -> Verdict {
   // If only what was picked stands in the way of a grade, giving up would let it decide the
   // outcome.
   is_held_up = estimate.range().grade() is not none
-  if grade is none and (is_wide or is_held_up) {
+  needs_more = is_wide or is_held_up
+
+  // So would giving up while a later sack keeps the first ones' extra tufts from counting.
+  is_straggling = progress.behind >= needed
+  prove is_straggling == has_straggler(lot)
+  if grade is none and (needs_more or is_straggling) {
     is_exhausted = progress.round >= last_useful_round
     has_skipped = sampled.size > drawn.size
-    prefers_new = has_skipped or estimate.sack_margin >= estimate.tuft_margin or is_exhausted
+    prefers_new =
+      has_skipped or (needs_more and (estimate.sack_margin >= estimate.tuft_margin or is_exhausted))
     if prefers_new and lot.get(drawn.size) is some(next) { return start_on(next, finding) }
 
     // Once every sack has given all of its tufts, none was picked, so nothing holds up a grade.
@@ -365,7 +379,14 @@ pub proof fn picking_decides_nothing(
   prove is_weighed(fair) == is_weighed(picked)
   prove sacks_needed(fair) == sacks_needed(picked)
 
-  // So if the picked lot has figures, the fair one has its mean, and a range within its range.
+  // Sacks that count alike have given alike in the fair lot, so none is behind.
+  prove if not is_weighed(fair) {
+    every sack in drawn { sack.relative_weight() == 1 }
+  }
+
+  prove not has_straggler(fair)
+
+  // If the picked lot has figures, the fair one has its mean, and a range within its range.
   prove if judge(fair, unchecked_by) returns by_draw
       and judge(picked, unchecked_by) returns verdict
       and verdict.finding() is not none {

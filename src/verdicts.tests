@@ -235,6 +235,21 @@ test "a lot is undecided just when no later sack that counts is behind the first
   }
 }
 
+test "a later sack that's behind holds up no grade, and no weighed lot" {
+  expect judge(even_sacks(30, 16, 3) + [sack(31, [16, 16])], []) is :final(_)
+  weighed = List.filled_by(31, i => sack(i + 1, tufts_at(16.5, if i < 30 { 3 } else { 2 }), 5))
+  expect judge(weighed, []) is :undecided(_)
+}
+
+// Unopened sacks are most of this lot's uncertainty, so a wide range calls for another.
+test "a later sack is asked to catch up only once there's no other reason to sample" {
+  for (opened, asked, need) in [(31, 32, Need.start), (60, 60, Need.tuft)] {
+    drawn = even_sacks(opened - 1, 16.5, 3) + [sack(opened, [16.5, 16.5])]
+    expect judge(lot_of(1_000, drawn), []) is :sample(number, needed, some(_))
+      and (number, needed) == (asked, need)
+  }
+}
+
 // ## Weighed lots
 
 test "a weighed lot needs every sack, however many there are" {
