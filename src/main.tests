@@ -11,7 +11,7 @@ fn with_server(scenario: fn(), reference: Str = "16.00", files: [(Str, [u8])] = 
     "127.0.0.1:8090",
     "--reference",
     reference,
-    "BUYERS=saraa:token-of-the-buyer,bold:token-of-another-buyer",
+    "BUYERS=saraa:token-of-the-buyer,bold:token-of-another-buyer,saraa:spare-token-of-the-buyer",
     "INSTRUMENTS=east:token-of-instrument-east,west:token-of-instrument-west",
   ]
   scenarios.run(main, settings: settings, files: files, () => {
@@ -1408,6 +1408,63 @@ test "a lot on a boundary is undecided only once that sack has caught up" {
     measure(edit number, "dorj", [draw[30]], [3], "15.50")
     expect checked_grade(edit number, "dorj")
       == "OK UNDECIDED grades=superfine,first mean=15.50 low=15.31 high=15.69 sacks=31 tufts=93 tuft_sd=0.00 sack_sd=0.00"
+  })
+}
+
+// ## Who may correct a lot
+
+fn sign_in_other_buyer() { expect send("other", "BUYER token-of-another-buyer") == "OK" }
+
+test "only the buyer who opened a lot can correct it, with any of her tokens, even after a restart" {
+  with_instruments(() => {
+    draw = open_lot("buyer", "mine", 6, "60 8 35 40 40 25")
+    _ = restart()
+    sign_in_other_buyer()
+    expect send("other", "WEIGH mine 1 0") == "ERR bad"
+    expect send("other", "WEIGH mine 7 6") == "ERR missing"
+    expect send("other", "WEIGH mine 1 6") == "ERR owner"
+    expect send("other", "SACKS mine") == unmeasured(draw, "60.00 8.00 35.00 40.00 40.00 25.00")
+    expect send("other", "GRADE mine") == "OK SAMPLE sack={draw[0]} need=start"
+
+    expect send("spare", "BUYER spare-token-of-the-buyer") == "OK"
+    expect send("spare", "WEIGH mine 1 6") == "OK kg=154.00"
+
+    _ = send("east", "FIBERS 2 mine 1 1 15")
+    expect send("spare", "WEIGH mine 1 6") == "ERR fixed"
+    expect send("other", "WEIGH mine 1 6") == "ERR owner"
+  })
+}
+
+test "another buyer can save a lot's grade, and is still told that the lot isn't his" {
+  with_instruments(() => {
+    sign_in_other_buyer()
+    expect send("other", "WEIGH bat 1 6") == "ERR owner"
+    sample_bat()
+    _ = send("east", "CHECK 32 16")
+    expect send("other", "GRADE bat") == first_grade
+    expect send("other", "WEIGH bat 1 6") == "ERR owner"
+  })
+}
+
+test "when two buyers open the same lot at once, it belongs to the one who succeeded" {
+  with_server(() => {
+    sign_in_other_buyer()
+    buyers = ["buyer", "other"]
+    opened = simulate(only: [], () => tasks.map(buyers, buyer => send(buyer, "OPEN bat 1 5")))
+    corrected = buyers.map(buyer => send(buyer, "WEIGH bat 1 7"))
+    expect opened.sorted() == ["ERR exists", "OK draw=1"]
+    for i, reply in opened {
+      expect corrected[i] == if reply == "OK draw=1" { "OK kg=7.00" } else { "ERR owner" }
+    }
+  })
+}
+
+test "any buyer can correct an earlier release's lot, and that doesn't make it his" {
+  with_server(files: six_tuft_data, scenario: () => {
+    sign_in_other_buyer()
+    expect send("other", "WEIGH old 1 6") == "OK kg=14.00"
+    expect send("buyer", "WEIGH old 2 9") == "OK kg=15.00"
+    expect send("other", "WEIGH old 1 7") == "OK kg=16.00"
   })
 }
 
