@@ -1468,6 +1468,48 @@ test "any buyer can correct an earlier release's lot, and that doesn't make it h
   })
 }
 
+table Login | buyer: Str | token: Str {
+  first     | "saraa"    | "token-of-the-buyer"
+  spare     | "saraa"    | "spare-token-of-the-buyer"
+  other     | "bold"     | "token-of-another-buyer"
+}
+
+type WholeKilograms = Int where 1 <= it <= 9
+type Deal = open(Login, WholeKilograms) | weigh(Login, WholeKilograms) | grade(Login) | restart
+type Deals = List<Deal> where it.size <= 8
+
+test "whatever buyers ask for, a lot has the weight that its opener last gave it" (
+  opener: Login,
+  deals: Deals,
+) {
+  with_instruments(() => {
+    sign_in_all_buyers()
+    expect send(opener.name, "OPEN w 1 10") == "OK draw=1"
+    var given = 10
+    for deal in deals {
+      match deal {
+        :open(login, kg) => _ = send(login.name, "OPEN w 1 {kg}")
+        :weigh(login, kg) => {
+          _ = send(login.name, "WEIGH w 1 {kg}")
+          if login.buyer == opener.buyer { given = kg }
+        }
+        :grade(login) => _ = send(login.name, "GRADE w")
+        :restart => {
+          for login in Login.all { close(login.name) }
+          _ = restart()
+          sign_in_all_buyers()
+        }
+      }
+
+      expect send("buyer", "SACKS w") == unmeasured([1], "{given}.00")
+    }
+  })
+}
+
+fn sign_in_all_buyers() {
+  for login in Login.all { expect send(login.name, "BUYER {login.token}") == "OK" }
+}
+
 // ## The server against a plain list of fibers
 
 type Sender = east | west
