@@ -1,10 +1,7 @@
 # Notes
 
 ## Open questions
-- **Should a weight be correctable once some of the lot has been measured?** We refuse it with
-  `ERR fixed`. The ticket on WEIGH names only lots with no weights or a final grade, but rule 12 still
-  stands, and a buyer who had seen the widths could pick a grade by picking the weights. So a slip
-  that's noticed after the first fiber still means opening a new lot.
+None.
 
 ## Rules that must always hold
 1. Every fiber is counted once, as down, coarse or rejected, even if it's sent twice or the power
@@ -29,16 +26,19 @@
 15. Once I'm told that a weight is corrected, that isn't lost, even if the power fails.
 16. No lot gets a new final grade from under 30 tufts, or while a tuft is unfinished.
 17. My unweighed lot is never undecided while a later sack that counts is behind the first 30.
+18. No other buyer can change the weights of a lot that I open.
 
 ## Other rules
-- Every buyer can read every lot, and every instrument can measure for any lot.
+- Every buyer can read and grade every lot, and every instrument can measure for any lot.
 - A lot is never removed, and its name is never free again.
 - A weight is written in digits, with at most two after a point. So `1.000`, `+5` and `1e2` are
   refused. Bad weights get `ERR bad` even if the lot's name is taken.
 - A lot has been measured once one fiber is counted for any of its sacks, even if it's coarse,
   unreadable, waiting or rejected, since someone has seen it. Checks and refused messages don't count.
-- Once a lot's weights are fixed, WEIGH gets `ERR fixed` even for the weight that the sack already has.
-  So if a reply was lost, SACKS tells whether the correction was saved.
+- Once a lot's weights are fixed, its buyer's WEIGH gets `ERR fixed` even for the weight that the sack
+  already has. So if a reply was lost, SACKS tells whether the correction was saved.
+- A lot belongs to a name in BUYERS, exactly as it's spelled. If that name is removed or changed,
+  nobody can correct the lot until it's listed again.
 - A tuft that several instruments measure under one label is one tuft.
 - A message with one malformed word, or for a lot or sack that doesn't exist, is refused whole. Its
   fibers aren't counted until it's corrected and sent again.

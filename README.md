@@ -49,7 +49,7 @@ The last reply is this, where the same sacks with no weights would be `first`:
     OK FINAL grade=second mean=16.77 low=16.54 high=17.01 sacks=6 tufts=30 tuft_sd=0.00 sack_sd=1.29 kg=154.00
 
 To correct a mistyped weight, send `WEIGH` with the lot, the sack and the right weight, **before any
-of the lot is measured.** Here 6 kg went in as 60:
+of the lot is measured,** as the buyer who opened it. Here 6 kg went in as 60:
 
     buyer OPEN clip-2 6 60 8 35 40 40 25
     buyer WEIGH clip-2 1 6
@@ -102,6 +102,8 @@ A width on a boundary gets the finer grade.
 A lot that's opened with weights differs in these ways.
 - **A weight can be corrected until the lot's first fiber arrives,** as often as needed. The lot keeps
   its name and its draw, and is sampled and graded as if it had been opened with that weight.
+- **Only the buyer who opened it can correct it,** with any token under that name. But any buyer can
+  correct a lot that an earlier release opened, since that didn't save the name.
 - **Every sack must count,** however many there are, since one unopened sack could outweigh the rest.
 - **Heavier sacks give more tufts,** in rounds. By round r, a sack owes r times its weight divided by
   the heaviest sack's, rounded up, but at least 2 tufts and at most 100. The server asks for the first
@@ -159,7 +161,7 @@ instrument.
 | `BUYER token` | |
 | `OPEN lot sacks` | `draw=2,3,1`, the order in which to sample the sacks. Number them from 1 first. A name is up to 64 of `a-z`, `0-9` and `-`, and a lot has up to 1,000 sacks. |
 | `OPEN lot sacks weight…` | The same, for a weighed lot. Give one weight for each sack, in the order of their numbers, from 0.01 to 1000.00 kg with up to two decimals. |
-| `WEIGH lot sack weight` | `kg=`, the whole lot's weight once that sack's is replaced. The weight is written as in OPEN. It's refused with the first that applies of `ERR bad`, `ERR missing` (no such lot or sack) and `ERR fixed` (the lot has no weights, or has been measured or graded). |
+| `WEIGH lot sack weight` | `kg=`, the whole lot's weight once that sack's is replaced. The weight is written as in OPEN. It's refused with the first that applies of `ERR bad`, `ERR missing` (no such lot or sack), `ERR owner` (another buyer opened the lot) and `ERR fixed` (the lot has no weights, or has been measured or graded). |
 | `COUNT lot` | `down= coarse= rejected= unchecked=`. The first three add up to every fiber sent. The last is how many of them are waiting for a check. |
 | `SACKS lot` | The number of sacks, and then a line for each, as drawn: `sack= tufts= down= coarse= rejected=`, and once it has two tufts, `mean= tuft_sd= fiber_sd=`. In a weighed lot, each ends with `kg=`. |
 | `GRADE lot` | One of the verdicts below. |
@@ -239,13 +241,15 @@ to be the saved grade. That its other answers match how the lot was judged is on
   of the draw, and more tufts from a sack that has given the fewest, unless the lot is weighed. A sack
   is called hair only if it has shown more coarse fibers than down.
 
-**Weights (11 to 14)**
+**Weights (11 to 14, 18)**
 - A lot's weights are saved as it's opened, before any fiber can be accepted for it. It never gains or
   loses weights, and none changes once a fiber is stored for it.
 - A correction replaces the weight that it names, and changes nothing else.
-- A correction gets `ERR missing` if there's no such lot or sack. Otherwise it gets `ERR fixed` if the
-  lot has no weights, has any fiber, or has a saved grade. A refused one changes nothing, and any other
-  is accepted.
+- A correction gets `ERR missing` if there's no such lot or sack. Otherwise it gets `ERR owner` if the
+  lot was saved with another buyer's name, and otherwise `ERR fixed` if the lot has no weights, has any
+  fiber, or has a saved grade. A refused one changes nothing, and any other is accepted.
+- A new lot is saved with its buyer's name, which never changes. That a request
+  is made under the name that signed in is only tested.
 - A weighed lot is judged final only once every sack has two tufts. Until then, the verdict asks for
   the first in the draw that doesn't, and has no figures.
 - Its mean and range are worked out from each sack's saved weight, and from its sample: the tufts that
@@ -278,7 +282,7 @@ to be the saved grade. That its other answers match how the lot was judged is on
 
 ## What's only tested
 - Parsing, sign-in, the time limits and the wording of replies, and that a connection passes on each
-  request as it was sent, with the right instrument and reference.
+  request as it was sent, with the right buyer, instrument and reference.
 - That `next=` and the counts in the replies to FIBERS, CHECK and COUNT match what's stored.
 - That nothing is answered until it's on disk, and that fibers are counted once, a check is all or
   nothing, and a final grade and a corrected weight (15) are kept, through crashes, disk faults and

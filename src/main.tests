@@ -1069,13 +1069,12 @@ test "a correction can make another sack the heaviest, and survives a restart" {
   })
 }
 
-test "any buyer can correct a sack again, and a refused correction changes nothing" {
+test "a buyer can correct a sack again, and a refused correction changes nothing" {
   with_server(() => {
     draw = open_lot("buyer", "w", 2, "5 6")
     expect send("buyer", "WEIGH w 2 6") == "OK kg=11.00"
     expect send("buyer", "WEIGH w 2 1000") == "OK kg=1005.00"
-    expect send("other", "BUYER token-of-another-buyer") == "OK"
-    for _ in 0..2 { expect send("other", "WEIGH w 2 0.01") == "OK kg=5.01" }
+    for _ in 0..2 { expect send("buyer", "WEIGH w 2 0.01") == "OK kg=5.01" }
 
     for words in [
       "",
@@ -1173,7 +1172,7 @@ test "other lots' fibers, refused messages, checks and reads fix no weight" {
   })
 }
 
-test "buyers who correct different sacks at once don't undo each other's corrections" {
+test "corrections of different sacks on several connections at once don't undo each other" {
   with_server(() => {
     draw = open_lot("buyer", "w", 3, "1 1 1")
     sacks = ["1", "2", "3"]

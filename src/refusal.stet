@@ -4,6 +4,7 @@ pub type Refusal =
   | bad       // An argument is missing, left over, malformed or out of range.
   | exists    // A lot already has that name.
   | missing   // There's no such lot, or it has no such sack.
+  | owner     // Another buyer opened the lot.
   | fixed     // The lot has no weights, or some of it has been measured.
   | repeat    // The instrument has used this number, and that message was counted.
   | gap       // The instrument has skipped a number.

@@ -21,6 +21,9 @@ pub data Lot {
 
   // What each sack weighs, in the order of their numbers. It's empty if the lot wasn't weighed.
   weights: List<Weight> = [],
+
+  // The name of the buyer who opened it. Earlier releases didn't save it.
+  owner: Text? = none,
 }
 
 // The last part is the name of the instrument that measured the tuft.
@@ -71,6 +74,16 @@ pub State is saved_state.Stored {
     kept_draws_are_fixed =
       tx.keeps_rule("a lot's sacks are drawn only as it's opened", draws_are_fixed)
     proved require kept_draws_are_fixed
+
+    owners_are_fixed = after.lots.all_changes(before.lots, (_, was, now) => if was is none {
+      now?.owner is not none
+    } else {
+      now?.owner == was?.owner
+    })
+
+    kept_owners_are_fixed =
+      tx.keeps_rule("a lot gets its owner as it's opened, and never another", owners_are_fixed)
+    proved require kept_owners_are_fixed
 
     weights_come_first = after.lots.all_changes(
       before.lots,
@@ -185,6 +198,7 @@ fn Lot.weight_of(self, sack: SackNumber) -> Weight? {
 // The seed has to be one that neither the buyer nor the herder can predict.
 pub fn State.open_lot(
   edit self,
+  buyer: Str,
   name: LotName,
   sacks: SackNumber,
   seed: u64,
@@ -200,10 +214,11 @@ pub fn State.open_lot(
   }
 
   claim if succeeds { @lots.row(name) == result and result.weights == weights }
+  claim if succeeds { result.owner is some(owner) and owner == buyer }
 
   if @lots.has(name) { fail Refusal.exists }
 
-  lot = Lot { draw: draw_sacks(sacks, seed), weights }
+  lot = Lot { draw: draw_sacks(sacks, seed), weights, owner: buyer }
   @lots.insert(name, lot)
   lot
 }
@@ -227,10 +242,21 @@ fn draw_sacks(sacks: SackNumber, seed: u64) -> List<SackNumber> {
 
 // Whoever has seen some of a lot's widths could choose its grade by choosing its weights, so
 // they're fixed from its first fiber on.
-pub fn State.correct_weight(edit self, name: LotName, sack: SackNumber, weight: Weight) -> Lot {
-  // It's refused just for a sack that doesn't exist, or else for a lot whose weights are fixed.
+pub fn State.correct_weight(
+  edit self,
+  buyer: Str,
+  name: LotName,
+  sack: SackNumber,
+  weight: Weight,
+) -> Lot {
+  // It's refused just for a sack that doesn't exist, or else for another buyer's lot, or else for
+  // one whose weights are fixed.
   claim if (old @lots).row(name) is some(was) and sack <= was.draw.size {
-    if was.weights.is_empty() or @finals.row(name) is not none or has_fibers(@readings, name) {
+    if was.owner is some(owner) and owner != buyer {
+      fails Refusal.owner
+    } else if was.weights.is_empty()
+        or @finals.row(name) is not none
+        or has_fibers(@readings, name) {
       fails Refusal.fixed
     } else {
       succeeds
@@ -239,10 +265,12 @@ pub fn State.correct_weight(edit self, name: LotName, sack: SackNumber, weight: 
     fails Refusal.missing
   }
 
-  // **Just that weight.** The draw, the other sacks and the other lots stay as they were.
+  // **Just that weight.** The draw, the owner, the other sacks and the other lots stay as they
+  // were.
   claim if succeeds {
     (old @lots).row(name) is some(was)
       and result.draw == was.draw
+      and result.owner == was.owner
       and result.weights.size == was.weights.size
       and every i, now in result.weights {
         now == if i == sack - 1 { weight } else { was.weights[i] }
@@ -261,8 +289,16 @@ pub fn State.correct_weight(edit self, name: LotName, sack: SackNumber, weight: 
     if (old @readings).row(key) is not none { @lots.row(key.0) == (old @lots).row(key.0) }
   }
 
+  // Nor does any lot that another buyer opened change.
+  claim every other: LotName {
+    if (old @lots).row(other) is some(was) and was.owner is some(owner) and owner != buyer {
+      @lots.row(other) == was
+    }
+  }
+
   var lot = @lot(name)
   if sack > lot.draw.size { fail Refusal.missing }
+  if lot.owner is some(owner) and owner != buyer { fail Refusal.owner }
   if lot.weights.is_empty() or @is_final(name) or is_measured(@readings, name) {
     fail Refusal.fixed
   }

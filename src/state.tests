@@ -3,7 +3,7 @@ const east = Session { instrument: "east", number: 1 }
 test "an instrument can leave only so many tufts unchecked" {
   set_time_limit(120s)
   var state = State {}
-  _ = state.open_lot("bat", 1_000, 0)
+  _ = state.open_lot("saraa", "bat", 1_000, 0)
   expect state.sign_in("east") == east
   _ = state.add_check(east, 1, 16, 16)
   for i in 0..10_000 {
@@ -35,14 +35,14 @@ test "a corrected lot is just as if it had been opened with the right weights" (
   seed: u64,
 ) {
   var state = State {}, right: List<Weight> = copy typed
-  _ = state.open_lot("bat", typed.size, seed, typed)
-  other = state.open_lot("bat-2", typed.size, seed, typed)
+  _ = state.open_lot("saraa", "bat", typed.size, seed, typed)
+  other = state.open_lot("saraa", "bat-2", typed.size, seed, typed)
   for (choice, weight) in corrections {
     place = Int(choice) % typed.size
     right[place] = weight
     var fresh = State {}
-    expected = fresh.open_lot("bat", typed.size, seed, right)
-    expect state.correct_weight("bat", place + 1, weight) == expected
+    expected = fresh.open_lot("saraa", "bat", typed.size, seed, right)
+    expect state.correct_weight("saraa", "bat", place + 1, weight) == expected
     expect state.lot("bat") == expected and state.lot("bat-2") == other
   }
 }
@@ -54,7 +54,7 @@ const first_tuft: ReadingKey = ("bat", 1, 1, "east")
 // "bat" has been sampled enough and checked, but not yet graded. East's next message is 33.
 fn sampled_state() -> State {
   var state = State {}
-  _ = state.open_lot("bat", 1, 0)
+  _ = state.open_lot("saraa", "bat", 1, 0)
   expect state.sign_in("east") == east
   _ = state.add_check(east, 1, 16, 16)
   for tuft in 1..=30 {
@@ -79,6 +79,10 @@ fn is_allowed_from(before: State, make_edit: fn(edit State) fails Refusal) -> Bo
   tx.broken_rule is none
 }
 
+fn owned(draw: [SackNumber], weights: [Weight] = []) -> Lot {
+  Lot { draw, weights, owner: "saraa" }
+}
+
 test "fibers can't be lost or made up" {
   expect is_allowed(state => {
     _ = state.add_fibers(east, 33, Label { lot: "bat", sack: 1, tuft: 1 }, [15], 16)
@@ -93,7 +97,7 @@ test "fibers can't be lost or made up" {
 }
 
 test "a lot can't be drawn again, and a final grade can't be withdrawn" {
-  expect not is_allowed(state => state.lots.put("bat", Lot { draw: [2, 1] }))
+  expect not is_allowed(state => state.lots.put("bat", owned([2, 1])))
   expect not is_allowed(state => state.finals.remove("bat"))
 }
 
@@ -109,7 +113,7 @@ test "a grade can't be saved unless it's just what the lot's own fibers come to"
 
   expect not is_allowed_from(before, state => state.finals.put("nobody", earned))
   expect not is_allowed_from(before, state => {
-    _ = state.open_lot("dorj", 1, 0)
+    _ = state.open_lot("saraa", "dorj", 1, 0)
     state.finals.put("dorj", earned)
   })
 }
@@ -123,27 +127,24 @@ test "a grade can't be saved while any fiber is waiting for a check" {
 }
 
 test "a draw can't leave a sack out, or have one twice" {
-  expect is_allowed(state => state.lots.put("dorj", Lot { draw: [2, 3, 1] }))
+  expect is_allowed(state => state.lots.put("dorj", owned([2, 3, 1])))
   bad_draws: List<List<SackNumber>> = [[], [2], [1, 1], [1, 3], [2, 2, 1], [3, 2, 3]]
   for draw in bad_draws {
-    expect not is_allowed(state => state.lots.put("dorj", Lot { draw }))
+    expect not is_allowed(state => state.lots.put("dorj", owned(draw)))
   }
 }
 
 test "a lot's weights can't be given later or taken away, and its draw can't be changed" {
-  expect not is_allowed_from(sampled_state(), state => state.lots.put("bat", Lot {
-    draw: [1],
-    weights: [5],
-  }))
+  expect not is_allowed_from(sampled_state(), state => state.lots.put("bat", owned([1], [5])))
 
   var before = State {}
-  plain = before.open_lot("bat", 2, 0)
+  plain = before.open_lot("saraa", "bat", 2, 0)
   expect not is_allowed_from(before, state => state.lots.put("bat", Lot {
     ..plain,
     weights: [5, 6],
   }))
 
-  lot = before.open_lot("dorj", 2, 0, [5, 6])
+  lot = before.open_lot("saraa", "dorj", 2, 0, [5, 6])
   for other in [Lot { ..lot, weights: [] }, Lot { ..lot, draw: lot.draw.reversed() }] {
     expect not is_allowed_from(before, state => state.lots.put("dorj", other))
   }
@@ -153,7 +154,7 @@ test "a lot's weights can't be given later or taken away, and its draw can't be 
 
 test "a lot's weights can be changed until its first fiber, and not along with it or after" {
   var before = sampled_state()
-  lot = before.open_lot("dorj", 2, 0, [5, 6])
+  lot = before.open_lot("saraa", "dorj", 2, 0, [5, 6])
   label = Label { lot: "dorj", sack: 1, tuft: 1 }
   others: List<List<Weight>> = [[6, 5], [5, 6.01]]
   changed = Lot { ..lot, weights: others[each(0..2)] }
@@ -167,9 +168,20 @@ test "a lot's weights can be changed until its first fiber, and not along with i
   expect not is_allowed_from(before, state => state.lots.put("dorj", changed))
 }
 
+test "a new lot has to have an owner, and no lot can lose, change or later gain one" {
+  expect not is_allowed(state => state.lots.put("dorj", Lot { draw: [1] }))
+
+  owners: List<Text?> = [none, "saraa", "bold"]
+  (was, now) = (owners[each(0..3)], owners[each(0..3)])
+  var before = State {}
+  before.lots.put("dorj", Lot { draw: [1], weights: [5], owner: was })
+  corrected = Lot { draw: [1], weights: [6], owner: now }
+  expect is_allowed_from(before, state => state.lots.put("dorj", corrected)) == (now == was)
+}
+
 test "a lot can't have too few weights, or too many" {
   count = each(0..4)
-  lot = Lot { draw: [2, 1], weights: List<Weight>.filled(count, 5) }
+  lot = owned([2, 1], List<Weight>.filled(count, 5))
   expect is_allowed(state => state.lots.put("dorj", lot)) == (count is 0 | 2)
 }
 
@@ -254,7 +266,7 @@ fn Bench.new(numbering: u64) -> Bench {
     bench.numbers.push(numbers)
   }
 
-  _ = bench.state.open_lot("bat", 3, 0)
+  _ = bench.state.open_lot("saraa", "bat", 3, 0)
   for sender in Sender.all {
     _ = bench.state.sign_in(sender.name)
     bench.check(sender, 16)

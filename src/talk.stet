@@ -29,7 +29,7 @@ pub const options: listener.Options = listener.Options {
 pub data Tokens { buyers: config.Tokens, instruments: config.Tokens }
 
 // Who a connection has signed in as. Tokens can't change while the server runs.
-type Caller = buyer | instrument(Session)
+type Caller = buyer(name: Text) | instrument(Session)
 
 pub fn handle_connection(
   edit connection: listener.Connection,
@@ -80,7 +80,7 @@ fn read_request(edit connection: listener.Connection, max_size: Int) -> Text {
 
 fn sign_in(socket: net.Conn, line: Str, tokens: Tokens) -> Caller? {
   match line.words().list()[..] {
-    ["BUYER", token] => owner_of(socket, token, tokens.buyers).map(_ => Caller.buyer)
+    ["BUYER", token] => owner_of(socket, token, tokens.buyers).map(name => Caller.buyer(name))
     ["INSTRUMENT", token] => {
       name = try owner_of(socket, token, tokens.instruments)
       :instrument(change(state => state.sign_in(name)))
@@ -98,26 +98,26 @@ fn owner_of(socket: net.Conn, token: Str, tokens: config.Tokens) -> Text? {
 
 fn greeting(caller: Caller) -> Text {
   match caller {
-    :buyer => "OK"
+    :buyer(_) => "OK"
     :instrument(session) => "OK next={database.state().instrument(session.instrument).next_message}"
   }
 }
 
 fn answer(caller: Caller, line: Str, reference: Reference) -> Text {
   match caller {
-    :buyer => answer_buyer(line)
+    :buyer(name) => answer_buyer(name, line)
     :instrument(session) => answer_instrument(session, line, reference)
   }
 }
 
-fn answer_buyer(line: Str) -> Text {
+fn answer_buyer(buyer: Str, line: Str) -> Text {
   match protocol.parse_buyer_request(line) {
     :open(name, sacks, weights) => {
       seed = Random.bytes(8).load_le64(0)
-      replies.opened(change(state => state.open_lot(name, sacks, seed, weights)))
+      replies.opened(change(state => state.open_lot(buyer, name, sacks, seed, weights)))
     }
     :weigh(name, sack, weight) =>
-      replies.corrected(change(state => state.correct_weight(name, sack, weight)))
+      replies.corrected(change(state => state.correct_weight(buyer, name, sack, weight)))
     :count(name) => replies.lot_count(database.state().readings_of(name))
     :sacks(name) => replies.sack_list(database.state().sacks_of(name))
     :grade(name) => replies.verdict(grade(name))
