@@ -1509,6 +1509,35 @@ fn sign_in_all_buyers() {
   for login in Login.all { expect send(login.name, "BUYER {login.token}") == "OK" }
 }
 
+// ## Instruments that share a name
+
+// Starts the server on an empty disk. Returns its standard error if it refuses this setting, and
+// none if it starts.
+fn refusal_of(listed: Str) -> Text? {
+  var refusal: Text? = none
+  settings = ["BUYERS=saraa:token-of-the-buyer", "INSTRUMENTS={listed}"]
+  scenarios.run(main, autostart: false, settings: settings, () => {
+    server = scenarios.start_command("--listen 127.0.0.1:8090 --reference 16.00")
+    if server.wait_for_exit(5s) is some(code) {
+      expect code == 2
+      expect scenarios.main_host()
+        .edit_disk(disk => disk.files.is_empty() and disk.folders.is_empty())
+      refusal = server.stderr()
+    } else {
+      sign_in_buyer("buyer")
+    }
+  })
+
+  refusal
+}
+
+test "the server won't start with two instruments of one name, and shows it but no token" {
+  expect refusal_of("east:first-secret-token,west:second-secret-token") is none
+  expect refusal_of("east:first-secret-token,east:second-secret-token") is some(told)
+    and told.contains("east")
+    and not told.contains("secret")
+}
+
 // ## The server against a plain list of fibers
 
 type Sender = east | west
