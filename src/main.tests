@@ -1538,6 +1538,36 @@ test "the server won't start with two instruments of one name, and shows it but 
     and not told.contains("secret")
 }
 
+table Device | label: Str {
+  plain      | "east"
+  longer     | "east-2"
+  capital    | "East"
+  mongolian  | "зүүн"
+}
+
+type Devices = List<Device> where 1 <= it.size <= 5
+
+// The setting can be pairs or JSON, and a token can have a colon in it, or in JSON a comma.
+test "however instruments are listed, the server starts just if each has a name of its own" (
+  devices: Devices,
+  is_json: Bool,
+) {
+  names = devices.map(device => device.label)
+  listed = if is_json {
+    members = List.filled_by(names.size, i => "\"long-secret-{i},east:x\": \"{names[i]}\"")
+    " \{{members.join(", ")}}"
+  } else {
+    List.filled_by(names.size, i => "{names[i]}:long-secret-{i}:east").join(",")
+  }
+
+  repeated = names.filter(name => names.count(other => other == name) > 1)
+  if refusal_of(listed) is some(told) {
+    expect repeated.any(name => told.contains(name)) and not told.contains("secret")
+  } else {
+    expect repeated.is_empty()
+  }
+}
+
 // ## The server against a plain list of fibers
 
 type Sender = east | west
