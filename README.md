@@ -10,8 +10,11 @@ Build it with `stet build`, and start it with the certified width of your refere
     export BUYERS=saraa:a-long-random-token INSTRUMENTS=east:another-random-token
     tmp/main --listen 127.0.0.1:7000 --reference 16.00 --data data
 
-Each variable is a comma-separated list of `name:token`. The connection isn't encrypted, so keep it
-on a network that you trust. In another bash, this grades a lot of three sacks:
+Each variable is a comma-separated list of `name:token`. A buyer may have several tokens, but each
+instrument needs a name of its own. If one is repeated, the server shows it and exits with code 2,
+before it touches the data. The connection isn't encrypted, so keep it on a network that you trust.
+
+In another bash, this grades a lot of three sacks:
 
     exec 3<> /dev/tcp/127.0.0.1/7000 4<> /dev/tcp/127.0.0.1/7000
     buyer() { echo "$*" >&3; head -n 1 <&3; }
@@ -281,6 +284,8 @@ to be the saved grade. That its other answers match how the lot was judged is on
   are finite. Otherwise that request would end with no verdict.
 
 ## What's only tested
+- That the server refuses to start if two instruments share a name. The proofs take each name to be
+  one device.
 - Parsing, sign-in, the time limits and the wording of replies, and that a connection passes on each
   request as it was sent, with the right buyer, instrument and reference.
 - That `next=` and the counts in the replies to FIBERS, CHECK and COUNT match what's stored.

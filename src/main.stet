@@ -3,7 +3,9 @@
 // Collects fiber widths from instruments, and grades lots of cashmere. README.md has the protocol.
 // BUYERS and INSTRUMENTS list who may sign in, as comma-separated `name:token` pairs.
 import cli
+import json
 import net
+import settings
 import system
 import tasks
 import server/config
@@ -29,6 +31,32 @@ data Options is cli.Cli {
   data: cli.File?,       // the folder that holds the lots (data by default)
 }
 
+// An instrument's checks are kept under its name, so two devices with one name would confirm each
+// other's fibers.
+fn read_instruments() -> config.Tokens {
+  tokens = config.tokens_from_env("INSTRUMENTS")
+
+  // `tokens` gives each name just once, so repeats are counted in the setting itself.
+  setting = settings.secret("INSTRUMENTS") else panic("the tokens were read from it")
+  listed = names_in(setting.expose())
+  for name in tokens.names() {
+    if listed.count(other => other == name) > 1 {
+      fail config.invalid(
+        "INSTRUMENTS",
+        "{name} is listed more than once. Give each device its own name",
+      )
+    }
+  }
+
+  tokens
+}
+
+// The name of each token, in either form that `config.tokens_from_env` accepts.
+fn names_in(setting: Str) -> List<Text> {
+  if json.try_decode<Map<Text, Text>>(setting) is some(by_token) { return by_token.values() }
+  setting.split(',').map(pair => pair.cut(':').0)
+}
+
 fn run_listener(address: net.Address, tokens: talk.Tokens, reference: Reference) {
   has_listened = listener.serve(
     address.host,
@@ -46,10 +74,7 @@ fn run_listener(address: net.Address, tokens: talk.Tokens, reference: Reference)
 fn main() {
   system.private_file_modes()  // so that this machine's other users can't read what it saves
   options = cli.read<Options>("cashmere")
-  tokens = talk.Tokens {
-    buyers: config.tokens_from_env("BUYERS"),
-    instruments: config.tokens_from_env("INSTRUMENTS"),
-  }
+  tokens = talk.Tokens { buyers: config.tokens_from_env("BUYERS"), instruments: read_instruments() }
 
   data: Path = options.data?.path() else "data"
   with saved_state.Store = database.open_in(data, saved_state.Options {}) {

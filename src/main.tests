@@ -1511,17 +1511,17 @@ fn sign_in_all_buyers() {
 
 // ## Instruments that share a name
 
-// Starts the server on an empty disk. Returns its standard error if it refuses this setting, and
-// none if it starts.
+// Starts the server on a folder that doesn't exist. Returns its standard error if it refuses this
+// setting, and none if it starts.
 fn refusal_of(listed: Str) -> Text? {
   var refusal: Text? = none
   settings = ["BUYERS=saraa:token-of-the-buyer", "INSTRUMENTS={listed}"]
   scenarios.run(main, autostart: false, settings: settings, () => {
-    server = scenarios.start_command("--listen 127.0.0.1:8090 --reference 16.00")
+    server = scenarios.start_command("--listen 127.0.0.1:8090 --reference 16.00 --data lots")
     if server.wait_for_exit(5s) is some(code) {
       expect code == 2
       expect scenarios.main_host()
-        .edit_disk(disk => disk.files.is_empty() and disk.folders.is_empty())
+        .edit_disk(disk => disk.files.is_empty() and not disk.folders.has("lots"))
       refusal = server.stderr()
     } else {
       sign_in_buyer("buyer")
