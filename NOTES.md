@@ -44,8 +44,6 @@ None.
   fibers aren't counted until it's corrected and sent again.
 - If an instrument breaks with fibers unchecked, their lots wait until someone signs in as it and
   sends `CHECK number ?`, which rejects those fibers.
-- A message with a used number gets `ERR repeat` even if it differs from the one that was counted. So
-  an instrument that has lost its place has to go on from `next=`.
 - An instrument with 10,000 unchecked tufts gets `ERR check` for any other, until it sends a check.
 - A sack that has shown 1,000 coarse fibers, and more of them than down, is called mostly hair. It
   isn't skipped, so its lot waits until it gives two tufts that count.

@@ -14,6 +14,9 @@ Each variable is a comma-separated list of `name:token`. A buyer may have severa
 instrument needs a name of its own. If one is repeated, the server shows it and exits with code 2,
 before it touches the data. The connection isn't encrypted, so keep it on a network that you trust.
 
+**Move or copy the data folder only while the server is stopped.** A running server goes on saving to
+a folder that has been moved, with no warning, and a copy may lack what it has answered.
+
 In another bash, this grades a lot of three sacks:
 
     exec 3<> /dev/tcp/127.0.0.1/7000 4<> /dev/tcp/127.0.0.1/7000
@@ -152,6 +155,9 @@ A lot that's opened with weights differs in these ways.
 - **Labels, checks, and which tufts and fibers are sent are taken on trust.** An operator could send
   one tuft under two labels, hold a tuft back, fail a check to discard fibers, or open the same sacks
   as a new lot, with other weights.
+- **A saved grade stands, whichever release saved it.** Early releases saved grades from as few as
+  three sacks of a large lot, or from six tufts, and those may well be wrong. Their `sacks=` and
+  `tufts=` show what they rest on.
 - **Time doesn't expire a check.** A pass serves until the instrument's next one, however late that is.
 
 ## The protocol
@@ -190,8 +196,10 @@ weighed lot's verdict then ends with `kg=`, the weight of the whole lot.
 
 A width is in µm, with up to two decimals, or is `?` if it couldn't be measured. An instrument
 numbers its messages 1, 2, 3 and so on for life. If a reply is lost, it sends the same message with
-the same number, and `ERR repeat` means that it was counted the first time. An instrument has one
-connection at a time. Once it signs in again, a message on an earlier one gets `ERR replaced`.
+the same number, and `ERR repeat` means that it was counted the first time. **A different message
+with a used number also gets `ERR repeat`, and is lost,** so an instrument that has lost its place has
+to go on from `next=`. An instrument has one connection at a time. Once it signs in again, a message on
+an earlier one gets `ERR replaced`.
 
 A refused request gets `ERR` and a word from src/refusal.stet, changes nothing, and doesn't use up
 its number. The connection is closed after `ERR unknown`, `ERR token` (a bad sign-in), `ERR long`,
