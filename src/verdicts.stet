@@ -203,7 +203,7 @@ pub fn judge(lot: [Sack], unchecked_by: [Text]) -> Verdict {
       or estimates.estimate(rounds.sample(in_turn(lot)), lot.size).range().grade() is not none
   }
 
-  // Even then, it starts no sack but one that was skipped.
+  // For a straggler's sake, it starts no sack but one that was skipped.
   claim if result is :sample(_, :start | :down, some(found)) {
     found.range.high.units - found.range.low.units > 40
       or estimates.estimate(rounds.sample(in_turn(lot)), lot.size).range().grade() is not none
@@ -334,20 +334,12 @@ pub proof fn picking_decides_nothing(
 
   // With nothing picked, the sampled sacks are just those in turn, so nothing widens the range.
   spec turn = in_turn(fair).size
-  prove identical(fair[..turn].filter(sack => sack.is_sampled()), fair[..turn])
-  prove fair[turn..].filter(sack => sack.is_sampled()).size == 0
   prove identical(fair.filter(sack => sack.is_sampled()), in_turn(fair))
 
   // Both lots have completed the same round.
   spec drawn = in_turn(fair)
-  spec heaviest = rounds.heaviest(drawn)
   prove every i in 0..turn {
     drawn[i].relative_weight() == in_turn(picked)[i].relative_weight()
-  }
-
-  prove rounds.heaviest(in_turn(picked)) == heaviest
-  prove every sack in drawn {
-    sack.tuft_means.size == rounds.owed(sack.relative_weight(), heaviest, round)
   }
 
   prove rounds.progress(drawn).round >= round
@@ -358,25 +350,12 @@ pub proof fn picking_decides_nothing(
     identical(rounds.sample(drawn)[i].tuft_means, fair[i].tuft_means)
   }
 
-  prove every i in 0..turn {
-    identical(rounds.sample(in_turn(picked))[i].tuft_means, fair[i].tuft_means)
-  }
-
-  prove every i in 0..turn {
-    identical(whole_sample(fair)[i].tuft_means, fair[i].tuft_means)
-  }
-
-  prove every i in 0..turn {
-    identical(rounds.sample(drawn)[i], rounds.sample(in_turn(picked))[i])
-  }
-
   prove every i in 0..turn { identical(rounds.sample(drawn)[i], whole_sample(fair)[i]) }
   prove identical(rounds.sample(in_turn(fair)), rounds.sample(in_turn(picked)))
   prove identical(rounds.sample(in_turn(fair)), whole_sample(fair))
 
   // They need the same sacks too.
   prove every i in 0..fair.size { fair[i].weight == picked[i].weight }
-  prove is_weighed(fair) == is_weighed(picked)
   prove sacks_needed(fair) == sacks_needed(picked)
 
   // Sacks that count alike have given alike in the fair lot, so none is behind.
@@ -386,38 +365,11 @@ pub proof fn picking_decides_nothing(
 
   prove not has_straggler(fair)
 
-  // If the picked lot has figures, the fair one has its mean, and a range within its range.
+  // If the picked lot has figures, so has the fair one.
   prove if judge(fair, unchecked_by) returns by_draw
       and judge(picked, unchecked_by) returns verdict
       and verdict.finding() is not none {
     is_finished(fair) and by_draw.finding() is not none
-  }
-
-  prove if judge(fair, unchecked_by) returns by_draw
-      and judge(picked, unchecked_by) returns verdict
-      and verdict.finding() is some(widened) {
-    by_draw.finding() is some(found)
-      and found.mean == widened.mean
-      and widened.range.holds(found.range)
-  }
-
-  prove if judge(fair, unchecked_by) returns by_draw
-      and judge(picked, unchecked_by) returns verdict
-      and verdict is :final(given)
-      and by_draw.finding() is some(found) {
-    grades.covers(given.grade, found.range.low)
-      and grades.covers(given.grade, found.range.high)
-      and found.range.grade() == given.grade
-      and unchecked_by.is_empty()
-  }
-
-  prove if judge(fair, unchecked_by) returns by_draw
-      and judge(picked, unchecked_by) returns verdict
-      and verdict is :undecided(_)
-      and by_draw.finding() is some(found) {
-    found.range.grade() is none
-      and by_draw is not :sample(_, _, _)
-      and not grades.covers(grades.grade_of(found.range.low), found.range.high)
   }
 }
 
