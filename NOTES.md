@@ -1,7 +1,10 @@
 # Notes
 
 ## Open questions
-None.
+- **Should a sack that's most of a lot's weight have to give more of the 30 tufts?** We count them over
+  the whole lot, as the ticket says. So 39 sacks of 1 kg supply the 30, and one of 161 kg can be graded
+  from four tufts. If a fifth of its tufts are 21.00 µm and all the rest 14.50, the lot is `first`, but
+  is told `superfine` about two times in five.
 
 ## Rules that must always hold
 1. Every fiber is counted once, as down, coarse or rejected, even if it's sent twice or the power

@@ -130,6 +130,7 @@ A lot that's opened with weights differs in these ways.
   heavy one. A sack may give as few as two tufts.
 - **A tuft with under 50 fibers of down is still ignored,** however many such tufts there are. Only
   COUNT and SACKS show their fibers. So measure each tuft until it has 100 of down, not counting hair.
+  One that runs out after 50 holds up its lot, since it can't be withdrawn once it's confirmed.
 - **A lot of over 30 sacks with no weights can still hide odd ones,** and so get a wrong final grade.
   In a lot of 100, the first 30 drawn miss a single odd sack seven times in ten. Weigh or split a lot
   whose sacks may differ.
@@ -236,7 +237,7 @@ to be the saved grade. That its other answers match how the lot was judged is on
   sacks in that order, and each tuft's counts and total width are those stored under its label.
 - While any sack has a stored tuft with 50 to 99 fibers of down, the lot gets no new grade and no
   figures. The verdict asks for the lowest-numbered such tuft of the first such sack in the draw. What's
-  said below of other advice holds once there's no such tuft.
+  said below of other verdicts holds once there's no such tuft.
 - A tuft counts as one, however many fibers it has. A lot is judged final only from the first 30 or
   more sacks drawn (or all of a smaller lot), with two tufts from each and 30 in all. Until those
   sacks count, the verdict asks for the first that doesn't, and has no figures.
@@ -259,8 +260,8 @@ to be the saved grade. That its other answers match how the lot was judged is on
 - A correction gets `ERR missing` if there's no such lot or sack. Otherwise it gets `ERR owner` if the
   lot was saved with another buyer's name, and otherwise `ERR fixed` if the lot has no weights, has any
   fiber, or has a saved grade. A refused one changes nothing, and any other is accepted.
-- A new lot is saved with its buyer's name, which never changes. That a request
-  is made under the name that signed in is only tested.
+- A new lot is saved with its buyer's name, which never changes. That a request is made under the name
+  that signed in is only tested.
 - A weighed lot is judged final only once every sack has two tufts. Until then, the verdict asks for
   the first in the draw that doesn't, and has no figures.
 - Its mean and range are worked out from each sack's saved weight, and from its sample: the tufts that
@@ -272,7 +273,7 @@ to be the saved grade. That its other answers match how the lot was judged is on
 
 **Grades (4, 7, 17)**
 - A lot is judged final only if every width in its range has that grade. Once enough sacks and tufts
-  count and no fiber is waiting, a range that fits a grade always gets it.
+  count, no tuft is unfinished and no fiber is waiting, a range that fits a grade always gets it.
 - A range holds its mean and 0.10 µm to each side, as far as 5 and 30 µm. Rounding takes nothing off
   the margin that the statistics gave, beyond a float's error. How large that margin should be is only
   tested.
