@@ -1,35 +1,25 @@
 # Notes
 
-## Open questions
-- **Should a sack that's most of a lot's weight have to give more of the 30 tufts?** We count them over
-  the whole lot, as the ticket says. So 39 sacks of 1 kg supply the 30, and one of 161 kg can be graded
-  from four tufts. If a fifth of its tufts are 21.00 µm and all the rest 14.50, the lot is `first`, but
-  is told `superfine` about two times in five.
-
 ## Rules that must always hold
 1. Every fiber is counted once, as down, coarse or rejected, even if it's sent twice or the power
    fails.
 2. Coarse hair and rejected fibers never count toward my fineness.
 3. Thousands of fibers from one tuft never stand in for sampling several sacks.
 4. A grade is final only when its whole uncertainty range fits that grade.
-5. My grade never rests on an instrument that didn't pass its reference check, both before and after
-   it measured my fibers.
+5. No fiber is confirmed, and my grade never rests on one, unless its instrument passed a check against
+   the same reference both before and after measuring it.
 6. Nobody can decide my lot's grade, or have it called undecided, by choosing which of its sacks to
-   open or to go back to.
+   open or to go back to, whether or not it's weighed. So an unweighed lot is never undecided while a
+   later sack that counts is behind the first 30.
 7. Once I'm told that a grade is final, it never changes.
-8. No lot gets a new final grade until all of its sacks count, or the first 30 drawn.
+8. My lot gets no new final grade until it has 30 tufts that count, no unfinished tuft, and all of its
+   sacks counting. Without weights, the first 30 sacks drawn are enough.
 9. How my tufts are numbered never changes a verdict, apart from which tuft it says to finish.
-10. No fiber is confirmed unless its instrument passed against the same reference before and after
-    measuring it.
-11. My weighed lot gets no final grade until every sack counts, and each counts by its weight.
-12. Nobody can sway my grade by giving or changing a weight once any of my lot has been measured.
-13. Nobody can decide my weighed lot's grade, or have it called undecided, by choosing which sacks to
-    go back to.
-14. A correction changes only the weight that it names, and never my lot's draw.
-15. Once I'm told that a weight is corrected, that isn't lost, even if the power fails.
-16. No lot gets a new final grade from under 30 tufts, or while a tuft is unfinished.
-17. My unweighed lot is never undecided while a later sack that counts is behind the first 30.
-18. No other buyer can change the weights of a lot that I open.
+10. Each sack of my weighed lot counts by its weight, and nobody can sway my grade by giving or changing
+    a weight once any of the lot has been measured.
+11. A correction changes only the weight that it names, and never my lot's draw. Once I'm told that
+    it's made, it isn't lost, even if the power fails.
+12. No other buyer can change the weights of a lot that I open.
 
 ## Other rules
 - Every buyer can read and grade every lot, and every instrument can measure for any lot.

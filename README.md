@@ -122,12 +122,14 @@ A lot that's opened with weights differs in these ways.
   But if tufts beyond the sample are all that keep it from a grade, the rounds go on.
 
 ## Limits that a buyer needs to know
+- **One heavy sack can be graded from very few tufts.** The 30 tufts are counted over the whole lot,
+  and a sack may give as few as two. So 39 sacks of 1 kg supply the 30, and one of 161 kg can be graded
+  from four. If a fifth of its tufts are 21.00 µm and all the rest 14.50, the lot is `first`, but is
+  told `superfine` about two times in five.
 - **Rare coarse pockets can still be missed,** and the lot then gets too fine a grade for good. Thirty
   tufts miss pockets that are a fifth of a lot's tufts about one time in 800, a tenth one time in 24,
   and a twentieth one time in five. A sample that finds just one or two can mislead too: of 1,000
-  simulated lots of three sacks with each of those shares, 6, 40 and 236 got a wrong final grade. The
-  30 are counted over the whole lot, so pockets in a single sack are missed far more often, even in a
-  heavy one. A sack may give as few as two tufts.
+  simulated lots of three sacks with each of those shares, 6, 40 and 236 got a wrong final grade.
 - **A tuft with under 50 fibers of down is still ignored,** however many such tufts there are. Only
   COUNT and SACKS show their fibers. So measure each tuft until it has 100 of down, not counting hair.
   One that runs out after 50 holds up its lot, since it can't be withdrawn once it's confirmed.
@@ -222,7 +224,7 @@ to be the saved grade. That its other answers match how the lot was judged is on
 - Such a message is always accepted if it's a check. It's also accepted if it has fibers for a sack
   that exists, unless the instrument has 10,000 unchecked tufts.
 
-**Checks (5, 10)**
+**Checks (5)**
 - A check passes exactly when it's within 0.10 µm. Fibers are rejected as they arrive unless their
   instrument's latest check passed against the server's reference, and their lot has no saved grade.
   Otherwise they wait. That a new instrument counts as failed until its first check is only tested.
@@ -232,7 +234,7 @@ to be the saved grade. That its other answers match how the lot was judged is on
 - As an exception, a pass that an earlier release saved with no reference serves for any reference.
 - A grade is saved only if it's just what the lot's stored fibers come to, and none of them is waiting.
 
-**Sampling (3, 6, 8, 16)**
+**Sampling (3, 6, 8)**
 - A draw has each of the lot's sacks exactly once, and never changes. A lot is judged on all of its
   sacks in that order, and each tuft's counts and total width are those stored under its label.
 - While any sack has a stored tuft with 50 to 99 fibers of down, the lot gets no new grade and no
@@ -253,7 +255,7 @@ to be the saved grade. That its other answers match how the lot was judged is on
   of the draw, and more tufts from a sack that has given the fewest, unless the lot is weighed. A sack
   is called hair only if it has shown more coarse fibers than down.
 
-**Weights (11 to 14, 18)**
+**Weights (6, 8, 10 to 12)**
 - A lot's weights are saved as it's opened, before any fiber can be accepted for it. It never gains or
   loses weights, and none changes once a fiber is stored for it.
 - A correction replaces the weight that it names, and changes nothing else.
@@ -271,7 +273,7 @@ to be the saved grade. That its other answers match how the lot was judged is on
 - Tufts beyond the sample decide nothing, as above. Once their round is complete, they count like any
   others (see the limits above).
 
-**Grades (4, 7, 17)**
+**Grades (4, 6, 7)**
 - A lot is judged final only if every width in its range has that grade. Once enough sacks and tufts
   count, no tuft is unfinished and no fiber is waiting, a range that fits a grade always gets it.
 - A range holds its mean and 0.10 µm to each side, as far as 5 and 30 µm. Rounding takes nothing off
@@ -299,7 +301,7 @@ to be the saved grade. That its other answers match how the lot was judged is on
   request as it was sent, with the right buyer, instrument and reference.
 - That `next=` and the counts in the replies to FIBERS, CHECK and COUNT match what's stored.
 - That nothing is answered until it's on disk, and that fibers are counted once, a check is all or
-  nothing, and a final grade and a corrected weight (15) are kept, through crashes, disk faults and
+  nothing, and a final grade and a corrected weight (11) are kept, through crashes, disk faults and
   races.
 - That each order of sacks is as likely as any other, and that a lot's name doesn't give it away.
 - That `kg=` adds up the lot's weights, and `tufts=` its sample.
