@@ -81,6 +81,13 @@ test "a bad argument is refused, and the connection stays open" {
   })
 }
 
+test "a lot's name can have 64 letters, and no more" {
+  with_server(() => {
+    expect send("buyer", "OPEN {"a".repeat(64)} 1") == "OK draw=1"
+    expect send("buyer", "OPEN {"a".repeat(65)} 1") == "ERR bad"
+  })
+}
+
 test "a line that isn't a command closes the connection, and the lines after it aren't run" {
   with_server(() => {
     sign_in_buyer("stranger")
@@ -303,6 +310,16 @@ test "a failed check rejects what that instrument has measured since it last pas
   })
 }
 
+test "a malformed check settles nothing, and can be sent again under its number" {
+  with_instruments(() => {
+    _ = send("east", "FIBERS 2 bat 1 1 {widths("16.00")}")
+    expect send("east", "CHECK 3 14.503") == "ERR bad"
+    expect send("buyer", "COUNT bat") == "OK down=100 coarse=0 rejected=0 unchecked=100"
+    expect send("east", "CHECK 3 14.50") == "OK failed rejected=100"
+    expect send("buyer", "COUNT bat") == "OK down=0 coarse=0 rejected=100 unchecked=0"
+  })
+}
+
 test "a check is held to the reference that the server was started with" {
   with_server(reference: "21.50", scenario: () => {
     _ = sign_in_instrument("east", "east")
@@ -470,6 +487,20 @@ test "a lot on a boundary is told both grades, and can still be sampled" {
     expect send("buyer", "GRADE bat")
       == "OK UNDECIDED grades=first,second mean=16.50 low=16.30 high=16.70 sacks=1 tufts=50 tuft_sd=0.00"
     expect send("east", "FIBERS 53 bat 1 51 16") == "OK down=1 coarse=0 rejected=0"
+  })
+}
+
+test "an undecided lot that's only near a boundary gets its grade from more tufts" {
+  with_instruments(() => {
+    var number = 2
+    measure(edit number, "bat", [1], numbered(1, 48), "16.32")
+    expect checked_grade(edit number, "bat")
+      == "OK UNDECIDED grades=first,second mean=16.32 low=16.12 high=16.52 sacks=1 tufts=48 tuft_sd=0.00"
+    measure(edit number, "bat", [1], numbered(49, 73), "16.32")
+    expect checked_grade(edit number, "bat").starts_with("OK UNDECIDED ")
+    measure(edit number, "bat", [1], [74], "16.32")
+    expect checked_grade(edit number, "bat")
+      == "OK FINAL grade=first mean=16.32 low=16.14 high=16.50 sacks=1 tufts=74 tuft_sd=0.00"
   })
 }
 
@@ -836,6 +867,15 @@ test "a bad weight, or too few or too many, opens nothing" {
   })
 }
 
+test "a weight may have a bare point or leading zeros, and a bad one is refused before a taken name" {
+  with_server(() => {
+    draw = open_lot("buyer", "w", 3, ".5 5. 007")
+    expect send("buyer", "SACKS w") == unmeasured(draw, "0.50 5.00 7.00")
+    expect send("buyer", "OPEN w 3 0 5 7") == "ERR bad"
+    expect send("buyer", "OPEN w 3 1 5 7") == "ERR exists"
+  })
+}
+
 test "weights are saved with the lot, and opening it again doesn't change them" {
   with_instruments(() => {
     draw = open_lot("buyer", "w", 2, "0.01 1000")
@@ -997,6 +1037,17 @@ test "a weighed lot of over 30 sacks waits for its last, and one can outweigh th
     measure(edit number, "dorj", [40], [3], "22.00")
     expect checked_grade(edit number, "dorj")
       == "OK FINAL grade=ungraded mean=20.44 low=19.18 high=21.70 sacks=40 tufts=81 tuft_sd=0.00 sack_sd=1.26 kg=200.00"
+  })
+}
+
+test "the 30 tufts are counted over the whole lot, so a heavy sack may give only four" {
+  with_instruments(() => {
+    _ = open_lot("buyer", "dorj", 40, "{"1 ".repeat(39)}161")
+    var number = 2
+    (given, verdict) = follow_advice(edit number, "dorj", 40, (_, _) => "14.50")
+    expect given == List.filled(39, 2) + [4]
+    expect verdict
+      == "OK FINAL grade=superfine mean=14.50 low=13.81 high=15.19 sacks=40 tufts=82 tuft_sd=0.00 sack_sd=0.00 kg=200.00"
   })
 }
 
@@ -1362,6 +1413,21 @@ test "a tuft is unfinished from its 50th fiber of down, from any instrument, unt
   })
 }
 
+test "a sack of hair has to finish its tuft first, and is called hair only until it counts" {
+  with_instruments(() => {
+    _ = send("east", "FIBERS 2 bat 1 1 {widths("70.00", 1_000)}")
+    var number = 3
+    for need in ["finish tuft=1", "down"] {
+      _ = send("east", "FIBERS {number} bat 1 1 {widths("16.00", 50)}")
+      number += 1
+      expect checked_grade(edit number, "bat") == "OK SAMPLE sack=1 need={need}"
+    }
+
+    measure(edit number, "bat", [1], [2], "16.00")
+    expect checked_grade(edit number, "bat") == "OK SAMPLE sack=1 need=tuft"
+  })
+}
+
 test "half a tuft that arrives as a grade is read either has to be finished or is rejected" {
   with_instruments(() => {
     sample_bat()
@@ -1431,6 +1497,17 @@ test "only the buyer who opened a lot can correct it, with any of her tokens, ev
     _ = send("east", "FIBERS 2 mine 1 1 15")
     expect send("spare", "WEIGH mine 1 6") == "ERR fixed"
     expect send("other", "WEIGH mine 1 6") == "ERR owner"
+  })
+}
+
+test "a lot belongs to its buyer's name as it was spelled, and not to her token" {
+  with_server(() => {
+    _ = open_lot("buyer", "mine", 2, "60 8")
+    for (name, reply) in [("Saraa", "ERR owner"), ("saraa", "OK kg=14.00")] {
+      start(["BUYERS={name}:token-of-the-buyer"])
+      sign_in_buyer(name)
+      expect send(name, "WEIGH mine 1 6") == reply
+    }
   })
 }
 
@@ -1509,15 +1586,15 @@ fn sign_in_all_buyers() {
   for login in Login.all { expect send(login.name, "BUYER {login.token}") == "OK" }
 }
 
-// ## Instruments that share a name
+// ## Starting the server
 
-// Starts the server on a folder that doesn't exist. Returns its standard error if it refuses this
-// setting, and none if it starts.
-fn refusal_of(listed: Str) -> Text? {
+// Starts the server on a folder that doesn't exist. Returns its standard error if it refuses these
+// settings, and none if it starts. `listed` is the value of INSTRUMENTS.
+fn refusal_of(listed: Str = "east:token-of-instrument-east", reference: Str = "16.00") -> Text? {
   var refusal: Text? = none
   settings = ["BUYERS=saraa:token-of-the-buyer", "INSTRUMENTS={listed}"]
   scenarios.run(main, autostart: false, settings: settings, () => {
-    server = scenarios.start_command("--listen 127.0.0.1:8090 --reference 16.00 --data lots")
+    server = scenarios.start_command("--listen 127.0.0.1:8090 --reference {reference} --data lots")
     if server.wait_for_exit(5s) is some(code) {
       expect code == 2
       expect scenarios.main_host()
@@ -1529,6 +1606,19 @@ fn refusal_of(listed: Str) -> Text? {
   })
 
   refusal
+}
+
+test "the server starts only with a reference from 5 to 30" {
+  for reference in ["4.99", "30.01"] { expect refusal_of(reference: reference) is not none }
+  for reference in ["5", "30"] { expect refusal_of(reference: reference) is none }
+}
+
+test "a second server on the same data exits with code 3, and the first goes on answering" {
+  with_server(() => {
+    second = scenarios.start_command("--listen 127.0.0.1:8091 --reference 16.00")
+    expect second.wait_for_exit(60s) == 3
+    expect send("buyer", "OPEN bat 1") == "OK draw=1"
+  })
 }
 
 test "the server won't start with two instruments of one name, and shows it but no token" {
