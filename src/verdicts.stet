@@ -1,10 +1,12 @@
 // Decides whether a lot has been sampled enough to grade, and if not, which sack comes next.
-import ./estimates { Portion }
+part verdicts/survey
+
+import ./estimates { Estimate, Portion }
 import ./fibers { Microns }
 import ./grades { Grade, Range }
 import ./labels { SackNumber, TuftNumber }
 import ./rounding
-import ./rounds { Round }
+import ./rounds { Progress, Round }
 import ./sacks { Kilograms, Sack }
 
 // A few sacks that agree say little about a lot that mixes fine ones with coarse. A lot with fewer
@@ -14,12 +16,6 @@ const min_sacks = 30
 
 // Nor do a few tufts that agree say much about a lot with coarse pockets, however few its sacks.
 const min_tufts = 30
-
-// Half of a range this narrow is the instruments' tolerance, so more sampling would do little.
-const narrowest_useful_range: Microns = 0.40
-
-// By the end of this round, the heaviest sack has given all of its tufts.
-const last_useful_round = labels.max_tufts
 
 // What the sample says about a lot. The deviations are between sacks, and between a sack's tufts.
 pub data Finding {
@@ -230,70 +226,18 @@ pub fn judge(lot: [Sack], unchecked_by: [Text]) -> Verdict {
   if drawn.size < needed { return start_on(lot[drawn.size], none) }
 
   progress = rounds.progress(drawn)
-  behind = drawn[progress.behind]
   sample = rounds.sample(drawn)
-  tufts = sample.sum(taken => taken.tuft_means.size)
-  prove if weight is none {
-    every sack in drawn { sack.relative_weight() == 1 }
-  }
+  if tufts_in(sample) < min_tufts { return :sample(drawn[progress.behind].number, :tuft, none) }
 
-  prove if weight is none { tufts == behind.tufts() * drawn.size }
-  if tufts < min_tufts { return :sample(behind.number, :tuft, none) }
+  survey = Survey(lot, sample, progress, weight)
+  if survey.advice() is some(advice) { return advice }
 
-  // What was picked by hand can widen the range, but it can't narrow it or move the mean.
-  estimate = estimates.estimate(sample, lot.size)
-  sampled = whole_sample(lot)
-  finding = Finding {
-    mean: rounding.nearest(estimate.mean),
-    range: estimate.range().joined(estimates.estimate(sampled, lot.size).range()),
-    between_deviation: estimate.between_variance.map(variance => deviation(variance)),
-    within_deviation: deviation(estimate.within_variance),
-    sacks: drawn.size,
-    tufts,
-    weight,
-  }
-
-  // The sacks have at least the tufts that were counted, and any other sampled sack was picked.
-  prove drawn.sum(sack => sack.tuft_means.size) >= tufts
-  prove sampled.size == drawn.size + lot[drawn.size..].count(sack => sack.tuft_means.size >= 2)
-
-  // These are the estimates that the claims speak of.
-  prove identical(drawn, in_turn(lot))
-  prove identical(rounds.sample(drawn), rounds.sample(in_turn(lot)))
-  prove identical(estimate, estimates.estimate(rounds.sample(in_turn(lot)), lot.size))
-  spec fair_range = estimates.estimate(rounds.sample(in_turn(lot)), lot.size).range()
-  spec whole_range = estimates.estimate(whole_sample(lot), lot.size).range()
-  prove fair_range == estimate.range()
-  prove finding.range.low == min(fair_range.low, whole_range.low)
-  prove finding.range.high == max(fair_range.high, whole_range.high)
-  prove fair_range.grade() == estimate.range().grade()
-
-  grade = finding.range.grade()
-  is_wide = finding.range.high - finding.range.low > narrowest_useful_range
-
-  // If only what was picked stands in the way of a grade, giving up would let it decide the
-  // outcome.
-  is_held_up = estimate.range().grade() is not none
-  needs_more = is_wide or is_held_up
-
-  // So would giving up while a later sack keeps the first ones' extra tufts from counting.
-  is_straggling = progress.behind >= needed
-  prove is_straggling == has_straggler(lot)
-  if grade is none and (needs_more or is_straggling) {
-    is_exhausted = progress.round >= last_useful_round
-    has_skipped = sampled.size > drawn.size
-    prefers_new =
-      has_skipped or (needs_more and (estimate.sack_margin >= estimate.tuft_margin or is_exhausted))
-    if prefers_new and lot.get(drawn.size) is some(next) { return start_on(next, finding) }
-
-    // Once every sack has given all of its tufts, none was picked, so nothing holds up a grade.
-    prove if behind.tufts() == 100 and drawn.size == lot.size { identical(sample, sampled) }
-    if not is_exhausted or is_held_up { return :sample(behind.number, :tuft, finding) }
-  }
-
+  finding = survey.finding
   if not unchecked_by.is_empty() { return :check(copy unchecked_by, finding) }
-  :final(FinalGrade { grade: grade else return :undecided(finding), finding })
+  :final(FinalGrade { grade: finding.range.grade() else return :undecided(finding), finding })
 }
+
+fn tufts_in(sample: [Portion]) -> Int { sample.sum(taken => taken.tuft_means.size) }
 
 // **Choosing sacks.** Take a lot whose first sacks have each given just what they owe by some
 // round. Then take the same lot after someone has opened others out of their turn, or gone back to
@@ -391,19 +335,3 @@ fn weight_of(lot: [Sack]) -> Kilograms? {
   weights: List<Kilograms> = lot.filter_map(sack => sack.weight)
   if weights.is_empty() { none } else { weights.sum() }
 }
-
-// Every tuft of every sack that has two, whether or not it was taken in its turn.
-fn whole_sample(lot: [Sack]) -> List<Portion> {
-  spec sampled = lot.filter(sack => sack.tuft_means.size >= 2)
-  claim result.size == sampled.size
-  claim every i, taken in result {
-    identical(taken.tuft_means, sampled[i].tuft_means)
-      and taken.weight == sampled[i].relative_weight()
-  }
-
-  lot
-    .filter(sack => sack.is_sampled())
-    .map(sack => Portion { tuft_means: sack.tuft_means, weight: sack.relative_weight() })
-}
-
-fn deviation(variance: F64) -> Microns { rounding.nearest(variance.sqrt()) }
