@@ -17,6 +17,35 @@ data Survey {
 
 // `sample` and `progress` are those of the sacks that were sampled in their turn.
 fn Survey.new(lot: [Sack], sample: [Portion], progress: Progress, weight: Kilograms?) -> Survey {
+  spec drawn = in_turn(lot)
+  spec fair = estimates.estimate(rounds.sample(drawn), lot.size)
+  spec with_picked = estimates.estimate(whole_sample(lot), lot.size)
+  proved require not drawn.is_empty() and drawn.size >= sacks_needed(lot)
+  proved require identical(sample[..], rounds.sample(drawn)[..])
+    and progress == rounds.progress(drawn)
+  proved require (weight is not none) == is_weighed(lot)
+
+  // For the proof of `judge`: what the survey holds, in the terms of its claims.
+  claim estimates.estimate(rounds.sample(drawn), lot.size) returns _ and fair.range() returns _
+  claim estimates.estimate(whole_sample(lot), lot.size) returns _ and with_picked.range() returns _
+  claim 4.999 <= fair.mean <= 30.001 and 4.999 <= with_picked.mean <= 30.001
+  claim identical(result.lot, lot) and result.progress == progress
+  claim result.finding.sacks == drawn.size
+    and result.finding.tufts == rounds.sample(drawn).sum(taken => taken.tuft_means.size)
+    and result.finding.tufts <= drawn.sum(sack => sack.tuft_means.size)
+  claim result.finding.mean == rounding.nearest(fair.mean)
+    and result.finding.range.low == min(fair.range().low, with_picked.range().low)
+    and result.finding.range.high == max(fair.range().high, with_picked.range().high)
+    and estimates.allows_for_drift(result.finding.range, result.finding.mean)
+  claim result.has_skipped == has_skipped_sack(lot)
+    and result.is_held_up() == (fair.range().grade() is not none)
+    and result.has_later_sack_behind() == has_later_sack_behind(lot)
+
+  // Once every sack has given all of its tufts, none was picked, so nothing holds up a grade.
+  claim if drawn.size == lot.size and lot[progress.behind].tuft_means.size == 100 {
+    result.finding.range.grade() == fair.range().grade()
+  }
+
   estimate = estimates.estimate(sample, lot.size)
   sampled = whole_sample(lot)
 
@@ -27,10 +56,14 @@ fn Survey.new(lot: [Sack], sample: [Portion], progress: Progress, weight: Kilogr
     between_deviation: estimate.between_variance.map(variance => deviation(variance)),
     within_deviation: deviation(estimate.within_variance),
     sacks: sample.size,
-    tufts: tufts_in(sample),
+    tufts: sample.sum(taken => taken.tuft_means.size),
     weight,
   }
 
+  proof unweighed_sacks_count_alike(lot)
+  proof whole_sample_adds_what_was_picked(lot)
+  prove identical(estimate, fair)
+  prove fair.range() == estimate.range()
   Survey { lot, finding, estimate, progress, has_skipped: sampled.size > sample.size }
 }
 
