@@ -4,101 +4,118 @@ part of state
 pub State is saved_state.Stored {
   // This runs after every change, and nothing is saved if a rule is broken.
   fn rules(before: State, after: State, edit tx: saved_state.Tx) {
-    draws_are_fixed =
-      after.lots.all_changes(before.lots, (_, was, now) => was is none or now?.draw == was?.draw)
-    kept_draws_are_fixed =
-      tx.keeps_rule("a lot's sacks are drawn only as it's opened", draws_are_fixed)
-    proved require kept_draws_are_fixed
+    kept_draws =
+      tx.keeps_rule("a lot's sacks are drawn only as it's opened", draws_are_fixed(before, after))
+    proved require kept_draws
 
-    owners_are_fixed = after.lots.all_changes(before.lots, (_, was, now) => if was is none {
-      now?.owner is not none
-    } else {
-      now?.owner == was?.owner
-    })
-
-    kept_owners_are_fixed =
-      tx.keeps_rule("a lot gets its owner as it's opened, and never another", owners_are_fixed)
-    proved require kept_owners_are_fixed
-
-    weights_come_first = after.lots.all_changes(
-      before.lots,
-      (name, was, now) => was is none
-        or (now?.weights.size == was?.weights.size and not is_measured(after.readings, name)),
+    kept_owners = tx.keeps_rule(
+      "a lot gets its owner as it's opened, and never another",
+      owners_are_fixed(before, after),
     )
-    kept_weights_come_first = tx.keeps_rule(
+    proved require kept_owners
+
+    kept_weights = tx.keeps_rule(
       "weights come only with a new lot, and are corrected only before it's measured",
-      weights_come_first,
+      weights_come_first(before, after),
     )
-    proved require kept_weights_come_first
+    proved require kept_weights
 
-    draws_are_whole =
-      after.lots.all_changes(before.lots, (_, _, now) => now?.has_each_sack() != false)
-    kept_draws_are_whole = tx.keeps_rule("a draw has each sack exactly once", draws_are_whole)
-    proved require kept_draws_are_whole
+    kept_whole_draws =
+      tx.keeps_rule("a draw has each sack exactly once", draws_are_whole(before, after))
+    proved require kept_whole_draws
 
-    weights_are_whole =
-      after.lots.all_changes(before.lots, (_, _, now) => now?.weighs_all_or_none() != false)
-    kept_weights_are_whole =
-      tx.keeps_rule("a lot has a weight for every sack, or for none", weights_are_whole)
-    proved require kept_weights_are_whole
-
-    newly_counted = after.readings.total_change(before.readings, reading => reading.total())
-    newly_received = i128(after.fibers_received) - before.fibers_received
-    kept_counted_once =
-      tx.keeps_rule("every fiber is counted once", newly_counted == newly_received)
-    proved require kept_counted_once
-
-    numbers_only_rise = after.instruments.all_changes(
-      before.instruments,
-      (name, _, _) => after.has_new_message(before, name),
+    kept_whole_weights = tx.keeps_rule(
+      "a lot has a weight for every sack, or for none",
+      weights_are_whole(before, after),
     )
-    fibers_are_numbered = after.readings.all_changes(
-      before.readings,
-      (key, _, _) => after.has_new_message(before, key.3),
-    )
-    kept_numbers_are_used_up = tx.keeps_rule(
-      "each message uses up a number for good",
-      numbers_only_rise and fibers_are_numbered,
-    )
-    proved require kept_numbers_are_used_up
+    proved require kept_whole_weights
 
-    checks_are_heeded = after.readings.all_changes(
-      before.readings,
-      (key, was, now) => heeds_checks(
-        was else Reading(),
-        now else Reading(),
-        before.instrument(key.3),
-        after.instrument(key.3),
-      ),
-    )
-    kept_checks_are_heeded =
-      tx.keeps_rule("down only counts between two passes against one reference", checks_are_heeded)
-    proved require kept_checks_are_heeded
+    kept_counts =
+      tx.keeps_rule("every fiber is counted once", fibers_are_counted_once(before, after))
+    proved require kept_counts
 
-    finals_are_judged = after.finals.all_changes(
-      before.finals,
-      (name, _, now) => now is none or (now is some(grade) and after.supports(name, grade)),
-    )
-    kept_finals_are_judged =
-      tx.keeps_rule("a grade is saved only as its lot's checked fibers give it", finals_are_judged)
-    proved require kept_finals_are_judged
+    kept_numbers =
+      tx.keeps_rule("each message uses up a number for good", numbers_are_used_up(before, after))
+    proved require kept_numbers
 
-    finals_are_fixed = after.finals.all_old_rows(before.finals, _ => false)
-    kept_finals_are_fixed = tx.keeps_rule("a final grade never changes", finals_are_fixed)
-    proved require kept_finals_are_fixed
+    kept_checks = tx.keeps_rule(
+      "down only counts between two passes against one reference",
+      checks_are_heeded(before, after),
+    )
+    proved require kept_checks
+
+    kept_judging = tx.keeps_rule(
+      "a grade is saved only as its lot's checked fibers give it",
+      finals_are_judged(before, after),
+    )
+    proved require kept_judging
+
+    kept_finals = tx.keeps_rule("a final grade never changes", finals_are_fixed(before, after))
+    proved require kept_finals
   }
+}
+
+// ## Lots
+
+fn draws_are_fixed(before: State, after: State) -> Bool {
+  after.lots.all_changes(before.lots, (_, was, now) => was is none or now?.draw == was?.draw)
+}
+
+fn owners_are_fixed(before: State, after: State) -> Bool {
+  after.lots.all_changes(before.lots, (_, was, now) => if was is none {
+    now?.owner is not none
+  } else {
+    now?.owner == was?.owner
+  })
+}
+
+fn weights_come_first(before: State, after: State) -> Bool {
+  after.lots.all_changes(
+    before.lots,
+    (name, was, now) => was is none
+      or (now?.weights.size == was?.weights.size and not is_measured(after.readings, name)),
+  )
+}
+
+fn draws_are_whole(before: State, after: State) -> Bool {
+  after.lots.all_changes(before.lots, (_, _, now) => now?.has_each_sack() != false)
+}
+
+fn weights_are_whole(before: State, after: State) -> Bool {
+  after.lots.all_changes(before.lots, (_, _, now) => now?.weighs_all_or_none() != false)
+}
+
+// ## Messages
+
+fn fibers_are_counted_once(before: State, after: State) -> Bool {
+  newly_counted = after.readings.total_change(before.readings, reading => reading.total())
+  newly_counted == i128(after.fibers_received) - before.fibers_received
+}
+
+fn numbers_are_used_up(before: State, after: State) -> Bool {
+  numbers_only_rise = after.instruments.all_changes(
+    before.instruments,
+    (name, _, _) => after.has_new_message(before, name),
+  )
+  fibers_are_numbered =
+    after.readings.all_changes(before.readings, (key, _, _) => after.has_new_message(before, key.3))
+  numbers_only_rise and fibers_are_numbered
 }
 
 fn State.has_new_message(self, before: State, sender: Str) -> Bool {
   @instrument(sender).next_message > before.instrument(sender).next_message
 }
 
-// Whether the lot's stored fibers come to exactly this grade, which they don't until all are
-// checked.
-fn State.supports(self, name: LotName, grade: FinalGrade) -> Bool {
-  claim if result { is_all_checked(@readings, name) }
-
-  @lots.get(name) is some(lot) and verdict_on(@readings, @tuft_orders, name, lot) == :final(grade)
+fn checks_are_heeded(before: State, after: State) -> Bool {
+  after.readings.all_changes(
+    before.readings,
+    (key, was, now) => heeds_checks(
+      was else Reading(),
+      now else Reading(),
+      before.instrument(key.3),
+      after.instrument(key.3),
+    ),
+  )
 }
 
 // An instrument's down is added only while its latest check is a pass. It's confirmed only if the
@@ -113,4 +130,25 @@ fn heeds_checks(was: Reading, now: Reading, earlier: Instrument, later: Instrume
   has_passed_twice =
     later.checked_against is some(reference) and earlier.has_passed_against(reference)
   confirmed <= if has_passed_twice { was.unchecked.down } else { 0 }
+}
+
+// ## Final grades
+
+fn finals_are_judged(before: State, after: State) -> Bool {
+  after.finals.all_changes(
+    before.finals,
+    (name, _, now) => now is none or (now is some(grade) and after.supports(name, grade)),
+  )
+}
+
+// Whether the lot's stored fibers come to exactly this grade, which they don't until all are
+// checked.
+fn State.supports(self, name: LotName, grade: FinalGrade) -> Bool {
+  claim if result { is_all_checked(@readings, name) }
+
+  @lots.get(name) is some(lot) and verdict_on(@readings, @tuft_orders, name, lot) == :final(grade)
+}
+
+fn finals_are_fixed(before: State, after: State) -> Bool {
+  after.finals.all_old_rows(before.finals, _ => false)
 }
