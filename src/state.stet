@@ -24,8 +24,15 @@ pub data Lot {
   owner: Text? = none,
 }
 
-// The last part is the name of the instrument that measured the tuft.
+// A tuft's label, and the name of the instrument that sent its fibers. It's a tuple so that the
+// table can find the readings under a lot, a sack or a tuft.
 type ReadingKey = (LotName, SackNumber, TuftNumber, Text)
+
+// Claims name a key's parts with these. The code takes a key apart for itself.
+spec fn lot_of(key: ReadingKey) -> LotName { key.0 }
+spec fn sack_of(key: ReadingKey) -> SackNumber { key.1 }
+spec fn tuft_of(key: ReadingKey) -> TuftNumber { key.2 }
+spec fn sender_of(key: ReadingKey) -> Text { key.3 }
 
 spec fn key_of(label: Label, sender: Str) -> ReadingKey {
   (label.lot, label.sack, label.tuft, sender)
@@ -35,7 +42,8 @@ data ReadingIndexes { unchecked_by: store.Index<Text> }
 
 ReadingIndexes is store.Indexes<ReadingKey, Reading> {
   fn add_keys(edit self, key: ReadingKey, reading: Reading) {
-    if reading.unchecked.total() > 0 { @unchecked_by.add(key.3) }
+    (_, _, _, sender) = key
+    if reading.unchecked.total() > 0 { @unchecked_by.add(sender) }
   }
 }
 
@@ -47,8 +55,8 @@ pub type State {
   finals: store.Table<LotName, FinalGrade> = store.Table(),
   instruments: store.Table<Text, Instrument> = store.Table(),
   sign_ins: store.Table<Text, Int> = store.Table(),  // how many each instrument has made
-  readings: store.Table<ReadingKey, Reading, store.InMemory, ReadingIndexes> = store.Table(),
-  tuft_orders: store.Table<(LotName, SackNumber), TuftOrder> = store.Table(),
+  readings: Readings = store.Table(),
+  tuft_orders: TuftOrders = store.Table(),
 
   // This is counted apart from the readings, so that `rules` can compare the two.
   fibers_received: Int = 0,

@@ -44,7 +44,7 @@ pub fn State.grade(edit self, name: LotName) -> Verdict {
 // No fiber of the lot is waiting for a check.
 spec fn is_all_checked(readings: Readings, name: LotName) -> Bool {
   every key: ReadingKey {
-    if key.0 == name and readings.row(key) is some(reading) { reading.unchecked.total() == 0 }
+    if lot_of(key) == name and readings.row(key) is some(reading) { reading.unchecked.total() == 0 }
   }
 }
 
@@ -80,12 +80,17 @@ fn unchecked_by(readings: Readings, name: LotName) -> List<Text> {
   for row in readings.all().under(name) {
     invariant names.is_empty() or not is_all_checked(readings, name)
     invariant every key: ReadingKey {
-      if key.0 == name and readings.row(key) is some(reading) and reading.unchecked.total() > 0 {
+      if lot_of(key) == name
+          and readings.row(key) is some(reading)
+          and reading.unchecked.total() > 0 {
         _rest.rows_left().has(key) or not names.is_empty()
       }
     }
 
-    if row.value().unchecked.total() > 0 { names.add(row.key().3) }
+    if row.value().unchecked.total() > 0 {
+      (_, _, _, sender) = row.key()
+      names.add(sender)
+    }
   }
 
   names.keys().sorted()

@@ -105,7 +105,9 @@ pub fn State.correct_weight(
 
   // **No swaying.** Whatever is asked for, a lot that anyone has measured stays as it was.
   claim every key: ReadingKey {
-    if (old @readings).row(key) is not none { @lots.row(key.0) == (old @lots).row(key.0) }
+    if (old @readings).row(key) is not none {
+      @lots.row(lot_of(key)) == (old @lots).row(lot_of(key))
+    }
   }
 
   // Nor does any lot that another buyer opened change.
@@ -138,5 +140,5 @@ fn is_measured(readings: Readings, name: LotName) -> Bool {
 
 // Some instrument has a reading of one of the lot's tufts.
 spec fn has_fibers(readings: Readings, name: LotName) -> Bool {
-  any key: ReadingKey { key.0 == name and readings.row(key) is not none }
+  any key: ReadingKey { lot_of(key) == name and readings.row(key) is not none }
 }

@@ -148,7 +148,7 @@ pub fn State.add_check(
       is_checked(
         (old @readings).row(key),
         @readings.row(key),
-        key.3 == session.instrument,
+        sender_of(key) == session.instrument,
         result.has_passed
           and (old self).instrument(session.instrument).has_passed_against(reference),
       )
@@ -171,7 +171,7 @@ pub fn State.add_check(
   for done, key in waiting {
     invariant every other: ReadingKey {
       if waiting[..done].has(other) {
-        other.3 == sender
+        sender_of(other) == sender
           and is_checked((old @readings).row(other), @readings.row(other), true, confirms)
       } else {
         @readings.row(other) == (old @readings).row(other)

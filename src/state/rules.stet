@@ -97,8 +97,10 @@ fn numbers_are_used_up(before: State, after: State) -> Bool {
     before.instruments,
     (name, _, _) => after.has_new_message(before, name),
   )
-  fibers_are_numbered =
-    after.readings.all_changes(before.readings, (key, _, _) => after.has_new_message(before, key.3))
+  fibers_are_numbered = after.readings.all_changes(
+    before.readings,
+    ((_, _, _, sender), _, _) => after.has_new_message(before, sender),
+  )
   numbers_only_rise and fibers_are_numbered
 }
 
@@ -109,11 +111,11 @@ fn State.has_new_message(self, before: State, sender: Str) -> Bool {
 fn checks_are_heeded(before: State, after: State) -> Bool {
   after.readings.all_changes(
     before.readings,
-    (key, was, now) => heeds_checks(
+    ((_, _, _, sender), was, now) => heeds_checks(
       was else Reading(),
       now else Reading(),
-      before.instrument(key.3),
-      after.instrument(key.3),
+      before.instrument(sender),
+      after.instrument(sender),
     ),
   )
 }

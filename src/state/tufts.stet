@@ -61,7 +61,8 @@ fn tufts_of(readings: Readings, name: LotName, sack: SackNumber) -> Map<TuftNumb
   for done, (key, reading) in rows {
     invariant adds_up(tufts, rows[..done])
 
-    edit tuft = tufts.get_or_insert(key.2, Tally())
+    (_, _, number, _) = key
+    edit tuft = tufts.get_or_insert(number, Tally())
     tuft = tuft.plus(reading.tally())
   }
 
@@ -80,23 +81,26 @@ spec fn adds_up(tufts: Map<TuftNumber, Tally>, rows: [(ReadingKey, Reading)]) ->
 }
 
 spec fn sum_for(tuft: TuftNumber, rows: [(ReadingKey, Reading)], amount: fn(Tally) -> Int) -> Int {
-  rows.sum(row => if row.0.2 == tuft { amount(row.1.settled) + amount(row.1.unchecked) } else { 0 })
+  rows.sum(((key, reading)) => {
+    if tuft_of(key) == tuft { amount(reading.settled) + amount(reading.unchecked) } else { 0 }
+  })
 }
 
 fn rows_of(readings: Readings, name: LotName, sack: SackNumber) -> List<(ReadingKey, Reading)> {
   // These are all of the sack's stored readings, each just once.
   claim every (key, reading) in result {
-    key.0 == name and key.1 == sack and readings.row(key) == reading
+    lot_of(key) == name and sack_of(key) == sack and readings.row(key) == reading
   }
 
+  spec keys = result.map(((key, _)) => key)
   claim every key: ReadingKey {
-    if key.0 == name and key.1 == sack and readings.row(key) is not none {
-      result.map(row => row.0).has(key)
+    if lot_of(key) == name and sack_of(key) == sack and readings.row(key) is not none {
+      keys.has(key)
     }
   }
 
-  claim every i in 0..result.size {
-    every j in 0..i { result[i].0 != result[j].0 }
+  claim every i in 0..keys.size {
+    every j in 0..i { keys[i] != keys[j] }
   }
 
   readings.all().under((name, sack)).to_list()
