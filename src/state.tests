@@ -1,5 +1,10 @@
 const east = Session { instrument: "east", number: 1 }
 
+// What the stored fibers of "bat" come to, with nothing saved.
+fn State.verdict_on_bat(self) -> Verdict {
+  judge_stored(@readings, @tuft_orders, "bat", @lot("bat"))
+}
+
 test "an instrument can leave only so many tufts unchecked" {
   set_time_limit(120s)
   var state = State {}
@@ -68,7 +73,7 @@ fn sampled_state() -> State {
 // Returns whether the rules allow this edit, starting from a State in which "bat" is final.
 fn is_allowed(make_edit: fn(edit State) fails Refusal) -> Bool {
   var before = sampled_state()
-  expect before.grade("bat") is :final(_)
+  expect before.judge_and_save("bat") is :final(_)
   is_allowed_from(before, make_edit)
 }
 
@@ -103,7 +108,7 @@ test "a lot can't be drawn again, and a final grade can't be withdrawn" {
 
 test "a grade can't be saved unless it's just what the lot's own fibers come to" {
   before = sampled_state()
-  :final(earned) = before.judge("bat") else panic("the lot was sampled enough")
+  :final(earned) = before.verdict_on_bat() else panic("the lot was sampled enough")
   expect is_allowed_from(before, state => state.finals.put("bat", earned))
 
   coarser = FinalGrade { ..earned, grade: :third }
@@ -120,7 +125,7 @@ test "a grade can't be saved unless it's just what the lot's own fibers come to"
 
 test "a grade can't be saved while any fiber is waiting for a check" {
   var before = sampled_state()
-  :final(earned) = before.judge("bat") else panic("the lot was sampled enough")
+  :final(earned) = before.verdict_on_bat() else panic("the lot was sampled enough")
   width: Microns? = each(some(Microns.units(1_400)), some(Microns.units(7_000)), none)
   _ = before.add_fibers(east, 33, Label { lot: "bat", sack: 1, tuft: 31 }, [width], 16)
   expect not is_allowed_from(before, state => state.finals.put("bat", earned))
@@ -300,7 +305,7 @@ fn Bench.take_step(edit self, step: Step) {
 
 // The verdict, with 1 for the number of any tuft that it names.
 fn Bench.unlabeled_verdict(self) -> Verdict {
-  verdict = @state.judge("bat")
+  verdict = @state.verdict_on_bat()
   if verdict is :finish(sack, _) { :finish(sack, 1) } else { verdict }
 }
 
@@ -322,7 +327,7 @@ test "how tufts are numbered changes nothing in a verdict but a tuft's label" (
     }
   }
 
-  expect benches[0].state.judge("bat") == benches[1].state.judge("bat")
+  expect benches[0].state.verdict_on_bat() == benches[1].state.verdict_on_bat()
 }
 
 data Batch { sender: Sender, sack: Int, tuft: Int, fibers: Size, is_waiting: Bool }
@@ -383,9 +388,9 @@ test "the tuft to finish is the lowest-numbered with 50 to 99 fibers of down, in
     })
 
     if unfinished.first() is some((sack, tuft)) {
-      expect bench.state.judge("bat") == :finish(sack, tuft)
+      expect bench.state.verdict_on_bat() == :finish(sack, tuft)
     } else {
-      expect bench.state.judge("bat") is :sample(_, _, none)
+      expect bench.state.verdict_on_bat() is :sample(_, _, none)
     }
   }
 }

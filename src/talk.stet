@@ -127,7 +127,7 @@ fn answer_buyer(buyer: Str, line: Str) -> Text {
 // Only the first final answer has to be saved. Fibers may arrive before its change gets a turn, so
 // the lot is judged again there.
 fn grade(name: LotName) -> Verdict {
-  database.state().verdict_to_tell(name) else change(state => state.grade(name))
+  database.state().verdict_without_saving(name) else change(state => state.judge_and_save(name))
 }
 
 fn answer_instrument(session: Session, line: Str, reference: Reference) -> Text {

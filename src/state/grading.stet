@@ -1,26 +1,22 @@
 // Judges a stored lot, and saves its grade once that is final.
 part of state
 
-// This is private, since a grade that it calls final may not have been saved yet.
-fn State.judge(self, name: LotName) -> Verdict {
-  if @finals.get(name) is some(saved) { return :final(saved) }
-  verdict_on(@readings, @tuft_orders, name, @lot(name))
-}
-
 fn State.is_final(self, name: LotName) -> Bool { @finals.has(name) }
 
-// Returns none if the lot has earned a final grade, which `grade` has to save first.
-pub fn State.verdict_to_tell(self, name: LotName) -> Verdict? {
+// Returns none if the lot has earned a final grade, which `judge_and_save` has to save first.
+pub fn State.verdict_without_saving(self, name: LotName) -> Verdict? {
   // **Final for good.** Just the saved grade is ever called final, and it always is.
   claim if succeeds and result is some(:final(told)) { @finals.row(name) == told }
   claim if @finals.row(name) is some(saved) { succeeds and result == Verdict.final(saved) }
 
-  verdict = @judge(name)
-  if verdict is :final(_) and not @is_final(name) { none } else { verdict }
+  if @finals.get(name) is some(saved) { return Verdict.final(saved) }
+
+  verdict = judge_stored(@readings, @tuft_orders, name, @lot(name))
+  if verdict is :final(_) { none } else { verdict }
 }
 
 // Judges a lot, and saves its grade if that's final.
-pub fn State.grade(edit self, name: LotName) -> Verdict {
+pub fn State.judge_and_save(edit self, name: LotName) -> Verdict {
   // A lot that exists is always judged, and it has a saved grade just when it's called final.
   claim if (old @lots).row(name) is not none { succeeds }
   claim if succeeds {
@@ -31,13 +27,15 @@ pub fn State.grade(edit self, name: LotName) -> Verdict {
 
   // Until then, the verdict is worked out from the lot's stored fibers.
   claim if succeeds and (old @finals).row(name) is none {
-    @lots.row(name) is some(lot) and result == verdict_on(@readings, @tuft_orders, name, lot)
+    @lots.row(name) is some(lot) and result == judge_stored(@readings, @tuft_orders, name, lot)
   }
 
   claim identical(@finals, old @finals) or @finals.differs_only_at(old @finals, name)
 
-  verdict = @judge(name)
-  if verdict is :final(grade) and not @is_final(name) { @finals.insert(name, grade) }
+  if @finals.get(name) is some(saved) { return :final(saved) }
+
+  verdict = judge_stored(@readings, @tuft_orders, name, @lot(name))
+  if verdict is :final(grade) { @finals.insert(name, grade) }
   verdict
 }
 
@@ -48,8 +46,10 @@ spec fn is_all_checked(readings: Readings, name: LotName) -> Bool {
   }
 }
 
-fn verdict_on(readings: Readings, orders: TuftOrders, name: LotName, lot: Lot) -> Verdict {
-  // What's proved of `judge` holds of the whole stored lot.
+// What the lot's stored fibers come to. A grade that this calls final may not have been saved yet,
+// so it's private.
+fn judge_stored(readings: Readings, orders: TuftOrders, name: LotName, lot: Lot) -> Verdict {
+  // What's proved of `verdicts.judge` holds of the whole stored lot.
   claim result
     == verdicts.judge(sacks_in(readings, orders, name, lot), unchecked_by(readings, name))
   claim if result is :final(_) | :undecided(_) { is_all_checked(readings, name) }

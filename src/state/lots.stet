@@ -124,7 +124,11 @@ pub fn State.correct_weight(
     fail Refusal.fixed
   }
 
-  if not lot.has_each_sack() or not lot.weighs_all_or_none() { panic("a stored lot breaks a rule") }
+  // The store's rules look at this whole row again once it's changed, and a proof can't assume that
+  // it kept them when it was saved. `open_lot` always does, so only damaged data could panic here.
+  if not lot.has_each_sack() or not lot.weighs_all_or_none() {
+    panic("a lot is saved with a whole draw, and with a weight for every sack or none")
+  }
 
   lot.weights[sack - 1] = weight
   @lots.put(name, lot)

@@ -148,7 +148,7 @@ fn finals_are_judged(before: State, after: State) -> Bool {
 fn State.supports(self, name: LotName, grade: FinalGrade) -> Bool {
   claim if result { is_all_checked(@readings, name) }
 
-  @lots.get(name) is some(lot) and verdict_on(@readings, @tuft_orders, name, lot) == :final(grade)
+  @lots.get(name) is some(lot) and judge_stored(@readings, @tuft_orders, name, lot) == :final(grade)
 }
 
 fn finals_are_fixed(before: State, after: State) -> Bool {
