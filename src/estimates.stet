@@ -76,6 +76,8 @@ pub fn estimate(sampled: [Portion], lot_size: Size) -> Estimate {
 pub fn Estimate.margin(self) -> F64 {
   // Even the wildest sample of down has margins of under 1,000 µm.
   require 0.0 <= @sack_margin <= 10_000.0, 0.0 <= @tuft_margin <= 10_000.0
+
+  // For the proof of `range`.
   claim 0.099_999 <= result <= 20_000.0
 
   (@sack_margin * @sack_margin + @tuft_margin * @tuft_margin).sqrt() + F64(instruments.tolerance)

@@ -37,11 +37,6 @@ pub spec fn Reading.is_after_check(self, was: Reading, is_confirmed: Bool) -> Bo
 
 // Returns how the fibers were counted.
 pub fn Reading.add(edit self, measured: Tally, is_usable: Bool) -> Tally {
-  claim @total() == old @total() + measured.total()
-
-  // Fibers can't skip their check, and those that aren't usable are all rejected.
-  claim @settled.down == old @settled.down and @settled.coarse == old @settled.coarse
-  claim @unchecked == if is_usable { (old @unchecked).plus(measured) } else { old @unchecked }
   claim @is_after_fibers(old self, measured, is_usable)
   claim if is_usable { result == measured } else { result.has_rejected(Tally(), measured) }
 
@@ -57,8 +52,6 @@ pub fn Reading.add(edit self, measured: Tally, is_usable: Bool) -> Tally {
 // Nobody knows when an instrument began to read wrong, so all that it has measured since its last
 // check is confirmed or rejected together.
 pub fn Reading.settle(edit self, is_confirmed: Bool) {
-  claim @total() == old @total() and @unchecked.total() == 0
-  claim @settled.down == old @settled.down + if is_confirmed { old @unchecked.down } else { 0 }
   claim @is_after_check(old self, is_confirmed)
 
   @settled = @settled.plus(if is_confirmed { @unchecked } else { @unchecked.all_rejected() })

@@ -31,6 +31,8 @@ pub fn owed(weight: RelativeWeight, heaviest_weight: RelativeWeight, round: Roun
 // The last round for which a sack has given all that it owes.
 fn completed_by(sack: Sack, heaviest_weight: RelativeWeight) -> Round {
   require sack.is_sampled() and sack.relative_weight() <= heaviest_weight
+
+  // For the proof of `progress`.
   claim every round: Round {
     (round <= result) == (owed(sack.relative_weight(), heaviest_weight, round) <= sack.tufts())
   }
@@ -90,6 +92,7 @@ pub fn sample(drawn: [Sack]) -> List<Portion> {
     }
   }
 
+  // For the proof of `verdicts.judge`: that gives the sample's size.
   claim if every sack in drawn { sack.relative_weight() == drawn[0].relative_weight() } {
     result.sum(taken => taken.tuft_means.size)
       == drawn[progress(drawn).behind].tuft_means.size * drawn.size

@@ -103,7 +103,6 @@ pub fn judge(lot: [Sack], unchecked_by: [Text]) -> Verdict {
     }
   }
 
-  claim if result is :final(given) { given.finding.range.grade() == given.grade }
   claim if result is :sample(_, _, some(found)) | :undecided(found) { found.range.grade() is none }
 
   // **Several sacks.** A final grade rests on the first 30 sacks drawn or more, or on all of a

@@ -43,6 +43,7 @@ pub fn State.open_lot(
 }
 
 fn draw_sacks(sacks: SackNumber, seed: u64) -> List<SackNumber> {
+  // For the proofs of `open_lot` and `draws_are_whole`.
   claim result.size == sacks
   claim every sack in 1..sacks + 1 { result.has(sack) and result.count_of(sack) == 1 }
 

@@ -43,10 +43,11 @@ fn tufts_in_order(
 ) -> List<NumberedTuft> {
   // They're the sack's stored tufts, each just once, in its saved order.
   spec stored = tufts_of(readings, name, sack)
-  claim is_permutation(result, stored.entry_list())
+  claim result == (orders.row((name, sack)) else TuftOrder()).arrange(stored)
+
+  // For the proof of `judge_stored`: arranging them doesn't change how many count.
   claim result.count(tuft => tuft.value.down >= 100)
     == stored.values().count(tuft => tuft.down >= 100)
-  claim result == (orders.row((name, sack)) else TuftOrder()).arrange(stored)
 
   order = orders.get((name, sack)) else TuftOrder()
   order.arrange(tufts_of(readings, name, sack))

@@ -77,4 +77,20 @@ pub proof fn picking_decides_nothing(
       and verdict.finding() is not none {
     is_finished(fair) and by_draw.finding() is not none
   }
+
+  final_grade_fits_its_range(fair, unchecked_by)
+  final_grade_fits_its_range(picked, unchecked_by)
+}
+
+// A final grade covers every width in its range, so it covers both ends.
+proof fn final_grade_fits_its_range(lot: [Sack], unchecked_by: [Text]) {
+  require not lot.is_empty()
+  claim if judge(lot, unchecked_by) returns verdict and verdict is :final(given) {
+    given.finding.range.grade() == given.grade
+  }
+
+  prove if judge(lot, unchecked_by) returns verdict and verdict is :final(given) {
+    grades.covers(given.grade, given.finding.range.low)
+      and grades.covers(given.grade, given.finding.range.high)
+  }
 }
