@@ -14,7 +14,8 @@ pub type Instrument {
   pub readonly next_message: Int = 1,
   pub readonly passed_last_check: Bool = false,
 
-  // The reference of that check. Earlier releases didn't save it.
+  // The reference of that check. It's none before the first check, or if a release that kept no
+  // references saved it.
   pub readonly checked_against: Reference? = none,
 }
 
@@ -22,8 +23,8 @@ pub Instrument is store.Row
 
 pub fn Instrument.new() -> Instrument { Instrument {} }
 
-// Whether its latest check was a pass against this reference. One that an earlier release saved is
-// trusted for any.
+// Whether its latest check was a pass against this reference. One that was saved with no reference
+// is trusted for any.
 pub fn Instrument.has_passed_against(self, reference: Reference) -> Bool {
   claim if @checked_against is some(used) {
     result == (@passed_last_check and used.units == reference.units)

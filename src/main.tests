@@ -1783,7 +1783,7 @@ test "the server agrees with a plain list of fibers" (steps: Steps) {
 // It restarts with this many messages unanswered, or one more message gets through on a connection
 // that it has left, or it sends a new one and waits for the reply.
 type Unanswered = Int where 0 <= it <= 3
-type Mishap = restart(Unanswered) | straggler(connection: u8) | new_fiber | new_check
+type Mishap = restart(Unanswered) | late_message(connection: u8) | new_fiber | new_check
 type Mishaps = List<Mishap> where it.size <= 8
 
 // Only the new fibers are coarse, so that they can be told from the rest.
@@ -1804,9 +1804,9 @@ test "whatever its old connections do, an instrument's new messages are all coun
           for _ in 0..unanswered { send_and_forget(edit next_on, latest) }
           next_on.push(next_number(sign_in_instrument("{latest + 1}", "east")))
         }
-        :straggler(connection) if latest > 0 =>
+        :late_message(connection) if latest > 0 =>
           send_and_forget(edit next_on, Int(connection) % latest)
-        :straggler(_) => {}
+        :late_message(_) => {}
         :new_fiber => {
           reply = send("{latest}", "FIBERS {next_on[latest]} bat 1 1 70")
           expect reply == "OK down=0 coarse=1 rejected=0"

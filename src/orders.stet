@@ -14,8 +14,8 @@ pub TuftOrder is store.Row
 
 pub fn TuftOrder.new() -> TuftOrder { TuftOrder {} }
 
-// Earlier releases kept no order, and went by number. A tuft that counts but isn't listed is one of
-// theirs, and comes before all that are.
+// A tuft that counts but isn't listed was saved by a release that kept no order of tufts, and went
+// by number. It comes before all that are listed.
 fn TuftOrder.place(self, tuft: TuftNumber) -> (Int, Int) { (@reached.find(tuft) else -1, tuft) }
 
 pub spec fn TuftOrder.is_ahead(self, one: TuftNumber, other: TuftNumber) -> Bool {

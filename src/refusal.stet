@@ -5,8 +5,8 @@ pub type Refusal =
   | exists    // A lot already has that name.
   | missing   // There's no such lot, or it has no such sack.
   | owner     // Another buyer opened the lot.
-  | fixed     // The lot has no weights, or some of it has been measured.
-  | repeat    // The instrument has used this number, and that message was counted.
+  | fixed     // The lot has no weights, or it has been measured or graded.
+  | repeat    // The instrument has used this number. If that was for another message, this is lost.
   | gap       // The instrument has skipped a number.
   | replaced  // The instrument has since signed in on another connection.
   | check     // The instrument has to send a check before it starts on another tuft.

@@ -9,6 +9,9 @@ const min_down_per_tuft = 100
 // Leaving out a tuft with this much down could hide a coarse part of the lot.
 const min_down_to_finish = 50
 
+// A sack isn't called hair for the sake of a few coarse fibers.
+const min_coarse_to_call_hair = 1_000
+
 // It takes two tufts to see how much a sack varies.
 pub const min_tufts_per_sack = 2
 
@@ -93,5 +96,5 @@ pub fn Sack.is_mostly_hair(self) -> Bool {
     2 * @tally.down < @tally.down + @tally.coarse and @tally.coarse >= 1_000
   }
 
-  @tally.coarse >= 1_000 and @tally.coarse > @tally.down
+  @tally.coarse >= min_coarse_to_call_hair and @tally.coarse > @tally.down
 }

@@ -20,7 +20,7 @@ pub data Lot {
   // What each sack weighs, in the order of their numbers. It's empty if the lot wasn't weighed.
   weights: List<Weight> = [],
 
-  // The name of the buyer who opened it. Earlier releases didn't save it.
+  // The name of the buyer who opened it. It's none if a release that kept no owners saved the lot.
   owner: Text? = none,
 }
 
