@@ -1,48 +1,17 @@
 // These tests run the real main on a simulated network, disk and clock.
 import tasks
 import server/scenarios { close, power_loss, set_disk_fault, start, wait, write_bytes }
+import ./scenes/helpers {
+  Login, buyers_setting, next_number, numbered, open_lot, restart, restart_for_buyer, send,
+  sign_in_buyer, sign_in_instrument, unmeasured, widths, with_server,
+}
 
 with scenarios
 
-// Starts the server, and signs in on the connection "buyer".
-fn with_server(scenario: fn(), reference: Str = "16.00", files: [(Str, [u8])] = []) {
-  settings = [
-    "--listen",
-    "127.0.0.1:8090",
-    "--reference",
-    reference,
-    "BUYERS=saraa:token-of-the-buyer,bold:token-of-another-buyer,saraa:spare-token-of-the-buyer",
-    "INSTRUMENTS=east:token-of-instrument-east,west:token-of-instrument-west",
-  ]
-  scenarios.run(main, settings: settings, files: files, () => {
-    sign_in_buyer("buyer")
-    scenario()
-  })
-}
-
-fn sign_in_buyer(connection: Str) { expect send(connection, "BUYER token-of-the-buyer") == "OK" }
-
-fn sign_in_instrument(connection: Str, name: Str) -> Text {
-  send(connection, "INSTRUMENT token-of-instrument-{name}")
-}
-
-// Sends a request on the named connection, which stays open. Returns the reply, which is empty if
-// there wasn't one.
-fn send(connection: Str, request: Str) -> Text {
-  write_bytes(connection, "{request}\n", 10s).bytes().utf8_lossy().trim_end()
-}
-
-// Opens a lot, and returns its sacks in the order that they were drawn.
-fn open_lot(connection: Str, lot: Str, sacks: Int, weights: Str = "") -> List<Int> {
-  reply = send(connection, "OPEN {lot} {sacks} {weights}".trim_end())
-  draw = reply.strip_prefix("OK draw=") else panic("the lot wasn't opened")
-  draw.split(',').map(sack => sack.to_int() else panic("a sack isn't a number"))
-}
-
 test "each lot's sacks are drawn in an order of its own" {
   with_server(() => {
-    first = open_lot("buyer", "bat-1", 30)
-    second = open_lot("buyer", "bat-2", 30)
+    first = open_lot("bat-1", 30)
+    second = open_lot("bat-2", 30)
     expect first.sorted() == List.filled_by(30, i => i + 1)
     expect second.sorted() == first.sorted()
     expect first != second
@@ -51,7 +20,7 @@ test "each lot's sacks are drawn in an order of its own" {
 
 test "a draw can't be foreseen by opening the same lot on another server" {
   var draws = List<List<Int>>()
-  for _ in 0..2 { with_server(() => draws.push(open_lot("buyer", "bat", 30))) }
+  for _ in 0..2 { with_server(() => draws.push(open_lot("bat", 30))) }
   expect draws[0] != draws[1]
 }
 
@@ -106,7 +75,7 @@ test "nothing is run without a valid token" {
       "BUYER guess",
       "BUYER saraa",
       "BUYER token-of-instrument-east",
-      "INSTRUMENT token-of-the-buyer",
+      "INSTRUMENT {Login.first.token}",
       "",
     )
     reply = write_bytes("stranger", "{first_line}\nOPEN bat 1\n", 1s)
@@ -271,10 +240,6 @@ test "an instrument that restarts while its messages are being saved is told the
   })
 }
 
-fn next_number(greeting: Str) -> Int {
-  greeting.strip_prefix("OK next=")?.to_int() else panic("the instrument didn't sign in")
-}
-
 // This runs many times, each with a different fault: a crash, a power loss, a full disk or a failed
 // sync, at each write and sync in turn.
 test "whatever fails, a message that's sent again is counted once" {
@@ -367,12 +332,9 @@ test "whatever fails, a failed check rejects its fibers in every lot or in none"
 
 // ## Sacks
 
-// The widths of a tuft, as an instrument sends them.
-fn widths(width: Str, count: Size = 100) -> Text { " {width}".repeat(count).trim() }
-
 test "the sacks are listed as they were drawn, and a tuft on two instruments is one tuft" {
   with_instruments(() => {
-    [first, second] = open_lot("buyer", "dorj", 2)[..] else panic("the lot has two sacks")
+    [first, second] = open_lot("dorj", 2)[..] else panic("the lot has two sacks")
     _ = send("east", "FIBERS 2 dorj {first} 1 {widths("15", 50)} 70")
     _ = send("west", "FIBERS 2 dorj {first} 1 {widths("17", 50)} ?")
     _ = send("east", "FIBERS 3 dorj {first} 2 {widths("17")}")
@@ -402,7 +364,7 @@ fn sample_bat() {
 
 test "a buyer who follows the advice gets a grade from some of the sacks" {
   with_instruments(() => {
-    draw = open_lot("buyer", "dorj", 40)
+    draw = open_lot("dorj", 40)
     var number = 2
     for sack in draw[..30] {
       expect send("buyer", "GRADE dorj") == "OK SAMPLE sack={sack} need=start"
@@ -422,7 +384,7 @@ test "a buyer who follows the advice gets a grade from some of the sacks" {
 
 test "sacks that are opened out of turn count only once the one that was skipped does" {
   with_instruments(() => {
-    draw = open_lot("buyer", "dorj", 100)
+    draw = open_lot("dorj", 100)
     var number = 2
     measure(edit number, "dorj", draw[..30] + draw[31..], [1, 2], "16.3")
     found = "mean=16.30 low=16.08 high=16.52 sacks=30 tufts=60 tuft_sd=0.00 sack_sd=0.00"
@@ -437,7 +399,7 @@ test "sacks that are opened out of turn count only once the one that was skipped
 // The tuft that's left over is sent last, and has the lowest number.
 test "a sack that's ahead of the others counts its earliest tufts" {
   with_instruments(() => {
-    _ = open_lot("buyer", "dorj", 3)
+    _ = open_lot("dorj", 3)
     var number = 2
     measure(edit number, "dorj", [1, 2, 3], numbered(9, 17), "14")
     for sack in 1..=3 {
@@ -453,7 +415,7 @@ test "a sack that's ahead of the others counts its earliest tufts" {
 // The mean of 14, 15 and 17 is 15.33, and their standard deviation is 1.53.
 test "a verdict shows how much the sacks differ" {
   with_instruments(() => {
-    _ = open_lot("buyer", "dorj", 3)
+    _ = open_lot("dorj", 3)
     var number = 2
     for i, width in ["14", "15", "17"] {
       _ = send("west", "FIBERS {i + 2} dorj {i + 1} 1 {widths(width)}")
@@ -616,7 +578,7 @@ fn checked_grade(edit number: Int, lot: Str) -> Text {
 
 test "a mixed lot isn't graded from the fine sacks that were drawn first" {
   with_instruments(() => {
-    draw = open_lot("buyer", "dorj", 10)
+    draw = open_lot("dorj", 10)
     var number = 2
     measure(edit number, "dorj", draw[..3], numbered(1, 10), "14.00")
     expect checked_grade(edit number, "dorj") == "OK SAMPLE sack={draw[3]} need=start"
@@ -630,7 +592,7 @@ test "a mixed lot isn't graded from the fine sacks that were drawn first" {
 
 test "a lot of over 30 sacks needs the first 30 drawn" {
   with_instruments(() => {
-    draw = open_lot("buyer", "dorj", 100)
+    draw = open_lot("dorj", 100)
     var number = 2
     measure(edit number, "dorj", draw[..29], [1, 2], "14.00")
     expect checked_grade(edit number, "dorj") == "OK SAMPLE sack={draw[29]} need=start"
@@ -643,19 +605,9 @@ test "a lot of over 30 sacks needs the first 30 drawn" {
 
 // ## The order in which tufts count
 
-// Cuts the power, starts the server with this reference, and signs everyone in again. Returns the
-// numbers of east's and west's next messages.
-fn restart(reference: Str = "16.00") -> List<Int> {
-  power_loss()
-  start(["--listen", "127.0.0.1:8090", "--reference", reference])
-  for connection in ["buyer", "east", "west"] { close(connection) }
-  sign_in_buyer("buyer")
-  ["east", "west"].map(name => next_number(sign_in_instrument(name, name)))
-}
-
 test "going back to the fine sacks with lower tuft numbers doesn't move the mean" {
   with_instruments(() => {
-    draw = open_lot("buyer", "dorj", 100)
+    draw = open_lot("dorj", 100)
     sacks = draw.sorted()
     var number = 2
     measure(edit number, "dorj", sacks[..50], [3, 4], "15.85")
@@ -665,7 +617,7 @@ test "going back to the fine sacks with lower tuft numbers doesn't move the mean
     behind = draw.filter(sack => sack > 50)[0]
     found = "mean=16.45 low=16.30 high=16.96 sacks=100 tufts=200 tuft_sd=0.00 sack_sd=0.60"
     expect checked_grade(edit number, "dorj") == "OK SAMPLE sack={behind} need=tuft {found}"
-    _ = restart()
+    restart()
     expect checked_grade(edit number, "dorj") == "OK SAMPLE sack={behind} need=tuft {found}"
   })
 }
@@ -678,7 +630,7 @@ fn with_coarse_tuft_last(draw: [Int]) -> Text {
 
 test "a tuft takes its place when its hundredth fiber of down arrives, from any instrument" {
   with_instruments(() => {
-    draw = open_lot("buyer", "dorj", 3)
+    draw = open_lot("dorj", 3)
     _ = send("east", "FIBERS 2 dorj 1 1 {widths("22.00", 99)}")
     var number = 3
     measure(edit number, "dorj", draw, numbered(2, 11), "15.00")
@@ -690,7 +642,7 @@ test "a tuft takes its place when its hundredth fiber of down arrives, from any 
 
 test "a tuft that a check rejects goes last when it's measured again" {
   with_instruments(() => {
-    draw = open_lot("buyer", "dorj", 3)
+    draw = open_lot("dorj", 3)
     _ = send("east", "FIBERS 2 dorj 1 1 {widths("22.00")}")
     expect send("east", "CHECK 3 17") == "OK failed rejected=100"
     expect send("east", "CHECK 4 16") == "OK passed confirmed=0"
@@ -703,7 +655,7 @@ test "a tuft that a check rejects goes last when it's measured again" {
 
 test "a tuft that two instruments fill at the same time goes last too" {
   with_instruments(() => {
-    draw = open_lot("buyer", "dorj", 3)
+    draw = open_lot("dorj", 3)
     var number = 2
     measure(edit number, "dorj", draw, numbered(2, 11), "15.00")
     half = "dorj 1 1 {widths("22.00", 50)}"
@@ -717,13 +669,13 @@ test "a tuft that two instruments fill at the same time goes last too" {
 
 test "whatever fails, a tuft's place is saved with its fibers" {
   with_instruments(() => {
-    draw = open_lot("buyer", "dorj", 3)
+    draw = open_lot("dorj", 3)
     var number = 2
     measure(edit number, "dorj", draw, numbered(2, 11), "15.00")
     message = "FIBERS {number} dorj 1 1 {widths("22.00")}"
     _ = simulate(() => send("east", message))
 
-    _ = restart()
+    restart()
     expect send("east", message) is "ERR repeat" | "OK down=100 coarse=0 rejected=0"
     expect send("buyer", "GRADE dorj") == with_coarse_tuft_last(draw)
   })
@@ -735,11 +687,11 @@ test "a pass against a mistyped reference confirms nothing once that's put right
   with_server(reference: "17.00", scenario: () => {
     for name in ["east", "west"] { _ = sign_in_instrument(name, name) }
     expect send("east", "CHECK 1 17.00") == "OK passed confirmed=0"
-    draw = open_lot("buyer", "dorj", 3)
+    draw = open_lot("dorj", 3)
     var number = 2
     measure(edit number, "dorj", draw, [1, 2], "20.00")
 
-    _ = restart("16.00")
+    restart("16.00")
     tuft = "dorj 1 3 {widths("20.00")}"
     expect send("east", "FIBERS 8 {tuft}") == "OK down=0 coarse=0 rejected=100"
     expect send("east", "CHECK 9 16.00") == "OK passed confirmed=0 rejected=600"
@@ -751,12 +703,12 @@ test "a pass against a mistyped reference confirms nothing once that's put right
 
 test "a restart with another reference rejects nothing by itself" {
   with_instruments(() => {
-    draw = open_lot("buyer", "dorj", 3)
+    draw = open_lot("dorj", 3)
     var number = 2
     measure(edit number, "dorj", draw, numbered(1, 10), "20.00")
 
-    _ = restart("17.00")
-    _ = restart("16.00")
+    restart("17.00")
+    restart("16.00")
     expect send("east", "CHECK {number} 16.00") == "OK passed confirmed=3000"
     expect send("buyer", "GRADE dorj")
       == "OK FINAL grade=ungraded mean=20.00 low=19.77 high=20.23 sacks=3 tufts=30 tuft_sd=0.00 sack_sd=0.00"
@@ -765,12 +717,12 @@ test "a restart with another reference rejects nothing by itself" {
 
 test "a check that rejects a tuft for its reference takes its place away too" {
   with_instruments(() => {
-    draw = open_lot("buyer", "dorj", 3)
-    _ = restart("17.00")
+    draw = open_lot("dorj", 3)
+    restart("17.00")
     expect send("east", "CHECK 2 17") == "OK passed confirmed=0"
     _ = send("east", "FIBERS 3 dorj 1 1 {widths("22.00")}")
 
-    _ = restart("16.00")
+    restart("16.00")
     expect send("east", "CHECK 4 16") == "OK passed confirmed=0 rejected=100"
     var number = 5
     measure(edit number, "dorj", draw, numbered(2, 11), "15.00")
@@ -827,7 +779,7 @@ test "its tufts stay ahead of any that count later" {
     // This is the mean of one tuft of 22 and 29 of 14.
     measure(edit number, "uneven", [2, 3], [1], "14.00")
     expect send("buyer", "GRADE uneven").contains(" mean=14.27 ")
-    _ = restart()
+    restart()
     expect checked_grade(edit number, "uneven").contains(" mean=14.27 ")
   })
 }
@@ -835,11 +787,11 @@ test "its tufts stay ahead of any that count later" {
 test "its passes are trusted until each instrument's next check, and no longer" {
   with_earlier_data(() => {
     reference = each("16.00", "17.00")
-    _ = restart(reference)
+    restart(reference)
     expect send("west", "FIBERS 3 waiting 1 1 14") == "OK down=1 coarse=0 rejected=0"
     expect send("west", "CHECK 4 {reference}") == "OK passed confirmed=101"
 
-    _ = restart("18.00")
+    restart("18.00")
     expect send("west", "FIBERS 5 waiting 1 1 14") == "OK down=0 coarse=0 rejected=1"
     expect send("east", "FIBERS 23 waiting 1 1 14") == "OK down=1 coarse=0 rejected=0"
   })
@@ -869,7 +821,7 @@ test "a bad weight, or too few or too many, opens nothing" {
 
 test "a weight may have a bare point or leading zeros, and a bad one is refused before a taken name" {
   with_server(() => {
-    draw = open_lot("buyer", "w", 3, ".5 5. 007")
+    draw = open_lot("w", 3, ".5 5. 007")
     expect send("buyer", "SACKS w") == unmeasured(draw, "0.50 5.00 7.00")
     expect send("buyer", "OPEN w 3 0 5 7") == "ERR bad"
     expect send("buyer", "OPEN w 3 1 5 7") == "ERR exists"
@@ -878,9 +830,9 @@ test "a weight may have a bare point or leading zeros, and a bad one is refused 
 
 test "weights are saved with the lot, and opening it again doesn't change them" {
   with_instruments(() => {
-    draw = open_lot("buyer", "w", 2, "0.01 1000")
+    draw = open_lot("w", 2, "0.01 1000")
     expect send("buyer", "OPEN w 2 5 6") == "ERR exists"
-    _ = restart()
+    restart()
     lines = [
       "sack=1 tufts=0 down=0 coarse=0 rejected=0 kg=0.01",
       "sack=2 tufts=0 down=0 coarse=0 rejected=0 kg=1000.00",
@@ -900,7 +852,7 @@ test "a lot that was opened with no weights can't be given any" {
 
 test "a sack's line and a verdict end with the weight, after all that they had" {
   with_instruments(() => {
-    _ = open_lot("buyer", "dorj", 1, "7.5")
+    _ = open_lot("dorj", 1, "7.5")
     var number = 2
     measure(edit number, "dorj", [1], numbered(1, 30), "16")
     expect send("buyer", "SACKS dorj")
@@ -927,7 +879,7 @@ test "whatever fails, a lot is saved with its weights or not at all" {
     told = simulate(() => send("buyer", "OPEN dorj 1 5"))
     expect told is "OK draw=1" | "" | "ERR down"
 
-    _ = restart()
+    restart()
     listed = send("buyer", "SACKS dorj")
     expect listed == "OK 1\nsack=1 tufts=0 down=0 coarse=0 rejected=0 kg=5.00"
       or (listed == "ERR missing" and told != "OK draw=1")
@@ -955,22 +907,20 @@ fn follow_advice(
   }
 }
 
-fn numbered(first: Int, last: Int) -> List<Int> { List.filled_by(last - first + 1, i => first + i) }
-
 fn sorted_clip(sack: Int, _tuft: Int) -> Text {
   if sack <= 2 { "14.50" } else { "17.00" }
 }
 
 test "small sacks of fine down count only for their weight" {
   with_instruments(() => {
-    _ = open_lot("buyer", "clip", 6, "6 8 35 40 40 25")
+    _ = open_lot("clip", 6, "6 8 35 40 40 25")
     var number = 2
     graded = "OK FINAL grade=second mean=16.77 low=16.54 high=17.01 sacks=6 tufts=30 tuft_sd=0.00 sack_sd=1.29 kg=154.00"
     expect follow_advice(edit number, "clip", 6, sorted_clip) == ([2, 2, 7, 7, 7, 5], graded)
-    _ = restart()
+    restart()
     expect checked_grade(edit number, "clip") == graded
 
-    _ = open_lot("buyer", "plain", 6)
+    _ = open_lot("plain", 6)
     expect follow_advice(edit number, "plain", 6, sorted_clip).1
       == "OK FINAL grade=first mean=16.17 low=15.93 high=16.40 sacks=6 tufts=30 tuft_sd=0.00 sack_sd=1.29"
   })
@@ -978,7 +928,7 @@ test "small sacks of fine down count only for their weight" {
 
 test "sacks of one weight count equally" {
   with_instruments(() => {
-    draw = open_lot("buyer", "dorj", 10, "12.5 ".repeat(10))
+    draw = open_lot("dorj", 10, "12.5 ".repeat(10))
     var number = 2
     measure(edit number, "dorj", draw[..5], [1, 2, 3], "14.00")
     measure(edit number, "dorj", draw[5..], [1, 2, 3], "22.00")
@@ -989,7 +939,7 @@ test "sacks of one weight count equally" {
 
 test "a heavier sack is asked for more tufts, round by round" {
   with_instruments(() => {
-    draw = open_lot("buyer", "pair", 2, "40 10")
+    draw = open_lot("pair", 2, "40 10")
     var number = 2
     measure(edit number, "pair", [1], numbered(1, 23), "17.00")
     measure(edit number, "pair", [2], numbered(1, 6), "14.00")
@@ -1013,7 +963,7 @@ test "a heavier sack is asked for more tufts, round by round" {
 
 test "going back to a light sack only widens the range" {
   with_instruments(() => {
-    _ = open_lot("buyer", "back", 2, "40 10")
+    _ = open_lot("back", 2, "40 10")
     var number = 2
     measure(edit number, "back", [1], numbered(1, 24), "17.00")
     measure(edit number, "back", [2], numbered(1, 6), "14.00")
@@ -1025,7 +975,7 @@ test "going back to a light sack only widens the range" {
 
 test "a weighed lot of over 30 sacks waits for its last, and one can outweigh the rest" {
   with_instruments(() => {
-    draw = open_lot("buyer", "dorj", 40, "{"1 ".repeat(39)}161")
+    draw = open_lot("dorj", 40, "{"1 ".repeat(39)}161")
     var number = 2
     for sack in draw {
       expect checked_grade(edit number, "dorj") == "OK SAMPLE sack={sack} need=start"
@@ -1042,7 +992,7 @@ test "a weighed lot of over 30 sacks waits for its last, and one can outweigh th
 
 test "the 30 tufts are counted over the whole lot, so a heavy sack may give only four" {
   with_instruments(() => {
-    _ = open_lot("buyer", "dorj", 40, "{"1 ".repeat(39)}161")
+    _ = open_lot("dorj", 40, "{"1 ".repeat(39)}161")
     var number = 2
     (given, verdict) = follow_advice(edit number, "dorj", 40, (_, _) => "14.50")
     expect given == List.filled(39, 2) + [4]
@@ -1057,7 +1007,7 @@ fn on_the_edge(sack: Int, tuft: Int) -> Text {
 
 test "a weighed lot that fits no grade is undecided once round 100 is complete" {
   with_instruments(() => {
-    _ = open_lot("buyer", "edge", 2, "50 1")
+    _ = open_lot("edge", 2, "50 1")
     var number = 2
     (given, verdict) = follow_advice(edit number, "edge", 2, on_the_edge)
     expect given == [100, 2]
@@ -1068,7 +1018,7 @@ test "a weighed lot that fits no grade is undecided once round 100 is complete" 
 
 test "the rounds go on past 100 if extra tufts are all that keep a lot from its grade" {
   with_instruments(() => {
-    _ = open_lot("buyer", "late", 3, "50 1 1")
+    _ = open_lot("late", 3, "50 1 1")
     var number = 2
     measure(edit number, "late", [1], numbered(1, 100), "16.20")
     measure(edit number, "late", [2, 3], [1, 2], "16.20")
@@ -1080,16 +1030,9 @@ test "the rounds go on past 100 if extra tufts are all that keep a lot from its 
 
 // ## Correcting a weight
 
-// What SACKS says of a lot that has no fibers. `weights` are in the order of the sacks' numbers.
-fn unmeasured(draw: [Int], weights: Str) -> Text {
-  kg = weights.words().list()
-  lines = draw.map(sack => "sack={sack} tufts=0 down=0 coarse=0 rejected=0 kg={kg[sack - 1]}")
-  "OK {draw.size}\n{lines.join("\n")}"
-}
-
 test "a lot is sampled and graded by its corrected weight, which is then fixed" {
   with_instruments(() => {
-    draw = open_lot("buyer", "clip", 6, "60 8 35 40 40 25")
+    draw = open_lot("clip", 6, "60 8 35 40 40 25")
     expect send("buyer", "WEIGH clip 1 6") == "OK kg=154.00"
     expect send("buyer", "SACKS clip") == unmeasured(draw, "6.00 8.00 35.00 40.00 40.00 25.00")
 
@@ -1109,9 +1052,9 @@ test "a lot is sampled and graded by its corrected weight, which is then fixed" 
 
 test "a correction can make another sack the heaviest, and survives a restart" {
   with_instruments(() => {
-    _ = open_lot("buyer", "clip-2", 2, "4 10")
+    _ = open_lot("clip-2", 2, "4 10")
     expect send("buyer", "WEIGH clip-2 1 40") == "OK kg=50.00"
-    _ = restart()
+    restart()
     var number = 2
     measure(edit number, "clip-2", [1], numbered(1, 25), "17.00")
     measure(edit number, "clip-2", [2], numbered(1, 6), "14.00")
@@ -1122,7 +1065,7 @@ test "a correction can make another sack the heaviest, and survives a restart" {
 
 test "a buyer can correct a sack again, and a refused correction changes nothing" {
   with_server(() => {
-    draw = open_lot("buyer", "w", 2, "5 6")
+    draw = open_lot("w", 2, "5 6")
     expect send("buyer", "WEIGH w 2 6") == "OK kg=11.00"
     expect send("buyer", "WEIGH w 2 1000") == "OK kg=1005.00"
     for _ in 0..2 { expect send("buyer", "WEIGH w 2 0.01") == "OK kg=5.01" }
@@ -1154,7 +1097,7 @@ test "a buyer can correct a sack again, and a refused correction changes nothing
 
 test "a lot with no weights has none to correct" {
   with_server(() => {
-    _ = open_lot("buyer", "plain", 1)
+    _ = open_lot("plain", 1)
     expect send("buyer", "WEIGH plain 1 20") == "ERR fixed"
     expect send("buyer", "WEIGH plain 2 20") == "ERR missing"
     expect send("buyer", "SACKS plain") == "OK 1\nsack=1 tufts=0 down=0 coarse=0 rejected=0"
@@ -1163,7 +1106,7 @@ test "a lot with no weights has none to correct" {
 
 test "an instrument can't correct a weight" {
   with_instruments(() => {
-    draw = open_lot("buyer", "w", 2, "5 6")
+    draw = open_lot("w", 2, "5 6")
     reply = write_bytes("east", "WEIGH w 1 7\n", 1s)
     expect reply.bytes() == "ERR unknown\n"
     expect reply.is_closed()
@@ -1173,7 +1116,7 @@ test "an instrument can't correct a weight" {
 
 test "a buyer who has seen a lot's widths can't pick its grade by changing a weight" {
   with_instruments(() => {
-    _ = open_lot("buyer", "clip", 6, "6 8 35 40 40 25")
+    _ = open_lot("clip", 6, "6 8 35 40 40 25")
     var number = 2
     measure(edit number, "clip", [1, 2], numbered(1, 7), "14.50")
     measure(edit number, "clip", [3, 4, 5, 6], numbered(1, 7), "17.00")
@@ -1184,11 +1127,11 @@ test "a buyer who has seen a lot's widths can't pick its grade by changing a wei
 
 test "one fiber of any kind fixes every sack's weight, whatever a check makes of it" {
   with_instruments(() => {
-    _ = open_lot("buyer", "w", 2, "5 6")
+    _ = open_lot("w", 2, "5 6")
     expect send("east", "FIBERS 2 w 2 100 {each("15", "70", "?")}").starts_with("OK ")
     if each(false, true) {
       expect send("east", "CHECK 3 {each("16", "?")}").starts_with("OK ")
-      _ = restart()
+      restart()
     }
 
     listed = send("buyer", "SACKS w")
@@ -1200,7 +1143,7 @@ test "one fiber of any kind fixes every sack's weight, whatever a check makes of
 
 test "so does a fiber that's rejected as it arrives" {
   with_instruments(() => {
-    _ = open_lot("buyer", "w", 2, "5 6")
+    _ = open_lot("w", 2, "5 6")
     expect send("east", "CHECK 2 17") == "OK failed rejected=0"
     expect send("east", "FIBERS 3 w 1 1 15") == "OK down=0 coarse=0 rejected=1"
     expect send("buyer", "WEIGH w 1 7") == "ERR fixed"
@@ -1209,7 +1152,7 @@ test "so does a fiber that's rejected as it arrives" {
 
 test "other lots' fibers, refused messages, checks and reads fix no weight" {
   with_instruments(() => {
-    for lot in ["cli", "clip", "clip-2"] { _ = open_lot("buyer", lot, 2, "5 6") }
+    for lot in ["cli", "clip", "clip-2"] { _ = open_lot(lot, 2, "5 6") }
     expect send("east", "FIBERS 2 cli 1 1 15") == "OK down=1 coarse=0 rejected=0"
     expect send("east", "FIBERS 3 clip-2 1 1 15") == "OK down=1 coarse=0 rejected=0"
     expect send("east", "FIBERS 4 clip 3 1 15") == "ERR missing"
@@ -1225,7 +1168,7 @@ test "other lots' fibers, refused messages, checks and reads fix no weight" {
 
 test "corrections of different sacks on several connections at once don't undo each other" {
   with_server(() => {
-    draw = open_lot("buyer", "w", 3, "1 1 1")
+    draw = open_lot("w", 3, "1 1 1")
     sacks = ["1", "2", "3"]
     for sack in sacks { sign_in_buyer(sack) }
     replies = simulate(only: [], () => tasks.map(sacks, sack => send(sack, "WEIGH w {sack} 2")))
@@ -1236,7 +1179,7 @@ test "corrections of different sacks on several connections at once don't undo e
 
 test "a correction that races the first fiber is either saved before it or refused" {
   with_instruments(() => {
-    _ = open_lot("buyer", "w", 1, "5")
+    _ = open_lot("w", 1, "5")
     sign_in_buyer("watcher")
     (told, seen) = simulate(only: [], () => {
       tasks.all(
@@ -1257,7 +1200,7 @@ test "a correction that races the first fiber is either saved before it or refus
 
 test "a fiber that's still being saved fixes the weights too" {
   with_instruments(() => {
-    _ = open_lot("buyer", "w", 1, "5")
+    _ = open_lot("w", 1, "5")
     set_disk_fault(:slow(2s))
     expect write_bytes("east", "FIBERS 2 w 1 1 15\n", 500ms).bytes() == ""
     expect send("buyer", "WEIGH w 1 7") == "ERR fixed"
@@ -1267,7 +1210,7 @@ test "a fiber that's still being saved fixes the weights too" {
 // The second buyer's change finds the weight already there, and so has nothing of its own to save.
 test "no buyer is told that a weight is corrected until it's on disk" {
   with_server(() => {
-    _ = open_lot("buyer", "w", 1, "5")
+    _ = open_lot("w", 1, "5")
     sign_in_buyer("second")
     set_disk_fault(:slow(2s))
     for buyer in ["buyer", "second"] {
@@ -1281,11 +1224,11 @@ test "no buyer is told that a weight is corrected until it's on disk" {
 
 test "whatever fails, a correction that was answered is kept, and nothing else changes" {
   with_instruments(() => {
-    draw = open_lot("buyer", "w", 3, "60 8 35")
+    draw = open_lot("w", 3, "60 8 35")
     told = simulate(() => send("buyer", "WEIGH w 1 6"))
     expect told is "OK kg=49.00" | "" | "ERR down"
 
-    _ = restart()
+    restart()
     listed = send("buyer", "SACKS w")
     expect listed == unmeasured(draw, "6.00 8.00 35.00")
       or (listed == unmeasured(draw, "60.00 8.00 35.00") and told != "OK kg=49.00")
@@ -1310,7 +1253,7 @@ test "an earlier release's weights can be corrected, unless their lot has been m
     expect sign_in_instrument("west", "west") == "OK next=1"
     expect send("buyer", "WEIGH clip 1 6") == "OK kg=154.00"
     expect send("buyer", "WEIGH begun 1 6") == "ERR fixed"
-    _ = restart()
+    restart()
     expect send("buyer", "SACKS clip")
       == unmeasured([2, 4, 6, 1, 5, 3], "6.00 8.00 35.00 40.00 40.00 25.00")
   })
@@ -1320,7 +1263,7 @@ test "an earlier release's weights can be corrected, unless their lot has been m
 
 test "three sacks show no figures until they've given 30 tufts" {
   with_instruments(() => {
-    draw = open_lot("buyer", "dorj", 3)
+    draw = open_lot("dorj", 3)
     var number = 2
     for tufts in [numbered(1, 2), numbered(3, 9)] {
       measure(edit number, "dorj", draw, tufts, "14.50")
@@ -1335,7 +1278,7 @@ test "three sacks show no figures until they've given 30 tufts" {
 
 test "a lot with coarse pockets isn't graded from the fine tufts that came first" {
   with_instruments(() => {
-    draw = open_lot("buyer", "dorj", 3)
+    draw = open_lot("dorj", 3)
     var number = 2
     for tuft in 1..=10 {
       expect checked_grade(edit number, "dorj").starts_with("OK SAMPLE ")
@@ -1373,7 +1316,7 @@ test "a grade that was saved from six tufts stands, and one that was never read 
 
 test "tufts that are one fiber short have to be finished, by the draw and then by number" {
   with_instruments(() => {
-    draw = open_lot("buyer", "dorj", 3)
+    draw = open_lot("dorj", 3)
     var number = 2
     measure(edit number, "dorj", draw, numbered(1, 10), "14.50")
     for sack in 1..=3 {
@@ -1398,14 +1341,14 @@ test "tufts that are one fiber short have to be finished, by the draw and then b
 
 test "a tuft is unfinished from its 50th fiber of down, from any instrument, until that's rejected" {
   with_instruments(() => {
-    draw = open_lot("buyer", "dorj", 3, each("", "5 6 7"))
+    draw = open_lot("dorj", 3, each("", "5 6 7"))
     _ = send("east", "FIBERS 2 dorj {draw[2]} 7 {widths("14.50", 49)}")
     var number = 3
     expect checked_grade(edit number, "dorj") == "OK SAMPLE sack={draw[0]} need=start"
 
     _ = send("west", "FIBERS 2 dorj {draw[2]} 7 14.50")
     expect checked_grade(edit number, "dorj") == "OK SAMPLE sack={draw[2]} need=finish tuft=7"
-    _ = restart()
+    restart()
     expect checked_grade(edit number, "dorj") == "OK SAMPLE sack={draw[2]} need=finish tuft=7"
 
     expect send("west", "CHECK 3 17") == "OK failed rejected=1"
@@ -1446,7 +1389,7 @@ test "half a tuft that arrives as a grade is read either has to be finished or i
 
 test "a sack that's opened after a lot has earned its grade is asked to catch up" {
   with_instruments(() => {
-    draw = open_lot("buyer", "dorj", 42)
+    draw = open_lot("dorj", 42)
     var number = 2
     measure(edit number, "dorj", draw[..30], [1, 2], "15.31")
     measure(edit number, "dorj", draw[..30], [3], "15.29")
@@ -1463,7 +1406,7 @@ test "a sack that's opened after a lot has earned its grade is asked to catch up
 
 test "a lot on a boundary is undecided only once that sack has caught up" {
   with_instruments(() => {
-    draw = open_lot("buyer", "dorj", 42)
+    draw = open_lot("dorj", 42)
     var number = 2
     measure(edit number, "dorj", draw[..30], [1, 2, 3], "15.50")
     measure(edit number, "dorj", [draw[30]], [1, 2], "15.50")
@@ -1478,20 +1421,18 @@ test "a lot on a boundary is undecided only once that sack has caught up" {
 
 // ## Who may correct a lot
 
-fn sign_in_other_buyer() { expect send("other", "BUYER token-of-another-buyer") == "OK" }
-
 test "only the buyer who opened a lot can correct it, with any of her tokens, even after a restart" {
   with_instruments(() => {
-    draw = open_lot("buyer", "mine", 6, "60 8 35 40 40 25")
-    _ = restart()
-    sign_in_other_buyer()
+    draw = open_lot("mine", 6, "60 8 35 40 40 25")
+    restart()
+    sign_in_buyer("other", :other)
     expect send("other", "WEIGH mine 1 0") == "ERR bad"
     expect send("other", "WEIGH mine 7 6") == "ERR missing"
     expect send("other", "WEIGH mine 1 6") == "ERR owner"
     expect send("other", "SACKS mine") == unmeasured(draw, "60.00 8.00 35.00 40.00 40.00 25.00")
     expect send("other", "GRADE mine") == "OK SAMPLE sack={draw[0]} need=start"
 
-    expect send("spare", "BUYER spare-token-of-the-buyer") == "OK"
+    sign_in_buyer("spare", :spare)
     expect send("spare", "WEIGH mine 1 6") == "OK kg=154.00"
 
     _ = send("east", "FIBERS 2 mine 1 1 15")
@@ -1502,9 +1443,9 @@ test "only the buyer who opened a lot can correct it, with any of her tokens, ev
 
 test "a lot belongs to its buyer's name as it was spelled, and not to her token" {
   with_server(() => {
-    _ = open_lot("buyer", "mine", 2, "60 8")
+    _ = open_lot("mine", 2, "60 8")
     for (name, reply) in [("Saraa", "ERR owner"), ("saraa", "OK kg=14.00")] {
-      start(["BUYERS={name}:token-of-the-buyer"])
+      start(["BUYERS={name}:{Login.first.token}"])
       sign_in_buyer(name)
       expect send(name, "WEIGH mine 1 6") == reply
     }
@@ -1513,7 +1454,7 @@ test "a lot belongs to its buyer's name as it was spelled, and not to her token"
 
 test "another buyer can save a lot's grade, and is still told that the lot isn't his" {
   with_instruments(() => {
-    sign_in_other_buyer()
+    sign_in_buyer("other", :other)
     expect send("other", "WEIGH bat 1 6") == "ERR owner"
     sample_bat()
     _ = send("east", "CHECK 32 16")
@@ -1524,7 +1465,7 @@ test "another buyer can save a lot's grade, and is still told that the lot isn't
 
 test "when two buyers open the same lot at once, it belongs to the one who succeeded" {
   with_server(() => {
-    sign_in_other_buyer()
+    sign_in_buyer("other", :other)
     buyers = ["buyer", "other"]
     opened = simulate(only: [], () => tasks.map(buyers, buyer => send(buyer, "OPEN bat 1 5")))
     corrected = buyers.map(buyer => send(buyer, "WEIGH bat 1 7"))
@@ -1537,17 +1478,11 @@ test "when two buyers open the same lot at once, it belongs to the one who succe
 
 test "any buyer can correct an earlier release's lot, and that doesn't make it his" {
   with_server(files: six_tuft_data, scenario: () => {
-    sign_in_other_buyer()
+    sign_in_buyer("other", :other)
     expect send("other", "WEIGH old 1 6") == "OK kg=14.00"
     expect send("buyer", "WEIGH old 2 9") == "OK kg=15.00"
     expect send("other", "WEIGH old 1 7") == "OK kg=16.00"
   })
-}
-
-table Login | buyer: Str | token: Str {
-  first     | "saraa"    | "token-of-the-buyer"
-  spare     | "saraa"    | "spare-token-of-the-buyer"
-  other     | "bold"     | "token-of-another-buyer"
 }
 
 type WholeKilograms = Int where 1 <= it <= 9
@@ -1559,7 +1494,7 @@ test "whatever buyers ask for, a lot has the weight that its opener last gave it
   deals: Deals,
 ) {
   with_instruments(() => {
-    sign_in_all_buyers()
+    for login in Login.all { sign_in_buyer(login.name, login) }
     expect send(opener.name, "OPEN w 1 10") == "OK draw=1"
     var given = 10
     for deal in deals {
@@ -1572,8 +1507,8 @@ test "whatever buyers ask for, a lot has the weight that its opener last gave it
         :grade(login) => _ = send(login.name, "GRADE w")
         :restart => {
           for login in Login.all { close(login.name) }
-          _ = restart()
-          sign_in_all_buyers()
+          restart()
+          for login in Login.all { sign_in_buyer(login.name, login) }
         }
       }
 
@@ -1582,17 +1517,13 @@ test "whatever buyers ask for, a lot has the weight that its opener last gave it
   })
 }
 
-fn sign_in_all_buyers() {
-  for login in Login.all { expect send(login.name, "BUYER {login.token}") == "OK" }
-}
-
 // ## Starting the server
 
 // Starts the server on a folder that doesn't exist. Returns its standard error if it refuses these
 // settings, and none if it starts. `listed` is the value of INSTRUMENTS.
 fn refusal_of(listed: Str = "east:token-of-instrument-east", reference: Str = "16.00") -> Text? {
   var refusal: Text? = none
-  settings = ["BUYERS=saraa:token-of-the-buyer", "INSTRUMENTS={listed}"]
+  settings = [buyers_setting(), "INSTRUMENTS={listed}"]
   scenarios.run(main, autostart: false, settings: settings, () => {
     server = scenarios.start_command("--listen 127.0.0.1:8090 --reference {reference} --data lots")
     if server.wait_for_exit(5s) is some(code) {
@@ -1764,7 +1695,10 @@ fn take_step(edit model: Model, step: Step) {
 }
 
 fn Model.restart(self) {
-  expect restart(@reference.width) == @last_number.map(number => number + 1)
+  restart_for_buyer(@reference.width)
+  for sender in Sender.all {
+    expect sign_in_instrument(sender.name, sender.name) == "OK next={@last_number[Int(sender)] + 1}"
+  }
 }
 
 test "the server agrees with a plain list of fibers" (steps: Steps) {

@@ -1,0 +1,91 @@
+// Helpers for the scenes, which run the real main on a simulated network, disk and clock.
+import server/scenarios { close, power_loss, start, write_bytes }
+import ../main
+
+// ## The server
+
+// Starts the server, and signs in on the connection "buyer".
+pub fn with_server(scenario: fn(), reference: Str = "16.00", files: [(Str, [u8])] = []) {
+  settings = [
+    "--listen",
+    "127.0.0.1:8090",
+    "--reference",
+    reference,
+    buyers_setting(),
+    "INSTRUMENTS=east:token-of-instrument-east,west:token-of-instrument-west",
+  ]
+  scenarios.run(main.main, settings: settings, files: files, () => {
+    sign_in_buyer("buyer")
+    scenario()
+  })
+}
+
+// Sends a request on the named connection, which stays open. Returns the reply, which is empty if
+// there wasn't one.
+pub fn send(connection: Str, request: Str) -> Text {
+  write_bytes(connection, "{request}\n", 10s).bytes().utf8_lossy().trim_end()
+}
+
+// Cuts the power, starts the server with this reference, and signs in "buyer" again.
+pub fn restart_for_buyer(reference: Str = "16.00") {
+  power_loss()
+  start(["--listen", "127.0.0.1:8090", "--reference", reference])
+  for connection in ["buyer", "east", "west"] { close(connection) }
+  sign_in_buyer("buyer")
+}
+
+// The same, and signs in both instruments too.
+pub fn restart(reference: Str = "16.00") {
+  restart_for_buyer(reference)
+  for name in ["east", "west"] {
+    expect sign_in_instrument(name, name).starts_with("OK next=")
+  }
+}
+
+// ## Buyers
+
+pub table Login | buyer: Str | token: Str {
+  first         | "saraa"    | "token-of-the-buyer"
+  other         | "bold"     | "token-of-another-buyer"
+  spare         | "saraa"    | "spare-token-of-the-buyer"
+}
+
+pub fn buyers_setting() -> Text {
+  "BUYERS={Login.all.map(login => "{login.buyer}:{login.token}").join(",")}"
+}
+
+pub fn sign_in_buyer(connection: Str, login: Login = :first) {
+  expect send(connection, "BUYER {login.token}") == "OK"
+}
+
+// Has "buyer" open a lot, and returns its sacks in the order that they were drawn.
+pub fn open_lot(lot: Str, sacks: Int, weights: Str = "") -> List<Int> {
+  reply = send("buyer", "OPEN {lot} {sacks} {weights}".trim_end())
+  draw = reply.strip_prefix("OK draw=") else panic("the lot wasn't opened")
+  draw.split(',').map(sack => sack.to_int() else panic("a sack isn't a number"))
+}
+
+// What SACKS says of a lot that has no fibers. `weights` are in the order of the sacks' numbers.
+pub fn unmeasured(draw: [Int], weights: Str) -> Text {
+  kg = weights.words().list()
+  lines = draw.map(sack => "sack={sack} tufts=0 down=0 coarse=0 rejected=0 kg={kg[sack - 1]}")
+  "OK {draw.size}\n{lines.join("\n")}"
+}
+
+// ## Instruments
+
+// Returns the server's greeting.
+pub fn sign_in_instrument(connection: Str, name: Str) -> Text {
+  send(connection, "INSTRUMENT token-of-instrument-{name}")
+}
+
+pub fn next_number(greeting: Str) -> Int {
+  greeting.strip_prefix("OK next=")?.to_int() else panic("the instrument didn't sign in")
+}
+
+// The widths of a tuft, as an instrument sends them.
+pub fn widths(width: Str, count: Size = 100) -> Text { " {width}".repeat(count).trim() }
+
+pub fn numbered(first: Int, last: Int) -> List<Int> {
+  List.filled_by(last - first + 1, i => first + i)
+}
