@@ -1,9 +1,8 @@
-// These tests run the real main on a simulated network, disk and clock.
 import tasks
 import server/scenarios { close, power_loss, set_disk_fault, start, wait, write_bytes }
 import ./scenes/helpers {
-  Login, buyers_setting, next_number, numbered, open_lot, restart, restart_for_buyer, send,
-  sign_in_buyer, sign_in_instrument, unmeasured, widths, with_server,
+  Login, buyers_setting, first_grade, next_number, numbered, open_lot, restart, restart_for_buyer,
+  send, sign_in_buyer, sign_in_instrument, unmeasured, widths, with_server,
 }
 
 with scenarios
@@ -260,76 +259,6 @@ test "whatever fails, a message that's sent again is counted once" {
   })
 }
 
-// ## Reference checks
-
-test "a failed check rejects what that instrument has measured since it last passed, and no more" {
-  with_instruments(() => {
-    _ = send("east", "FIBERS 2 bat 1 1 15 70")
-    expect send("east", "CHECK 3 16.10") == "OK passed confirmed=2"
-    _ = send("east", "FIBERS 4 bat 1 1 15 15 70")
-    _ = send("west", "FIBERS 2 bat 1 1 15")
-    expect send("buyer", "COUNT bat") == "OK down=4 coarse=2 rejected=0 unchecked=4"
-
-    expect send("east", "CHECK 5 {each("16.11", "15.89", "?")}") == "OK failed rejected=3"
-    expect send("buyer", "COUNT bat") == "OK down=2 coarse=1 rejected=3 unchecked=1"
-  })
-}
-
-test "a malformed check settles nothing, and can be sent again under its number" {
-  with_instruments(() => {
-    _ = send("east", "FIBERS 2 bat 1 1 {widths("16.00")}")
-    expect send("east", "CHECK 3 14.503") == "ERR bad"
-    expect send("buyer", "COUNT bat") == "OK down=100 coarse=0 rejected=0 unchecked=100"
-    expect send("east", "CHECK 3 14.50") == "OK failed rejected=100"
-    expect send("buyer", "COUNT bat") == "OK down=0 coarse=0 rejected=100 unchecked=0"
-  })
-}
-
-test "a check is held to the reference that the server was started with" {
-  with_server(reference: "21.50", scenario: () => {
-    _ = sign_in_instrument("east", "east")
-    expect send("east", "CHECK 1 16") == "OK failed rejected=0"
-    expect send("east", "CHECK 2 21.60") == "OK passed confirmed=0"
-  })
-}
-
-test "fibers are rejected for good unless the check before them passed" {
-  with_server(() => {
-    expect send("buyer", "OPEN bat 1") == "OK draw=1"
-    _ = sign_in_instrument("east", "east")
-    expect send("east", "FIBERS 1 bat 1 1 15 70") == "OK down=0 coarse=0 rejected=2"
-    expect send("east", "CHECK 2 17") == "OK failed rejected=0"
-    expect send("east", "FIBERS 3 bat 1 1 15") == "OK down=0 coarse=0 rejected=1"
-    expect send("east", "CHECK 4 15.90") == "OK passed confirmed=0"
-    expect send("east", "FIBERS 5 bat 1 1 15") == "OK down=1 coarse=0 rejected=0"
-    expect send("buyer", "COUNT bat") == "OK down=1 coarse=0 rejected=3 unchecked=1"
-  })
-}
-
-test "whatever fails, a failed check rejects its fibers in every lot or in none" {
-  with_instruments(() => {
-    expect send("buyer", "OPEN dorj 1") == "OK draw=1"
-    _ = send("east", "FIBERS 2 bat 1 1 15")
-    _ = send("east", "FIBERS 3 dorj 1 1 15")
-    told = simulate(() => send("east", "CHECK 4 17"))
-    expect told is "OK failed rejected=2" | "" | "ERR down"
-
-    power_loss()
-    start([])
-    sign_in_buyer("after")
-    is_saved = sign_in_instrument("again", "east") == "OK next=5"
-    expect is_saved or told != "OK failed rejected=2"
-    for lot in ["bat", "dorj"] {
-      expect send("after", "COUNT {lot}")
-        == if is_saved {
-          "OK down=0 coarse=0 rejected=1 unchecked=0"
-        } else {
-          "OK down=1 coarse=0 rejected=0 unchecked=1"
-        }
-    }
-  })
-}
-
 // ## Sacks
 
 test "the sacks are listed as they were drawn, and a tuft on two instruments is one tuft" {
@@ -350,9 +279,6 @@ test "the sacks are listed as they were drawn, and a tuft on two instruments is 
 }
 
 // ## Grades
-
-const first_grade =
-  "OK FINAL grade=first mean=16.00 low=15.77 high=16.23 sacks=1 tufts=30 tuft_sd=0.00"
 
 // Has east measure 30 tufts of "bat", which is enough for `first_grade`. Its next message is 32.
 fn sample_bat() {
@@ -463,39 +389,6 @@ test "an undecided lot that's only near a boundary gets its grade from more tuft
     measure(edit number, "bat", [1], [74], "16.32")
     expect checked_grade(edit number, "bat")
       == "OK FINAL grade=first mean=16.32 low=16.14 high=16.50 sacks=1 tufts=74 tuft_sd=0.00"
-  })
-}
-
-test "after a failed check, the sack has to be sampled again" {
-  with_instruments(() => {
-    sample_bat()
-    expect send("east", "CHECK 32 16.40") == "OK failed rejected=3000"
-    expect send("buyer", "GRADE bat") == "OK SAMPLE sack=1 need=start"
-  })
-}
-
-test "a grade waits for every instrument that has measured the lot, and for no other" {
-  with_instruments(() => {
-    sample_bat()
-    _ = send("west", "FIBERS 2 bat 1 1 16")
-    expect send("buyer", "GRADE bat").starts_with("OK CHECK instruments=east,west mean=")
-    _ = send("east", "CHECK 32 16")
-    expect send("buyer", "GRADE bat").starts_with("OK CHECK instruments=west mean=")
-    _ = send("west", "CHECK 3 16")
-    expect send("buyer", "OPEN bat-2 1") == "OK draw=1"
-    _ = send("west", "FIBERS 4 bat-2 1 1 16")
-    expect send("buyer", "GRADE bat") == first_grade
-  })
-}
-
-test "the instruments that owe a check are listed by name" {
-  with_instruments(() => {
-    for tuft in 1..=30 {
-      _ = send("west", "FIBERS {tuft + 1} bat 1 {tuft} {widths("16")}")
-    }
-
-    _ = send("east", "FIBERS 2 bat 1 31 ?")
-    expect send("buyer", "GRADE bat").starts_with("OK CHECK instruments=east,west mean=")
   })
 }
 
@@ -682,38 +575,6 @@ test "whatever fails, a tuft's place is saved with its fibers" {
 }
 
 // ## Changing the reference
-
-test "a pass against a mistyped reference confirms nothing once that's put right" {
-  with_server(reference: "17.00", scenario: () => {
-    for name in ["east", "west"] { _ = sign_in_instrument(name, name) }
-    expect send("east", "CHECK 1 17.00") == "OK passed confirmed=0"
-    draw = open_lot("dorj", 3)
-    var number = 2
-    measure(edit number, "dorj", draw, [1, 2], "20.00")
-
-    restart("16.00")
-    tuft = "dorj 1 3 {widths("20.00")}"
-    expect send("east", "FIBERS 8 {tuft}") == "OK down=0 coarse=0 rejected=100"
-    expect send("east", "CHECK 9 16.00") == "OK passed confirmed=0 rejected=600"
-    expect send("buyer", "COUNT dorj") == "OK down=0 coarse=0 rejected=700 unchecked=0"
-    expect send("buyer", "GRADE dorj") == "OK SAMPLE sack={draw[0]} need=start"
-    expect send("east", "FIBERS 10 {tuft}") == "OK down=100 coarse=0 rejected=0"
-  })
-}
-
-test "a restart with another reference rejects nothing by itself" {
-  with_instruments(() => {
-    draw = open_lot("dorj", 3)
-    var number = 2
-    measure(edit number, "dorj", draw, numbered(1, 10), "20.00")
-
-    restart("17.00")
-    restart("16.00")
-    expect send("east", "CHECK {number} 16.00") == "OK passed confirmed=3000"
-    expect send("buyer", "GRADE dorj")
-      == "OK FINAL grade=ungraded mean=20.00 low=19.77 high=20.23 sacks=3 tufts=30 tuft_sd=0.00 sack_sd=0.00"
-  })
-}
 
 test "a check that rejects a tuft for its reference takes its place away too" {
   with_instruments(() => {

@@ -26,7 +26,8 @@ pub fn send(connection: Str, request: Str) -> Text {
   write_bytes(connection, "{request}\n", 10s).bytes().utf8_lossy().trim_end()
 }
 
-// Cuts the power, starts the server with this reference, and signs in "buyer" again.
+// Cuts the power, starts the server with this reference, and signs in "buyer" again. That
+// connection, "east" and "west" all have to be open.
 pub fn restart_for_buyer(reference: Str = "16.00") {
   power_loss()
   start(["--listen", "127.0.0.1:8090", "--reference", reference])
@@ -82,6 +83,63 @@ pub fn sign_in_instrument(connection: Str, name: Str) -> Text {
 pub fn next_number(greeting: Str) -> Int {
   greeting.strip_prefix("OK next=")?.to_int() else panic("the instrument didn't sign in")
 }
+
+// An instrument that numbers its own messages, and talks on the connection of its name. A scene
+// spells out a message's number only if that's what it's about.
+pub data Client { name: Text, next: Int }
+
+// Signs in.
+pub fn Client.new(name: Str) -> Client {
+  Client { name, next: next_number(sign_in_instrument(name, name)) }
+}
+
+// Opens the lot "bat", of one sack, and gives the scenario east and west, which have each passed a
+// check.
+pub fn with_instruments(scenario: fn(edit Client, edit Client)) {
+  with_server(() => {
+    expect send("buyer", "OPEN bat 1") == "OK draw=1"
+    var east = Client("east"), west = Client("west")
+    expect (east.next, west.next) == (1, 1)
+    expect east.check("16.00") == "OK passed confirmed=0"
+    expect west.check("16.00") == "OK passed confirmed=0"
+    scenario(edit east, edit west)
+  })
+}
+
+// Its next message, for a scene that has to send that some other way.
+pub fn Client.message(self, command: Str, words: Str) -> Text { "{command} {@next} {words}" }
+
+fn Client.send_next(edit self, command: Str, words: Str) -> Text {
+  reply = send(@name, @message(command, words))
+  if reply.starts_with("OK ") { @next += 1 }
+  reply
+}
+
+// `words` are the lot, the sack, the tuft and the widths.
+pub fn Client.fibers(edit self, words: Str) -> Text { @send_next("FIBERS", words) }
+
+pub fn Client.check(edit self, width: Str) -> Text { @send_next("CHECK", width) }
+
+// Measures these tufts of each sack, with 100 fibers of one width in each.
+pub fn Client.measure(edit self, lot: Str, sacks: [Int], tufts: [Int], width: Str) {
+  for sack in sacks {
+    for tuft in tufts {
+      expect @fibers("{lot} {sack} {tuft} {widths(width)}") == "OK down=100 coarse=0 rejected=0"
+    }
+  }
+}
+
+// Passes a check, and then has "buyer" ask for the lot's grade.
+pub fn Client.checked_grade(edit self, lot: Str) -> Text {
+  expect @check("16").starts_with("OK passed ")
+  send("buyer", "GRADE {lot}")
+}
+
+// Measures just enough of "bat" that a check earns it `first_grade`.
+pub fn Client.sample_bat(edit self) { @measure("bat", [1], numbered(1, 30), "16") }
+
+pub const first_grade =
+  "OK FINAL grade=first mean=16.00 low=15.77 high=16.23 sacks=1 tufts=30 tuft_sd=0.00"
 
 // The widths of a tuft, as an instrument sends them.
 pub fn widths(width: Str, count: Size = 100) -> Text { " {width}".repeat(count).trim() }
