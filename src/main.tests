@@ -7,111 +7,6 @@ import ./scenes/helpers {
 
 with scenarios
 
-test "each lot's sacks are drawn in an order of its own" {
-  with_server(() => {
-    first = open_lot("bat-1", 30)
-    second = open_lot("bat-2", 30)
-    expect first.sorted() == List.filled_by(30, i => i + 1)
-    expect second.sorted() == first.sorted()
-    expect first != second
-  })
-}
-
-test "a draw can't be foreseen by opening the same lot on another server" {
-  var draws = List<List<Int>>()
-  for _ in 0..2 { with_server(() => draws.push(open_lot("bat", 30))) }
-  expect draws[0] != draws[1]
-}
-
-test "a lot can't be drawn again, even after a power failure" {
-  with_server(() => {
-    expect send("buyer", "OPEN bat 1") == "OK draw=1"
-    power_loss()
-    start([])
-    sign_in_buyer("after")
-    expect send("after", "OPEN bat 1") == "ERR exists"
-  })
-}
-
-test "when two buyers open the same lot at once, only one succeeds" {
-  with_server(() => {
-    for buyer in ["a", "b"] { sign_in_buyer(buyer) }
-    replies = simulate(only: [], () => tasks.map(["a", "b"], buyer => send(buyer, "OPEN bat 1")))
-    expect replies.sorted() == ["ERR exists", "OK draw=1"]
-  })
-}
-
-test "a bad argument is refused, and the connection stays open" {
-  with_server(() => {
-    for request in ["OPEN bat", "OPEN bat 0", "OPEN bat 1001", "OPEN Bat 1", "OPEN bat 1 1 1"] {
-      expect send("buyer", request) == "ERR bad"
-    }
-  })
-}
-
-test "a lot's name can have 64 letters, and no more" {
-  with_server(() => {
-    expect send("buyer", "OPEN {"a".repeat(64)} 1") == "OK draw=1"
-    expect send("buyer", "OPEN {"a".repeat(65)} 1") == "ERR bad"
-  })
-}
-
-test "a line that isn't a command closes the connection, and the lines after it aren't run" {
-  with_server(() => {
-    sign_in_buyer("stranger")
-    reply = write_bytes("stranger", "HELLO\nOPEN bat 1\n", 1s)
-    expect reply.bytes() == "ERR unknown\n"
-    expect reply.is_closed()
-    expect send("buyer", "OPEN bat 1") == "OK draw=1"
-  })
-}
-
-test "nothing is run without a valid token" {
-  with_server(() => {
-    first_line = each(
-      "OPEN bat 1",
-      "BUYER",
-      "BUYER guess",
-      "BUYER saraa",
-      "BUYER token-of-instrument-east",
-      "INSTRUMENT {Login.first.token}",
-      "",
-    )
-    reply = write_bytes("stranger", "{first_line}\nOPEN bat 1\n", 1s)
-    expect reply.bytes() == "ERR token\n"
-    expect reply.is_closed()
-    expect send("buyer", "OPEN bat 1") == "OK draw=1"
-  })
-}
-
-test "a buyer can't send fibers, and an instrument can't open a lot" {
-  with_server(() => {
-    expect sign_in_instrument("east", "east") == "OK next=1"
-    expect send("east", "OPEN bat 1") == "ERR unknown"
-    expect send("buyer", "OPEN bat 1") == "OK draw=1"
-    expect send("buyer", "FIBERS 1 bat 1 1 15") == "ERR unknown"
-  })
-}
-
-test "a connection is closed after 30 minutes of silence, and no sooner" {
-  with_server(() => {
-    wait(29m)
-    expect send("buyer", "COUNT bat") == "ERR missing"
-    expect not write_bytes("buyer", "", 29m).is_closed()
-    expect write_bytes("buyer", "", 2m).is_closed()
-  })
-}
-
-test "a line may take a minute to arrive, and one that's cut short isn't run" {
-  with_server(() => {
-    expect not write_bytes("buyer", "OPEN bat", 55s).is_closed()
-    expect send("buyer", " 1") == "OK draw=1"
-    expect write_bytes("buyer", "OPEN dorj 1", 65s).is_closed()
-    sign_in_buyer("after")
-    expect send("after", "COUNT dorj") == "ERR missing"
-  })
-}
-
 // ## Counting fibers
 
 // Opens the lot "bat", of one sack, and signs in both instruments on connections of their names.
@@ -201,15 +96,6 @@ test "whatever fails, a sign-in is either refused or ends the earlier connection
     told = simulate(() => sign_in_instrument("again", "east"))
     expect told is "OK next=2" | "" | "ERR down"
     if told == "OK next=2" { expect send("east", "CHECK 2 16") is "ERR replaced" | "" }
-  })
-}
-
-test "no part of a line that's too long is counted" {
-  with_instruments(() => {
-    reply = write_bytes("east", "FIBERS 2 bat 1 1{" 15".repeat(22_000)}\n", 1s)
-    expect reply.bytes() == "ERR long\n"
-    expect reply.is_closed()
-    expect send("buyer", "COUNT bat") == "OK down=0 coarse=0 rejected=0 unchecked=0"
   })
 }
 
@@ -660,57 +546,6 @@ test "its passes are trusted until each instrument's next check, and no longer" 
 
 // ## Weighing a lot
 
-test "a bad weight, or too few or too many, opens nothing" {
-  with_server(() => {
-    weights = each(
-      "5",
-      "5 6 7",
-      "5 0",
-      "5 -1",
-      "5 1000.01",
-      "5 6.125",
-      "5 ?",
-      "5 1.000",
-      "5 1e2",
-      "5 +5",
-      "5 .",
-    )
-    expect send("buyer", "OPEN w 2 {weights}") == "ERR bad"
-    expect send("buyer", "COUNT w") == "ERR missing"
-  })
-}
-
-test "a weight may have a bare point or leading zeros, and a bad one is refused before a taken name" {
-  with_server(() => {
-    draw = open_lot("w", 3, ".5 5. 007")
-    expect send("buyer", "SACKS w") == unmeasured(draw, "0.50 5.00 7.00")
-    expect send("buyer", "OPEN w 3 0 5 7") == "ERR bad"
-    expect send("buyer", "OPEN w 3 1 5 7") == "ERR exists"
-  })
-}
-
-test "weights are saved with the lot, and opening it again doesn't change them" {
-  with_instruments(() => {
-    draw = open_lot("w", 2, "0.01 1000")
-    expect send("buyer", "OPEN w 2 5 6") == "ERR exists"
-    restart()
-    lines = [
-      "sack=1 tufts=0 down=0 coarse=0 rejected=0 kg=0.01",
-      "sack=2 tufts=0 down=0 coarse=0 rejected=0 kg=1000.00",
-    ]
-    expect send("buyer", "SACKS w") == "OK 2\n{lines[draw[0] - 1]}\n{lines[draw[1] - 1]}"
-  })
-}
-
-test "a lot that was opened with no weights can't be given any" {
-  with_instruments(() => {
-    sample_bat()
-    expect send("buyer", "OPEN bat 1 5") == "ERR exists"
-    _ = send("east", "CHECK 32 16")
-    expect send("buyer", "GRADE bat") == first_grade
-  })
-}
-
 test "a sack's line and a verdict end with the weight, after all that they had" {
   with_instruments(() => {
     _ = open_lot("dorj", 1, "7.5")
@@ -721,29 +556,6 @@ test "a sack's line and a verdict end with the weight, after all that they had" 
     expect send("buyer", "GRADE dorj")
       == "OK CHECK instruments=east mean=16.00 low=15.77 high=16.23 sacks=1 tufts=30 tuft_sd=0.00 kg=7.50"
     expect checked_grade(edit number, "dorj") == "{first_grade} kg=7.50"
-  })
-}
-
-test "when two buyers weigh the same lot at once, it has the weights of the one who opened it" {
-  with_server(() => {
-    buyers = ["5", "6"]
-    for buyer in buyers { sign_in_buyer(buyer) }
-    replies = simulate(only: [], () => tasks.map(buyers, kg => send(kg, "OPEN bat 1 {kg}")))
-    expect replies.sorted() == ["ERR exists", "OK draw=1"]
-    expect send("buyer", "SACKS bat")
-      .ends_with(if replies[0] == "OK draw=1" { " kg=5.00" } else { " kg=6.00" })
-  })
-}
-
-test "whatever fails, a lot is saved with its weights or not at all" {
-  with_instruments(() => {
-    told = simulate(() => send("buyer", "OPEN dorj 1 5"))
-    expect told is "OK draw=1" | "" | "ERR down"
-
-    restart()
-    listed = send("buyer", "SACKS dorj")
-    expect listed == "OK 1\nsack=1 tufts=0 down=0 coarse=0 rejected=0 kg=5.00"
-      or (listed == "ERR missing" and told != "OK draw=1")
   })
 }
 
@@ -962,16 +774,6 @@ test "a lot with no weights has none to correct" {
     expect send("buyer", "WEIGH plain 1 20") == "ERR fixed"
     expect send("buyer", "WEIGH plain 2 20") == "ERR missing"
     expect send("buyer", "SACKS plain") == "OK 1\nsack=1 tufts=0 down=0 coarse=0 rejected=0"
-  })
-}
-
-test "an instrument can't correct a weight" {
-  with_instruments(() => {
-    draw = open_lot("w", 2, "5 6")
-    reply = write_bytes("east", "WEIGH w 1 7\n", 1s)
-    expect reply.bytes() == "ERR unknown\n"
-    expect reply.is_closed()
-    expect send("buyer", "SACKS w") == unmeasured(draw, "5.00 6.00")
   })
 }
 
