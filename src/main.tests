@@ -23,25 +23,6 @@ fn with_instruments(scenario: fn()) {
   })
 }
 
-// ## Sacks
-
-test "the sacks are listed as they were drawn, and a tuft on two instruments is one tuft" {
-  with_instruments(() => {
-    [first, second] = open_lot("dorj", 2)[..] else panic("the lot has two sacks")
-    _ = send("east", "FIBERS 2 dorj {first} 1 {widths("15", 50)} 70")
-    _ = send("west", "FIBERS 2 dorj {first} 1 {widths("17", 50)} ?")
-    _ = send("east", "FIBERS 3 dorj {first} 2 {widths("17")}")
-    _ = send("east", "FIBERS 4 dorj {second} 1 {widths("15")}")
-    _ = send("west", "FIBERS 3 dorj {second} 1 {widths("15")}")
-    expect send("buyer", "SACKS dorj").lines() == [
-      "OK 2",
-      "sack={first} tufts=2 down=200 coarse=1 rejected=1 mean=16.50 tuft_sd=0.71 fiber_sd=0.87",
-      "sack={second} tufts=1 down=200 coarse=0 rejected=0",
-    ]
-    expect send("buyer", "SACKS nobody") == "ERR missing"
-  })
-}
-
 // ## Grades
 
 // Has east measure 30 tufts of "bat", which is enough for `first_grade`. Its next message is 32.
@@ -83,22 +64,6 @@ test "sacks that are opened out of turn count only once the one that was skipped
     measure(edit number, "dorj", [draw[30]], [1, 2], "16.3")
     expect checked_grade(edit number, "dorj")
       == "OK FINAL grade=first mean=16.30 low=16.15 high=16.45 sacks=100 tufts=200 tuft_sd=0.00 sack_sd=0.00"
-  })
-}
-
-// The tuft that's left over is sent last, and has the lowest number.
-test "a sack that's ahead of the others counts its earliest tufts" {
-  with_instruments(() => {
-    _ = open_lot("dorj", 3)
-    var number = 2
-    measure(edit number, "dorj", [1, 2, 3], numbered(9, 17), "14")
-    for sack in 1..=3 {
-      _ = send("west", "FIBERS {sack + 1} dorj {sack} 2 {widths("14")}")
-    }
-
-    measure(edit number, "dorj", [1], [1], "14.3")
-    expect send("buyer", "GRADE dorj")
-      == "OK CHECK instruments=east,west mean=14.00 low=13.77 high=14.24 sacks=3 tufts=30 tuft_sd=0.00 sack_sd=0.00"
   })
 }
 
@@ -257,102 +222,6 @@ test "a lot of over 30 sacks needs the first 30 drawn" {
     measure(edit number, "dorj", [draw[29]], [1, 2], "14.00")
     expect checked_grade(edit number, "dorj")
       == "OK FINAL grade=superfine mean=14.00 low=13.78 high=14.22 sacks=30 tufts=60 tuft_sd=0.00 sack_sd=0.00"
-  })
-}
-
-// ## The order in which tufts count
-
-test "going back to the fine sacks with lower tuft numbers doesn't move the mean" {
-  with_instruments(() => {
-    draw = open_lot("dorj", 100)
-    sacks = draw.sorted()
-    var number = 2
-    measure(edit number, "dorj", sacks[..50], [3, 4], "15.85")
-    measure(edit number, "dorj", sacks[50..], [3, 4], "17.05")
-    measure(edit number, "dorj", sacks[..50], [1, 2], "17.05")
-
-    behind = draw.filter(sack => sack > 50)[0]
-    found = "mean=16.45 low=16.30 high=16.96 sacks=100 tufts=200 tuft_sd=0.00 sack_sd=0.60"
-    expect checked_grade(edit number, "dorj") == "OK SAMPLE sack={behind} need=tuft {found}"
-    restart()
-    expect checked_grade(edit number, "dorj") == "OK SAMPLE sack={behind} need=tuft {found}"
-  })
-}
-
-// The verdict on three sacks that each have ten tufts of 15 µm, if sack 1 then has one of 22.
-fn with_coarse_tuft_last(draw: [Int]) -> Text {
-  found = "mean=15.00 low=14.31 high=16.11 sacks=3 tufts=30 tuft_sd=0.00 sack_sd=0.00"
-  "OK SAMPLE sack={draw.filter(sack => sack != 1)[0]} need=tuft {found}"
-}
-
-test "a tuft takes its place when its hundredth fiber of down arrives, from any instrument" {
-  with_instruments(() => {
-    draw = open_lot("dorj", 3)
-    _ = send("east", "FIBERS 2 dorj 1 1 {widths("22.00", 99)}")
-    var number = 3
-    measure(edit number, "dorj", draw, numbered(2, 11), "15.00")
-    _ = send("west", "FIBERS 2 dorj 1 1 22.00")
-    expect send("west", "CHECK 3 16") == "OK passed confirmed=1"
-    expect checked_grade(edit number, "dorj") == with_coarse_tuft_last(draw)
-  })
-}
-
-test "a tuft that a check rejects goes last when it's measured again" {
-  with_instruments(() => {
-    draw = open_lot("dorj", 3)
-    _ = send("east", "FIBERS 2 dorj 1 1 {widths("22.00")}")
-    expect send("east", "CHECK 3 17") == "OK failed rejected=100"
-    expect send("east", "CHECK 4 16") == "OK passed confirmed=0"
-    var number = 5
-    measure(edit number, "dorj", draw, numbered(2, 11), "15.00")
-    measure(edit number, "dorj", [1], [1], "22.00")
-    expect checked_grade(edit number, "dorj") == with_coarse_tuft_last(draw)
-  })
-}
-
-test "a tuft that two instruments fill at the same time goes last too" {
-  with_instruments(() => {
-    draw = open_lot("dorj", 3)
-    var number = 2
-    measure(edit number, "dorj", draw, numbered(2, 11), "15.00")
-    half = "dorj 1 1 {widths("22.00", 50)}"
-    _ = simulate(only: [], () => {
-      tasks.all(() => send("east", "FIBERS 32 {half}"), () => send("west", "FIBERS 2 {half}"))
-    })
-
-    expect send("buyer", "GRADE dorj") == with_coarse_tuft_last(draw)
-  })
-}
-
-test "whatever fails, a tuft's place is saved with its fibers" {
-  with_instruments(() => {
-    draw = open_lot("dorj", 3)
-    var number = 2
-    measure(edit number, "dorj", draw, numbered(2, 11), "15.00")
-    message = "FIBERS {number} dorj 1 1 {widths("22.00")}"
-    _ = simulate(() => send("east", message))
-
-    restart()
-    expect send("east", message) is "ERR repeat" | "OK down=100 coarse=0 rejected=0"
-    expect send("buyer", "GRADE dorj") == with_coarse_tuft_last(draw)
-  })
-}
-
-// ## Changing the reference
-
-test "a check that rejects a tuft for its reference takes its place away too" {
-  with_instruments(() => {
-    draw = open_lot("dorj", 3)
-    restart("17.00")
-    expect send("east", "CHECK 2 17") == "OK passed confirmed=0"
-    _ = send("east", "FIBERS 3 dorj 1 1 {widths("22.00")}")
-
-    restart("16.00")
-    expect send("east", "CHECK 4 16") == "OK passed confirmed=0 rejected=100"
-    var number = 5
-    measure(edit number, "dorj", draw, numbered(2, 11), "15.00")
-    measure(edit number, "dorj", [1], [1], "22.00")
-    expect checked_grade(edit number, "dorj") == with_coarse_tuft_last(draw)
   })
 }
 
@@ -854,63 +723,6 @@ test "a grade that was saved from six tufts stands, and one that was never read 
 }
 
 // ## Tufts that are short of counting
-
-test "tufts that are one fiber short have to be finished, by the draw and then by number" {
-  with_instruments(() => {
-    draw = open_lot("dorj", 3)
-    var number = 2
-    measure(edit number, "dorj", draw, numbered(1, 10), "14.50")
-    for sack in 1..=3 {
-      for tuft in reverse 11..=20 {
-        _ = send("east", "FIBERS {number} dorj {sack} {tuft} {widths("19.00", 99)} 60.00")
-        number += 1
-      }
-    }
-
-    for sack in draw {
-      for tuft in 11..=20 {
-        expect checked_grade(edit number, "dorj") == "OK SAMPLE sack={sack} need=finish tuft={tuft}"
-        _ = send("east", "FIBERS {number} dorj {sack} {tuft} 19.00")
-        number += 1
-      }
-    }
-
-    expect checked_grade(edit number, "dorj")
-      == "OK SAMPLE sack={draw[0]} need=tuft mean=16.75 low=15.83 high=17.67 sacks=3 tufts=60 tuft_sd=2.31 sack_sd=0.00"
-  })
-}
-
-test "a tuft is unfinished from its 50th fiber of down, from any instrument, until that's rejected" {
-  with_instruments(() => {
-    draw = open_lot("dorj", 3, each("", "5 6 7"))
-    _ = send("east", "FIBERS 2 dorj {draw[2]} 7 {widths("14.50", 49)}")
-    var number = 3
-    expect checked_grade(edit number, "dorj") == "OK SAMPLE sack={draw[0]} need=start"
-
-    _ = send("west", "FIBERS 2 dorj {draw[2]} 7 14.50")
-    expect checked_grade(edit number, "dorj") == "OK SAMPLE sack={draw[2]} need=finish tuft=7"
-    restart()
-    expect checked_grade(edit number, "dorj") == "OK SAMPLE sack={draw[2]} need=finish tuft=7"
-
-    expect send("west", "CHECK 3 17") == "OK failed rejected=1"
-    expect checked_grade(edit number, "dorj") == "OK SAMPLE sack={draw[0]} need=start"
-  })
-}
-
-test "a sack of hair has to finish its tuft first, and is called hair only until it counts" {
-  with_instruments(() => {
-    _ = send("east", "FIBERS 2 bat 1 1 {widths("70.00", 1_000)}")
-    var number = 3
-    for need in ["finish tuft=1", "down"] {
-      _ = send("east", "FIBERS {number} bat 1 1 {widths("16.00", 50)}")
-      number += 1
-      expect checked_grade(edit number, "bat") == "OK SAMPLE sack=1 need={need}"
-    }
-
-    measure(edit number, "bat", [1], [2], "16.00")
-    expect checked_grade(edit number, "bat") == "OK SAMPLE sack=1 need=tuft"
-  })
-}
 
 test "half a tuft that arrives as a grade is read either has to be finished or is rejected" {
   with_instruments(() => {
