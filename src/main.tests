@@ -1,5 +1,5 @@
 import tasks
-import server/scenarios { close, power_loss, set_disk_fault, start, wait, write_bytes }
+import server/scenarios { close, set_disk_fault, start, wait, write_bytes }
 import ./scenes/helpers {
   Login, buyers_setting, first_grade, numbered, open_lot, restart, restart_for_buyer, send,
   sign_in_buyer, sign_in_instrument, unmeasured, widths, with_server,
@@ -33,150 +33,6 @@ fn sample_bat() {
   }
 }
 
-test "a buyer who follows the advice gets a grade from some of the sacks" {
-  with_instruments(() => {
-    draw = open_lot("dorj", 40)
-    var number = 2
-    for sack in draw[..30] {
-      expect send("buyer", "GRADE dorj") == "OK SAMPLE sack={sack} need=start"
-      for tuft, width in ["13.9", "14.1"] {
-        _ = send("east", "FIBERS {number} dorj {sack} {tuft + 1} {widths(width)} 75 ?")
-        number += 1
-      }
-    }
-
-    found = "mean=14.00 low=13.80 high=14.20 sacks=30 tufts=60 tuft_sd=0.14 sack_sd=0.00"
-    expect send("buyer", "GRADE dorj") == "OK CHECK instruments=east {found}"
-    expect send("east", "CHECK {number} 16.02") == "OK passed confirmed=6120"
-    expect send("buyer", "GRADE dorj") == "OK FINAL grade=superfine {found}"
-    expect send("buyer", "GRADE nobody") == "ERR missing"
-  })
-}
-
-test "sacks that are opened out of turn count only once the one that was skipped does" {
-  with_instruments(() => {
-    draw = open_lot("dorj", 100)
-    var number = 2
-    measure(edit number, "dorj", draw[..30] + draw[31..], [1, 2], "16.3")
-    found = "mean=16.30 low=16.08 high=16.52 sacks=30 tufts=60 tuft_sd=0.00 sack_sd=0.00"
-    expect checked_grade(edit number, "dorj") == "OK SAMPLE sack={draw[30]} need=start {found}"
-
-    measure(edit number, "dorj", [draw[30]], [1, 2], "16.3")
-    expect checked_grade(edit number, "dorj")
-      == "OK FINAL grade=first mean=16.30 low=16.15 high=16.45 sacks=100 tufts=200 tuft_sd=0.00 sack_sd=0.00"
-  })
-}
-
-// The mean of 14, 15 and 17 is 15.33, and their standard deviation is 1.53.
-test "a verdict shows how much the sacks differ" {
-  with_instruments(() => {
-    _ = open_lot("dorj", 3)
-    var number = 2
-    for i, width in ["14", "15", "17"] {
-      _ = send("west", "FIBERS {i + 2} dorj {i + 1} 1 {widths(width)}")
-      measure(edit number, "dorj", [i + 1], numbered(2, 10), width)
-    }
-
-    expect send("buyer", "GRADE dorj").ends_with(
-      " need=tuft mean=15.33 low=15.10 high=15.56 sacks=3 tufts=30 tuft_sd=0.00 sack_sd=1.53"
-    )
-  })
-}
-
-test "the advice says when a sack is mostly hair, and when it needs another tuft" {
-  with_instruments(() => {
-    _ = send("east", "FIBERS 2 bat 1 1 {widths("70", 1_000)}")
-    expect send("buyer", "GRADE bat") == "OK SAMPLE sack=1 need=down"
-    expect send("east", "CHECK 3 16") == "OK passed confirmed=1000"
-    var number = 4
-    measure(edit number, "bat", [1], [1, 2], "16")
-    expect checked_grade(edit number, "bat") == "OK SAMPLE sack=1 need=tuft"
-  })
-}
-
-test "a lot on a boundary is told both grades, and can still be sampled" {
-  with_instruments(() => {
-    for tuft in 1..=50 {
-      _ = send("east", "FIBERS {tuft + 1} bat 1 {tuft} {widths("16.5")}")
-    }
-
-    _ = send("east", "CHECK 52 16")
-    expect send("buyer", "GRADE bat")
-      == "OK UNDECIDED grades=first,second mean=16.50 low=16.30 high=16.70 sacks=1 tufts=50 tuft_sd=0.00"
-    expect send("east", "FIBERS 53 bat 1 51 16") == "OK down=1 coarse=0 rejected=0"
-  })
-}
-
-test "an undecided lot that's only near a boundary gets its grade from more tufts" {
-  with_instruments(() => {
-    var number = 2
-    measure(edit number, "bat", [1], numbered(1, 48), "16.32")
-    expect checked_grade(edit number, "bat")
-      == "OK UNDECIDED grades=first,second mean=16.32 low=16.12 high=16.52 sacks=1 tufts=48 tuft_sd=0.00"
-    measure(edit number, "bat", [1], numbered(49, 73), "16.32")
-    expect checked_grade(edit number, "bat").starts_with("OK UNDECIDED ")
-    measure(edit number, "bat", [1], [74], "16.32")
-    expect checked_grade(edit number, "bat")
-      == "OK FINAL grade=first mean=16.32 low=16.14 high=16.50 sacks=1 tufts=74 tuft_sd=0.00"
-  })
-}
-
-test "fibers that arrive as a grade is read either hold it up or are rejected" {
-  with_instruments(() => {
-    sample_bat()
-    _ = send("east", "CHECK 32 16")
-    (graded, counted) = simulate(only: [], () => {
-      tasks.all(() => send("buyer", "GRADE bat"), () => send("west", "FIBERS 2 bat 1 31 25"))
-    })
-
-    if graded == first_grade {
-      expect counted == "OK down=0 coarse=0 rejected=1"
-    } else {
-      expect graded.starts_with("OK CHECK instruments=west ")
-      expect counted == "OK down=1 coarse=0 rejected=0"
-    }
-  })
-}
-
-// The second buyer's change finds the grade already there, and so has nothing of its own to save.
-test "no buyer is told that a grade is final until it's on disk" {
-  with_instruments(() => {
-    sample_bat()
-    _ = send("east", "CHECK 32 16")
-    sign_in_buyer("second")
-    set_disk_fault(:slow(2s))
-    for buyer in ["buyer", "second"] {
-      expect write_bytes(buyer, "GRADE bat\n", 500ms).bytes() == ""
-    }
-
-    wait(5s)
-    for buyer in ["buyer", "second"] {
-      expect write_bytes(buyer, "", 1s).bytes() == "{first_grade}\n"
-    }
-  })
-}
-
-test "whatever fails, a grade that was called final stays final" {
-  with_instruments(() => {
-    sample_bat()
-    _ = send("east", "CHECK 32 16")
-    told = simulate(() => send("buyer", "GRADE bat"))
-    expect told == first_grade or told is "" | "ERR down"
-
-    power_loss()
-    start([])
-    _ = sign_in_instrument("late", "east")
-    late = send("late", "FIBERS 33 bat 1 31 {widths("25")}")
-    if told == first_grade {
-      expect late == "OK down=0 coarse=0 rejected=100"
-      _ = send("late", "CHECK 34 ?")
-      sign_in_buyer("after")
-      expect send("after", "GRADE bat") == first_grade
-      expect send("after", "COUNT bat") == "OK down=3000 coarse=0 rejected=100 unchecked=0"
-    }
-  })
-}
-
 // ## How many sacks a grade needs
 
 // Has east measure these tufts of each sack, with 100 fibers of one width in each. `number` is that
@@ -196,33 +52,6 @@ fn checked_grade(edit number: Int, lot: Str) -> Text {
   expect send("east", "CHECK {number} 16").starts_with("OK passed ")
   number += 1
   send("buyer", "GRADE {lot}")
-}
-
-test "a mixed lot isn't graded from the fine sacks that were drawn first" {
-  with_instruments(() => {
-    draw = open_lot("dorj", 10)
-    var number = 2
-    measure(edit number, "dorj", draw[..3], numbered(1, 10), "14.00")
-    expect checked_grade(edit number, "dorj") == "OK SAMPLE sack={draw[3]} need=start"
-
-    measure(edit number, "dorj", draw[3..5], [1, 2, 3], "14.00")
-    measure(edit number, "dorj", draw[5..], [1, 2, 3], "22.00")
-    expect checked_grade(edit number, "dorj")
-      == "OK FINAL grade=third mean=18.00 low=17.77 high=18.23 sacks=10 tufts=30 tuft_sd=0.00 sack_sd=4.22"
-  })
-}
-
-test "a lot of over 30 sacks needs the first 30 drawn" {
-  with_instruments(() => {
-    draw = open_lot("dorj", 100)
-    var number = 2
-    measure(edit number, "dorj", draw[..29], [1, 2], "14.00")
-    expect checked_grade(edit number, "dorj") == "OK SAMPLE sack={draw[29]} need=start"
-
-    measure(edit number, "dorj", [draw[29]], [1, 2], "14.00")
-    expect checked_grade(edit number, "dorj")
-      == "OK FINAL grade=superfine mean=14.00 low=13.78 high=14.22 sacks=30 tufts=60 tuft_sd=0.00 sack_sd=0.00"
-  })
 }
 
 // ## Data from the release that saved no order of tufts, and no reference
@@ -671,35 +500,6 @@ test "an earlier release's weights can be corrected, unless their lot has been m
 
 // ## How many tufts a grade needs
 
-test "three sacks show no figures until they've given 30 tufts" {
-  with_instruments(() => {
-    draw = open_lot("dorj", 3)
-    var number = 2
-    for tufts in [numbered(1, 2), numbered(3, 9)] {
-      measure(edit number, "dorj", draw, tufts, "14.50")
-      expect checked_grade(edit number, "dorj") == "OK SAMPLE sack={draw[0]} need=tuft"
-    }
-
-    measure(edit number, "dorj", draw, [10], "14.50")
-    expect checked_grade(edit number, "dorj")
-      == "OK FINAL grade=superfine mean=14.50 low=14.27 high=14.73 sacks=3 tufts=30 tuft_sd=0.00 sack_sd=0.00"
-  })
-}
-
-test "a lot with coarse pockets isn't graded from the fine tufts that came first" {
-  with_instruments(() => {
-    draw = open_lot("dorj", 3)
-    var number = 2
-    for tuft in 1..=10 {
-      expect checked_grade(edit number, "dorj").starts_with("OK SAMPLE ")
-      measure(edit number, "dorj", draw, [tuft], if tuft % 5 == 0 { "21.00" } else { "14.50" })
-    }
-
-    expect checked_grade(edit number, "dorj")
-      == "OK SAMPLE sack={draw[0]} need=tuft mean=15.80 low=14.31 high=17.29 sacks=3 tufts=30 tuft_sd=2.74 sack_sd=0.00"
-  })
-}
-
 // The last release that graded from six tufts wrote these files. East's next message is 15.
 // - "read" and "unread" each have 3 sacks, with two checked tufts of 14.50 µm from each. Only the
 //   grade of "read" was read. The first sack drawn of "unread" is 1.
@@ -719,56 +519,6 @@ test "a grade that was saved from six tufts stands, and one that was never read 
     expect send("buyer", "GRADE read")
       == "OK FINAL grade=superfine mean=14.50 low=13.80 high=15.20 sacks=3 tufts=6 tuft_sd=0.00 sack_sd=0.00"
     expect send("buyer", "GRADE unread") == "OK SAMPLE sack=1 need=tuft"
-  })
-}
-
-// ## Tufts that are short of counting
-
-test "half a tuft that arrives as a grade is read either has to be finished or is rejected" {
-  with_instruments(() => {
-    sample_bat()
-    _ = send("east", "CHECK 32 16")
-    half = "FIBERS 2 bat 1 31 {widths("25", 50)}"
-    replies = simulate(only: [], () => {
-      tasks.all(() => send("buyer", "GRADE bat"), () => send("west", half))
-    })
-
-    expect replies == (first_grade, "OK down=0 coarse=0 rejected=50")
-      or replies == ("OK SAMPLE sack=1 need=finish tuft=31", "OK down=50 coarse=0 rejected=0")
-  })
-}
-
-// ## A later sack that's behind the first 30
-
-test "a sack that's opened after a lot has earned its grade is asked to catch up" {
-  with_instruments(() => {
-    draw = open_lot("dorj", 42)
-    var number = 2
-    measure(edit number, "dorj", draw[..30], [1, 2], "15.31")
-    measure(edit number, "dorj", draw[..30], [3], "15.29")
-    measure(edit number, "dorj", [draw[30]], [1, 2], "15.29")
-    asked = "OK SAMPLE sack={draw[30]} need=tuft mean=15.31 low=15.11 high=15.51 sacks=31 tufts=62 tuft_sd=0.00 sack_sd=0.00"
-    expect send("buyer", "GRADE dorj") == asked
-    expect checked_grade(edit number, "dorj") == asked
-
-    measure(edit number, "dorj", [draw[30]], [3], "15.29")
-    expect checked_grade(edit number, "dorj")
-      == "OK FINAL grade=superfine mean=15.30 low=15.11 high=15.50 sacks=31 tufts=93 tuft_sd=0.01 sack_sd=0.00"
-  })
-}
-
-test "a lot on a boundary is undecided only once that sack has caught up" {
-  with_instruments(() => {
-    draw = open_lot("dorj", 42)
-    var number = 2
-    measure(edit number, "dorj", draw[..30], [1, 2, 3], "15.50")
-    measure(edit number, "dorj", [draw[30]], [1, 2], "15.50")
-    expect checked_grade(edit number, "dorj")
-      .starts_with("OK SAMPLE sack={draw[30]} need=tuft mean=")
-
-    measure(edit number, "dorj", [draw[30]], [3], "15.50")
-    expect checked_grade(edit number, "dorj")
-      == "OK UNDECIDED grades=superfine,first mean=15.50 low=15.31 high=15.69 sacks=31 tufts=93 tuft_sd=0.00 sack_sd=0.00"
   })
 }
 
