@@ -1,5 +1,5 @@
 import tasks
-import server/scenarios { close, set_disk_fault, start, wait, write_bytes }
+import server/scenarios { close, start }
 import ./scenes/helpers {
   Login, buyers_setting, first_grade, numbered, open_lot, restart, restart_for_buyer, send,
   sign_in_buyer, sign_in_instrument, unmeasured, widths, with_server,
@@ -120,359 +120,7 @@ test "its passes are trusted until each instrument's next check, and no longer" 
   })
 }
 
-// ## Weighing a lot
-
-test "a sack's line and a verdict end with the weight, after all that they had" {
-  with_instruments(() => {
-    _ = open_lot("dorj", 1, "7.5")
-    var number = 2
-    measure(edit number, "dorj", [1], numbered(1, 30), "16")
-    expect send("buyer", "SACKS dorj")
-      == "OK 1\nsack=1 tufts=30 down=3000 coarse=0 rejected=0 mean=16.00 tuft_sd=0.00 fiber_sd=0.00 kg=7.50"
-    expect send("buyer", "GRADE dorj")
-      == "OK CHECK instruments=east mean=16.00 low=15.77 high=16.23 sacks=1 tufts=30 tuft_sd=0.00 kg=7.50"
-    expect checked_grade(edit number, "dorj") == "{first_grade} kg=7.50"
-  })
-}
-
-// ## Grading by weight
-
-// Sends one tuft for the sack that GRADE names, until it names none. `width` is given the sack and
-// the tuft's number. Returns how many tufts each sack gave, and the last verdict.
-fn follow_advice(
-  edit number: Int,
-  lot: Str,
-  sacks: Size,
-  width: fn(Int, Int) -> Text,
-) -> (List<Int>, Text) {
-  var given = List.filled(sacks, 0)
-  loop {
-    verdict = checked_grade(edit number, lot)
-    advice = verdict.strip_prefix("OK SAMPLE sack=") else return (given, verdict)
-    expect not verdict.contains(" mean=") or given.sum() >= 30
-    sack = advice.cut(' ').0.to_int() else panic("a sack isn't a number")
-    given[sack - 1] += 1
-    measure(edit number, lot, [sack], [given[sack - 1]], width(sack, given[sack - 1]))
-  }
-}
-
-fn sorted_clip(sack: Int, _tuft: Int) -> Text {
-  if sack <= 2 { "14.50" } else { "17.00" }
-}
-
-test "small sacks of fine down count only for their weight" {
-  with_instruments(() => {
-    _ = open_lot("clip", 6, "6 8 35 40 40 25")
-    var number = 2
-    graded = "OK FINAL grade=second mean=16.77 low=16.54 high=17.01 sacks=6 tufts=30 tuft_sd=0.00 sack_sd=1.29 kg=154.00"
-    expect follow_advice(edit number, "clip", 6, sorted_clip) == ([2, 2, 7, 7, 7, 5], graded)
-    restart()
-    expect checked_grade(edit number, "clip") == graded
-
-    _ = open_lot("plain", 6)
-    expect follow_advice(edit number, "plain", 6, sorted_clip).1
-      == "OK FINAL grade=first mean=16.17 low=15.93 high=16.40 sacks=6 tufts=30 tuft_sd=0.00 sack_sd=1.29"
-  })
-}
-
-test "sacks of one weight count equally" {
-  with_instruments(() => {
-    draw = open_lot("dorj", 10, "12.5 ".repeat(10))
-    var number = 2
-    measure(edit number, "dorj", draw[..5], [1, 2, 3], "14.00")
-    measure(edit number, "dorj", draw[5..], [1, 2, 3], "22.00")
-    expect checked_grade(edit number, "dorj")
-      == "OK FINAL grade=third mean=18.00 low=17.77 high=18.23 sacks=10 tufts=30 tuft_sd=0.00 sack_sd=4.22 kg=125.00"
-  })
-}
-
-test "a heavier sack is asked for more tufts, round by round" {
-  with_instruments(() => {
-    draw = open_lot("pair", 2, "40 10")
-    var number = 2
-    measure(edit number, "pair", [1], numbered(1, 23), "17.00")
-    measure(edit number, "pair", [2], numbered(1, 6), "14.00")
-    expect checked_grade(edit number, "pair") == "OK SAMPLE sack=1 need=tuft"
-
-    // Both sacks are short of round 25.
-    rest = "tuft_sd=0.00 sack_sd=2.12 kg=50.00"
-    measure(edit number, "pair", [1], [24], "17.00")
-    expect checked_grade(edit number, "pair")
-      == "OK SAMPLE sack={draw[0]} need=tuft mean=16.40 low=16.17 high=16.63 sacks=2 tufts=30 {rest}"
-
-    measure(edit number, "pair", [1], [25], "17.00")
-    expect checked_grade(edit number, "pair")
-      == "OK SAMPLE sack=2 need=tuft mean=16.40 low=16.17 high=16.63 sacks=2 tufts=30 {rest}"
-
-    measure(edit number, "pair", [2], [7], "14.00")
-    expect checked_grade(edit number, "pair")
-      == "OK SAMPLE sack=1 need=tuft mean=16.40 low=16.17 high=16.63 sacks=2 tufts=32 {rest}"
-  })
-}
-
-test "going back to a light sack only widens the range" {
-  with_instruments(() => {
-    _ = open_lot("back", 2, "40 10")
-    var number = 2
-    measure(edit number, "back", [1], numbered(1, 24), "17.00")
-    measure(edit number, "back", [2], numbered(1, 6), "14.00")
-    measure(edit number, "back", [2], numbered(7, 24), "12.00")
-    expect checked_grade(edit number, "back")
-      == "OK SAMPLE sack=1 need=tuft mean=16.40 low=15.70 high=16.63 sacks=2 tufts=30 tuft_sd=0.00 sack_sd=2.12 kg=50.00"
-  })
-}
-
-test "a weighed lot of over 30 sacks waits for its last, and one can outweigh the rest" {
-  with_instruments(() => {
-    draw = open_lot("dorj", 40, "{"1 ".repeat(39)}161")
-    var number = 2
-    for sack in draw {
-      expect checked_grade(edit number, "dorj") == "OK SAMPLE sack={sack} need=start"
-      measure(edit number, "dorj", [sack], [1, 2], if sack == 40 { "22.00" } else { "14.00" })
-    }
-
-    expect checked_grade(edit number, "dorj")
-      == "OK SAMPLE sack=40 need=tuft mean=20.44 low=11.27 high=29.61 sacks=40 tufts=80 tuft_sd=0.00 sack_sd=1.26 kg=200.00"
-    measure(edit number, "dorj", [40], [3], "22.00")
-    expect checked_grade(edit number, "dorj")
-      == "OK FINAL grade=ungraded mean=20.44 low=19.18 high=21.70 sacks=40 tufts=81 tuft_sd=0.00 sack_sd=1.26 kg=200.00"
-  })
-}
-
-test "the 30 tufts are counted over the whole lot, so a heavy sack may give only four" {
-  with_instruments(() => {
-    _ = open_lot("dorj", 40, "{"1 ".repeat(39)}161")
-    var number = 2
-    (given, verdict) = follow_advice(edit number, "dorj", 40, (_, _) => "14.50")
-    expect given == List.filled(39, 2) + [4]
-    expect verdict
-      == "OK FINAL grade=superfine mean=14.50 low=13.81 high=15.19 sacks=40 tufts=82 tuft_sd=0.00 sack_sd=0.00 kg=200.00"
-  })
-}
-
-fn on_the_edge(sack: Int, tuft: Int) -> Text {
-  if sack == 2 { "16.50" } else if tuft % 2 == 1 { "15.50" } else { "17.50" }
-}
-
-test "a weighed lot that fits no grade is undecided once round 100 is complete" {
-  with_instruments(() => {
-    _ = open_lot("edge", 2, "50 1")
-    var number = 2
-    (given, verdict) = follow_advice(edit number, "edge", 2, on_the_edge)
-    expect given == [100, 2]
-    expect verdict
-      == "OK UNDECIDED grades=first,second mean=16.50 low=16.12 high=16.88 sacks=2 tufts=102 tuft_sd=1.00 sack_sd=0.00 kg=51.00"
-  })
-}
-
-test "the rounds go on past 100 if extra tufts are all that keep a lot from its grade" {
-  with_instruments(() => {
-    _ = open_lot("late", 3, "50 1 1")
-    var number = 2
-    measure(edit number, "late", [1], numbered(1, 100), "16.20")
-    measure(edit number, "late", [2, 3], [1, 2], "16.20")
-    measure(edit number, "late", [3], numbered(3, 10), "28.00")
-    expect checked_grade(edit number, "late")
-      == "OK SAMPLE sack=2 need=tuft mean=16.20 low=15.89 high=16.88 sacks=3 tufts=104 tuft_sd=0.00 sack_sd=0.00 kg=52.00"
-  })
-}
-
 // ## Correcting a weight
-
-test "a lot is sampled and graded by its corrected weight, which is then fixed" {
-  with_instruments(() => {
-    draw = open_lot("clip", 6, "60 8 35 40 40 25")
-    expect send("buyer", "WEIGH clip 1 6") == "OK kg=154.00"
-    expect send("buyer", "SACKS clip") == unmeasured(draw, "6.00 8.00 35.00 40.00 40.00 25.00")
-
-    var number = 2
-    graded = "OK FINAL grade=second mean=16.77 low=16.54 high=17.01 sacks=6 tufts=30 tuft_sd=0.00 sack_sd=1.29 kg=154.00"
-    expect follow_advice(edit number, "clip", 6, sorted_clip) == ([2, 2, 7, 7, 7, 5], graded)
-
-    listed = send("buyer", "SACKS clip")
-    expect send("buyer", "WEIGH clip 1 60") == "ERR fixed"
-    expect send("buyer", "WEIGH clip 1 6") == "ERR fixed"
-    expect send("buyer", "WEIGH clip 7 60") == "ERR missing"
-    expect send("buyer", "WEIGH clip 1 0") == "ERR bad"
-    expect send("buyer", "SACKS clip") == listed
-    expect checked_grade(edit number, "clip") == graded
-  })
-}
-
-test "a correction can make another sack the heaviest, and survives a restart" {
-  with_instruments(() => {
-    _ = open_lot("clip-2", 2, "4 10")
-    expect send("buyer", "WEIGH clip-2 1 40") == "OK kg=50.00"
-    restart()
-    var number = 2
-    measure(edit number, "clip-2", [1], numbered(1, 25), "17.00")
-    measure(edit number, "clip-2", [2], numbered(1, 6), "14.00")
-    expect checked_grade(edit number, "clip-2")
-      == "OK SAMPLE sack=2 need=tuft mean=16.40 low=16.17 high=16.63 sacks=2 tufts=30 tuft_sd=0.00 sack_sd=2.12 kg=50.00"
-  })
-}
-
-test "a buyer can correct a sack again, and a refused correction changes nothing" {
-  with_server(() => {
-    draw = open_lot("w", 2, "5 6")
-    expect send("buyer", "WEIGH w 2 6") == "OK kg=11.00"
-    expect send("buyer", "WEIGH w 2 1000") == "OK kg=1005.00"
-    for _ in 0..2 { expect send("buyer", "WEIGH w 2 0.01") == "OK kg=5.01" }
-
-    for words in [
-      "",
-      "w",
-      "w 2",
-      "w 2 5 6",
-      "w 0 5",
-      "w 1001 5",
-      "w 2 0",
-      "w 2 1000.01",
-      "w 2 1.000",
-      "w 2 ?",
-      "W 2 5",
-      "nowhere 1 -1",
-    ] {
-      expect send("buyer", "WEIGH {words}") == "ERR bad"
-    }
-
-    for words in ["w 3 5", "w 1000 5", "nowhere 1 5"] {
-      expect send("buyer", "WEIGH {words}") == "ERR missing"
-    }
-
-    expect send("buyer", "SACKS w") == unmeasured(draw, "5.00 0.01")
-  })
-}
-
-test "a lot with no weights has none to correct" {
-  with_server(() => {
-    _ = open_lot("plain", 1)
-    expect send("buyer", "WEIGH plain 1 20") == "ERR fixed"
-    expect send("buyer", "WEIGH plain 2 20") == "ERR missing"
-    expect send("buyer", "SACKS plain") == "OK 1\nsack=1 tufts=0 down=0 coarse=0 rejected=0"
-  })
-}
-
-test "a buyer who has seen a lot's widths can't pick its grade by changing a weight" {
-  with_instruments(() => {
-    _ = open_lot("clip", 6, "6 8 35 40 40 25")
-    var number = 2
-    measure(edit number, "clip", [1, 2], numbered(1, 7), "14.50")
-    measure(edit number, "clip", [3, 4, 5, 6], numbered(1, 7), "17.00")
-    expect send("buyer", "WEIGH clip 1 60") == "ERR fixed"
-    expect checked_grade(edit number, "clip").starts_with("OK FINAL grade=second mean=16.77 ")
-  })
-}
-
-test "one fiber of any kind fixes every sack's weight, whatever a check makes of it" {
-  with_instruments(() => {
-    _ = open_lot("w", 2, "5 6")
-    expect send("east", "FIBERS 2 w 2 100 {each("15", "70", "?")}").starts_with("OK ")
-    if each(false, true) {
-      expect send("east", "CHECK 3 {each("16", "?")}").starts_with("OK ")
-      restart()
-    }
-
-    listed = send("buyer", "SACKS w")
-    for words in ["1 7", "2 7", "2 6"] { expect send("buyer", "WEIGH w {words}") == "ERR fixed" }
-    expect send("buyer", "WEIGH w 3 7") == "ERR missing"
-    expect send("buyer", "SACKS w") == listed
-  })
-}
-
-test "so does a fiber that's rejected as it arrives" {
-  with_instruments(() => {
-    _ = open_lot("w", 2, "5 6")
-    expect send("east", "CHECK 2 17") == "OK failed rejected=0"
-    expect send("east", "FIBERS 3 w 1 1 15") == "OK down=0 coarse=0 rejected=1"
-    expect send("buyer", "WEIGH w 1 7") == "ERR fixed"
-  })
-}
-
-test "other lots' fibers, refused messages, checks and reads fix no weight" {
-  with_instruments(() => {
-    for lot in ["cli", "clip", "clip-2"] { _ = open_lot(lot, 2, "5 6") }
-    expect send("east", "FIBERS 2 cli 1 1 15") == "OK down=1 coarse=0 rejected=0"
-    expect send("east", "FIBERS 3 clip-2 1 1 15") == "OK down=1 coarse=0 rejected=0"
-    expect send("east", "FIBERS 4 clip 3 1 15") == "ERR missing"
-    expect send("east", "FIBERS 5 clip 1 1 15") == "ERR gap"
-    expect send("east", "CHECK 4 16") == "OK passed confirmed=2"
-    for request in ["COUNT", "SACKS", "GRADE"] {
-      expect send("buyer", "{request} clip").starts_with("OK ")
-    }
-
-    expect send("buyer", "WEIGH clip 1 7") == "OK kg=13.00"
-  })
-}
-
-test "corrections of different sacks on several connections at once don't undo each other" {
-  with_server(() => {
-    draw = open_lot("w", 3, "1 1 1")
-    sacks = ["1", "2", "3"]
-    for sack in sacks { sign_in_buyer(sack) }
-    replies = simulate(only: [], () => tasks.map(sacks, sack => send(sack, "WEIGH w {sack} 2")))
-    expect replies.sorted() == ["OK kg=4.00", "OK kg=5.00", "OK kg=6.00"]
-    expect send("buyer", "SACKS w") == unmeasured(draw, "2.00 2.00 2.00")
-  })
-}
-
-test "a correction that races the first fiber is either saved before it or refused" {
-  with_instruments(() => {
-    _ = open_lot("w", 1, "5")
-    sign_in_buyer("watcher")
-    (told, seen) = simulate(only: [], () => {
-      tasks.all(
-        () => send("buyer", "WEIGH w 1 7"),
-        () => {
-          _ = send("east", "FIBERS 2 w 1 1 15")
-          send("watcher", "SACKS w")
-        },
-      )
-    })
-
-    expect told is "OK kg=7.00" | "ERR fixed"
-    kg = if told == "ERR fixed" { "5.00" } else { "7.00" }
-    expect seen == "OK 1\nsack=1 tufts=0 down=1 coarse=0 rejected=0 kg={kg}"
-    expect send("buyer", "SACKS w") == seen
-  })
-}
-
-test "a fiber that's still being saved fixes the weights too" {
-  with_instruments(() => {
-    _ = open_lot("w", 1, "5")
-    set_disk_fault(:slow(2s))
-    expect write_bytes("east", "FIBERS 2 w 1 1 15\n", 500ms).bytes() == ""
-    expect send("buyer", "WEIGH w 1 7") == "ERR fixed"
-  })
-}
-
-// The second buyer's change finds the weight already there, and so has nothing of its own to save.
-test "no buyer is told that a weight is corrected until it's on disk" {
-  with_server(() => {
-    _ = open_lot("w", 1, "5")
-    sign_in_buyer("second")
-    set_disk_fault(:slow(2s))
-    for buyer in ["buyer", "second"] {
-      expect write_bytes(buyer, "WEIGH w 1 7\n", 500ms).bytes() == ""
-    }
-
-    wait(5s)
-    for buyer in ["buyer", "second"] { expect write_bytes(buyer, "", 1s).bytes() == "OK kg=7.00\n" }
-  })
-}
-
-test "whatever fails, a correction that was answered is kept, and nothing else changes" {
-  with_instruments(() => {
-    draw = open_lot("w", 3, "60 8 35")
-    told = simulate(() => send("buyer", "WEIGH w 1 6"))
-    expect told is "OK kg=49.00" | "" | "ERR down"
-
-    restart()
-    listed = send("buyer", "SACKS w")
-    expect listed == unmeasured(draw, "6.00 8.00 35.00")
-      or (listed == unmeasured(draw, "60.00 8.00 35.00") and told != "OK kg=49.00")
-  })
-}
 
 // The release before WEIGH wrote these files. It opened "clip 6 60 8 35 40 40 25" and
 // "begun 2 5 6", and took one fiber for sack 2 of "begun".

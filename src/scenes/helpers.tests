@@ -135,6 +135,30 @@ pub fn Client.checked_grade(edit self, lot: Str) -> Text {
   send("buyer", "GRADE {lot}")
 }
 
+// Sends one tuft for the sack that GRADE names, until it names none. `width` is given the sack and
+// the tuft's number. Returns how many tufts each sack gave, and the last verdict.
+pub fn Client.follow_advice(
+  edit self,
+  lot: Str,
+  sacks: Size,
+  width: fn(Int, Int) -> Text,
+) -> (List<Int>, Text) {
+  var given = List.filled(sacks, 0)
+  loop {
+    verdict = @checked_grade(lot)
+    advice = verdict.strip_prefix("OK SAMPLE sack=") else return (given, verdict)
+    expect not verdict.contains(" mean=") or given.sum() >= 30
+    sack = advice.cut(' ').0.to_int() else panic("a sack isn't a number")
+    given[sack - 1] += 1
+    @measure(lot, [sack], [given[sack - 1]], width(sack, given[sack - 1]))
+  }
+}
+
+// The widths of a lot whose first two sacks have the finest down.
+pub fn sorted_clip(sack: Int, _tuft: Int) -> Text {
+  if sack <= 2 { "14.50" } else { "17.00" }
+}
+
 // Measures just enough of "bat" that a check earns it `first_grade`.
 pub fn Client.sample_bat(edit self) { @measure("bat", [1], numbered(1, 30), "16") }
 
