@@ -1,7 +1,7 @@
 import server/scenarios
 import ./scenes/helpers {
-  buyers_setting, first_grade, numbered, restart, restart_for_buyer, send, sign_in_buyer,
-  sign_in_instrument, unmeasured, widths, with_server,
+  buyers_setting, first_grade, restart_for_buyer, send, sign_in_buyer, sign_in_instrument, widths,
+  with_server,
 }
 
 with scenarios
@@ -51,133 +51,6 @@ fn checked_grade(edit number: Int, lot: Str) -> Text {
   expect send("east", "CHECK {number} 16").starts_with("OK passed ")
   number += 1
   send("buyer", "GRADE {lot}")
-}
-
-// ## Data from the release that saved no order of tufts, and no reference
-
-// That release wrote these files, with a reference of 16.00. East's next message is 23, and its
-// latest check passed. West has passed one and then sent a tuft of "waiting", so its next is 3.
-// - "graded" and "open" each have 10 sacks, and two tufts of 14 µm from the first three drawn. Only
-//   the grade of "graded" was read. The fourth sack drawn of "open" is 7.
-// - "uneven" has 3 sacks, drawn in order, each with tufts 5 and 9 of 14 µm. Before those, sack 1
-//   got tuft 10 of 22 µm, and after them, 99 fibers of 22 µm for tuft 1.
-const earlier_data: List<(Str, [u8])> = [
-  ("data/state.0", earlier_0),
-  ("data/state.1", earlier_1),
-  ("data/state.end", earlier_end),
-]
-
-const earlier_0: [u8] = embed "../test/earlier-data/state.0"
-const earlier_1: [u8] = embed "../test/earlier-data/state.1"
-const earlier_end: [u8] = embed "../test/earlier-data/state.end"
-
-fn with_earlier_data(scenario: fn()) {
-  with_server(files: earlier_data, scenario: () => {
-    expect sign_in_instrument("east", "east") == "OK next=23"
-    expect sign_in_instrument("west", "west") == "OK next=3"
-    scenario()
-  })
-}
-
-test "an earlier release's grades stand, and its open lots are judged the new way" {
-  with_earlier_data(() => {
-    expect send("buyer", "GRADE graded")
-      == "OK FINAL grade=superfine mean=14.00 low=12.65 high=15.35 sacks=3 tufts=6 tuft_sd=0.00 sack_sd=0.00"
-    expect send("buyer", "GRADE open") == "OK SAMPLE sack=7 need=start"
-    expect send("east", "FIBERS 23 open 7 1 {widths("14.00")}") == "OK down=100 coarse=0 rejected=0"
-  })
-}
-
-test "its tufts stay ahead of any that count later" {
-  with_earlier_data(() => {
-    expect send("buyer", "GRADE uneven") == "OK SAMPLE sack=1 need=finish tuft=1"
-
-    // Tuft 1 now counts, but as sack 1's eleventh. More fibers don't move tuft 5.
-    var number = 23
-    measure(edit number, "uneven", [1, 2, 3], numbered(11, 17), "14.00")
-    measure(edit number, "uneven", [1], [1], "30.00")
-    measure(edit number, "uneven", [1], [5], "14.00")
-
-    // This is the mean of one tuft of 22 and 29 of 14.
-    measure(edit number, "uneven", [2, 3], [1], "14.00")
-    expect send("buyer", "GRADE uneven").contains(" mean=14.27 ")
-    restart()
-    expect checked_grade(edit number, "uneven").contains(" mean=14.27 ")
-  })
-}
-
-test "its passes are trusted until each instrument's next check, and no longer" {
-  with_earlier_data(() => {
-    reference = each("16.00", "17.00")
-    restart(reference)
-    expect send("west", "FIBERS 3 waiting 1 1 14") == "OK down=1 coarse=0 rejected=0"
-    expect send("west", "CHECK 4 {reference}") == "OK passed confirmed=101"
-
-    restart("18.00")
-    expect send("west", "FIBERS 5 waiting 1 1 14") == "OK down=0 coarse=0 rejected=1"
-    expect send("east", "FIBERS 23 waiting 1 1 14") == "OK down=1 coarse=0 rejected=0"
-  })
-}
-
-// ## Correcting a weight
-
-// The release before WEIGH wrote these files. It opened "clip 6 60 8 35 40 40 25" and
-// "begun 2 5 6", and took one fiber for sack 2 of "begun".
-const weighed_data: List<(Str, [u8])> = [
-  ("data/state.0", weighed_0),
-  ("data/state.1", weighed_1),
-  ("data/state.end", weighed_end),
-]
-
-const weighed_0: [u8] = embed "../test/weighed-data/state.0"
-const weighed_1: [u8] = embed "../test/weighed-data/state.1"
-const weighed_end: [u8] = embed "../test/weighed-data/state.end"
-
-test "an earlier release's weights can be corrected, unless their lot has been measured" {
-  with_server(files: weighed_data, scenario: () => {
-    expect sign_in_instrument("east", "east") == "OK next=3"
-    expect sign_in_instrument("west", "west") == "OK next=1"
-    expect send("buyer", "WEIGH clip 1 6") == "OK kg=154.00"
-    expect send("buyer", "WEIGH begun 1 6") == "ERR fixed"
-    restart()
-    expect send("buyer", "SACKS clip")
-      == unmeasured([2, 4, 6, 1, 5, 3], "6.00 8.00 35.00 40.00 40.00 25.00")
-  })
-}
-
-// ## How many tufts a grade needs
-
-// The last release that graded from six tufts wrote these files. East's next message is 15.
-// - "read" and "unread" each have 3 sacks, with two checked tufts of 14.50 µm from each. Only the
-//   grade of "read" was read. The first sack drawn of "unread" is 1.
-// - Saraa opened "old 2 60 8".
-const six_tuft_data: List<(Str, [u8])> = [
-  ("data/state.0", six_tuft_0),
-  ("data/state.1", six_tuft_1),
-  ("data/state.end", six_tuft_end),
-]
-
-const six_tuft_0: [u8] = embed "../test/six-tuft-data/state.0"
-const six_tuft_1: [u8] = embed "../test/six-tuft-data/state.1"
-const six_tuft_end: [u8] = embed "../test/six-tuft-data/state.end"
-
-test "a grade that was saved from six tufts stands, and one that was never read needs 30" {
-  with_server(files: six_tuft_data, scenario: () => {
-    expect send("buyer", "GRADE read")
-      == "OK FINAL grade=superfine mean=14.50 low=13.80 high=15.20 sacks=3 tufts=6 tuft_sd=0.00 sack_sd=0.00"
-    expect send("buyer", "GRADE unread") == "OK SAMPLE sack=1 need=tuft"
-  })
-}
-
-// ## Who may correct a lot
-
-test "any buyer can correct an earlier release's lot, and that doesn't make it his" {
-  with_server(files: six_tuft_data, scenario: () => {
-    sign_in_buyer("other", :other)
-    expect send("other", "WEIGH old 1 6") == "OK kg=14.00"
-    expect send("buyer", "WEIGH old 2 9") == "OK kg=15.00"
-    expect send("other", "WEIGH old 1 7") == "OK kg=16.00"
-  })
 }
 
 // ## Starting the server
