@@ -1,6 +1,6 @@
 // Runs the built server on the largest lot, with and without weights, and on the longest line. Many
 // instruments send at once, and the grade has to survive a kill. Tests of behavior, races and
-// failures are in src/main.tests.
+// failures are in src/scenes/.
 //
 // This starts in an empty folder, with the program's path in PROGRAM and a free port in PORT.
 import exec
