@@ -10,14 +10,38 @@ fn lot_of(size: SackNumber, opened: [Sack]) -> List<Sack> {
 
 fn tufts_at(width: Microns, count: Size) -> List<Microns> { List<Microns>.filled(count, width) }
 
+type DownWidth = Microns where 5 <= it <= 30
+
+fn repeated(widths: [DownWidth], times: Size) -> List<Microns> {
+  List<Microns>.filled_by(widths.size * times, i => widths[i % widths.size])
+}
+
+// All 100 of a sack's tufts, near both limits of down.
+const wild_widths = repeated([5, 28], 50)
+
 // The first `count` sacks, whose tufts are all alike.
-fn even_sacks(count: Size, width: Microns, tufts_each: Size = 2) -> List<Sack> {
-  List.filled_by(count, i => sack(i + 1, tufts_at(width, tufts_each)))
+fn even_sacks(
+  count: Size,
+  width: Microns,
+  tufts_each: Size = 2,
+  weight: Weight? = none,
+) -> List<Sack> {
+  List.filled_by(count, i => sack(i + 1, tufts_at(width, tufts_each), weight))
+}
+
+// What a verdict shows of a lot that has no unfinished tuft.
+fn figures_of(verdict: Verdict) -> Finding? {
+  match verdict {
+    :sample(_, _, so_far) => so_far
+    :final(given) => given.finding
+    :undecided(found) | :check(_, found) => found
+    :finish(_, _) => panic("every tuft is whole")
+  }
 }
 
 test "thousands of fibers from one tuft, or many tufts from one sack, grade nothing" {
   expect judge(lot_of(5, [sack_of(1, [tuft(13, 10_000)])]), []) == :sample(1, :start, none)
-  many_tufts = sack(1, List<Microns>.filled(100, 13))
+  many_tufts = sack(1, tufts_at(13, 100))
   expect judge(lot_of(5, [many_tufts]), []) == :sample(2, :start, none)
   expect judge(lot_of(5, even_sacks(2, 13, 15)), []) == :sample(3, :start, none)
   expect judge(even_sacks(5, 13, 6), []) is :final(FinalGrade { grade: :superfine, .. })
@@ -35,8 +59,12 @@ test "a lot of one or two sacks needs all of them, and 30 tufts" {
   expect judge(even_sacks(1, 13, 29), []) == :sample(1, :tuft, none)
   expect judge(even_sacks(1, 13, 30), []) is :final(_)
   expect judge(lot_of(2, even_sacks(1, 13, 30)), []) == :sample(2, :start, none)
-  expect judge([sack(1, tufts_at(13, 15)), sack(2, tufts_at(13, 14))], [])
-    == :sample(2, :tuft, none)
+  for ahead in [15, 16] {
+    expect judge([sack(1, tufts_at(13, ahead)), sack(2, tufts_at(13, 14))], [])
+      == :sample(2, :tuft, none)
+  }
+
+  expect judge(even_sacks(2, 13, 15), []) is :final(_)
 }
 
 test "a grade waits for the instruments' checks, but advice doesn't" {
@@ -45,9 +73,9 @@ test "a grade waits for the instruments' checks, but advice doesn't" {
 }
 
 test "when the sacks disagree it opens another, and when tufts do it takes more of those" {
-  uneven_lot = [sack(1, [11, 11]), sack(2, [21, 21])] + even_sacks(30, 16)[2..]
+  uneven_lot = [sack(1, tufts_at(11, 2)), sack(2, tufts_at(21, 2))] + even_sacks(30, 16)[2..]
   expect judge(lot_of(100, uneven_lot), []) is :sample(31, :start, some(_))
-  uneven_sack = [sack(1, [16, 16]), sack(2, [12, 20])] + even_sacks(15, 16)[2..]
+  uneven_sack = [sack(1, tufts_at(16, 2)), sack(2, [12, 20])] + even_sacks(15, 16)[2..]
   expect judge(uneven_sack, []) is :sample(1, :tuft, some(_))
 }
 
@@ -55,18 +83,18 @@ test "sacks that were picked by hand can't make a grade" {
   expect judge([Sack(9, [])] + even_sacks(8, 13, 4), []) == :sample(9, :start, none)
 }
 
-test "a sack that was picked by hand holds up a grade that it casts doubt on" {
+test "a sack that was picked by hand holds up a grade if it's coarser than the rest" {
   drawn = lot_of(99, even_sacks(30, 15.2))
-  expect judge(drawn + [sack(100, [15.2, 15.2])], []) is :final(_)
-  expect judge(drawn + [sack(100, [20, 20])], []) is :sample(31, :start, some(so_far))
+  expect judge(drawn + [sack(100, tufts_at(15.2, 2))], []) is :final(_)
+  expect judge(drawn + [sack(100, tufts_at(20, 2))], []) is :sample(31, :start, some(so_far))
     and so_far.mean == 15.2
     and so_far.sacks == 30
 }
 
-test "so does one that's finer than the rest" {
+test "a sack that was picked by hand holds up a grade if it's finer than the rest" {
   drawn = lot_of(99, even_sacks(30, 19.5))
-  expect judge(drawn + [sack(100, [19.5, 19.5])], []) is :final(_)
-  expect judge(drawn + [sack(100, [14, 14])], []) is :sample(31, :start, some(so_far))
+  expect judge(drawn + [sack(100, tufts_at(19.5, 2))], []) is :final(_)
+  expect judge(drawn + [sack(100, tufts_at(14, 2))], []) is :sample(31, :start, some(so_far))
     and so_far.mean == 19.5
     and so_far.range.low < 19
 }
@@ -83,25 +111,30 @@ test "sacks that were picked by hand can't narrow a range until it's final" {
 test "a sack that was picked by hand can't turn a final grade into an undecided one" {
   drawn = lot_of(99, even_sacks(60, 16.32))
   expect judge(drawn + [Sack(100, [])], []) is :final(FinalGrade { grade: :first, .. })
-  expect judge(drawn + [sack(100, [17.2, 17.2])], []) is :sample(61, :start, some(so_far))
+  expect judge(drawn + [sack(100, tufts_at(17.2, 2))], []) is :sample(61, :start, some(so_far))
     and so_far.range == Range { low: 16.14, high: 16.51 }
 }
 
 test "a lot that its draw leaves undecided isn't sampled further for a picked sack's sake" {
-  expect judge(lot_of(99, even_sacks(60, 16.5)) + [sack(100, [17.2, 17.2])], []) is :undecided(_)
+  expect judge(lot_of(99, even_sacks(60, 16.5)) + [sack(100, tufts_at(17.2, 2))], [])
+    is :undecided(_)
 }
 
 test "a sack that was skipped is asked for, even where another tuft would tell more" {
-  drawn = [sack(1, [16, 16]), sack(2, [10, 22])] + even_sacks(30, 16)[2..]
+  drawn = [sack(1, tufts_at(16, 2)), sack(2, [10, 22])] + even_sacks(30, 16)[2..]
   expect judge(lot_of(32, drawn), []) is :sample(1, :tuft, some(_))
-  expect judge(lot_of(31, drawn) + [sack(32, [16, 16])], []) is :sample(31, :start, some(_))
+  expect judge(lot_of(31, drawn) + [sack(32, tufts_at(16, 2))], []) is :sample(31, :start, some(_))
 }
 
 // Every sack is half 15.45 and half 17.45 µm, so the lot is 16.45, which is `first`. The buyer goes
 // back only to the sacks whose first two tufts happened to be fine.
 test "going back to just the sacks that looked fine can't get a lot a coarser grade" {
   lot = List.filled_by(40, i => {
-    if i % 2 == 0 { sack(i + 1, [15.45, 15.45, 17.45, 17.45]) } else { sack(i + 1, [17.45, 17.45]) }
+    if i % 2 == 0 {
+      sack(i + 1, [15.45, 15.45, 17.45, 17.45])
+    } else {
+      sack(i + 1, tufts_at(17.45, 2))
+    }
   })
 
   expect judge(lot, []) is :sample(_, :tuft, some(so_far)) and so_far.mean == 16.45
@@ -126,12 +159,6 @@ test "a tuft that was taken out of turn holds up a grade that it casts doubt on"
     and so_far.mean == 15
 }
 
-test "a lot of two sacks needs 15 tufts from each" {
-  expect judge([sack(1, tufts_at(13, 16)), sack(2, tufts_at(13, 14))], [])
-    == :sample(2, :tuft, none)
-  expect judge(even_sacks(2, 13, 15), []) is :final(_)
-}
-
 test "a lot on a boundary is undecided once its range is narrow" {
   expect judge(even_sacks(10, 16.50, 3), []) is :sample(_, :tuft, some(_))
   expect judge(even_sacks(30, 16.50), ["east"]) is :check(["east"], _)
@@ -140,14 +167,12 @@ test "a lot on a boundary is undecided once its range is narrow" {
 }
 
 test "a wild lot is undecided once its sacks have given all of their tufts" {
-  widths = List<Microns>.filled_by(100, i => if i % 2 == 0 { 5 } else { 28 })
-  expect judge([sack(1, widths[..99])], []) is :sample(1, :tuft, _)
-  expect judge([sack(1, widths)], []) is :undecided(_)
+  expect judge([sack(1, wild_widths[..99])], []) is :sample(1, :tuft, _)
+  expect judge([sack(1, wild_widths)], []) is :undecided(_)
 }
 
 test "a lot isn't given up on while it has a sack to open" {
-  widths = List<Microns>.filled_by(100, i => if i % 2 == 0 { 5 } else { 28 })
-  exhausted = List.filled_by(30, i => sack(i + 1, widths))
+  exhausted = List.filled_by(30, i => sack(i + 1, wild_widths))
   expect judge(lot_of(31, exhausted), []) is :sample(31, :start, some(_))
 }
 
@@ -175,16 +200,11 @@ test "a tuft with 50 to 99 fibers of down comes before any other verdict, in any
 
 // Few tufts, of any width that down can have, in few sacks. In a large lot, those come after 29
 // sacks that count.
-type DownWidth = Microns where 5 <= it <= 30
 type SackWidths = List<DownWidth> where it.size <= 4
 type LotWidths = List<SackWidths> where 1 <= it.size <= 6
 
 // A small lot has figures only once its few widths have been repeated.
 type Repeats = Size where 1 <= it <= 25
-
-fn repeated(widths: [DownWidth], times: Size) -> List<Microns> {
-  List<Microns>.filled_by(widths.size * times, i => widths[i % widths.size])
-}
 
 test "any sample gets a verdict, whose advice can be followed and whose range holds its mean" (
   widths: LotWidths,
@@ -194,16 +214,9 @@ test "any sample gets a verdict, whose advice can be followed and whose range ho
   var lot = even_sacks(if is_large { 29 } else { 0 }, 16)
   for taken in widths { lot.push(sack(lot.size + 1, repeated(taken, times))) }
 
-  finding = match judge(lot, []) {
-    :sample(number, need, so_far) => {
-      expect lot[number - 1].is_sampled() == (need is :tuft)
-      so_far else return
-    }
-    :final(given) => given.finding
-    :undecided(found) | :check(_, found) => found
-    :finish(_, _) => panic("every tuft is whole")
-  }
-
+  verdict = judge(lot, [])
+  if verdict is :sample(number, need, _) { expect lot[number - 1].is_sampled() == (need is :tuft) }
+  finding = figures_of(verdict) else return
   expect finding.range.low <= finding.mean <= finding.range.high
 }
 
@@ -236,7 +249,7 @@ test "a lot is undecided just when no later sack that counts is behind the first
 }
 
 test "a later sack that's behind holds up no grade, and no weighed lot" {
-  expect judge(even_sacks(30, 16, 3) + [sack(31, [16, 16])], []) is :final(_)
+  expect judge(even_sacks(30, 16, 3) + [sack(31, tufts_at(16, 2))], []) is :final(_)
   weighed = List.filled_by(31, i => sack(i + 1, tufts_at(16.5, if i < 30 { 3 } else { 2 }), 5))
   expect judge(weighed, []) is :undecided(_)
 }
@@ -244,7 +257,7 @@ test "a later sack that's behind holds up no grade, and no weighed lot" {
 // Unopened sacks are most of this lot's uncertainty, so a wide range calls for another.
 test "a later sack is asked to catch up only once there's no other reason to sample" {
   for (opened, asked, need) in [(31, 32, Need.start), (60, 60, Need.tuft)] {
-    drawn = even_sacks(opened - 1, 16.5, 3) + [sack(opened, [16.5, 16.5])]
+    drawn = even_sacks(opened - 1, 16.5, 3) + [sack(opened, tufts_at(16.5, 2))]
     expect judge(lot_of(1_000, drawn), []) is :sample(number, needed, some(_))
       and (number, needed) == (asked, need)
   }
@@ -254,7 +267,7 @@ test "a later sack is asked to catch up only once there's no other reason to sam
 
 test "a weighed lot needs every sack, however many there are" {
   size = each(31, 1_000)
-  light = List.filled_by(size - 1, i => sack(i + 1, [14, 14], 0.01))
+  light = even_sacks(size - 1, 14, weight: 0.01)
   expect judge(light + [sack(size, [22], 1_000)], []) == :sample(size, :start, none)
   expect judge(light + [sack_of(size, [tuft(80, 1_000)], 1_000)], []) == :sample(size, :down, none)
 
@@ -271,14 +284,14 @@ test "30 tufts show no figures unless they're all in the sample" {
 }
 
 test "a weighed lot on a boundary is undecided once its range is narrow" {
-  light = sack(2, [16.5, 16.5], 1)
+  light = sack(2, tufts_at(16.5, 2), 1)
   expect judge([sack(1, tufts_at(16.5, 46), 1_000), light], []) is :sample(1, :tuft, _)
   expect judge([sack(1, tufts_at(16.5, 48), 1_000), light], []) is :undecided(finding)
     and finding.range == Range { low: 16.30, high: 16.70 }
 }
 
 test "round 100 isn't complete until the light sacks have given their part" {
-  heavy = sack(1, List<Microns>.filled_by(100, i => if i % 2 == 0 { 15.5 } else { 17.5 }), 50)
+  heavy = sack(1, repeated([15.5, 17.5], 50), 50)
   expect judge([heavy, sack(2, tufts_at(16.5, 2), 1.01)], []) is :sample(2, :tuft, _)
   expect judge([heavy, sack(2, tufts_at(16.5, 3), 1.01)], []) is :undecided(_)
 }
@@ -328,13 +341,7 @@ test "whatever its sacks weigh, a lot's range holds the weighted mean of all its
     total += F64(weight) * widths.sum(width => F64(width)) / F64(widths.size)
   }
 
-  finding = match judge(lot, []) {
-    :sample(_, _, so_far) => so_far else panic("every sack gave 30 tufts or more")
-    :final(graded) => graded.finding
-    :undecided(found) | :check(_, found) => found
-    :finish(_, _) => panic("every tuft is whole")
-  }
-
+  finding = figures_of(judge(lot, [])) else panic("every sack gave 30 tufts or more")
   mean = rounding.nearest(total / given.sum(it => F64(it.0)))
   expect finding.range.low <= mean <= finding.range.high
 }
