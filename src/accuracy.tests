@@ -76,6 +76,17 @@ fn grade_lots(count: Int, herd: Herd, fineness: F64, deserved: Grade) -> Outcome
 
 const usual_herd = Herd { sacks: 10, between: 0.8, within: 0.5 }
 
+// Lots just to each side of a boundary. `push` is the direction of the wrong grade.
+data CloseLot { fineness: F64, deserved: Grade, push: F64 }
+
+const close_lots: List<CloseLot> = [
+  CloseLot { fineness: 16.49, deserved: :first, push: 1.0 },
+  CloseLot { fineness: 16.51, deserved: :second, push: -1.0 },
+]
+
+// Whether a cheat would go back to this sack, which hasn't yet come out well past the boundary.
+fn CloseLot.is_worth_another_tuft(self, sack: Sack) -> Bool { (sack.mean() - 16.5) * @push < 0.3 }
+
 test "lots in the middle of a grade all get it, from 40 tufts or fewer on average" {
   set_time_limit(120s)
   outcomes = grade_lots(200, usual_herd, 16.0, :first)
@@ -89,7 +100,7 @@ test "of lots a hundredth of a micron from a boundary, under 1% get a wrong fina
   expect grade_lots(200, herd, 16.49, :first).wrong < 2
 }
 
-test "if the instrument also reads as coarse as its checks allow, under 4% do" {
+test "with an instrument as coarse as its checks allow, under 4% of close lots get a wrong grade" {
   set_time_limit(120s)
   expect grade_lots(200, Herd { ..usual_herd, drift: 0.10 }, 16.49, :first).wrong < 8
 }
@@ -121,9 +132,9 @@ test "a cheat who chooses how many sacks to open gets a wrong grade for under 1%
   var cheated = 0, rng = random.new(1)
   for _ in 0..300 {
     truth = make_lot(herd, 16.49, edit rng)
-    var lot = List.filled_by(herd.sacks, i => Sack(i + 1, []))
+    var lot = List.filled_by(herd.sacks, i => herd.sack(i, []))
     for i, fineness in truth {
-      lot[i] = samples.sack_of(i + 1, List.filled_by(2, _ => draw_tuft(herd, fineness, edit rng)))
+      lot[i] = herd.sack(i, List.filled_by(2, _ => draw_tuft(herd, fineness, edit rng)))
       if verdicts.judge(lot, []) is :final(given) and given.grade != :first {
         cheated += 1
         break
@@ -138,21 +149,20 @@ test "a cheat who chooses how many sacks to open gets a wrong grade for under 1%
 test "a cheat who chooses which sacks to go back to gets a wrong grade for under 1% of close lots" {
   set_time_limit(120s)
   herd = Herd { sacks: 100, between: 0.3, within: 1.2 }
-  (fineness, push) = each((16.49, 1.0), (16.51, -1.0))
-  deserved: Grade = if fineness < 16.5 { :first } else { :second }
+  close = each(close_lots)
   var cheated = 0, rng = random.new(1)
   for _ in 0..200 {
     var lot = List<Sack>()
-    for i, truth in make_lot(herd, fineness, edit rng) {
+    for i, truth in make_lot(herd, close.fineness, edit rng) {
       var tufts = List.filled_by(2, _ => draw_tuft(herd, truth, edit rng))
-      while tufts.size < 20 and (samples.sack_of(i + 1, tufts).mean() - 16.5) * push < 0.3 {
+      while tufts.size < 20 and close.is_worth_another_tuft(herd.sack(i, tufts)) {
         tufts.push(draw_tuft(herd, truth, edit rng))
       }
 
-      lot.push(samples.sack_of(i + 1, tufts))
+      lot.push(herd.sack(i, tufts))
     }
 
-    if verdicts.judge(lot, []) is :final(given) and given.grade != deserved { cheated += 1 }
+    if verdicts.judge(lot, []) is :final(given) and given.grade != close.deserved { cheated += 1 }
   }
 
   expect cheated < 2
@@ -173,14 +183,6 @@ const weighed_herds: List<Herd> = [
   weighed([1_000, 0.01]),
 ]
 
-// Lots just to each side of a boundary. `push` is the direction of the wrong grade.
-data CloseLot { fineness: F64, deserved: Grade, push: F64 }
-
-const close_lots: List<CloseLot> = [
-  CloseLot { fineness: 16.49, deserved: :first, push: 1.0 },
-  CloseLot { fineness: 16.51, deserved: :second, push: -1.0 },
-]
-
 test "weighed lots in the middle of a grade all get it" {
   set_time_limit(120s)
   expect grade_lots(200, each(weighed_herds), 16.0, :first).right == 200
@@ -192,7 +194,7 @@ test "of weighed lots a hundredth of a micron from a boundary, under 1% get a wr
   expect grade_lots(1_000, herd, close.fineness, close.deserved).wrong < 10
 }
 
-test "if the instrument also reads as far off as its checks allow, under 4% of them do" {
+test "with an instrument as far off as its checks allow, under 4% of close weighed lots get a wrong grade" {
   set_time_limit(120s)
   close = each(close_lots)
   herd = Herd { ..each(weighed_herds), drift: 0.10 * close.push }
@@ -207,7 +209,7 @@ fn can_cheat(herd: Herd, close: CloseLot, edit rng: random.Rng) -> Bool {
   var lot = List.filled_by(herd.sacks, i => herd.sack(i, tufts[i]))
   for _ in 0..30 {
     for i, fineness in truth {
-      if (lot[i].mean() - 16.5) * close.push >= 0.3 { continue }
+      if not close.is_worth_another_tuft(lot[i]) { continue }
       tufts[i].push(draw_tuft(herd, fineness, edit rng))
       lot[i] = herd.sack(i, tufts[i])
       if verdicts.judge(lot, []) is :final(given) and given.grade != close.deserved { return true }
