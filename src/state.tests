@@ -1,4 +1,32 @@
-const east = Session { instrument: "east", number: 1 }
+type Sender = east | west
+
+// Each instrument signs in once.
+fn Sender.session(self) -> Session { Session { instrument: @name, number: 1 } }
+
+fn State.next_message(self, sender: Sender) -> Int { @instrument(sender.name).next_message }
+
+// These two send an instrument's next message, with a reference of 16.
+fn State.send_check(edit self, sender: Sender, width: Microns = 16) -> CheckOutcome {
+  @add_check(sender.session(), @next_message(sender), width, 16)
+}
+
+fn State.send_fibers(edit self, sender: Sender, label: Label, widths: [Microns?]) -> Tally {
+  @add_fibers(sender.session(), @next_message(sender), label, widths, 16)
+}
+
+// A State with the lot "bat", in which these instruments have signed in and passed a check.
+fn ready_state(sacks: SackNumber, senders: [Sender] = [:east]) -> State {
+  var state = State {}
+  _ = state.open_lot("saraa", "bat", sacks, 0)
+  for sender in senders {
+    expect state.sign_in(sender.name) == sender.session()
+    _ = state.send_check(sender)
+  }
+
+  state
+}
+
+fn in_bat(sack: SackNumber, tuft: TuftNumber) -> Label { Label { lot: "bat", sack, tuft } }
 
 // What the stored fibers of "bat" come to, with nothing saved.
 fn State.verdict_on_bat(self) -> Verdict {
@@ -7,21 +35,18 @@ fn State.verdict_on_bat(self) -> Verdict {
 
 test "an instrument can leave only so many tufts unchecked" {
   set_time_limit(120s)
-  var state = State {}
-  _ = state.open_lot("saraa", "bat", 1_000, 0)
-  expect state.sign_in("east") == east
-  _ = state.add_check(east, 1, 16, 16)
+  var state = ready_state(1_000)
   for i in 0..10_000 {
-    label = Label { lot: "bat", sack: 1 + i / 100, tuft: 1 + i % 100 }
-    _ = state.add_fibers(east, 2 + i, label, [15], 16)
+    _ = state.send_fibers(:east, in_bat(1 + i / 100, 1 + i % 100), [15])
   }
 
-  (begun, fresh) =
-    (Label { lot: "bat", sack: 1, tuft: 1 }, Label { lot: "bat", sack: 101, tuft: 1 })
-  expect state.add_fibers(east, 10_002, fresh, [15], 16) fails :check
-  expect state.add_fibers(east, 10_002, begun, [15], 16).down == 1
-  expect state.add_check(east, 10_003, 16, 16).confirmed == 10_001
-  expect state.add_fibers(east, 10_004, fresh, [15], 16).down == 1
+  (begun, fresh) = (in_bat(1, 1), in_bat(101, 1))
+  next = state.next_message(:east)
+  expect state.send_fibers(:east, fresh, [15]) fails :check
+  expect state.next_message(:east) == next
+  expect state.send_fibers(:east, begun, [15]).down == 1
+  expect state.send_check(:east).confirmed == 10_001
+  expect state.send_fibers(:east, fresh, [15]).down == 1
 }
 
 // Each order is due 1,000 times, give or take 31.
@@ -56,17 +81,11 @@ test "a corrected lot is just as if it had been opened with the right weights" (
 
 const first_tuft: ReadingKey = ("bat", 1, 1, "east")
 
-// "bat" has been sampled enough and checked, but not yet graded. East's next message is 33.
+// "bat" has been sampled enough and checked, but not yet graded.
 fn sampled_state() -> State {
-  var state = State {}
-  _ = state.open_lot("saraa", "bat", 1, 0)
-  expect state.sign_in("east") == east
-  _ = state.add_check(east, 1, 16, 16)
-  for tuft in 1..=30 {
-    _ = state.add_fibers(east, 1 + tuft, Label { lot: "bat", sack: 1, tuft }, [14; 100], 16)
-  }
-
-  _ = state.add_check(east, 32, 16, 16)
+  var state = ready_state(1)
+  for tuft in 1..=30 { _ = state.send_fibers(:east, in_bat(1, tuft), [14; 100]) }
+  _ = state.send_check(:east)
   state
 }
 
@@ -89,9 +108,7 @@ fn owned(draw: [SackNumber], weights: [Weight] = []) -> Lot {
 }
 
 test "fibers can't be lost or made up" {
-  expect is_allowed(state => {
-    _ = state.add_fibers(east, 33, Label { lot: "bat", sack: 1, tuft: 1 }, [15], 16)
-  })
+  expect is_allowed(state => { _ = state.send_fibers(:east, in_bat(1, 1), [15]) })
 
   expect not is_allowed(state => {
     state.readings.remove(first_tuft)
@@ -127,7 +144,7 @@ test "a grade can't be saved while any fiber is waiting for a check" {
   var before = sampled_state()
   :final(earned) = before.verdict_on_bat() else panic("the lot was sampled enough")
   width: Microns? = each(some(Microns.units(1_400)), some(Microns.units(7_000)), none)
-  _ = before.add_fibers(east, 33, Label { lot: "bat", sack: 1, tuft: 31 }, [width], 16)
+  _ = before.send_fibers(:east, in_bat(1, 31), [width])
   expect not is_allowed_from(before, state => state.finals.put("bat", earned))
 }
 
@@ -165,11 +182,11 @@ test "a lot's weights can be changed until its first fiber, and not along with i
   changed = Lot { ..lot, weights: others[each(0..2)] }
   expect is_allowed_from(before, state => state.lots.put("dorj", changed))
   expect not is_allowed_from(before, state => {
-    _ = state.add_fibers(east, 33, label, [none], 16)
+    _ = state.send_fibers(:east, label, [none])
     state.lots.put("dorj", changed)
   })
 
-  _ = before.add_fibers(east, 33, label, [none], 16)
+  _ = before.send_fibers(:east, label, [none])
   expect not is_allowed_from(before, state => state.lots.put("dorj", changed))
 }
 
@@ -198,11 +215,11 @@ test "down can't be added by an instrument that hasn't passed, or skip the check
 
 test "down can't be confirmed by a pass against another reference than the one before it" {
   var before = sampled_state()
-  _ = before.add_fibers(east, 33, Label { lot: "bat", sack: 1, tuft: 1 }, [15], 16)
+  _ = before.send_fibers(:east, in_bat(1, 1), [15])
   reference: Reference = each(16, 16.01, 17)
   expect (reference == 16) == is_allowed_from(before, state => {
     var instrument = state.instrument("east")
-    instrument.take_message(34)
+    instrument.take_message(instrument.next_message)
     instrument.record_check(reference, reference)
     state.instruments.put("east", instrument)
     _ = state.readings.update(first_tuft, reading => reading.settle(true))
@@ -233,7 +250,7 @@ test "an instrument's numbers can't start again" {
 test "fibers can't be counted without using up a number" {
   expect not is_allowed(state => {
     unchanged = state.instrument("east")
-    _ = state.add_fibers(east, 33, Label { lot: "bat", sack: 1, tuft: 1 }, [15], 16)
+    _ = state.send_fibers(:east, in_bat(1, 1), [15])
     state.instruments.put("east", unchanged)
   })
 }
@@ -241,7 +258,6 @@ test "fibers can't be counted without using up a number" {
 // ## Histories of a lot of three sacks
 
 // Each sack has ten tufts, which are told apart by their widths. The steps only touch four.
-type Sender = east | west
 type SmallSack = Int where 1 <= it <= 3
 type SomeTuft = Int where 0 <= it <= 3
 
@@ -264,32 +280,19 @@ fn width_of(tuft: Int) -> Microns { Microns.units(1_400 + 150 * tuft) }
 data Bench { state: State, numbers: List<List<TuftNumber>> }
 
 fn Bench.new(numbering: u64) -> Bench {
-  var bench = Bench { state: State {}, numbers: [] }, rng = random.new(numbering)
+  var bench = Bench { state: ready_state(3, Sender.all), numbers: [] }, rng = random.new(numbering)
   for _ in 0..3 {
     var numbers = List<TuftNumber>.filled_by(100, i => i + 1)
     rng.shuffle(edit numbers)
     bench.numbers.push(numbers)
   }
 
-  _ = bench.state.open_lot("saraa", "bat", 3, 0)
-  for sender in Sender.all {
-    _ = bench.state.sign_in(sender.name)
-    bench.check(sender, 16)
-  }
-
   bench
 }
 
-fn Bench.check(edit self, sender: Sender, width: Microns) {
-  session = Session { instrument: sender.name, number: 1 }
-  _ = @state.add_check(session, @state.instrument(sender.name).next_message, width, 16)
-}
-
 fn Bench.send(edit self, sender: Sender, sack: SmallSack, tuft: Int, width: Microns, count: Size) {
-  session = Session { instrument: sender.name, number: 1 }
-  label = Label { lot: "bat", sack, tuft: @numbers[sack - 1][tuft] }
-  widths = List<Microns?>.filled(count, width)
-  _ = @state.add_fibers(session, @state.instrument(sender.name).next_message, label, widths, 16)
+  label = in_bat(sack, @numbers[sack - 1][tuft])
+  _ = @state.send_fibers(sender, label, List<Microns?>.filled(count, width))
 }
 
 fn Bench.take_step(edit self, step: Step) {
@@ -297,8 +300,8 @@ fn Bench.take_step(edit self, step: Step) {
     :down(sender, sack, tuft, amount) => @send(sender, sack, tuft, width_of(tuft), amount.fibers)
     :hair(sack, tuft) => @send(:east, sack, tuft, 70, 100)
     :check(sender, passes) => {
-      if not passes { @check(sender, 17) }
-      @check(sender, 16)
+      if not passes { _ = @state.send_check(sender, 17) }
+      _ = @state.send_check(sender)
     }
   }
 }
