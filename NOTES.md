@@ -22,29 +22,19 @@
 12. No other buyer can change the weights of a lot that I open.
 
 ## Other rules
-- Every buyer can read and grade every lot, and every instrument can measure for any lot.
 - A lot is never removed, and its name is never free again.
-- A weight is written in digits, with at most two after a point. So `1.000`, `+5` and `1e2` are
-  refused. Bad weights get `ERR bad` even if the lot's name is taken.
-- A lot has been measured once one fiber is counted for any of its sacks, even if it's coarse,
-  unreadable, waiting or rejected, since someone has seen it. Checks and refused messages don't count.
+- A weight is written with only digits and a point, and `.5`, `5.` and `007` are accepted. But
+  `1.000`, `+5` and `1e2` aren't. Bad weights get `ERR bad` even if the lot's name is taken.
 - Once a lot's weights are fixed, its buyer's WEIGH gets `ERR fixed` even for the weight that the sack
   already has. So if a reply was lost, SACKS tells whether the correction was saved.
-- A lot belongs to a name in BUYERS, exactly as it's spelled. If that name is removed or changed,
-  nobody can correct the lot until it's listed again.
-- A tuft that several instruments measure under one label is one tuft.
-- A message with one malformed word, or for a lot or sack that doesn't exist, is refused whole. Its
-  fibers aren't counted until it's corrected and sent again.
-- If an instrument breaks with fibers unchecked, their lots wait until someone signs in as it and
-  sends `CHECK number ?`, which rejects those fibers.
-- An instrument with 10,000 unchecked tufts gets `ERR check` for any other, until it sends a check.
-- A sack that has shown 1,000 coarse fibers, and more of them than down, is called mostly hair. It
-  isn't skipped, so its lot waits until it gives two tufts that count.
-- A sack that was opened ahead of its turn doesn't count yet, so it isn't one that's behind the first
-  30. Its few tufts alone don't keep a lot from being undecided.
+- A lot belongs to a name in BUYERS, exactly as it's spelled, whichever token signs in under it. If that
+  name is removed or changed, nobody can correct the lot until it's listed again.
+- A sack is called mostly hair once it has shown 1,000 coarse fibers, and more of them than down.
+- Once a lot has figures, a sack that was skipped is asked for before another tuft. Otherwise a new sack
+  is asked for if the unopened ones leave as much doubt as the tufts do, or the others have no more to
+  give. But if the only reason to go on is a later sack that's behind, another tuft is asked for.
 - A range is rounded outward to 0.01 µm, and never goes outside 5 to 30 µm.
 - A connection that's silent for 30 minutes, or takes over a minute to send a line, is closed.
+- If two instruments share a name, the server shows that name, and exits before it touches the data.
 - Tufts that counted before the server kept their order stay in the order of their numbers, ahead of
   any that count later.
-- A pass that was saved before the server kept its reference is trusted for any reference, until that
-  instrument's next check. If that check passes, it confirms the fibers that were waiting.
