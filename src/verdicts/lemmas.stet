@@ -15,11 +15,10 @@ proof fn unweighed_sacks_count_alike(lot: [Sack]) {
   claim has_later_sack_behind(lot) == (not is_weighed(lot) and behind >= 30)
 
   if not is_weighed(lot) {
-    prove every sack in lot { sack.relative_weight() == 1 }
-    prove every sack in drawn { sack.relative_weight() == 1 }
-
-    // `behind` is the place of the first sack with the fewest tufts.
+    // No sack has fewer tufts than the one at `behind`.
     prove every sack in drawn { sack.tufts() >= drawn[behind].tufts() }
+
+    // Every sack before it has more, which is why its place tells whether a later sack is behind.
     prove every sack in drawn[..behind] { sack.tufts() > drawn[behind].tufts() }
   }
 }
@@ -36,9 +35,6 @@ proof fn whole_sample_adds_what_was_picked(lot: [Sack]) {
   claim if drawn.size == lot.size and lot[rounds.progress(drawn).behind].tuft_means.size == 100 {
     identical(rounds.sample(drawn), whole_sample(lot))
   }
-
-  prove whole_sample(lot).size
-    == drawn.size + lot[drawn.size..].count(sack => sack.tuft_means.size >= 2)
 }
 
 // Both samples meet what `estimates.estimate` requires, so the claims can speak of their estimates.
@@ -48,11 +44,6 @@ proof fn samples_can_be_estimated(lot: [Sack]) {
   claim can_be_estimated(whole_sample(lot), lot.size)
 
   whole_sample_adds_what_was_picked(lot)
-  if not is_weighed(lot) {
-    prove every sack in lot { sack.relative_weight() == 1 }
-    prove every sack in in_turn(lot) { sack.relative_weight() == 1 }
-    prove every taken in whole_sample(lot) { taken.weight == 1 }
-  }
 }
 
 spec fn can_be_estimated(sampled: [Portion], lot_size: Int) -> Bool {
